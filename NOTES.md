@@ -1,0 +1,14 @@
+# Notes
+
+## Open questions about the spec
+- **Which format?** The spec names none. This package edits the Protocol Buffers wire format, which has nested length prefixes of varying width, and fields that can be skipped without a schema.
+- **What conflicts?** Two edits conflict if one replaces or removes a field, and the other replaces it, removes it or changes anything inside it. That includes two identical edits. Inserting before a field that's replaced or removed is no conflict, and nor are several insertions at one place.
+- **Which side is cheaper, when a batch has many edits?** The edits cut a message into more than two sides. The package takes whichever position in the buffer moves the fewest surviving bytes, so it may leave the middle in place and shift both ends.
+
+## Rules that must always hold
+1. The edited message has exactly the changes that I asked for, and every length around them is right.
+2. Fields that I didn't name keep their exact bytes and their order.
+3. A batch that's refused leaves my buffer exactly as it was.
+4. Conflicting edits are always refused. A batch is refused for room only if the edited message is larger than the whole buffer.
+5. No surviving byte is moved more than once in a batch, and no other position in the buffer would have moved fewer.
+6. A damaged or hostile message can't crash or hang my service.
