@@ -1,0 +1,148 @@
+// Reads and writes single fields of the Protocol Buffers wire format. A field is a tag, which is a
+// varint of `number * 8 + wire type`, and then a payload whose shape the wire type gives.
+import leb128
+
+pub type FieldNumber = Int where 1 <= it < 1 << 29
+
+// A string, a nested message and a packed list are all `bytes`. A `group` holds encoded fields,
+// which go between a start tag and an end tag, with no length.
+pub type Value = varint(u64) | fixed64(u64) | bytes([u8]) | group([u8]) | fixed32(u32)
+
+// The cases are in the order of their codes.
+pub type WireType = varint | fixed64 | bytes | group_start | group_end | fixed32
+
+// A whole field, or just the tag at either end of a group. Only `bytes` has anything between
+// `tag_end` and `payload_start`, which is its length prefix.
+pub data Token {
+  number: FieldNumber,
+  wire_type: WireType,
+  tag_end: Size,
+  payload_start: Size,
+  end: Size,
+}
+
+// Returns none if what's at `start` isn't valid, or runs past the end of the bytes.
+pub inline fn read_token(bytes: [u8], start: Size) -> Token? {
+  claim if result is some(token) {
+    start < token.tag_end <= token.payload_start <= token.end <= bytes.size
+  }
+
+  var at: Int = start
+  tag = try leb128.read(bytes, edit at)
+  number = try FieldNumber.of(Int(tag >> 3))
+  tag_end = at
+  var payload_start = at
+  wire_type: WireType = match tag & 7 {
+    0 => {
+      _ = try leb128.read(bytes, edit at)
+      :varint
+    }
+    1 => {
+      at += 8
+      :fixed64
+    }
+    2 => {
+      length = try leb128.read(bytes, edit at)
+      if length > u64(bytes.size - at) { return none }
+      payload_start = at
+      at += Int(length)
+      :bytes
+    }
+    3 => :group_start
+    4 => :group_end
+    5 => {
+      at += 4
+      :fixed32
+    }
+    else => return none
+  }
+
+  if at > bytes.size { return none }
+  Token { number, wire_type, tag_end, payload_start, end: at }
+}
+
+// Finds the end tag of a group whose fields begin at `body_start`, and returns where that tag
+// starts and ends. Returns none if the group is damaged or never closed.
+pub fn find_group_end(bytes: [u8], number: FieldNumber, body_start: Size) -> (Size, Size)? {
+  claim if result is some(tag) { body_start <= tag.0 < tag.1 <= bytes.size }
+
+  // The message decides how deep groups go, so they're tracked in a list and not by recursion.
+  var innermost = number, enclosing = List<FieldNumber>(), at = body_start
+  while at < bytes.size {
+    token = try read_token(bytes, at)
+    if token.wire_type is :group_start {
+      enclosing.push(innermost)
+      innermost = token.number
+    } else if token.wire_type is :group_end {
+      if token.number != innermost { return none }
+      innermost = enclosing.pop() else return (at, token.end)
+    }
+
+    at = token.end
+  }
+
+  none
+}
+
+pub fn varint_size(n: u64) -> Int {
+  claim 1 <= result <= 10
+
+  (Int((n | 1).bit_width()) + 6) / 7
+}
+
+// The number of bytes that `write_field` writes.
+pub fn field_size(number: FieldNumber, value: Value) -> Int {
+  tag_size = varint_size(u64(number) * 8)
+  match value {
+    :varint(n) => tag_size + varint_size(n)
+    :fixed64(_) => tag_size + 8
+    :bytes(payload) => tag_size + varint_size(u64(payload.size)) + payload.size
+    :group(fields) => 2 * tag_size + fields.size
+    :fixed32(_) => tag_size + 4
+  }
+}
+
+// Writes the shortest encoding of n, and moves `at` past it.
+pub inline fn write_varint(edit out: [u8], edit at: Int, n: u64) {
+  var rest = n
+  while rest >= 0x80 {
+    out[at] = u8.wrap(rest) | 0x80
+    at += 1
+    rest >>= 7
+  }
+
+  out[at] = u8(rest)
+  at += 1
+}
+
+// Fills `out`, whose size has to be the field's `field_size`.
+pub fn write_field(edit out: [u8], number: FieldNumber, value: Value) {
+  var at = 0
+  match value {
+    :varint(n) => {
+      write_varint(edit out, edit at, tag_of(number, :varint))
+      write_varint(edit out, edit at, n)
+    }
+    :fixed64(n) => {
+      write_varint(edit out, edit at, tag_of(number, :fixed64))
+      out.store_le64(at, n)
+    }
+    :bytes(payload) => {
+      write_varint(edit out, edit at, tag_of(number, :bytes))
+      write_varint(edit out, edit at, u64(payload.size))
+      out[at..].copy_from(payload)
+    }
+    :group(fields) => {
+      write_varint(edit out, edit at, tag_of(number, :group_start))
+      out[at..at + fields.size].copy_from(fields)
+      at += fields.size
+      write_varint(edit out, edit at, tag_of(number, :group_end))
+    }
+    :fixed32(n) => {
+      write_varint(edit out, edit at, tag_of(number, :fixed32))
+      out.store_le32(at, n)
+    }
+  }
+}
+
+fn tag_of(number: FieldNumber, wire_type: WireType) -> u64 { u64(number * 8 + Int(wire_type)) }

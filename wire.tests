@@ -1,0 +1,63 @@
+import codec
+import leb128
+
+fn hex(digits: Str) -> List<u8> {
+  codec.from_hex(digits.replace(" ", "")) else panic("not hex")
+}
+
+fn encoded(number: FieldNumber, value: Value) -> List<u8> {
+  var out = List.filled(field_size(number, value), u8(0xee))
+  write_field(edit out, number, value)
+  out
+}
+
+test "fields are written as the Protocol Buffers encoding guide shows" {
+  expect encoded(1, :varint(150)) == hex("08 9601")
+  expect encoded(2, :bytes("testing")) == hex("12 07 74657374696e67")
+  expect encoded(3, :bytes(hex("08 9601"))) == hex("1a 03 089601")
+  expect encoded(8, :group(hex("08 02"))) == hex("43 0802 44")
+  expect encoded(5, :fixed64(0x0102)) == hex("29 0201000000000000")
+  expect encoded(16, :fixed32(0x0102)) == hex("8501 02010000")
+  expect encoded((1 << 29) - 1, :varint(u64.max_value())) == hex("f8ffffff0f ffffffffffffffffff01")
+}
+
+test "a varint has the right size and bytes on both sides of every power of two" {
+  n = (u64(1) << each(0..64)) - each(u64(0), u64(1))
+  var expected = hex("08")
+  leb128.put(edit expected, n)
+  expect encoded(1, :varint(n)) == expected
+}
+
+test "a field that was written is read as one token" (number: FieldNumber, n: u64, text: List<u8>) {
+  for value in [Value.varint(n), :fixed64(n), :fixed32(u32.wrap(n)), :bytes(text)] {
+    field = encoded(number, value)
+    token = try read_token(field, 0)
+    expect token.number == number and token.end == field.size
+    if value is :bytes(payload) { expect field[token.payload_start..] == payload }
+    expect read_token(field[..field.size - 1], 0) is none
+  }
+}
+
+test "a padded tag and a padded length are read" {
+  expect read_token(hex("8a00 818000 ff"), 0)
+    == Token { number: 1, wire_type: :bytes, tag_end: 2, payload_start: 5, end: 6 }
+}
+
+test "an invalid field isn't read" {
+  field = each(
+    "00 01",                    // field number 0
+    "8080808010 01",            // field number 2^29
+    "0e 01",                    // wire type 6
+    "0f 01",                    // wire type 7
+    "08 ffffffffffffffffff02",  // a number of 65 bits
+    "0a ffffffffffffffffff01",  // a length of 2^64 - 1
+  )
+
+  expect read_token(hex(field), 0) is none
+}
+
+test "a group ends at its own end tag" {
+  expect find_group_end(hex("0b 0c"), 1, 1) == (1, 2)
+  expect find_group_end(hex("0b 0b 13 14 0c 0a010c 0c 0801"), 1, 1) == (8, 9)
+  expect find_group_end(hex(each("0b", "0b 14", "0b 13 0c 14", "0b 0b 0c", "0b 08")), 1, 1) is none
+}
