@@ -12,3 +12,9 @@
 4. Conflicting edits are always refused. A batch is refused for room only if the edited message is larger than the whole buffer.
 5. No surviving byte is moved more than once in a batch, and no other position in the buffer would have moved fewer.
 6. A damaged or hostile message can't crash or hang my service.
+
+## Other rules
+- A length that changes is written in its shortest form. One that's still right keeps its bytes, even if it's padded.
+- A replacement writes the whole field anew, tag included, and may change its wire type.
+- Of several positions that move equally few bytes, the message takes the one nearest to its old start, and then the lower.
+- A batch with several faults is refused for one of them. Room is judged last.

@@ -61,6 +61,16 @@ pub inline fn read_token(bytes: [u8], start: Size) -> Token? {
   Token { number, wire_type, tag_end, payload_start, end: at }
 }
 
+// Like `read_token`, but takes a group as one field, which ends after its end tag.
+pub inline fn read_field(bytes: [u8], start: Size) -> Token? {
+  token = try read_token(bytes, start)
+  match token.wire_type {
+    :group_start => Token { ..token, end: (try find_group_end(bytes, token.number, token.end)).1 }
+    :group_end => none
+    :varint | :fixed64 | :bytes | :fixed32 => token
+  }
+}
+
 // Finds the end tag of a group whose fields begin at `body_start`, and returns where that tag
 // starts and ends. Returns none if the group is damaged or never closed.
 pub fn find_group_end(bytes: [u8], number: FieldNumber, body_start: Size) -> (Size, Size)? {

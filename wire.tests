@@ -1,9 +1,5 @@
-import codec
 import leb128
-
-fn hex(digits: Str) -> List<u8> {
-  codec.from_hex(digits.replace(" ", "")) else panic("not hex")
-}
+import ./helpers { hex }
 
 fn encoded(number: FieldNumber, value: Value) -> List<u8> {
   var out = List.filled(field_size(number, value), u8(0xee))

@@ -1,0 +1,63 @@
+// What a batch asks for, and why it can be refused.
+import ./wire { FieldNumber, Value }
+
+// One step of a path, which picks a field of a message. `field` is for one that occurs once. It's
+// refused if there are several, since editing one copy would leave readers with another. `nth`
+// picks one occurrence of a repeated field, counting from 0.
+pub type Step = field(FieldNumber) | nth(FieldNumber, Size)
+
+// Every path refers to the message as it was before the batch.
+pub type Edit = replace([Step], Value) | remove([Step])
+
+// A case's number is the position of an edit in the batch, unless its comment says otherwise.
+pub type Refusal =
+  | conflict(Size, Size)  // One edit rewrites a field that the other changes. The lower is first.
+  | no_room(Size)         // The edited message needs a buffer of this many bytes.
+  | missing(Size)
+  | ambiguous(Size)      // A `field` step matches several fields.
+  | not_a_message(Size)  // The path goes into a number.
+  | empty_path(Size)
+  | malformed(Size)  // The field at this offset in the message can't be read.
+  | span_outside_buffer
+
+Refusal is Shown {
+  fn text(self) -> Text {
+    match self {
+      :conflict(first, second) => "edits {first} and {second} conflict"
+      :no_room(needed) => "the edited message needs a buffer of {needed} bytes"
+      :missing(index) => "the path of edit {index} names a field that isn't there"
+      :ambiguous(index) => "the path of edit {index} names a field that occurs more than once"
+      :not_a_message(index) => "the path of edit {index} goes into a field that isn't a message"
+      :empty_path(index) => "edit {index} has an empty path"
+      :malformed(offset) => "the field at byte {offset} of the message is malformed"
+      :span_outside_buffer => "the message's span goes past the end of the buffer"
+    }
+  }
+}
+
+pub fn Step.number(self) -> FieldNumber {
+  match self {
+    :field(number) | :nth(number, _) => number
+  }
+}
+
+pub fn Step.occurrence(self) -> Size {
+  match self {
+    :field(_) => 0
+    :nth(_, occurrence) => occurrence
+  }
+}
+
+pub fn Edit.path(self) -> [Step] {
+  match self {
+    :replace(path, _) | :remove(path) => path
+  }
+}
+
+// The field that this edit writes, if it writes one.
+pub fn Edit.new_field(self) -> (FieldNumber, Value)? {
+  match self {
+    :replace(path, value) => ((try path.last()).number(), value)
+    :remove(_) => none
+  }
+}

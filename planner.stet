@@ -1,0 +1,210 @@
+// Turns a batch of edits into patches, in one walk that only reads the message. Going in, it
+// follows all the paths together. Coming out, it finds each enclosing length from the ones inside
+// it.
+import sorted
+import ./edits { Edit, Refusal }
+import ./wire { FieldNumber, Token }
+
+// Replaces `old_size` bytes of the message, from offset `at`, with `new_size` bytes of content.
+pub data Patch { at: Size, old_size: Size, new_size: Size, content: Content }
+
+// A `field` has the position in the batch of the edit that writes it.
+pub type Content = nothing | length(Size) | field(Size)
+
+// What an edit does with the field that its current step picks.
+type Role = rewrite | enter
+
+// An edit's current step. The targets of one message are adjacent, and sorted by these fields.
+data Target { number: FieldNumber, occurrence: Size, role: Role, edit_index: Size }
+
+// Counts the occurrences of one field number in a message. The targets from `next` to `end` are
+// still to be found, and `needs_single` is an edit that names this number with a `field` step.
+data Counter { number: FieldNumber, seen: Size, next: Size, end: Size, needs_single: Size? }
+
+// A message that's being read. Its counters are those from `first_counter` on, and `filter` has
+// bit `number % 64` set for each, so that most fields are passed over without a search.
+data Level { at: Size, end: Size, first_counter: Size, filter: u64 }
+
+// A level that waits while the message in one of its fields is read.
+data Parent { level: Level, field: Token, length_patch: Size, growth_before: Int }
+
+// The lists are kept from one batch to the next, to save allocating them.
+pub type Planner {
+  pub readonly patches: List<Patch> = [],  // These are in the order of the message.
+  pub readonly growth: Int = 0,  // The change in the message's size, from all the patches.
+  targets: List<Target> = [],
+  counters: List<Counter> = [],
+  parents: List<Parent> = [],
+}
+
+pub fn Planner.new() -> Planner { Planner {} }
+
+pub fn Planner.plan(edit self, message: [u8], batch: [Edit]) fails Refusal {
+  @patches.clear()
+  @growth = 0
+  @targets.clear()
+  @counters.clear()
+  @parents.clear()
+  for index, change in batch {
+    if change.path().is_empty() { fail :empty_path(index) }
+    @targets.push(target_of(change, index, depth: 0))
+  }
+
+  // A path can be of any length, so the walk keeps its own stack and doesn't recurse.
+  var level = @open_level(batch, 0, batch.size, 0, message.size)
+  loop {
+    if @next_match(message, edit level) is some(found) {
+      @edit_field(batch, found, edit level)
+    } else {
+      @close_level(level)
+      parent = @parents.pop() else return
+      @repair_length(parent)
+      level = copy parent.level
+    }
+  }
+}
+
+fn target_of(change: Edit, edit_index: Size, depth: Size) -> Target {
+  path = change.path()
+  step = path[depth]
+  role: Role = if depth + 1 < path.size { :enter } else { :rewrite }
+  Target { number: step.number(), occurrence: step.occurrence(), role, edit_index }
+}
+
+fn Target.is_before(self, other: Target) -> Bool {
+  (@number, @occurrence, Int(@role), @edit_index)
+    < (other.number, other.occurrence, Int(other.role), other.edit_index)
+}
+
+// Prepares to look for the targets from `first` to `last` in the bytes from `start` to `end`.
+fn Planner.open_level(
+  edit self,
+  batch: [Edit],
+  first: Size,
+  last: Size,
+  start: Size,
+  end: Size,
+) -> Level {
+  sorted.sort_unstable(edit @targets[first..last], (a, b) => a.is_before(b))
+  var level = Level { at: start, end, first_counter: @counters.size, filter: 0 }
+  for i in first..last {
+    target = @targets[i]
+    if i == first or @targets[i - 1].number != target.number {
+      @counters.push(Counter {
+        number: target.number,
+        seen: 0,
+        next: i,
+        end: i,
+        needs_single: none,
+      })
+
+      level.filter |= filter_bit(target.number)
+    }
+
+    edit counter = @counters[@counters.size - 1]
+    counter.end = i + 1
+    if batch[target.edit_index].path()[@parents.size] is :field(_) {
+      counter.needs_single = counter.needs_single else target.edit_index
+    }
+  }
+
+  level
+}
+
+fn filter_bit(number: FieldNumber) -> u64 { u64(1) << (number % 64) }
+
+// The field at `start`, which the targets from `first` to `last` pick.
+data Match { start: Size, field: Token, first: Size, last: Size }
+
+// Reads on to the next field that an edit picks, or returns none at the end of the level. It reads
+// to the end even when no targets are left, since a duplicate or damage there changes what they
+// mean.
+fn Planner.next_match(edit self, message: [u8], edit level: Level) -> Match? fails Refusal {
+  bytes = message[..level.end]
+  edit counters = @counters[level.first_counter..]
+  var at = level.at
+  while at < bytes.size {
+    start = at
+    field = wire.read_field(bytes, start) else fail :malformed(start)
+    at = field.end
+    if level.filter & filter_bit(field.number) == 0 { continue }
+
+    edit counter =
+      counters.get(counters.partition_point(each => each.number < field.number)) else continue
+    if counter.number != field.number { continue }
+    if counter.seen > 0 and counter.needs_single is some(index) { fail :ambiguous(index) }
+
+    first = counter.next
+    while counter.next < counter.end and @targets[counter.next].occurrence == counter.seen {
+      counter.next += 1
+    }
+
+    counter.seen += 1
+    if counter.next > first {
+      level.at = at
+      return Match { start, field, first, last: counter.next }
+    }
+  }
+
+  none
+}
+
+// Plans the edits that pick one field. If they go inside it, that becomes the current level.
+fn Planner.edit_field(edit self, batch: [Edit], found: Match, edit level: Level) fails Refusal {
+  Match { start, field, first, last } = found
+  index = @targets[first].edit_index
+  if @targets[first].role is :rewrite {
+    if first + 1 < last {
+      other = @targets[first + 1].edit_index
+      fail :conflict(min(index, other), max(index, other))
+    }
+
+    @patch_field(batch, index, start, field.end - start)
+    return
+  }
+
+  if field.wire_type is not :bytes { fail :not_a_message(index) }
+
+  // The new length isn't known yet, so an empty patch holds its place in the order.
+  @parents.push(Parent { level, field, length_patch: @patches.size, growth_before: @growth })
+  @patches.push(Patch { at: field.tag_end, old_size: 0, new_size: 0, content: :nothing })
+  for edit target in @targets[first..last] {
+    target = target_of(batch[target.edit_index], target.edit_index, @parents.size)
+  }
+
+  level = @open_level(batch, first, last, field.payload_start, field.end)
+}
+
+// Replaces `old_size` bytes with the field that an edit writes, if it writes one.
+fn Planner.patch_field(edit self, batch: [Edit], index: Size, at: Size, old_size: Size) {
+  var patch = Patch { at, old_size, new_size: 0, content: :nothing }
+  if batch[index].new_field() is some((number, value)) {
+    patch.new_size = wire.field_size(number, value)
+    patch.content = :field(index)
+  }
+
+  @growth += patch.new_size - old_size
+  @patches.push(patch)
+}
+
+fn Planner.close_level(edit self, level: Level) fails Refusal {
+  for counter in @counters[level.first_counter..] {
+    if counter.next < counter.end { fail :missing(@targets[counter.next].edit_index) }
+  }
+
+  @counters.truncate(level.first_counter)
+}
+
+// A change in the prefix's own size joins the growth, and so reaches the lengths further out.
+fn Planner.repair_length(edit self, parent: Parent) {
+  // A length that's still right keeps its bytes, even if they're padded.
+  if @growth == parent.growth_before { return }
+
+  field = parent.field
+  length = field.end - field.payload_start + @growth - parent.growth_before
+  edit patch = @patches[parent.length_patch]
+  patch.old_size = field.payload_start - field.tag_end
+  patch.new_size = wire.varint_size(u64(length))
+  patch.content = :length(length)
+  @growth += patch.new_size - patch.old_size
+}

@@ -1,0 +1,126 @@
+import ./helpers { hex }
+
+data Outcome { message: List<u8>, start: Int, moved: Int }
+
+// Applies a batch to a message that has this much room on each side. A refusal is passed on, once
+// it's been checked that it changed nothing.
+fn spliced(message: [u8], batch: [Edit], before: Size = 40, after: Size = 40) -> Outcome {
+  original = concat([List.filled(before, u8(0xee)), message, List.filled(after, u8(0xee))])
+  old_span = Span { start: before, end: before + message.size }
+  var workspace = Workspace(), buffer = copy original, span = copy old_span
+  edited = (apply(edit buffer, edit span, batch, edit workspace).list()) catch refusal {
+    expect buffer == original and span == old_span
+    fail refusal
+  }
+
+  expect edited == buffer[span.start..span.end]
+  Outcome { message: edited, start: span.start, moved: workspace.bytes_moved }
+}
+
+fn field(number: FieldNumber, value: Value) -> List<u8> {
+  var out = List<u8>()
+  put_field(edit out, number, value)
+  out
+}
+
+fn filler(size: Size) -> List<u8> { List.filled_by(size, i => u8.wrap(i)) }
+
+test "a nested replacement repairs the lengths around it" {
+  batch: [Edit] = [:replace([:field(3), :field(2), :field(1)], :varint(150))]
+  expect spliced(hex("0801 1a06 1202 0805 2007 2809"), batch).message
+    == hex("0801 1a07 1203 089601 2007 2809")
+}
+
+test "unknown fields keep their bytes, padding included" {
+  unknown = "f800818000 3a8100ff 4b4b08014c4c 510102030405060708 5d01020304"
+  expect spliced(hex("{unknown} 0801 {unknown}"), [:remove([:field(1)])]).message
+    == hex("{unknown} {unknown}")
+}
+
+test "one more byte can widen every length on the way out, and one less narrows them again" {
+  // The lengths are 127, 16383 and 16386 before, and 128, 16385 and 16389 after.
+  rest = field(9, :bytes(filler(16251)))
+  short = concat([hex("0a828001 0aff7f 0a7f 127d"), filler(125), rest])
+  long = concat([hex("0a858001 0a818001 0a8001 127e"), filler(126), rest])
+  path: [Step] = [:field(1), :field(1), :field(1), :field(2)]
+  expect spliced(short, [:replace(path, :bytes(filler(126)))]).message == long
+  expect spliced(long, [:replace(path, :bytes(filler(125)))]).message == short
+}
+
+test "a padded length is kept while it's right, and is rewritten in its shortest form" {
+  path: [Step] = [:field(1), :field(2)]
+  expect spliced(hex("8a00 828000 1001"), [:replace(path, :varint(2))])
+    == Outcome { message: hex("8a00 828000 1002"), start: 40, moved: 0 }
+  expect spliced(hex("8a00 828000 1001"), [:remove(path)]).message == hex("8a00 00")
+}
+
+test "every path refers to the message before the batch" {
+  batch: [Edit] = [:remove([:nth(1, 0)]), :replace([:nth(1, 2)], :varint(9)), :remove([:nth(1, 1)])]
+  expect spliced(hex("0801 1001 0802 0803 0804"), batch).message == hex("1001 0809 0804")
+}
+
+test "the smaller side moves, unless it has no room" {
+  large = field(9, :bytes(filler(100)))
+  grow: [Edit] = [:replace([:field(1)], :varint(300))]
+  front = concat([hex("1001 0801"), large])
+  back = concat([large, hex("0801 1001")])
+  expect spliced(front, grow) is Outcome { start: 39, moved: 2, .. }
+  expect spliced(back, grow) is Outcome { start: 40, moved: 2, .. }
+  expect spliced(front, grow, before: 0) is Outcome { start: 0, moved: 102, .. }
+  expect spliced(back, grow, after: 0) is Outcome { start: 39, moved: 102, .. }
+}
+
+test "a large middle stays while both ends move" {
+  message = concat([hex("1001 0801"), field(9, :bytes(filler(100))), hex("1801 2001")])
+  batch: [Edit] = [:replace([:field(1)], :varint(300)), :replace([:field(3)], :varint(300))]
+  expect spliced(message, batch) is Outcome { start: 39, moved: 4, .. }
+}
+
+test "the room on both sides adds up" {
+  batch: [Edit] = [:replace([:field(2)], :fixed32(7))]
+  expect spliced(hex("0801 1001 1801"), batch, before: 1, after: 2)
+    == Outcome { message: hex("0801 1507000000 1801"), start: 0, moved: 4 }
+  expect spliced(hex("0801 1001 1801"), batch, before: 1, after: 1) fails :no_room(9)
+}
+
+test "a removal makes room for the rest of its batch" {
+  batch: [Edit] = [:replace([:field(1)], :varint(1 << 14)), :remove([:field(3)])]
+  expect spliced(hex("0801 1001 1801"), batch, before: 0, after: 0).message == hex("08808001 1001")
+}
+
+test "edits of one field, or of a field and its inside, conflict" {
+  message = hex("0a02 1001 1801")
+  other = Edit.remove([:field(3)])
+  first = each(Edit.remove([:field(1)]), :replace([:field(1)], :varint(0)))
+  second = each(Edit.remove([:nth(1, 0)]), :remove([:field(1), :field(2)]))
+  expect spliced(message, [first, other, second]) fails :conflict(0, 2)
+  expect spliced(message, [other, second, first]) fails :conflict(1, 2)
+}
+
+test "a path has to lead to exactly one field" {
+  message = hex("0a02 1001 1801 1802")
+  expect spliced(message, [:remove([:field(1)]), :remove([:field(65)])]) fails :missing(1)
+  expect spliced(message, [:remove([:field(1), :field(3)])]) fails :missing(0)
+  expect spliced(message, [:remove([:nth(3, 2)])]) fails :missing(0)
+  expect spliced(message, [:remove([:field(3)])]) fails :ambiguous(0)
+  expect spliced(message, [:remove([:nth(3, 0), :field(1)])]) fails :not_a_message(0)
+  expect spliced(message, [:remove([])]) fails :empty_path(0)
+}
+
+test "damage is refused in a message on a path, and carried along elsewhere" {
+  batch: [Edit] = [:remove([:field(1), :field(2)])]
+  expect spliced(hex("0a02 1001 18"), batch) fails :malformed(4)
+  expect spliced(hex("0a02 1001 0c"), batch) fails :malformed(4)
+  expect spliced(hex("0a04 1001 1a02 0801"), batch) fails :malformed(4)
+  expect spliced(hex("0a02 1001 1a01ff"), batch).message == hex("0a00 1a01ff")
+}
+
+test "a span has to be inside its buffer" {
+  var workspace = Workspace(), buffer = hex("0801"), span = Span { start: 0, end: 3 }
+  expect apply(edit buffer, edit span, [], edit workspace) fails :span_outside_buffer
+}
+
+test "an empty batch changes nothing" {
+  expect spliced(hex("0801"), []) == Outcome { message: hex("0801"), start: 40, moved: 0 }
+  expect spliced([], []) == Outcome { message: [], start: 40, moved: 0 }
+}
