@@ -7,7 +7,11 @@ import ./wire { FieldNumber, Value }
 pub type Step = field(FieldNumber) | nth(FieldNumber, Size)
 
 // Every path refers to the message as it was before the batch.
-pub type Edit = replace([Step], Value) | remove([Step])
+pub type Edit =
+  | replace([Step], Value)
+  | remove([Step])
+  | insert_before([Step], FieldNumber, Value)
+  | append([Step], FieldNumber, Value)  // The path names a message, or is empty for the outermost.
 
 // A case's number is the position of an edit in the batch, unless its comment says otherwise.
 pub type Refusal =
@@ -50,7 +54,7 @@ pub fn Step.occurrence(self) -> Size {
 
 pub fn Edit.path(self) -> [Step] {
   match self {
-    :replace(path, _) | :remove(path) => path
+    :replace(path, _) | :remove(path) | :insert_before(path, _, _) | :append(path, _, _) => path
   }
 }
 
@@ -59,5 +63,6 @@ pub fn Edit.new_field(self) -> (FieldNumber, Value)? {
   match self {
     :replace(path, value) => ((try path.last()).number(), value)
     :remove(_) => none
+    :insert_before(_, number, value) | :append(_, number, value) => (number, value)
   }
 }

@@ -3,7 +3,7 @@
 // it.
 import sorted
 import ./edits { Edit, Refusal }
-import ./wire { FieldNumber, Token }
+import ./wire { Token }
 
 // Replaces `old_size` bytes of the message, from offset `at`, with `new_size` bytes of content.
 pub data Patch { at: Size, old_size: Size, new_size: Size, content: Content }
@@ -11,15 +11,18 @@ pub data Patch { at: Size, old_size: Size, new_size: Size, content: Content }
 // A `field` has the position in the batch of the edit that writes it.
 pub type Content = nothing | length(Size) | field(Size)
 
-// What an edit does with the field that its current step picks.
-type Role = rewrite | enter
+// What an edit does with the field that its current step picks, in the order that they're planned.
+type Role = insert_before | rewrite | enter
+
+// An append has no step left in its message. It takes this number, which sorts after every field's.
+const end_of_message = 1 << 29
 
 // An edit's current step. The targets of one message are adjacent, and sorted by these fields.
-data Target { number: FieldNumber, occurrence: Size, role: Role, edit_index: Size }
+data Target { number: Size, occurrence: Size, role: Role, edit_index: Size }
 
 // Counts the occurrences of one field number in a message. The targets from `next` to `end` are
 // still to be found, and `needs_single` is an edit that names this number with a `field` step.
-data Counter { number: FieldNumber, seen: Size, next: Size, end: Size, needs_single: Size? }
+data Counter { number: Size, seen: Size, next: Size, end: Size, needs_single: Size? }
 
 // A message that's being read. Its counters are those from `first_counter` on, and `filter` has
 // bit `number % 64` set for each, so that most fields are passed over without a search.
@@ -46,7 +49,7 @@ pub fn Planner.plan(edit self, message: [u8], batch: [Edit]) fails Refusal {
   @counters.clear()
   @parents.clear()
   for index, change in batch {
-    if change.path().is_empty() { fail :empty_path(index) }
+    if change.path().is_empty() and change is not :append(_, _, _) { fail :empty_path(index) }
     @targets.push(target_of(change, index, depth: 0))
   }
 
@@ -56,7 +59,7 @@ pub fn Planner.plan(edit self, message: [u8], batch: [Edit]) fails Refusal {
     if @next_match(message, edit level) is some(found) {
       @edit_field(batch, found, edit level)
     } else {
-      @close_level(level)
+      @close_level(batch, level)
       parent = @parents.pop() else return
       @repair_length(parent)
       level = copy parent.level
@@ -66,8 +69,16 @@ pub fn Planner.plan(edit self, message: [u8], batch: [Edit]) fails Refusal {
 
 fn target_of(change: Edit, edit_index: Size, depth: Size) -> Target {
   path = change.path()
-  step = path[depth]
-  role: Role = if depth + 1 < path.size { :enter } else { :rewrite }
+  step = path.get(depth)
+    else return Target { number: end_of_message, occurrence: 0, role: :insert_before, edit_index }
+
+  is_last = depth + 1 == path.size
+  role: Role = match change {
+    :replace(_, _) | :remove(_) if is_last => :rewrite
+    :insert_before(_, _, _) if is_last => :insert_before
+    else => :enter
+  }
+
   Target { number: step.number(), occurrence: step.occurrence(), role, edit_index }
 }
 
@@ -103,7 +114,7 @@ fn Planner.open_level(
 
     edit counter = @counters[@counters.size - 1]
     counter.end = i + 1
-    if batch[target.edit_index].path()[@parents.size] is :field(_) {
+    if batch[target.edit_index].path().get(@parents.size) is some(:field(_)) {
       counter.needs_single = counter.needs_single else target.edit_index
     }
   }
@@ -111,7 +122,7 @@ fn Planner.open_level(
   level
 }
 
-fn filter_bit(number: FieldNumber) -> u64 { u64(1) << (number % 64) }
+fn filter_bit(number: Size) -> u64 { u64(1) << (number % 64) }
 
 // The field at `start`, which the targets from `first` to `last` pick.
 data Match { start: Size, field: Token, first: Size, last: Size }
@@ -151,7 +162,14 @@ fn Planner.next_match(edit self, message: [u8], edit level: Level) -> Match? fai
 
 // Plans the edits that pick one field. If they go inside it, that becomes the current level.
 fn Planner.edit_field(edit self, batch: [Edit], found: Match, edit level: Level) fails Refusal {
-  Match { start, field, first, last } = found
+  Match { start, field, last, .. } = found
+  var first = found.first
+  while @targets[first].role is :insert_before {
+    @patch_field(batch, @targets[first].edit_index, start, old_size: 0)
+    first += 1
+    if first == last { return }
+  }
+
   index = @targets[first].edit_index
   if @targets[first].role is :rewrite {
     if first + 1 < last {
@@ -187,9 +205,15 @@ fn Planner.patch_field(edit self, batch: [Edit], index: Size, at: Size, old_size
   @patches.push(patch)
 }
 
-fn Planner.close_level(edit self, level: Level) fails Refusal {
-  for counter in @counters[level.first_counter..] {
-    if counter.next < counter.end { fail :missing(@targets[counter.next].edit_index) }
+// Plans the level's appends. Any other target that's left names a field that isn't there.
+fn Planner.close_level(edit self, batch: [Edit], level: Level) fails Refusal {
+  for c in level.first_counter..@counters.size {
+    counter = @counters[c]
+    for t in counter.next..counter.end {
+      index = @targets[t].edit_index
+      if counter.number != end_of_message { fail :missing(index) }
+      @patch_field(batch, index, level.end, old_size: 0)
+    }
   }
 
   @counters.truncate(level.first_counter)

@@ -124,3 +124,58 @@ test "an empty batch changes nothing" {
   expect spliced(hex("0801"), []) == Outcome { message: hex("0801"), start: 40, moved: 0 }
   expect spliced([], []) == Outcome { message: [], start: 40, moved: 0 }
 }
+
+test "insertions go before a field, or at the end of a message" {
+  batch: [Edit] = [
+    :append([], 5, :varint(5)),
+    :append([:field(1)], 4, :varint(4)),
+    :insert_before([:field(1), :nth(2, 1)], 2, :varint(3)),
+    :insert_before([:field(1)], 6, :bytes("a")),
+  ]
+
+  expect spliced(hex("0a04 1001 1002"), batch).message
+    == hex("320161 0a08 1001 1003 1002 2004 2805")
+}
+
+test "insertions at one place keep the order of the batch" {
+  batch: [Edit] = [
+    :append([], 9, :varint(1)),
+    :insert_before([:field(1)], 9, :varint(2)),
+    :append([], 2, :varint(3)),
+    :insert_before([:nth(1, 0)], 2, :varint(4)),
+  ]
+
+  expect spliced(hex("0800"), batch).message == hex("4802 1004 0800 4801 1003")
+}
+
+test "an empty message can be appended to, at any depth" {
+  expect spliced([], [:append([], 1, :bytes(""))]).message == hex("0a00")
+  expect spliced(hex("0a02 0a00"), [:append([:field(1), :field(1)], 2, :varint(1))]).message
+    == hex("0a04 0a02 1001")
+}
+
+test "an insertion may go before a removed field, but not inside one" {
+  message = hex("0a02 1001")
+  remove = Edit.remove([:field(1)])
+  expect spliced(message, [remove, :insert_before([:field(1)], 3, :varint(1))]).message
+    == hex("1801")
+  expect spliced(message, [remove, :append([:field(1)], 3, :varint(1))]) fails :conflict(0, 1)
+  expect spliced(message, [
+    :insert_before([:field(1), :field(2)], 3, :varint(1)),
+    remove,
+  ]) fails :conflict(0, 1)
+}
+
+test "an insertion needs its place to exist before the batch" {
+  expect spliced(
+    [],
+    [:append([], 1, :bytes("")), :append([:field(1)], 2, :varint(1))],
+  ) fails :missing(1)
+  expect spliced(hex("0801"), [:append([:field(1)], 2, :varint(1))]) fails :not_a_message(0)
+  expect spliced(hex("0801"), [:insert_before([], 2, :varint(1))]) fails :empty_path(0)
+}
+
+// Otherwise the field that's cut short would swallow the new one.
+test "nothing is appended to a message whose last field is cut short" {
+  expect spliced(hex("0801 1202"), [:append([], 1, :varint(1))]) fails :malformed(2)
+}
