@@ -21,7 +21,8 @@ pub type Refusal =
   | ambiguous(Size)      // A `field` step matches several fields.
   | not_a_message(Size)  // The path goes into a number.
   | empty_path(Size)
-  | malformed(Size)  // The field at this offset in the message can't be read.
+  | malformed_group(Size)  // The edit's value is a group whose fields can't be read.
+  | malformed(Size)        // The field at this offset in the message can't be read.
   | span_outside_buffer
 
 Refusal is Shown {
@@ -33,6 +34,7 @@ Refusal is Shown {
       :ambiguous(index) => "the path of edit {index} names a field that occurs more than once"
       :not_a_message(index) => "the path of edit {index} goes into a field that isn't a message"
       :empty_path(index) => "edit {index} has an empty path"
+      :malformed_group(index) => "edit {index} writes a group whose fields are malformed"
       :malformed(offset) => "the field at byte {offset} of the message is malformed"
       :span_outside_buffer => "the message's span goes past the end of the buffer"
     }

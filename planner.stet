@@ -3,7 +3,7 @@
 // it.
 import sorted
 import ./edits { Edit, Refusal }
-import ./wire { Token }
+import ./wire { FieldNumber, Token }
 
 // Replaces `old_size` bytes of the message, from offset `at`, with `new_size` bytes of content.
 pub data Patch { at: Size, old_size: Size, new_size: Size, content: Content }
@@ -26,7 +26,10 @@ data Counter { number: Size, seen: Size, next: Size, end: Size, needs_single: Si
 
 // A message that's being read. Its counters are those from `first_counter` on, and `filter` has
 // bit `number % 64` set for each, so that most fields are passed over without a search.
-data Level { at: Size, end: Size, first_counter: Size, filter: u64 }
+// A group has no length, so its `end` is its parent's until its end tag is found.
+data Level { at: Size, end: Size, first_counter: Size, filter: u64, group: Group? = none }
+
+data Group { number: FieldNumber, start: Size }
 
 // A level that waits while the message in one of its fields is read.
 data Parent { level: Level, field: Token, length_patch: Size, growth_before: Int }
@@ -49,7 +52,7 @@ pub fn Planner.plan(edit self, message: [u8], batch: [Edit]) fails Refusal {
   @counters.clear()
   @parents.clear()
   for index, change in batch {
-    if change.path().is_empty() and change is not :append(_, _, _) { fail :empty_path(index) }
+    check_edit(change, index)
     @targets.push(target_of(change, index, depth: 0))
   }
 
@@ -61,9 +64,22 @@ pub fn Planner.plan(edit self, message: [u8], batch: [Edit]) fails Refusal {
     } else {
       @close_level(batch, level)
       parent = @parents.pop() else return
-      @repair_length(parent)
-      level = copy parent.level
+      if level.group is none {
+        @repair_length(parent)
+        level = copy parent.level
+      } else {
+        level = Level { ..parent.level, at: level.at }
+      }
     }
+  }
+}
+
+fn check_edit(change: Edit, index: Size) fails Refusal {
+  if change.path().is_empty() and change is not :append(_, _, _) { fail :empty_path(index) }
+
+  // No length fences a group in, so damage in a new one would spread to the fields after it.
+  if change.new_field() is some((_, :group(fields))) and not wire.is_message(fields) {
+    fail :malformed_group(index)
   }
 }
 
@@ -136,28 +152,55 @@ fn Planner.next_match(edit self, message: [u8], edit level: Level) -> Match? fai
   var at = level.at
   while at < bytes.size {
     start = at
-    field = wire.read_field(bytes, start) else fail :malformed(start)
-    at = field.end
-    if level.filter & filter_bit(field.number) == 0 { continue }
-
-    edit counter =
-      counters.get(counters.partition_point(each => each.number < field.number)) else continue
-    if counter.number != field.number { continue }
-    if counter.seen > 0 and counter.needs_single is some(index) { fail :ambiguous(index) }
-
-    first = counter.next
-    while counter.next < counter.end and @targets[counter.next].occurrence == counter.seen {
-      counter.next += 1
+    var field = wire.read_token(bytes, start) else fail :malformed(start)
+    if field.wire_type is :group_end {
+      if level.group?.number != field.number { fail :malformed(start) }
+      level.end = start
+      level.at = field.end
+      return none
     }
 
-    counter.seen += 1
-    if counter.next > first {
+    var first = 0, last = 0
+    if level.filter & filter_bit(field.number) != 0 {
+      (first, last) = count_field(edit counters, @targets, field.number)
+    }
+
+    // A group that's entered finds its own end. Looking for it here too would read the innermost
+    // of n groups n times.
+    if field.wire_type is :group_start
+        and not (first < last and @targets[last - 1].role is :enter) {
+      field.end = wire.find_group_end(bytes, field.number, field.end)?.1 else fail :malformed(start)
+    }
+
+    at = field.end
+    if first < last {
       level.at = at
-      return Match { start, field, first, last: counter.next }
+      return Match { start, field, first, last }
     }
   }
 
+  if level.group is some(group) { fail :malformed(group.start) }
   none
+}
+
+// Counts one occurrence of a field number, and returns the range of the targets that pick it.
+inline fn count_field(
+  edit counters: [Counter],
+  targets: [Target],
+  number: FieldNumber,
+) -> (Size, Size) fails Refusal {
+  position = counters.partition_point(counter => counter.number < number)
+  if position == counters.size or counters[position].number != number { return (0, 0) }
+
+  edit counter = counters[position]
+  if counter.seen > 0 and counter.needs_single is some(index) { fail :ambiguous(index) }
+  first = counter.next
+  while counter.next < counter.end and targets[counter.next].occurrence == counter.seen {
+    counter.next += 1
+  }
+
+  counter.seen += 1
+  (first, counter.next)
 }
 
 // Plans the edits that pick one field. If they go inside it, that becomes the current level.
@@ -181,7 +224,7 @@ fn Planner.edit_field(edit self, batch: [Edit], found: Match, edit level: Level)
     return
   }
 
-  if field.wire_type is not :bytes { fail :not_a_message(index) }
+  if field.wire_type is not (:bytes | :group_start) { fail :not_a_message(index) }
 
   // The new length isn't known yet, so an empty patch holds its place in the order.
   @parents.push(Parent { level, field, length_patch: @patches.size, growth_before: @growth })
@@ -190,7 +233,10 @@ fn Planner.edit_field(edit self, batch: [Edit], found: Match, edit level: Level)
     target = target_of(batch[target.edit_index], target.edit_index, @parents.size)
   }
 
-  level = @open_level(batch, first, last, field.payload_start, field.end)
+  is_group = field.wire_type is :group_start
+  end = if is_group { level.end } else { field.end }
+  level = @open_level(batch, first, last, field.payload_start, end)
+  if is_group { level.group = Group { number: field.number, start } }
 }
 
 // Replaces `old_size` bytes with the field that an edit writes, if it writes one.

@@ -179,3 +179,36 @@ test "an insertion needs its place to exist before the batch" {
 test "nothing is appended to a message whose last field is cut short" {
   expect spliced(hex("0801 1202"), [:append([], 1, :varint(1))]) fails :malformed(2)
 }
+
+test "a path goes through groups, and the lengths around them are repaired" {
+  batch: [Edit] = [
+    :replace([:field(1), :field(2), :field(3), :field(4)], :varint(150)),
+    :append([:field(1), :field(2)], 5, :varint(1)),
+    :remove([:field(1), :field(6)]),
+  ]
+
+  expect spliced(hex("0a0a 13 1a02 2001 14 3001 3801"), batch).message
+    == hex("0a0b 13 1a03 209601 2801 14 3801")
+}
+
+test "a group is removed, replaced or passed over as a whole" {
+  message = hex("0b 0b 1001 0c 0c 1002")
+  expect spliced(message, [:remove([:field(1)])]).message == hex("1002")
+  expect spliced(message, [:remove([:field(2)])]).message == hex("0b 0b 1001 0c 0c")
+  expect spliced(message, [:replace([:field(1)], :group(hex("1803")))]).message
+    == hex("0b 1803 0c 1002")
+}
+
+test "a group on a path has to close inside its own message" {
+  batch: [Edit] = [:remove([:field(1), :field(2), :field(3)])]
+  expect spliced(hex("0a03 13 1801 14"), batch) fails :malformed(2)
+  expect spliced(hex("0a04 13 1801 1c"), batch) fails :malformed(5)
+  expect spliced(hex("0b 1203 1801 0c"), batch) fails :malformed(5)
+}
+
+test "a new group has to hold whole fields" {
+  expect spliced(
+    [],
+    [:append([], 1, :group(hex(each("0c", "0b", "1202"))))],
+  ) fails :malformed_group(0)
+}

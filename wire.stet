@@ -71,6 +71,14 @@ pub inline fn read_field(bytes: [u8], start: Size) -> Token? {
   }
 }
 
+// Whether the bytes are a sequence of whole fields.
+pub fn is_message(bytes: [u8]) -> Bool {
+  var at = 0
+  while at < bytes.size { at = read_field(bytes, at)?.end else return false }
+
+  true
+}
+
 // Finds the end tag of a group whose fields begin at `body_start`, and returns where that tag
 // starts and ends. Returns none if the group is damaged or never closed.
 pub fn find_group_end(bytes: [u8], number: FieldNumber, body_start: Size) -> (Size, Size)? {
