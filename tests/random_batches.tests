@@ -1,0 +1,189 @@
+// Runs random batches through both the package and the model.
+import random { Rng }
+import splice { Edit, FieldNumber, Span, Step, Value, Workspace }
+import ./model
+
+// There are few, so that they repeat. 1 and 65 share a bit of the planner's filter.
+const numbers: [FieldNumber; 6] = [1, 2, 3, 16, 65, (1 << 29) - 1]
+
+fn some_number(edit rng: Rng) -> FieldNumber { numbers[rng.below(numbers.size)] }
+
+// Some are large enough to take the lengths around them back and forth across 128.
+fn some_text(edit rng: Rng) -> List<u8> {
+  size = if rng.chance(0.15) { rng.between(100, 130) } else { rng.below(6) }
+  rng.bytes(size)
+}
+
+fn maybe_padded(edit rng: Rng, n: Int) -> List<u8> {
+  var bytes = model.varint(u64(n))
+  while bytes.size < 10 and rng.chance(0.1) {
+    bytes[bytes.size - 1] |= 0x80
+    bytes.push(0)
+  }
+
+  bytes
+}
+
+fn some_message(edit rng: Rng, depth: Int) -> List<u8> {
+  var out = List<u8>()
+  for _ in 0..rng.between(1, 4) {
+    tag = some_number(edit rng) * 8
+    kind = rng.below(if depth > 0 { 9 } else { 4 })
+    out.append(maybe_padded(edit rng, tag + [0, 1, 5, 2, 3, 2, 2, 2, 2][kind]))
+    match kind {
+      0 => out.append(maybe_padded(edit rng, rng.below(300)))
+      1 => out.append(rng.bytes(8))
+      2 => out.append(rng.bytes(4))
+      4 => {
+        out.append(some_message(edit rng, depth - 1))
+        out.append(maybe_padded(edit rng, tag + 4))
+      }
+      else => {
+        body = if kind == 3 { some_text(edit rng) } else { some_message(edit rng, depth - 1) }
+        out.append(maybe_padded(edit rng, body.size))
+        out.append(body)
+      }
+    }
+  }
+
+  out
+}
+
+// A path that usually leads to a field, or to a message if `is_to_message`.
+fn some_path(edit rng: Rng, message: [u8], is_to_message: Bool) -> List<Step> {
+  var path = List<Step>(), fields = model.fields_in(message, 0, message.size) else []
+  while rng.choice(fields) is some(field) {
+    if rng.chance(0.01) {
+      path.push(:nth(some_number(edit rng), rng.below(3)))
+      break
+    }
+
+    inner = model.fields_in(message, field.body_start, field.body_end)
+    is_message = field.wire_type is (2 | 3) and inner is not none
+    if is_to_message and not is_message and rng.chance(0.95) { break }
+    named = fields.filter(other => other.number == field.number)
+    is_single = rng.chance(if named.size == 1 { 0.7 } else { 0.02 })
+    occurrence = named.count(other => other.start < field.start)
+    path.push(if is_single { :field(field.number) } else { :nth(field.number, occurrence) })
+    if not rng.chance(if is_message { 0.85 } else { 0.01 }) { break }
+    fields = inner else [field]
+  }
+
+  path
+}
+
+// An Edit only borrows its path and its bytes, so this owns them.
+data Draft { kind: Int, path: List<Step>, number: FieldNumber, n: u64, bytes: List<u8> }
+
+fn some_draft(edit rng: Rng, message: [u8]) -> Draft {
+  kind = rng.below(20)
+  Draft {
+    kind,
+    path: some_path(edit rng, message, is_to_message: kind % 4 == 3),
+    number: some_number(edit rng),
+    n: rng.next() >> rng.below(64),
+    bytes: if kind < 4 { some_text(edit rng) } else { some_message(edit rng, 0) },
+  }
+}
+
+fn Draft.to_edit(self) -> Edit {
+  value: Value = match @kind / 4 {
+    0 | 1 => :bytes(@bytes)
+    2 => :varint(@n)
+    3 => :group(@bytes)
+    else => if @n % 2 == 0 { :fixed64(@n) } else { :fixed32(u32.wrap(@n)) }
+  }
+
+  match @kind % 4 {
+    0 => :replace(@path, value)
+    1 => :remove(@path)
+    2 => :insert_before(@path, @number, value)
+    else => :append(@path, @number, value)
+  }
+}
+
+// Applies one batch, compares all that can be seen with the model, and says how it ended.
+fn check_batch(
+  edit buffer: [u8],
+  edit span: Span,
+  batch: [Edit],
+  edit workspace: Workspace,
+) -> Text {
+  original = buffer.list()
+  old_span = copy span
+  verdict = model.verdict(original[span.start..span.end], batch)
+  edited = (splice.apply(edit buffer, edit span, batch, edit workspace).list()) catch refusal {
+    expect buffer == original and span == old_span
+    expect match verdict {
+      :edited(bytes) => bytes.size > buffer.size and refusal == :no_room(bytes.size)
+      :faults(faults) => faults.has(refusal)
+      :damaged => refusal is not :no_room(_)
+    }
+
+    return match refusal {
+      :conflict(_, _) => "conflict"
+      :no_room(_) => "no room"
+      :missing(_) => "missing"
+      :ambiguous(_) => "ambiguous"
+      :not_a_message(_) => "not a message"
+      :malformed(_) => "malformed"
+      else => "other"
+    }
+  }
+
+  :edited(expected) = verdict else panic("a batch with a fault was applied")
+  expect edited == expected.map(byte => byte.value) and edited == buffer[span.start..span.end]
+
+  // A displaced byte takes at least one copy. So if the counts agree, none took two.
+  expect model.best_start(expected, old_span.start, buffer.size)
+    == (span.start, workspace.bytes_moved)
+  for at, byte in original {
+    if not (old_span.start <= at < old_span.end or span.start <= at < span.end) {
+      expect buffer[at] == byte
+    }
+  }
+
+  match (span.start == old_span.start, span.end == old_span.end) {
+    (true, true) => "neither end moved"
+    (true, false) => "the end moved"
+    (false, true) => "the start moved"
+    (false, false) => "both ends moved"
+  }
+}
+
+// Passes one message through several batches, in one buffer, and returns how each ended.
+fn relay(seed: Int, batch_count: Int, is_damaged: Bool) -> List<Text> {
+  var rng = random.new(seed), workspace = Workspace(), endings = List<Text>()
+  var message = some_message(edit rng, depth: 3)
+  if is_damaged { message[rng.below(message.size)] = u8(rng.below(256)) }
+  room = if rng.chance(0.5) { 8 } else { 100 }
+  before = rng.bytes(rng.below(room))
+  var buffer = concat([before, message, rng.bytes(rng.below(room))])
+  var span = Span { start: before.size, end: before.size + message.size }
+  for _ in 0..batch_count {
+    var drafts = List<Draft>()
+    for _ in 0..rng.between(1, 6) {
+      drafts.push(some_draft(edit rng, buffer[span.start..span.end]))
+    }
+
+    var batch = List<Edit>()
+    for draft in drafts { batch.push(draft.to_edit()) }
+    endings.push(check_batch(edit buffer, edit span, batch, edit workspace))
+  }
+
+  endings
+}
+
+test "the package agrees with the model" (seed: Int, is_damaged: Bool) {
+  expect relay(seed, 4, is_damaged).size == 4
+}
+
+test "they agree through forty batches in a row, which end in every way" {
+  set_time_limit(120s)
+  var counts = Map<Text, Int>()
+  for seed in 0..50 {
+    for ending in relay(seed, 40, is_damaged: false) { counts.increment(ending) }
+  }
+
+  expect counts.size == 11 and counts.all((_, count) => count >= 5)
+}
