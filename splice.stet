@@ -88,6 +88,17 @@ fn write_patches(edit message: [u8], patches: [Patch], batch: [Edit]) {
   }
 }
 
+// Returns the value of the field at a path, or none if it isn't there. It fails where a batch of
+// one edit at that path would.
+pub fn get(message: [u8], path: [Step], edit workspace: Workspace) -> Value? fails Refusal {
+  from message
+
+  // Planning the field's removal finds it by the same rules as any edit, and writes nothing.
+  workspace.planner.plan(message, [:remove(path)]) catch :missing(_) { return none }
+  removal = workspace.planner.patches.last() else panic("a removal has a patch")
+  wire.read_value(message, removal.at) else panic("the planner has read this field")
+}
+
 // Appends one field to a message that's being built, such as a nested message to insert.
 pub fn put_field(edit message: List<u8>, number: FieldNumber, value: Value) {
   start = message.size

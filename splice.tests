@@ -212,3 +212,24 @@ test "a new group has to hold whole fields" {
     [:append([], 1, :group(hex(each("0c", "0b", "1202"))))],
   ) fails :malformed_group(0)
 }
+
+test "get reads what a batch wrote" (n: u64, text: List<u8>) {
+  var workspace = Workspace()
+  inner = field(1, :bytes(text))
+  for value in [Value.varint(n), :fixed64(n), :fixed32(u32.wrap(n)), :bytes(text), :group(inner)] {
+    message = spliced(
+      hex("0a04 13 1801 14"),
+      [:append([:field(1), :field(2)], 3, value)],
+      text.size + 40,
+    ).message
+    expect get(message, [:field(1), :field(2), :nth(3, 1)], edit workspace) == value
+  }
+}
+
+test "get tells a field that's absent from one that can't be read" {
+  var workspace = Workspace()
+  message = hex("0801 0802 1201ff")
+  expect get(message, [:field(3), :field(1)], edit workspace) is none
+  expect get(message, [:field(1)], edit workspace) fails :ambiguous(0)
+  expect get(message, [:field(2), :field(1)], edit workspace) fails :malformed(6)
+}

@@ -71,6 +71,20 @@ pub inline fn read_field(bytes: [u8], start: Size) -> Token? {
   }
 }
 
+// Returns the value of the field at `start`, or none if it can't be read.
+pub fn read_value(bytes: [u8], start: Size) -> Value? {
+  token = try read_token(bytes, start)
+  var at: Int = token.payload_start
+  match token.wire_type {
+    :varint => :varint(try leb128.read(bytes, edit at))
+    :fixed64 => :fixed64(try bytes.le64(at))
+    :bytes => :bytes(bytes[at..token.end])
+    :group_start => :group(bytes[at..(try find_group_end(bytes, token.number, at)).0])
+    :group_end => none
+    :fixed32 => :fixed32(try bytes.le32(at))
+  }
+}
+
 // Whether the bytes are a sequence of whole fields.
 pub fn is_message(bytes: [u8]) -> Bool {
   var at = 0
