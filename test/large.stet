@@ -1,0 +1,87 @@
+// Runs very deep, very wide and very large messages through the package, checks the results and
+// prints the times. Work that grew with the square of any of these sizes would never finish.
+import leb128
+import random
+import splice { Edit, Span, Step, Workspace }
+
+const million = 1_000_000
+
+// Applies the batch, and returns how many bytes it moved.
+fn check(name: Str, message: [u8], batch: [Edit], expected: [u8], room_before: Size) -> Int {
+  var buffer = List.filled(room_before + max(message.size, expected.size), u8(0))
+  var span = Span { start: room_before, end: room_before + message.size }, workspace = Workspace()
+  buffer[span.start..span.end].copy_from(message)
+  began = Clock.monotonic()
+  edited = splice.apply(edit buffer, edit span, batch, edit workspace)
+  time = Clock.monotonic() - began
+  if edited != expected { panic("{name}: the edited message is wrong") }
+  Console.print("{name}: {time}, {workspace.bytes_moved.with_commas()} bytes moved")
+  workspace.bytes_moved
+}
+
+// Wraps the core in field 1, over and over. It's built backward, so that no layer is copied.
+fn nested(core: [u8], depth: Size) -> List<u8> {
+  var backward = core.reversed(), prefix = List<u8>()
+  for _ in 0..depth {
+    prefix.clear()
+    leb128.put(edit prefix, u64(backward.size))
+    for byte in reverse prefix { backward.push(byte) }
+    backward.push(0x0a)
+  }
+
+  backward.reversed()
+}
+
+fn deep() {
+  path = List.filled(million, Step.field(1))
+  batch: [Edit] = [:append(path, 2, :varint(7))]
+  _ = check("a million levels", nested([], million), batch, nested([0x10, 7], million), 0)
+
+  opening = List.filled(million, u8(0x0b))
+  closing = List.filled(million, u8(0x0c))
+  groups = concat([opening, closing])
+  _ = check("a million groups", groups, batch, concat([opening, [0x10, 7], closing]), 0)
+  _ = check("a million groups removed", groups, [:remove(path[..1])], [], 0)
+}
+
+// Edits every field, in a shuffled batch. They're all of one number, or each of its own.
+fn wide(name: Str, is_repeated: Bool) {
+  var message = List<u8>(), expected = List<u8>(), steps = List<Step>()
+  for i in 0..million {
+    number = if is_repeated { 1 } else { i + 1 }
+    splice.put_field(edit message, number, :bytes(nested([0x10, 1], 1)))
+    splice.put_field(edit expected, number, :bytes(nested([0x10, 0xac, 0x02], 1)))
+    steps.extend([
+      if is_repeated { Step.nth(1, i) } else { Step.field(number) },
+      :field(1),
+      :field(2),
+    ])
+  }
+
+  var batch = List<Edit>(), rng = random.new(1)
+  for at in 0..steps.size by 3 { batch.push(:replace(steps[at..at + 3], :varint(300))) }
+  rng.shuffle(edit batch)
+  _ = check(name, message, batch, expected, 0)
+}
+
+fn large() {
+  var payload = List<u8>(), rng = random.new(2)
+  splice.put_field(edit payload, 9, :bytes(rng.bytes(1_000_003).repeat(256)))
+  message = concat([[0x08, 1], payload])
+  expected = concat([[0x08, 0xac, 0x02], payload])
+  batch: [Edit] = [:replace([:field(1)], :varint(300))]
+  if check("256 MB, with room in front", message, batch, expected, 1) != 0 {
+    panic("the payload moved needlessly")
+  }
+
+  if check("256 MB, with room only behind", message, batch, expected, 0) != payload.size {
+    panic("the payload didn't move exactly once")
+  }
+}
+
+fn main() {
+  deep()
+  wide("a million edits of a repeated field", is_repeated: true)
+  wide("a million edits of different fields", is_repeated: false)
+  large()
+}
