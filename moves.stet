@@ -1,6 +1,5 @@
 // Chooses where the edited message goes in its buffer, and moves the surviving bytes there. Nothing
 // here knows the format.
-import sorted
 
 // Bytes that survive a batch, with no edit among them. `source` is their position in the buffer,
 // and `offset` is their position in the edited message. Runs are listed in order, and don't overlap
@@ -23,6 +22,8 @@ pub fn cheapest_start(
   // Each run stays put for just one start, so only those starts can save anything.
   anchors.clear()
   for run in runs {
+    invariant every anchor in anchors { anchor.start <= last_start }
+
     start = run.source - run.offset
     if start < 0 or start > last_start { continue }
     if edit anchors.last() is some(last) and last.start == start {
@@ -33,9 +34,11 @@ pub fn cheapest_start(
   }
 
   // Runs that are far apart can share a start, if the edits between them cancel out.
-  sorted.sort_unstable(edit anchors, (a, b) => a.start < b.start)
+  anchors.sort_by_int(anchor => anchor.start)
   var best = Anchor { start: min(old_start, last_start), size: 0 }, size = 0
   for i, anchor in anchors {
+    invariant best.start <= last_start
+
     size += anchor.size
     if i + 1 < anchors.size and anchors[i + 1].start == anchor.start { continue }
     is_nearer = (anchor.start - old_start).abs() < (best.start - old_start).abs()
@@ -52,14 +55,32 @@ pub fn cheapest_start(
 // Copies each run straight to its place in a message that begins at `start`, and returns how many
 // bytes that copied.
 pub fn move_runs(edit buffer: [u8], runs: [Run], start: Size) -> Int {
+  proved require are_in_order(runs)
+
+  // No run is overwritten, either before it has moved or after.
+  claim every run in runs { holds(buffer, start + run.offset, old buffer, run) }
+
   // Runs never pass each other. So one that goes left can only land on earlier runs that go left,
   // and one that goes right on later runs that go right. This order moves those out of its way.
   var moved = 0
-  for run in runs {
+  for i, run in runs {
+    invariant every k, each in runs {
+      holds(buffer, if k < i { leftmost(each, start) } else { each.source }, old buffer, each)
+    }
+
     if start + run.offset < run.source { moved += move_run(edit buffer, run, start) }
   }
 
-  for run in reverse runs {
+  for i, run in reverse runs {
+    invariant every k, each in runs {
+      holds(
+        buffer,
+        if k < i { leftmost(each, start) } else { start + each.offset },
+        old buffer,
+        each,
+      )
+    }
+
     if start + run.offset > run.source { moved += move_run(edit buffer, run, start) }
   }
 
@@ -70,3 +91,20 @@ fn move_run(edit buffer: [u8], run: Run, start: Size) -> Size {
   buffer.copy_items(run.source, start + run.offset, run.size)
   run.size
 }
+
+pub spec fn are_in_order(runs: [Run]) -> Bool {
+  every j in 0..runs.size {
+    every i in 0..j {
+      runs[i].source + runs[i].size <= runs[j].source
+        and runs[i].offset + runs[i].size <= runs[j].offset
+    }
+  }
+}
+
+// Whether the buffer has, at this position, the bytes that the run had in the original.
+spec fn holds(buffer: [u8], at: Int, original: [u8], run: Run) -> Bool {
+  every i in 0..run.size { buffer.get(at + i) == original.get(run.source + i) }
+}
+
+// Where a run is once all those that go left have moved.
+spec fn leftmost(run: Run, start: Size) -> Int { min(start + run.offset, run.source) }

@@ -42,6 +42,7 @@ pub fn apply(
 // This is apart from `apply` because a function that returns a place can't have claims.
 fn Workspace.splice(edit self, edit buffer: [u8], edit span: Span, batch: [Edit]) fails Refusal {
   claim if fails { buffer == old buffer and span == old span }
+  claim if succeeds { span.end <= buffer.size }
 
   if span.end > buffer.size { fail :span_outside_buffer }
   @planner.plan(buffer[span.start..span.end], batch)
@@ -58,11 +59,18 @@ fn Workspace.splice(edit self, edit buffer: [u8], edit span: Span, batch: [Edit]
 
 // Lists the bytes that are left between the patches.
 fn list_runs(patches: [Patch], span: Span, edit runs: List<Run>) {
+  claim moves.are_in_order(runs)
+
   runs.clear()
   var source = span.start, offset = 0
   for patch in patches {
+    invariant moves.are_in_order(runs)
+    invariant every run in runs {
+      run.source + run.size <= source and run.offset + run.size <= offset
+    }
+
     if patch.old_size == 0 and patch.new_size == 0 { continue }
-    size = span.start + patch.at - source
+    size: Size = span.start + patch.at - source
     if size > 0 { runs.push(Run { source, offset, size }) }
     source += size + patch.old_size
     offset += size + patch.new_size

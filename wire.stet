@@ -23,6 +23,7 @@ pub data Token {
 
 // Returns none if what's at `start` isn't valid, or runs past the end of the bytes.
 pub inline fn read_token(bytes: [u8], start: Size) -> Token? {
+  claim never panics
   claim if result is some(token) {
     start < token.tag_end <= token.payload_start <= token.end <= bytes.size
   }
@@ -73,6 +74,9 @@ pub inline fn read_field(bytes: [u8], start: Size) -> Token? {
 
 // Returns the value of the field at `start`, or none if it can't be read.
 pub fn read_value(bytes: [u8], start: Size) -> Value? {
+  claim never panics
+  claim terminates
+
   token = try read_token(bytes, start)
   var at: Int = token.payload_start
   match token.wire_type {
@@ -87,6 +91,9 @@ pub fn read_value(bytes: [u8], start: Size) -> Value? {
 
 // Whether the bytes are a sequence of whole fields.
 pub fn is_message(bytes: [u8]) -> Bool {
+  claim never panics
+  claim terminates
+
   var at = 0
   while at < bytes.size { at = read_field(bytes, at)?.end else return false }
 
@@ -96,6 +103,8 @@ pub fn is_message(bytes: [u8]) -> Bool {
 // Finds the end tag of a group whose fields begin at `body_start`, and returns where that tag
 // starts and ends. Returns none if the group is damaged or never closed.
 pub fn find_group_end(bytes: [u8], number: FieldNumber, body_start: Size) -> (Size, Size)? {
+  claim never panics
+  claim terminates
   claim if result is some(tag) { body_start <= tag.0 < tag.1 <= bytes.size }
 
   // The message decides how deep groups go, so they're tracked in a list and not by recursion.
