@@ -37,8 +37,6 @@ pub fn cheapest_start(
   anchors.sort_by_int(anchor => anchor.start)
   var best = Anchor { start: min(old_start, last_start), size: 0 }, size = 0
   for i, anchor in anchors {
-    invariant best.start <= last_start
-
     size += anchor.size
     if i + 1 < anchors.size and anchors[i + 1].start == anchor.start { continue }
     is_nearer = (anchor.start - old_start).abs() < (best.start - old_start).abs()

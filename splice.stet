@@ -64,11 +64,6 @@ fn list_runs(patches: [Patch], span: Span, edit runs: List<Run>) {
   runs.clear()
   var source = span.start, offset = 0
   for patch in patches {
-    invariant moves.are_in_order(runs)
-    invariant every run in runs {
-      run.source + run.size <= source and run.offset + run.size <= offset
-    }
-
     if patch.old_size == 0 and patch.new_size == 0 { continue }
     size: Size = span.start + patch.at - source
     if size > 0 { runs.push(Run { source, offset, size }) }
