@@ -1,6 +1,7 @@
 // Runs random batches through both the package and the model.
 import random { Rng }
 import splice { Edit, FieldNumber, Span, Step, Value, Workspace }
+import ../helpers { hex }
 import ./model
 
 // There are few, so that they repeat. 1 and 65 share a bit of the planner's filter.
@@ -186,4 +187,28 @@ test "they agree through forty batches in a row, which end in every way" {
   }
 
   expect counts.size == 11 and counts.all((_, count) => count >= 5)
+}
+
+test "they agree on a sample with any one byte changed, or cut short anywhere" {
+  set_time_limit(120s)
+  sample = hex("0a19 089601 13 1a02 2001 2b2c 14 3d01020304 410102030405060708 1200 1200")
+  batch: [Edit] = [
+    :replace([:field(1), :field(2), :field(3), :field(4)], :varint(300)),
+    :append([:field(1), :field(2)], 6, :bytes("new")),
+    :remove([:field(1), :field(7)]),
+    :insert_before([:nth(2, 1)], 2, :fixed32(1)),
+  ]
+
+  var workspace = Workspace(), messages = List<List<u8>>()
+  at = each(0..sample.size)
+  messages.push(copy sample[..at])
+  for byte in 0..256 {
+    messages.push(concat([sample[..at], [u8(byte)], sample[at + 1..]]))
+  }
+
+  for message in messages {
+    var buffer = concat([[0; 4], message, [0; 4]]), span = Span { start: 4, end: 4 + message.size }
+    ending = check_batch(edit buffer, edit span, batch, edit workspace)
+    if message == sample { expect ending.ends_with("moved") }
+  }
 }
