@@ -17,4 +17,4 @@
 - A length that changes is written in its shortest form. One that's still right keeps its bytes, even if it's padded.
 - A replacement writes the whole field anew, tag included, and may change its wire type.
 - Of several positions that move equally few bytes, the message takes the one nearest to its old start, and then the lower.
-- A batch with several faults is refused for one of them. Room is judged last.
+- A batch with several faults is refused for one of them. A missing field is reported only if no other kind of fault was found, so it really is absent. Room is judged after that.

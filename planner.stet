@@ -58,12 +58,14 @@ pub fn Planner.plan(edit self, message: [u8], batch: [Edit]) fails Refusal {
 
   // A path can be of any length, so the walk keeps its own stack and doesn't recurse.
   var level = @open_level(batch, 0, batch.size, 0, message.size)
+  var missing: Size? = none
   loop {
     if @next_match(message, edit level) is some(found) {
       @edit_field(batch, found, edit level)
     } else {
-      @close_level(batch, level)
-      parent = @parents.pop() else return
+      unmatched = @close_level(batch, level)
+      missing = missing else unmatched
+      parent = @parents.pop() else break
       if level.group is none {
         @repair_length(parent)
         level = copy parent.level
@@ -72,6 +74,9 @@ pub fn Planner.plan(edit self, message: [u8], batch: [Edit]) fails Refusal {
       }
     }
   }
+
+  // This waits until the end, since a second copy of a parent could hold the field after all.
+  if missing is some(index) { fail :missing(index) }
 }
 
 fn check_edit(change: Edit, index: Size) fails Refusal {
@@ -251,18 +256,23 @@ fn Planner.patch_field(edit self, batch: [Edit], index: Size, at: Size, old_size
   @patches.push(patch)
 }
 
-// Plans the level's appends. Any other target that's left names a field that isn't there.
-fn Planner.close_level(edit self, batch: [Edit], level: Level) fails Refusal {
+// Plans the level's appends, and returns an edit whose field wasn't there, if there is one.
+fn Planner.close_level(edit self, batch: [Edit], level: Level) -> Size? {
+  var unmatched: Size? = none
   for c in level.first_counter..@counters.size {
     counter = @counters[c]
     for t in counter.next..counter.end {
       index = @targets[t].edit_index
-      if counter.number != end_of_message { fail :missing(index) }
-      @patch_field(batch, index, level.end, old_size: 0)
+      if counter.number == end_of_message {
+        @patch_field(batch, index, level.end, old_size: 0)
+      } else {
+        unmatched = unmatched else index
+      }
     }
   }
 
   @counters.truncate(level.first_counter)
+  unmatched
 }
 
 // A change in the prefix's own size joins the growth, and so reaches the lengths further out.

@@ -233,3 +233,13 @@ test "get tells a field that's absent from one that can't be read" {
   expect get(message, [:field(1)], edit workspace) fails :ambiguous(0)
   expect get(message, [:field(2), :field(1)], edit workspace) fails :malformed(6)
 }
+
+// Readers merge the copies of a message. A service that took this field for absent would pass on
+// what it meant to remove.
+test "a field isn't called missing when a second copy of its parent, or damage, could hide it" {
+  var workspace = Workspace()
+  path: [Step] = [:field(1), :field(2)]
+  expect get(hex("0a00 0a02 1001"), path, edit workspace) fails :ambiguous(0)
+  expect spliced(hex("0a00 0a02 1001"), [:remove(path)]) fails :ambiguous(0)
+  expect get(hex("0a00 0a03 1001"), path, edit workspace) fails :malformed(2)
+}

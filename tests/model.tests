@@ -171,6 +171,10 @@ pub fn verdict(message: [u8], batch: [Edit]) -> Verdict {
     }
   }
 
+  if faults.any(fault => fault is not :missing(_)) {
+    faults.retain(fault => fault is not :missing(_))
+  }
+
   if not faults.is_empty() { return :faults(faults) }
   :edited(rebuilt(message, batch, places, none))
 }

@@ -118,7 +118,7 @@ fn check_batch(
     expect match verdict {
       :edited(bytes) => bytes.size > buffer.size and refusal == :no_room(bytes.size)
       :faults(faults) => faults.has(refusal)
-      :damaged => refusal is not :no_room(_)
+      :damaged => refusal is not (:no_room(_) | :missing(_))
     }
 
     return match refusal {
