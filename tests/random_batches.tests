@@ -2,6 +2,7 @@
 import random { Rng }
 import splice { Edit, FieldNumber, Span, Step, Value, Workspace }
 import ../helpers { hex }
+import ./compare
 import ./model
 
 // There are few, so that they repeat. 1 and 65 share a bit of the planner's filter.
@@ -103,7 +104,8 @@ fn Draft.to_edit(self) -> Edit {
   }
 }
 
-// Applies one batch, compares all that can be seen with the model, and says how it ended.
+// Applies one batch, compares all that can be seen with the model and the plain version, and says
+// how it ended.
 fn check_batch(
   edit buffer: [u8],
   edit span: Span,
@@ -113,7 +115,7 @@ fn check_batch(
   original = buffer.list()
   old_span = copy span
   verdict = model.verdict(original[span.start..span.end], batch)
-  edited = (splice.apply(edit buffer, edit span, batch, edit workspace).list()) catch refusal {
+  if compare.apply(edit buffer, edit span, batch, edit workspace) is some(refusal) {
     expect buffer == original and span == old_span
     expect match verdict {
       :edited(bytes) => bytes.size > buffer.size and refusal == :no_room(bytes.size)
@@ -133,7 +135,7 @@ fn check_batch(
   }
 
   :edited(expected) = verdict else panic("a batch with a fault was applied")
-  expect edited == expected.map(byte => byte.value) and edited == buffer[span.start..span.end]
+  expect buffer[span.start..span.end] == expected.map(byte => byte.value)
 
   // A displaced byte takes at least one copy. So if the counts agree, none took two.
   expect model.best_start(expected, old_span.start, buffer.size)
@@ -167,6 +169,7 @@ fn relay(seed: Int, batch_count: Int, is_damaged: Bool) -> List<Text> {
       drafts.push(some_draft(edit rng, buffer[span.start..span.end]))
     }
 
+    compare.get(buffer[span.start..span.end], drafts[0].path, edit workspace)
     var batch = List<Edit>()
     for draft in drafts { batch.push(draft.to_edit()) }
     endings.push(check_batch(edit buffer, edit span, batch, edit workspace))
