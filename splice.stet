@@ -4,6 +4,7 @@ pub module
 
 import ./edits
 import ./moves { Anchor, Run }
+import ./outline { Outline }
 import ./planner { Patch, Planner }
 import ./wire
 
@@ -18,6 +19,7 @@ pub data Span { start: Size, end: Size } where start <= end
 
 // Scratch space for `apply`. Keep one for all your batches and buffers, to save allocating it.
 pub type Workspace {
+  outline: Outline,
   planner: Planner,
   runs: List<Run> = [],
   anchors: List<Anchor> = [],
@@ -25,7 +27,7 @@ pub type Workspace {
   pub readonly bytes_moved: Int = 0,
 }
 
-pub fn Workspace.new() -> Workspace { Workspace { planner: Planner() } }
+pub fn Workspace.new() -> Workspace { Workspace { outline: Outline(), planner: Planner() } }
 
 // Edits the message that's at `span` in the buffer, updates `span`, and returns the edited message.
 // If the batch is refused, the buffer and the span stay as they were.
@@ -95,6 +97,12 @@ fn write_patches(edit message: [u8], patches: [Patch], batch: [Edit]) {
 // one edit at that path would.
 pub fn get(message: [u8], path: [Step], edit workspace: Workspace) -> Value? fails Refusal {
   from message
+
+  match workspace.outline.search(message, path) {
+    :found(at) => return wire.read_value(message, at) else panic("the outline has read this field")
+    :missing => return none
+    :declined => {}
+  }
 
   // Planning the field's removal finds it by the same rules as any edit, and writes nothing.
   workspace.planner.plan(message, [:remove(path)]) catch :missing(_) { return none }

@@ -72,6 +72,42 @@ pub inline fn read_field(bytes: [u8], start: Size) -> Token? {
   }
 }
 
+const high_bits: u64 = 0x8080_8080_8080_8080
+
+// Returns the number and the size of the field at `start`, or none if it can't be read or is a
+// group's tag. For most fields it takes no branch that depends on their kind, since a message
+// that's new to the processor would have it guess wrong every other time.
+pub inline fn measure_field(bytes: [u8], start: Size) -> (FieldNumber, Size)? {
+  if start <= bytes.size - 16 {
+    low = bytes.load_le64(start)
+    has_second = (low >> 7) & 1
+    number = Int(((low & 0x7f) >> 3) | (((low >> 4) & 0x7f0) * has_second))
+    tag_size = 1 + Int(has_second)
+    rest = low >> (8 * tag_size)
+
+    // After a tag of one or two bytes, a varint ends at the second byte without its high bit.
+    stops = ~low & high_bits
+    low_bits = (stops & (stops -% 1)).trailing_zeros()
+    high = (~bytes.load_le64(start + 8) & high_bits).trailing_zeros()
+    varint_end = (low_bits + (low_bits >> 6) * high) / 8 + 1
+    last = Int(bytes[start + min(varint_end, 16) - 1])
+
+    code = Int(low & 7)
+    other_end = tag_size + Int((u64(0x04_00_00_01_08_00) >> (8 * code)) & 0xff)
+    length = Int(rest & 0xff) & -Int(code == 2)
+    size = other_end + length + ((varint_end - tag_size) & -Int(code == 0))
+    is_plain = (low & 0x8080 != 0x8080)
+      & ((0b100111 >> code) & 1 == 1)
+      & (length < 0x80)
+      & (((varint_end - tag_size) * 0x80 + last) & -Int(code == 0) <= 10 * 0x80 + 1)
+    if is_plain and number >= 1 and size <= bytes.size - start { return (number, size) }
+  }
+
+  token = try read_token(bytes, start)
+  if token.wire_type is (:group_start | :group_end) { return none }
+  (token.number, token.end - start)
+}
+
 // Returns the value of the field at `start`, or none if it can't be read.
 pub fn read_value(bytes: [u8], start: Size) -> Value? {
   claim never panics

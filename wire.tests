@@ -57,3 +57,23 @@ test "a group ends at its own end tag" {
   expect find_group_end(hex("0b 0b 13 14 0c 0a010c 0c 0801"), 1, 1) == (8, 9)
   expect find_group_end(hex(each("0b", "0b 14", "0b 13 0c 14", "0b 0b 0c", "0b 08")), 1, 1) is none
 }
+
+test "a field is measured as it's read, whatever its first bytes are and however it's cut" {
+  tag = hex(each("00", "0a", "78", "8000", "8001", "f97f", "fa7f", "888001", "8d00"))
+  for code in 0..8 {
+    for continued in 0..=15 {
+      for last in [0, 1, 2, 9, 0x7f] {
+        var bytes = concat([tag, List.filled(continued, u8(0x81)), [u8(last)], [u8(0xff); 140]])
+        bytes[0] = (bytes[0] & 0xf8) | u8(code)
+        for size in [1, 2, 10, 12, 15, 16, 17, 128, 129, 130, 140] {
+          var expected: (FieldNumber, Size)? = none
+          if read_token(bytes[..size], 0) is some(token) and code is not (3 | 4) {
+            expected = (token.number, token.end)
+          }
+
+          expect measure_field(bytes[..size], 0) == expected
+        }
+      }
+    }
+  }
+}
