@@ -7,8 +7,11 @@
 //
 // An outline only handles what's common. For anything else, and for every refusal, it declines,
 // and the planner does the job.
-import ./edits { Step }
-import ./wire { FieldNumber }
+part small_batches
+
+import ./edits { Edit, Step }
+import ./moves { Anchor, Run }
+import ./wire { FieldNumber, Value }
 
 // Beyond these, the planner is as quick.
 const max_fields = 512
@@ -50,7 +53,9 @@ data Stretch { start: Size, end: Size }
 pub type Outline {
   levels: List<Level> = [],  // This is empty if nothing is remembered.
   fields: List<Field> = [],
-  starts: List<i32> = [],  // These are apart from the fields, to be shifted in vectors.
+  // These are apart from the fields, to be shifted in vectors.
+  starts: [i32; max_fields] = [0; max_fields],
+  free: FieldId = 0,  // The removed fields are chained from here, by `earlier`.
   large_fields: List<FieldId> = [],
   // The bytes of these stretches of the message are in `copied`, end to end.
   stretches: List<Stretch> = [],
@@ -110,14 +115,14 @@ simd fn Outline.start_over(edit self, message: [u8]) -> Bool {
   if message.size > max_message_size { return false }
   message.prefetch(0)
   @fields.push(Field { number: 0, size: u32(message.size + 1), earlier: 0, inner: 0 })
-  @starts.push(-1)
+  @starts[0] = -1
   @read_level(message, 0, 0, 0, 0, message.size)
 }
 
 fn Outline.forget(edit self) {
   @levels.clear()
   @fields.clear()
-  @starts.clear()
+  @free = 0
   @large_fields.clear()
   @is_copy_stale = false
 }
@@ -198,7 +203,7 @@ simd fn Outline.read_level(
     id: FieldId = u16(@fields.size)
     edit bucket = buckets[number % bucket_count]
     @fields.push(Field { number: u32(number), size: u32(size), earlier: bucket, inner: 0 })
-    @starts.push(i32(at))
+    @starts[id] = i32(at)
     bucket = id
     at += size
     if size >= large_size {

@@ -4,7 +4,7 @@ pub module
 
 import ./edits
 import ./moves { Anchor, Run }
-import ./outline { Outline }
+import ./outline { Outline, SmallPlan }
 import ./planner { Patch, Planner }
 import ./wire
 
@@ -20,6 +20,7 @@ pub data Span { start: Size, end: Size } where start <= end
 // Scratch space for `apply`. Keep one for all your batches and buffers, to save allocating it.
 pub type Workspace {
   outline: Outline,
+  small_plan: SmallPlan,
   planner: Planner,
   runs: List<Run> = [],
   anchors: List<Anchor> = [],
@@ -27,7 +28,9 @@ pub type Workspace {
   pub readonly bytes_moved: Int = 0,
 }
 
-pub fn Workspace.new() -> Workspace { Workspace { outline: Outline(), planner: Planner() } }
+pub fn Workspace.new() -> Workspace {
+  Workspace { outline: Outline(), small_plan: SmallPlan(), planner: Planner() }
+}
 
 // Edits the message that's at `span` in the buffer, updates `span`, and returns the edited message.
 // If the batch is refused, the buffer and the span stay as they were.
@@ -47,6 +50,15 @@ fn Workspace.splice(edit self, edit buffer: [u8], edit span: Span, batch: [Edit]
   claim if succeeds { span.end <= buffer.size }
 
   if span.end > buffer.size { fail :span_outside_buffer }
+  if @small_plan.make(buffer[span.start..span.end], batch, edit @outline) is some(new_size) {
+    if new_size > buffer.size { fail :no_room(new_size) }
+    (new_start, moved) =
+      @small_plan.carry_out(edit buffer, span.start, new_size, batch, edit @outline)
+    @bytes_moved = moved
+    span = Span { start: new_start, end: new_start + new_size }
+    return
+  }
+
   @planner.plan(buffer[span.start..span.end], batch)
   size = span.end - span.start + @planner.growth
   if size > buffer.size { fail :no_room(size) }

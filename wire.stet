@@ -192,6 +192,30 @@ pub inline fn write_varint(edit out: [u8], edit at: Int, n: u64) {
   at += 1
 }
 
+// The high bits of all but the last byte of a varint of each size, in its first eight bytes.
+const continuations: List<u64> =
+  List.filled_by(11, size => if size < 2 { 0 } else { high_bits >> max(72 - 8 * size, 0) })
+
+// Like `write_varint`, but takes no branch, and may overwrite any of the ten bytes from `at`.
+pub inline fn write_varint_loosely(edit out: [u8], at: Size, n: u64) -> Int {
+  size = varint_size(n)
+  halves = (n & 0x0fff_ffff) | ((n & 0x00ff_ffff_f000_0000) << 4)
+  quarters = (halves & 0x0000_3fff_0000_3fff) | ((halves & 0x0fff_c000_0fff_c000) << 2)
+  eighths = (quarters & 0x007f_007f_007f_007f) | ((quarters & 0x3f80_3f80_3f80_3f80) << 1)
+  out.store_le64(at, eighths | continuations[size])
+  out.store_le16(at + 8, u16((n >> 56) | ((n >> 63) << 8)))
+  size
+}
+
+// The same, but quicker for a number that's almost always small, such as a tag or a length.
+pub inline fn write_small_varint_loosely(edit out: [u8], at: Size, n: Size) -> Int {
+  if n >= 1 << 21 { return write_varint_loosely(edit out, at, u64(n)) }
+  size = 1 + Int(n >= 1 << 7) + Int(n >= 1 << 14)
+  spread = n + (n & 0x1f_ff80) + 2 * (n & 0x1f_c000)
+  out.store_le32(at, u32(spread) | u32(continuations[size] & 0xffff))
+  size
+}
+
 // Fills `out`, whose size has to be the field's `field_size`.
 pub fn write_field(edit out: [u8], number: FieldNumber, value: Value) {
   var at = 0

@@ -22,6 +22,15 @@ test "a varint has the right size and bytes on both sides of every power of two"
   var expected = hex("08")
   leb128.put(edit expected, n)
   expect encoded(1, :varint(n)) == expected
+
+  var loose = List.filled(11, u8(0x08))
+  size = write_varint_loosely(edit loose, 1, n)
+  expect loose[..1 + size] == expected
+  if n < 1 << 56 {
+    loose.fill(0x08)
+    expect write_small_varint_loosely(edit loose, 1, Int(n)) == size
+      and loose[..1 + size] == expected
+  }
 }
 
 test "a field that was written is read as one token" (number: FieldNumber, n: u64, text: List<u8>) {

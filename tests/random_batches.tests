@@ -4,15 +4,24 @@ import splice { Edit, FieldNumber, Span, Step, Value, Workspace }
 import ../helpers { hex }
 import ./compare
 import ./model
+import ./plain
 
-// There are few, so that they repeat. 1 and 65 share a bit of the planner's filter.
-const numbers: [FieldNumber; 6] = [1, 2, 3, 16, 65, (1 << 29) - 1]
+// There are few, so that they repeat. 1 and 65 share a bit of the planner's filter, and 1 and 257 a
+// bucket of the outline.
+const numbers: [FieldNumber; 7] = [1, 2, 3, 16, 65, 257, (1 << 29) - 1]
 
 fn some_number(edit rng: Rng) -> FieldNumber { numbers[rng.below(numbers.size)] }
 
-// Some are large enough to take the lengths around them back and forth across 128.
+// Some are large enough to take the lengths around them back and forth across 128, and some are
+// near the sizes that the package treats differently.
 fn some_text(edit rng: Rng) -> List<u8> {
-  size = if rng.chance(0.15) { rng.between(100, 130) } else { rng.below(6) }
+  size = match rng.below(20) {
+    0..=2 => rng.between(100, 130)
+    3 => rng.between(24, 32)
+    4 => rng.between(248, 256)
+    else => rng.below(6)
+  }
+
   rng.bytes(size)
 }
 
@@ -26,22 +35,28 @@ fn maybe_padded(edit rng: Rng, n: Int) -> List<u8> {
   bytes
 }
 
-fn some_message(edit rng: Rng, depth: Int) -> List<u8> {
+fn some_message(edit rng: Rng, depth: Int, has_groups: Bool) -> List<u8> {
   var out = List<u8>()
   for _ in 0..rng.between(1, 4) {
     tag = some_number(edit rng) * 8
-    kind = rng.below(if depth > 0 { 9 } else { 4 })
+    var kind = rng.below(if depth > 0 { 9 } else { 4 })
+    if kind == 4 and not has_groups { kind = 5 }
     out.append(maybe_padded(edit rng, tag + [0, 1, 5, 2, 3, 2, 2, 2, 2][kind]))
     match kind {
       0 => out.append(maybe_padded(edit rng, rng.below(300)))
       1 => out.append(rng.bytes(8))
       2 => out.append(rng.bytes(4))
       4 => {
-        out.append(some_message(edit rng, depth - 1))
+        out.append(some_message(edit rng, depth - 1, has_groups))
         out.append(maybe_padded(edit rng, tag + 4))
       }
       else => {
-        body = if kind == 3 { some_text(edit rng) } else { some_message(edit rng, depth - 1) }
+        body = if kind == 3 {
+          some_text(edit rng)
+        } else {
+          some_message(edit rng, depth - 1, has_groups)
+        }
+
         out.append(maybe_padded(edit rng, body.size))
         out.append(body)
       }
@@ -77,14 +92,15 @@ fn some_path(edit rng: Rng, message: [u8], is_to_message: Bool) -> List<Step> {
 // An Edit only borrows its path and its bytes, so this owns them.
 data Draft { kind: Int, path: List<Step>, number: FieldNumber, n: u64, bytes: List<u8> }
 
-fn some_draft(edit rng: Rng, message: [u8]) -> Draft {
-  kind = rng.below(20)
+fn some_draft(edit rng: Rng, message: [u8], has_groups: Bool) -> Draft {
+  var kind = rng.below(20)
+  if kind / 4 == 3 and not has_groups { kind -= 4 }
   Draft {
     kind,
     path: some_path(edit rng, message, is_to_message: kind % 4 == 3),
     number: some_number(edit rng),
     n: rng.next() >> rng.below(64),
-    bytes: if kind < 4 { some_text(edit rng) } else { some_message(edit rng, 0) },
+    bytes: if kind < 4 { some_text(edit rng) } else { some_message(edit rng, 0, has_groups) },
   }
 }
 
@@ -154,10 +170,11 @@ fn check_batch(
   }
 }
 
-// Passes one message through several batches, in one buffer, and returns how each ended.
-fn relay(seed: Int, batch_count: Int, is_damaged: Bool) -> List<Text> {
+// Passes one message through several batches, in one buffer, and returns how each ended. Only
+// a message without groups is remembered from one batch to the next.
+fn relay(seed: Int, batch_count: Int, is_damaged: Bool, has_groups: Bool) -> List<Text> {
   var rng = random.new(seed), workspace = Workspace(), endings = List<Text>()
-  var message = some_message(edit rng, depth: 3)
+  var message = some_message(edit rng, depth: 3, has_groups)
   if is_damaged { message[rng.below(message.size)] = u8(rng.below(256)) }
   room = if rng.chance(0.5) { 8 } else { 100 }
   before = rng.bytes(rng.below(room))
@@ -166,7 +183,7 @@ fn relay(seed: Int, batch_count: Int, is_damaged: Bool) -> List<Text> {
   for _ in 0..batch_count {
     var drafts = List<Draft>()
     for _ in 0..rng.between(1, 6) {
-      drafts.push(some_draft(edit rng, buffer[span.start..span.end]))
+      drafts.push(some_draft(edit rng, buffer[span.start..span.end], has_groups))
     }
 
     compare.get(buffer[span.start..span.end], drafts[0].path, edit workspace)
@@ -178,15 +195,16 @@ fn relay(seed: Int, batch_count: Int, is_damaged: Bool) -> List<Text> {
   endings
 }
 
-test "the package agrees with the model" (seed: Int, is_damaged: Bool) {
-  expect relay(seed, 4, is_damaged).size == 4
+test "the package agrees with the model" (seed: Int, is_damaged: Bool, has_groups: Bool) {
+  expect relay(seed, 4, is_damaged, has_groups).size == 4
 }
 
 test "they agree through forty batches in a row, which end in every way" {
   set_time_limit(120s)
+  has_groups = each(true, false)
   var counts = Map<Text, Int>()
   for seed in 0..50 {
-    for ending in relay(seed, 40, is_damaged: false) { counts.increment(ending) }
+    for ending in relay(seed, 40, is_damaged: false, has_groups) { counts.increment(ending) }
   }
 
   expect counts.size == 11 and counts.all((_, count) => count >= 5)
@@ -213,5 +231,29 @@ test "they agree on a sample with any one byte changed, or cut short anywhere" {
     var buffer = concat([[0; 4], message, [0; 4]]), span = Span { start: 4, end: 4 + message.size }
     ending = check_batch(edit buffer, edit span, batch, edit workspace)
     if message == sample { expect ending.ends_with("moved") }
+  }
+}
+
+// Edits that would be refused are left out, or few batches of this size would be applied.
+test "batches of up to twenty edits agree with the plain version" {
+  set_time_limit(120s)
+  var rng = random.new(each(0..20)), workspace = Workspace()
+  has_groups = each(true, false)
+  message = some_message(edit rng, depth: 4, has_groups)
+  var buffer = concat([[0; 500], message, [0; 500]])
+  var span = Span { start: 500, end: 500 + message.size }
+  for _ in 0..8 {
+    drafts = List.filled_by(
+      rng.below(26),
+      _ => some_draft(edit rng, buffer[span.start..span.end], has_groups),
+    )
+
+    var batch = List<Edit>()
+    for draft in drafts {
+      batch.push(draft.to_edit())
+      { _ = plain.apply(buffer, span, batch) } catch _ { batch.truncate(batch.size - 1) }
+    }
+
+    expect compare.apply(edit buffer, edit span, batch, edit workspace) is none
   }
 }

@@ -1,5 +1,5 @@
 // A workspace remembers the last message. That must never change an answer.
-import splice { Step, Workspace }
+import splice { Edit, Span, Step, Workspace }
 import ../helpers { hex }
 import ./compare
 import ./model { encoded }
@@ -52,5 +52,59 @@ test "messages that are just too wide or too deep to remember, and just not" {
     message = encoded(1, :bytes(message))
     path.insert(0, :field(1))
     compare.get(message, path, edit fresh)
+  }
+}
+
+test "a change to any byte between two batches is noticed" {
+  set_time_limit(120s)
+  first: [Edit] = [:replace([:field(3), :field(2), :field(1)], :varint(300)), :remove([:field(1)])]
+  second: [Edit] = [:append([:field(3), :field(2)], 2, :fixed32(1)), :remove([:field(2)])]
+  message = sample()
+  for at in 0..message.size - 1 {
+    var workspace = Workspace(), buffer = concat([[0; 8], message])
+    var span = Span { start: 8, end: buffer.size }
+    expect compare.apply(edit buffer, edit span, first, edit workspace) is none
+    buffer[span.start + at] ^= 8
+    _ = compare.apply(edit buffer, edit span, second, edit workspace)
+    compare_reads(buffer[span.start..span.end], edit workspace)
+  }
+}
+
+test "a message grows until it's too wide to remember, and shrinks again" {
+  set_time_limit(120s)
+  var workspace = Workspace(), buffer = concat([hex("0801").repeat(490), [0; 200]])
+  var span = Span { start: 0, end: 980 }
+  for round in 0..40 {
+    batch: [Edit] = if round < 10 {
+      [
+        :append([], 1, :varint(2)),
+        :insert_before([:nth(1, round)], 1, :varint(3)),
+        :append([], 2, :varint(4)),
+      ]
+    } else {
+      [
+        :remove([:nth(1, round)]),
+        :remove([:nth(1, 400)]),
+        :insert_before([:nth(1, 9)], 257, :varint(5)),
+      ]
+    }
+
+    expect compare.apply(edit buffer, edit span, batch, edit workspace) is none
+    compare.get(buffer[span.start..span.end], [:nth(1, round + 1)], edit workspace)
+  }
+}
+
+test "the largest small batch changes every length of the deepest message that's remembered" {
+  var message = hex("1001"), workspace = Workspace(), batch = List<Edit>()
+  depth = each(15, 16)
+  for _ in 0..depth { message = concat([hex("1001"), encoded(1, :bytes(message))]) }
+  path = List.filled(depth, Step.field(1))
+  for i in 0..each(16, 17) {
+    batch.push(:append(path[..max(depth - i, 0)], 3, :fixed64(u64(i))))
+  }
+
+  var buffer = concat([message, [0; 400]]), span = Span { start: 0, end: message.size }
+  for _ in 0..2 {
+    expect compare.apply(edit buffer, edit span, batch, edit workspace) is none
   }
 }
