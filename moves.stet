@@ -1,11 +1,10 @@
 // Chooses where the edited message goes in its buffer, and moves the surviving bytes there. Nothing
 // here knows the format.
 
-// Bytes that move together. `source` is their position in the buffer, and `offset` is their
-// position in the edited message. Runs are listed in order, and don't overlap in either place. All
-// but `stale` of the bytes survive. Those few are cheaper to carry along and overwrite than to go
-// around.
-pub data Run { source: Size, offset: Size, size: Size, stale: Size = 0 }
+// Bytes that survive a batch, with no edit among them. `source` is their position in the buffer,
+// and `offset` is their position in the edited message. Runs are listed in order, and don't overlap
+// in either place.
+pub data Run { source: Size, offset: Size, size: Size }
 
 // If the edited message begins at `start`, then this many bytes needn't move.
 pub data Anchor { start: Size, size: Size }
@@ -28,9 +27,9 @@ pub fn cheapest_start(
     start = run.source - run.offset
     if start < 0 or start > last_start { continue }
     if edit anchors.last() is some(last) and last.start == start {
-      last.size += run.size - run.stale
+      last.size += run.size
     } else {
-      anchors.push(Anchor { start, size: run.size - run.stale })
+      anchors.push(Anchor { start, size: run.size })
     }
   }
 
@@ -54,28 +53,41 @@ pub fn cheapest_start(
 // Copies each run straight to its place in a message that begins at `start`, and returns how many
 // bytes that copied.
 pub fn move_runs(edit buffer: [u8], runs: [Run], start: Size) -> Int {
+  proved require are_in_order(runs)
+
   // No run is overwritten, either before it has moved or after.
-  tested claim if are_in_order(runs) {
-    every run in runs { holds(buffer, start + run.offset, old buffer, run) }
-  }
+  claim every run in runs { holds(buffer, start + run.offset, old buffer, run) }
 
   // Runs never pass each other. So one that goes left can only land on earlier runs that go left,
   // and one that goes right on later runs that go right. This order moves those out of its way.
   var moved = 0
   for i, run in runs {
+    invariant every k, each in runs {
+      holds(buffer, if k < i { leftmost(each, start) } else { each.source }, old buffer, each)
+    }
+
     if start + run.offset < run.source { moved += move_run(edit buffer, run, start) }
   }
 
   for i, run in reverse runs {
+    invariant every k, each in runs {
+      holds(
+        buffer,
+        if k < i { leftmost(each, start) } else { start + each.offset },
+        old buffer,
+        each,
+      )
+    }
+
     if start + run.offset > run.source { moved += move_run(edit buffer, run, start) }
   }
 
   moved
 }
 
-fn move_run(edit buffer: [u8], run: Run, start: Size) -> Int {
+fn move_run(edit buffer: [u8], run: Run, start: Size) -> Size {
   buffer.copy_items(run.source, start + run.offset, run.size)
-  run.size - run.stale
+  run.size
 }
 
 pub spec fn are_in_order(runs: [Run]) -> Bool {
@@ -91,3 +103,6 @@ pub spec fn are_in_order(runs: [Run]) -> Bool {
 spec fn holds(buffer: [u8], at: Int, original: [u8], run: Run) -> Bool {
   every i in 0..run.size { buffer.get(at + i) == original.get(run.source + i) }
 }
+
+// Where a run is once all those that go left have moved.
+spec fn leftmost(run: Run, start: Size) -> Int { min(start + run.offset, run.source) }

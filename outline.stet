@@ -1,22 +1,22 @@
-// Remembers where the fields of the last message are, so that the next call needn't read them
-// again.
+// Remembers where the last message's fields are, so that the next call needn't read them again.
 //
 // The caller may change the bytes between calls, or pass another message. So the outline keeps a
 // copy of every byte that it depends on, and each call begins by comparing those. That takes less
 // time than reading a dozen fields, each of which has to wait for the size of the one before.
 //
-// An outline only handles what's common. For anything else, and for every refusal, it declines,
-// and the planner does the job.
+// An outline only handles what's common. For anything else, and for every fault, it declines, and
+// the planner does the job.
 part small_batches
 
+import hint
 import ./edits { Edit, Step }
 import ./moves { Anchor, Run }
 import ./wire { FieldNumber, Value }
 
-// Beyond these, the planner is as quick.
+// These keep the outline small. A message beyond them goes to the planner.
 const max_fields = 512
 const max_levels = 16
-const max_message_size = 1 << 30
+const max_message_size = (1 << 28) - 1
 
 // After a message that can't be outlined, this many calls go straight to the planner.
 const rest_calls = 16
@@ -27,39 +27,45 @@ const large_size = 256
 // A tag and a length take at most this many bytes.
 const max_head_size = 20
 
+const block_size = 128
 const bucket_count = 256
 
-// The fields are numbered as they're found. Field 0 stands for the whole message, and for "none".
+// Fields are numbered as they're found. Field 0 stands for the whole message, and for "none".
 type FieldId = u16 where it < max_fields
 
+// Level 0 is the whole message, and every other level comes after the one that it's in.
 type LevelId = u8 where it < max_levels
 
 // `earlier` is the field before this one in its bucket. `inner` is the level that's in it, or 0 if
-// no path has gone inside.
-data Field { number: u32, size: u32, earlier: FieldId, inner: LevelId }
+// no path has gone inside. A field that was removed has a size of 0.
+data Field { number: u32, size: i32, earlier: FieldId, inner: LevelId }
 
-// A message whose fields have all been read. It's the payload of `field`, which is in `parent`. A
-// bucket has the last of the fields whose numbers agree in their low bits.
+// A message whose fields have all been read. It's the payload of `field`, which is in `parent`, and
+// its length takes `width` bytes. Most paths go the same way, so `way` has the number of the last
+// field that one went into, if no other field here has that number, and `next` is the level in it.
 data Level {
-  field: FieldId,
-  parent: LevelId,
-  tag_size: u8,
-  length: u32,
-  buckets: [FieldId; bucket_count],
+  field: FieldId = 0,
+  parent: LevelId = 0,
+  next: LevelId = 0,
+  tag_size: u8 = 0,
+  width: u8 = 0,
+  length: i32 = 0,
+  way: u32 = 0,
 }
 
-data Stretch { start: Size, end: Size }
-
 pub type Outline {
-  levels: List<Level> = [],  // This is empty if nothing is remembered.
+  levels: [Level; max_levels] = [Level {}; max_levels],
+  // Each level has a row, and there are none if nothing is remembered. A bucket has the last of the
+  // fields whose numbers agree in their low bits.
+  buckets: List<[FieldId; bucket_count]> = [],
   fields: List<Field> = [],
-  // These are apart from the fields, to be shifted in vectors.
-  starts: [i32; max_fields] = [0; max_fields],
-  free: FieldId = 0,  // The removed fields are chained from here, by `earlier`.
+  // These are apart from the fields, to be shifted in vectors. An unused one is -1, and never
+  // shifts.
+  starts: [i32; max_fields] = [-1; max_fields],
   large_fields: List<FieldId> = [],
-  // The bytes of these stretches of the message are in `copied`, end to end.
-  stretches: List<Stretch> = [],
-  copied: List<u8> = [],
+  // Each block is a copy of the message's bytes from its start.
+  blocks: List<[u8; block_size]> = [],
+  block_starts: List<u32> = [],
   is_copy_stale: Bool = false,
   calls_to_skip: Size = 0,
 }
@@ -72,20 +78,9 @@ pub type Search = found(Size) | missing | declined
 // Returns the offset of the field at a path.
 pub simd fn Outline.search(edit self, message: [u8], path: [Step]) -> Search {
   if path.is_empty() or not @recall(message) { return :declined }
-  search = @follow(message, path)
+  place = @locate(message, path)
   if @is_copy_stale { @copy_bytes(message) }
-  search
-}
-
-inline fn Outline.follow(edit self, message: [u8], path: [Step]) -> Search {
-  var level: LevelId = 0
-  for step in path[..path.size - 1] {
-    id = @find(level, step) else return :declined
-    if id == 0 { return :missing }
-    level = @enter(message, level, id) else return :declined
-  }
-
-  id = @find(level, path[path.size - 1]) else return :declined
+  (_, id) = place else return :declined
   if id == 0 { :missing } else { :found(Int(@starts[id])) }
 }
 
@@ -95,17 +90,65 @@ inline fn Outline.recall(edit self, message: [u8]) -> Bool {
 }
 
 inline fn Outline.describes(self, message: [u8]) -> Bool {
-  if @levels.is_empty() or Int(@levels[0].length) != message.size { return false }
-  var at = 0
-  for Stretch { start, end } in @stretches {
-    if message[start..end] != @copied[at..at + end - start] { return false }
-    at += end - start
+  if @buckets.is_empty() or Int(@levels[0].length) != message.size { return false }
+  if message.size < block_size { return message == @blocks[0][..message.size] }
+  var differences = [u8(0); 64]
+  for i, block in @blocks {
+    start = Int(@block_starts[i])
+    bytes = message[start..start + block_size]
+    for k in 0..64 {
+      differences[k] |= (bytes[k] ^ block[k]) | (bytes[64 + k] ^ block[64 + k])
+    }
   }
 
-  true
+  var unequal: u64 = 0
+  for k in 0..64 {
+    unequal |= if differences[k] != 0 { u64(1) << k } else { 0 }
+  }
+
+  unequal == 0
 }
 
-simd fn Outline.start_over(edit self, message: [u8]) -> Bool {
+// Copies all of the message but the large payloads that haven't been read.
+simd fn Outline.copy_bytes(edit self, message: [u8]) {
+  hint.no_inline()
+  @is_copy_stale = false
+  @block_starts.clear()
+  if message.size < block_size {
+    @blocks.grow_to(1, [0; block_size])
+    @blocks[0][..message.size].copy_from(message)
+    return
+  }
+
+  @large_fields.retain(id => @fields[id].size >= large_size and @fields[id].inner == 0)
+  if @large_fields.size > 1 { @large_fields.sort_by(id => @starts[id]) }
+  var at = 0
+  for id in @large_fields {
+    while at < Int(@starts[id]) + max_head_size {
+      @block_starts.push(u32(at))
+      at += block_size
+    }
+
+    at = Int(@starts[id]) + Int(@fields[id].size)
+  }
+
+  while at < message.size {
+    @block_starts.push(u32(min(at, message.size - block_size)))
+    at += block_size
+  }
+
+  @blocks.grow_to(@block_starts.size, [0; block_size])
+  @blocks.truncate(@block_starts.size)
+  for i, edit block in @blocks {
+    start = Int(@block_starts[i])
+    bytes = message[start..start + block_size]
+    for k in 0..64 { block[k] = bytes[k] }
+    for k in 64..128 { block[k] = bytes[k] }
+  }
+}
+
+fn Outline.start_over(edit self, message: [u8]) -> Bool {
+  hint.no_inline()
   @forget()
   if @calls_to_skip > 0 {
     @calls_to_skip -= 1
@@ -114,39 +157,95 @@ simd fn Outline.start_over(edit self, message: [u8]) -> Bool {
 
   if message.size > max_message_size { return false }
   message.prefetch(0)
-  @fields.push(Field { number: 0, size: u32(message.size + 1), earlier: 0, inner: 0 })
-  @starts[0] = -1
-  @read_level(message, 0, 0, 0, 0, message.size)
+
+  // The whole message is a field that ends with it, and starts before anything that can shift.
+  @fields.push(Field { number: 0, size: i32(message.size + 1), earlier: 0, inner: 0 })
+  @read_level(message, Level { length: i32(message.size) }, 0)
 }
 
 fn Outline.forget(edit self) {
-  @levels.clear()
+  @starts[..@fields.size].fill(-1)
+  @buckets.clear()
   @fields.clear()
-  @free = 0
   @large_fields.clear()
   @is_copy_stale = false
+}
+
+fn Outline.give_up(edit self) -> Bool {
+  @forget()
+  @calls_to_skip = rest_calls
+  false
+}
+
+// Returns the field at a path and the level that it's in. The field is 0 if it's missing, and the
+// result is none if the outline declines.
+inline fn Outline.locate(edit self, message: [u8], path: [Step]) -> (LevelId, FieldId)? {
+  if path.is_empty() { return none }
+  match @descend(message, path[..path.size - 1]) {
+    :reached(level) => (level, try @find(level, path[path.size - 1]))
+    :missing => (0, 0)
+    :declined => none
+  }
+}
+
+type Descent = reached(LevelId) | missing | declined
+
+// Follows a path to a message.
+inline fn Outline.descend(edit self, message: [u8], path: [Step]) -> Descent {
+  var level: LevelId = 0
+  for depth, step in path {
+    if step.number() != Int(@levels[level].way) or step.occurrence() != 0 {
+      return @explore(message, level, path[depth..])
+    }
+
+    level = @levels[level].next
+  }
+
+  :reached(level)
+}
+
+fn Outline.explore(edit self, message: [u8], first: LevelId, path: [Step]) -> Descent {
+  hint.no_inline()
+  var level: LevelId = first
+  for step in path {
+    id = @find(level, step) else return :declined
+    if id == 0 { return :missing }
+    if @fields[id].inner == 0 and not @open(message, level, id) { return :declined }
+    inner = @fields[id].inner
+    if step is :field(_) or @find(level, :field(step.number())) == id {
+      (@levels[level].way, @levels[level].next) = (u32(step.number()), inner)
+    }
+
+    level = inner
+  }
+
+  :reached(level)
 }
 
 // Returns the field that a step picks, which is 0 if it's missing, or none if it's ambiguous.
 inline fn Outline.find(self, level: LevelId, step: Step) -> FieldId? {
   number = step.number()
-  id = @levels[level].buckets[number % bucket_count]
-  field = @fields[id]
-  if Int(field.number) == number and field.earlier == 0 and step.occurrence() == 0 { return id }
+  id = @buckets[level][number % bucket_count]
+  Field { size, earlier, .. } = @fields[id]
+  if Int(@fields[id].number) == number and earlier == 0 and size > 0 and step.occurrence() == 0 {
+    return id
+  }
+
   @find_among(id, step)
 }
 
 fn Outline.find_among(self, last: FieldId, step: Step) -> FieldId? {
+  hint.no_inline()
   var count = 0, id: FieldId = last
   while id != 0 {
-    count += Int(Int(@fields[id].number) == step.number())
+    count += Int(@fields[id].has_number(step.number()))
     id = @fields[id].earlier
   }
 
   if count > 1 and step is :field(_) { return none }
   id = last
   while id != 0 {
-    if Int(@fields[id].number) == step.number() {
+    if @fields[id].has_number(step.number()) {
       count -= 1
       if count == step.occurrence() { return id }
     }
@@ -157,52 +256,41 @@ fn Outline.find_among(self, last: FieldId, step: Step) -> FieldId? {
   0
 }
 
-// Returns the level that's inside a field, or none if it can't be outlined.
-inline fn Outline.enter(edit self, message: [u8], parent: LevelId, id: FieldId) -> LevelId? {
-  inner = @fields[id].inner
-  if inner != 0 { inner } else { @open(message, parent, id) }
-}
+fn Field.has_number(self, number: FieldNumber) -> Bool { (Int(@number) == number) & (@size > 0) }
 
-simd fn Outline.open(edit self, message: [u8], parent: LevelId, id: FieldId) -> LevelId? {
+// Reads the message that's in a field, and returns false if it can't be outlined.
+fn Outline.open(edit self, message: [u8], parent: LevelId, id: FieldId) -> Bool {
   start = Int(@starts[id])
-  token = try wire.read_token(message, start)
-  if token.wire_type is not :bytes { return none }
-  if not @read_level(message, id, parent, token.tag_end - start, token.payload_start, token.end) {
-    return none
+  token = wire.read_token(message, start) else panic("the outline has read this field")
+  if token.wire_type is not :bytes { return false }
+  level = Level {
+    field: id,
+    parent,
+    tag_size: u8(token.tag_end - start),
+    width: u8(token.payload_start - token.tag_end),
+    length: i32(token.end - token.payload_start),
   }
 
-  inner: LevelId = u8(@levels.size - 1)
-  @fields[id].inner = inner
-  inner
+  if not @read_level(message, level, token.payload_start) { return false }
+  @fields[id].inner = u8(@buckets.size - 1)
+  true
 }
 
-// Adds the message from `start` to `end` as a level. If it can't, it forgets everything.
-simd fn Outline.read_level(
-  edit self,
-  message: [u8],
-  field: FieldId,
-  parent: LevelId,
-  tag_size: Size,
-  start: Size,
-  end: Size,
-) -> Bool {
-  if @levels.size == max_levels { return @give_up() }
-  @levels.push(Level {
-    field,
-    parent,
-    tag_size: u8(tag_size),
-    length: u32(end - start),
-    buckets: [0; bucket_count],
-  })
-
-  edit buckets = @levels[@levels.size - 1].buckets
+// Adds a level whose fields begin at `start`. If it can't, it forgets everything.
+simd fn Outline.read_level(edit self, message: [u8], level: Level, start: Size) -> Bool {
+  hint.no_inline()
+  if @buckets.size == max_levels { return @give_up() }
+  @levels[@buckets.size] = level
+  @buckets.push([0; bucket_count])
+  edit buckets = @buckets[@buckets.size - 1]
+  end = start + Int(level.length)
   var at = start
   while at < end {
     (number, size) = wire.measure_field(message, at) else break
     if size > end - at or @fields.size >= max_fields { break }
     id: FieldId = u16(@fields.size)
     edit bucket = buckets[number % bucket_count]
-    @fields.push(Field { number: u32(number), size: u32(size), earlier: bucket, inner: 0 })
+    @fields.push(Field { number: u32(number), size: i32(size), earlier: bucket, inner: 0 })
     @starts[id] = i32(at)
     bucket = id
     at += size
@@ -217,25 +305,26 @@ simd fn Outline.read_level(
   true
 }
 
-fn Outline.give_up(edit self) -> Bool {
-  @forget()
-  @calls_to_skip = rest_calls
-  false
+inline fn Outline.resize(edit self, id: FieldId, size: i32) {
+  @fields[id].size = size
+  if size >= large_size { @large_fields.push_unique(id) }
 }
 
-// Copies all of the message but the large payloads that haven't been read.
-fn Outline.copy_bytes(edit self, message: [u8]) {
-  @large_fields.retain(id => @fields[id].size >= large_size and @fields[id].inner == 0)
-  if @large_fields.size > 1 { @large_fields.sort_by(id => @starts[id]) }
-  @stretches.clear()
-  var start = 0
-  for id in @large_fields {
-    @stretches.push(Stretch { start, end: Int(@starts[id]) + max_head_size })
-    start = Int(@starts[id]) + Int(@fields[id].size)
+// Lists a field that a batch has added, and returns false if the outline is full.
+inline fn Outline.add(edit self, level: LevelId, number: u32, start: i32, size: i32) -> Bool {
+  if @fields.size >= max_fields { return false }
+  if @levels[level].way == number { @levels[level].way = 0 }
+  id: FieldId = u16(@fields.size)
+  edit bucket = @buckets[level][Int(number) % bucket_count]
+  var later: FieldId = 0, earlier: FieldId = bucket
+  while earlier != 0 and (@fields[earlier].size == 0 or @starts[earlier] > start) {
+    if @fields[earlier].size > 0 { later = earlier }
+    earlier = @fields[earlier].earlier
   }
 
-  @stretches.push(Stretch { start, end: message.size })
-  @copied.clear()
-  for stretch in @stretches { @copied.extend(message[stretch.start..stretch.end]) }
-  @is_copy_stale = false
+  if later == 0 { bucket = id } else { @fields[later].earlier = id }
+  @fields.push(Field { number, size: 0, earlier, inner: 0 })
+  @starts[id] = start
+  @resize(id, size)
+  true
 }

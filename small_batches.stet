@@ -2,42 +2,45 @@
 // few branches that depend on the edits, since the processor can't guess those.
 part of outline
 
-const max_edits = 16
+// There's a patch for each edit, and one for each length whose width changes. The runs around them
+// have to fit in a row of lanes.
+const lanes = 16
+const max_patches = lanes - 1
 
-// There's at most one patch for each edit, and one for the length of each level.
-const max_patches = max_edits + max_levels
-
-// A patch of up to this many bytes is encoded while it's planned, and is written as one vector.
+// A field of up to this many bytes is encoded while it's planned, and is written as one vector.
 const window = 32
 
 // Replaces `old_size` bytes of the message at `at` with `new_size` bytes, which end up at `offset`.
-// An edit's patch has the edit's position in the batch.
+// An edit's patch has the edit's position in the batch. It adds a field with this `number` to
+// `level`, or else rewrites `field`.
 data Patch {
-  at: Int = 0,
-  old_size: Int = 0,
-  new_size: Int = 0,
-  offset: Int = 0,
+  at: i32 = 0,
+  old_size: i32 = 0,
+  new_size: i32 = 0,
+  offset: i32 = 0,
+  number: u32 = 0,
+  field: FieldId = 0,
+  level: LevelId = 0,
   bytes: [u8; window] = [0; window],
 }
 
-data Addition { patch: Size = 0, level: LevelId = 0, number: FieldNumber = 1 }
-data Rewrite { patch: Size = 0, level: LevelId = 0, field: FieldId = 0 }
+// The change in a level's length, and the new length's width.
+data Growth { amount: Int = 0, width: u8 = 0 }
 
 pub type SmallPlan {
-  patches: [Patch; max_patches] = [Patch {}; max_patches],
-  patch_count: Size = 0,
-  keys: [Int; max_patches] = [0; max_patches],   // These sort the patches.
+  patches: [Patch; lanes] = [Patch {}; lanes],
+  keys: [Int; lanes] = [0; lanes],               // These sort the patches.
+  additions: u32 = 0,                            // This has a bit for each patch that adds a field.
   growths: [Int; max_levels] = [0; max_levels],  // The change in each level's length.
-  // The same with that of the length's own size.
-  field_growths: [Int; max_levels] = [0; max_levels],
-  additions: [Addition; max_edits] = [Addition {}; max_edits],
-  addition_count: Size = 0,
-  replacements: [Rewrite; max_edits] = [Rewrite {}; max_edits],
-  replacement_count: Size = 0,
-  removals: [Rewrite; max_edits] = [Rewrite {}; max_edits],
-  removal_count: Size = 0,
-  runs: [Run; max_patches + 1] = [Run { source: 0, offset: 0, size: 0 }; max_patches + 1],
+  widths: [u8; max_levels] = [0; max_levels],    // The width of each new length.
+  // Each run has `size` bytes from `source` in the message, and they shift by `shift` within it. Of
+  // those, `kept` survive. The others are lengths, which are carried along and then overwritten.
+  sources: [i32; lanes] = [0; lanes],
+  sizes: [i32; lanes] = [0; lanes],
+  shifts: [i32; lanes] = [0; lanes],
+  kept: [i32; lanes] = [0; lanes],
   run_count: Size = 0,
+  runs: List<Run> = [],
   anchors: List<Anchor> = [],
 }
 
@@ -50,31 +53,26 @@ pub simd fn SmallPlan.make(
   batch: [Edit],
   edit outline: Outline,
 ) -> Size? {
-  if batch.size > max_edits or not outline.recall(message) { return none }
+  if batch.size > max_patches or not outline.recall(message) { return none }
   size = @plan(message, batch, edit outline)
   if outline.is_copy_stale { outline.copy_bytes(message) }
   size
 }
 
 inline fn SmallPlan.plan(edit self, message: [u8], batch: [Edit], edit outline: Outline) -> Size? {
-  require batch.size <= max_edits
+  require batch.size <= max_patches
 
-  @keys = [Int.max_value(); max_patches]
+  @keys = [Int.max_value(); lanes]
   @growths = [0; max_levels]
-  (@addition_count, @replacement_count, @removal_count) = (0, 0, 0)
+  @additions = 0
   for index, change in batch {
     if not @plan_edit(message, change, index, edit outline) { return none }
   }
 
-  @patch_count = batch.size
-  if not @plan_lengths(outline) or not @list_runs(message.size) { return none }
-  message.size + @growths[0]
-}
-
-// Patches at one offset go in this order: the ends of inner messages, insertions and then a
-// rewrite.
-inline fn sort_key(at: Int, level: LevelId, is_rewrite: Bool, index: Size) -> Int {
-  at * 1024 + (max_levels - 1 - Int(level)) * 64 + Int(is_rewrite) * 32 + index
+  patch_count = try @plan_lengths(outline, batch.size)
+  size = message.size + @growths[0]
+  if size > max_message_size or not @list_runs(outline, patch_count, message.size) { return none }
+  size
 }
 
 inline fn SmallPlan.plan_edit(
@@ -84,145 +82,174 @@ inline fn SmallPlan.plan_edit(
   index: Size,
   edit outline: Outline,
 ) -> Bool {
-  require index < max_edits
-
-  path = change.path()
-  depth = path.size - Int(change is not :append(_, _, _))
-  if depth < 0 { return false }
-  var level: LevelId = 0
-  for step in path[..depth] {
-    id = outline.find(level, step) else return false
-    if id == 0 { return false }
-    level = outline.enter(message, level, id) else return false
-  }
+  require index < max_patches
 
   edit patch = @patches[index]
-  var at = 0, old_size = 0, new_size = 0
-  if change is :append(_, number, value) {
-    field = outline.levels[level].field
-    at = Int(outline.starts[field]) + Int(outline.fields[field].size)
-    new_size = encode(edit patch.bytes, number, value) else return false
-    @additions[@addition_count] = Addition { patch: index, level, number }
-    @addition_count += 1
-  } else {
-    field = outline.find(level, path[depth]) else return false
-    if field == 0 { return false }
-    at = Int(outline.starts[field])
-    match change {
-      :replace(_, value) => {
-        old_size = Int(outline.fields[field].size)
-        new_size = encode(edit patch.bytes, path[depth].number(), value) else return false
-        @replacements[@replacement_count] = Rewrite { patch: index, level, field }
-        @replacement_count += 1
-      }
-      :insert_before(_, number, value) => {
-        new_size = encode(edit patch.bytes, number, value) else return false
-        @additions[@addition_count] = Addition { patch: index, level, number }
-        @addition_count += 1
-      }
-      else => {
-        old_size = Int(outline.fields[field].size)
-        @removals[@removal_count] = Rewrite { patch: index, level, field }
-        @removal_count += 1
-      }
+  var level: LevelId = 0, field: FieldId = 0, at: i32 = 0, old_size: i32 = 0, new_size: i32 = 0
+  match change {
+    :replace(path, value) => {
+      (level, field) = outline.locate(message, path) else return false
+      if field == 0 { return false }
+      (at, old_size) = (outline.starts[field], outline.fields[field].size)
+      new_size = encode(edit patch.bytes, path[path.size - 1].number(), value) else return false
+    }
+    :remove(path) => {
+      (level, field) = outline.locate(message, path) else return false
+      if field == 0 { return false }
+      (at, old_size) = (outline.starts[field], outline.fields[field].size)
+    }
+    :insert_before(path, number, value) => {
+      (level, field) = outline.locate(message, path) else return false
+      if field == 0 { return false }
+      (at, field) = (outline.starts[field], 0)
+      new_size = encode(edit patch.bytes, number, value) else return false
+      patch.number = u32(number)
+      @additions |= u32(1) << index
+    }
+    :append(path, number, value) => {
+      :reached(inner) = outline.descend(message, path) else return false
+      level = inner
+      around = outline.levels[level].field
+      at = outline.starts[around] + outline.fields[around].size
+      new_size = encode(edit patch.bytes, number, value) else return false
+      patch.number = u32(number)
+      @additions |= u32(1) << index
     }
   }
 
   (patch.at, patch.old_size, patch.new_size) = (at, old_size, new_size)
+  (patch.field, patch.level) = (field, level)
   @keys[index] = sort_key(at, level, old_size > 0, index)
-  @growths[level] += new_size - old_size
+  @growths[level] += Int(new_size) - Int(old_size)
   true
 }
 
-// Returns the size of a field, and writes it if it fits the window. It returns none for a group.
-inline fn encode(edit out: [u8; window], number: FieldNumber, value: Value) -> Int? {
+// Patches at one offset go in this order: those at the ends of inner messages, insertions, and then
+// a rewrite. The low bits are the patch's index.
+inline fn sort_key(at: i32, level: LevelId, is_rewrite: Bool, index: Size) -> Int {
+  ((Int(at) * max_levels + max_levels - 1 - Int(level)) * 2 + Int(is_rewrite)) * lanes + index
+}
+
+// Returns the size of a field, and writes it if it fits the window. It declines a group.
+inline fn encode(edit out: [u8; window], number: FieldNumber, value: Value) -> i32? {
   tag_size = wire.write_small_varint_loosely(edit out, 0, number * 8)
   match value {
-    :varint(n) => tag_size + wire.write_varint_loosely(edit out, tag_size, n)
+    :varint(n) => i32(tag_size + wire.write_varint_loosely(edit out, tag_size, n))
     :fixed64(n) => {
       out[0] |= 1
       out.store_le64(tag_size, n)
-      tag_size + 8
+      i32(tag_size + 8)
     }
     :fixed32(n) => {
       out[0] |= 5
       out.store_le32(tag_size, n)
-      tag_size + 4
+      i32(tag_size + 4)
     }
     :bytes(payload) => {
-      if payload.size > window - tag_size - 1 { return wire.field_size(number, value) }
+      if payload.size > max_message_size { return none }
+      if payload.size > window - tag_size - 1 { return i32(wire.field_size(number, value)) }
       out[0] |= 2
       out[tag_size] = u8(payload.size)
       out[tag_size + 1..tag_size + 1 + payload.size].copy_from(payload)
-      tag_size + 1 + payload.size
+      i32(tag_size + 1 + payload.size)
     }
     :group(_) => none
   }
 }
 
-// Finds the new lengths, from the inside out. A level always comes after its parent.
-inline fn SmallPlan.plan_lengths(edit self, outline: Outline) -> Bool {
-  var count = @patch_count
-  for id in reverse 1..outline.levels.size {
+// Finds the new lengths, from the inside out, and returns how many patches there now are.
+inline fn SmallPlan.plan_lengths(edit self, outline: Outline, edit_count: Size) -> Size? {
+  var count = edit_count
+  for id in reverse 1..outline.buckets.size {
     level = outline.levels[id]
     growth = @growths[id]
-    @field_growths[id] = 0
+
+    // Only edits that conflict can remove more than there is.
+    length = try Size.of(Int(level.length) + growth)
 
     // A length that's still right keeps its bytes, even if they're padded.
-    if growth == 0 { continue }
-    length = Int(level.length) + growth
-    if length < 0 { return false }
-    edit patch = @patches[count]
-    patch.at = Int(outline.starts[level.field]) + Int(level.tag_size)
-    patch.old_size = Int(outline.fields[level.field].size) - Int(level.length) - Int(level.tag_size)
-    patch.new_size = wire.write_small_varint_loosely(edit patch.bytes, 0, length)
-    @keys[count] = patch.at * 1024
-    count += 1
-    @field_growths[id] = growth + patch.new_size - patch.old_size
-    @growths[level.parent] += @field_growths[id]
+    shortest = u8(wire.varint_size(u64(length)))
+    width = if growth == 0 { level.width } else { shortest }
+    @widths[id] = width
+    @growths[level.parent] += growth + Int(width) - Int(level.width)
+    if width != level.width {
+      if count >= max_patches { return none }
+      edit patch = @patches[count]
+      patch.at = outline.starts[level.field] + i32(level.tag_size)
+      (patch.old_size, patch.new_size, patch.field) = (i32(level.width), i32(width), 0)
+      @keys[count] = sort_key(patch.at, 0, true, count)
+      count += 1
+    }
   }
 
-  @field_growths[0] = @growths[0]
-  @patch_count = count
-  true
+  count
 }
 
 // Lists the runs of the message, and gives each patch its offset. It returns false if two patches
-// overlap, which means that their edits conflict.
-inline fn SmallPlan.list_runs(edit self, message_size: Size) -> Bool {
-  var order = [u8(0); max_patches + 1]
-  if @patch_count <= 16 {
-    for i in 0..@patch_count {
-      key = @keys[i]
-      var lower: u32 = 0
-      for k in 0..16 {
-        lower |= if @keys[k] < key { u32(1) << k } else { 0 }
-      }
+// overlap, or one rewrites a field that a path has gone into. Every conflict is one or the other.
+inline fn SmallPlan.list_runs(
+  edit self,
+  outline: Outline,
+  patch_count: Size,
+  message_size: Size,
+) -> Bool {
+  require patch_count <= max_patches
 
-      order[lower.count_ones()] = u8(i)
-    }
-  } else {
-    for i in 0..@patch_count { order[@keys.count(key => key < @keys[i])] = u8(i) }
+  if patch_count <= 8 { sort_first_eight(edit @keys) } else { @keys[..patch_count].sort() }
+  @sources = [i32.max_value(); lanes]
+  var source: i32 = 0, shift = 0
+  for i in 0..patch_count {
+    edit patch = @patches[@keys[i] & (lanes - 1)]
+    if patch.at < source or outline.fields[patch.field].inner != 0 { return false }
+    (@sources[i], @sizes[i], @shifts[i]) = (source, patch.at - source, i32(shift))
+    patch.offset = i32(Int(patch.at) + shift)
+    source = patch.at + patch.old_size
+    shift += Int(patch.new_size) - Int(patch.old_size)
   }
 
-  var count = 0, source = 0, stale = 0, growth = 0, end = 0
-  for i in order[..@patch_count] {
-    edit patch = @patches[i]
-    Patch { at, old_size, new_size, .. } = patch
-    if at < end { return false }
-    end = at + old_size
-    patch.offset = at + growth
-    @runs[count] = Run { source, offset: source + growth, size: at - source, stale }
-    is_carried = (old_size == new_size) & (old_size <= window)
-    count += Int(not is_carried)
-    source = if is_carried { source } else { end }
-    stale = if is_carried { stale + old_size } else { 0 }
-    growth += new_size - old_size
-  }
-
-  @runs[count] = Run { source, offset: source + growth, size: message_size - source, stale }
-  @run_count = count + 1
+  (@sources[patch_count], @shifts[patch_count]) = (source, i32(shift))
+  @sizes[patch_count] = i32(message_size) - source
+  @run_count = patch_count + 1
   true
+}
+
+// This is a sorting network, which takes no branch.
+inline fn sort_first_eight(edit keys: [Int; lanes]) {
+  var a = keys[0], b = keys[1], c = keys[2], d = keys[3]
+  var e = keys[4], f = keys[5], g = keys[6], h = keys[7]
+  order(edit a, edit c)
+  order(edit b, edit d)
+  order(edit e, edit g)
+  order(edit f, edit h)
+  order(edit a, edit e)
+  order(edit b, edit f)
+  order(edit c, edit g)
+  order(edit d, edit h)
+  order(edit a, edit b)
+  order(edit c, edit d)
+  order(edit e, edit f)
+  order(edit g, edit h)
+  order(edit c, edit e)
+  order(edit d, edit f)
+  order(edit b, edit e)
+  order(edit d, edit g)
+  order(edit b, edit c)
+  order(edit d, edit e)
+  order(edit f, edit g)
+  (keys[0], keys[1], keys[2], keys[3]) = (a, b, c, d)
+  (keys[4], keys[5], keys[6], keys[7]) = (e, f, g, h)
+}
+
+inline fn order(edit low: Int, edit high: Int) { (low, high) = (min(low, high), max(low, high)) }
+
+// Returns a bit for each lane that passes a test.
+inline fn lanes_where(row: [i32; lanes], test: fn(i32) -> Bool) -> u32 {
+  var bits: u32 = 0
+  for k in 0..lanes {
+    bits |= if test(row[k]) { u32(1) << k } else { 0 }
+  }
+
+  bits
 }
 
 // Edits the message that was planned for, and returns its new start and how many bytes moved.
@@ -234,130 +261,155 @@ pub simd fn SmallPlan.carry_out(
   batch: [Edit],
   edit outline: Outline,
 ) -> (Size, Int) {
-  outline.shift(@runs[..@run_count])
-  for edit run in @runs[..@run_count] { run.source += old_start }
-  start = moves.cheapest_start(@runs[..@run_count], old_start, buffer.size - size, edit @anchors)
-  moved = moves.move_runs(edit buffer, @runs[..@run_count], start)
+  @count_kept(outline)
+  start = @cheapest_start(old_start, buffer.size - size)
+  moved = @move_runs(edit buffer, old_start, start)
+  @shift_starts(edit outline)
   edit message = buffer[start..start + size]
-  for index, patch in @patches[..@patch_count] {
-    at = patch.offset
-    if patch.new_size > window {
-      (number, value) = batch[index].new_field() else panic("a large patch has a field")
-      wire.write_field(edit message[at..at + patch.new_size], number, value)
-    } else if at + window <= message.size {
+  @write_fields(edit message, batch, edit outline)
+  @write_lengths(edit message, edit outline)
+  if @list_additions(edit outline) { outline.copy_bytes(message) } else { outline.forget() }
+
+  (start, moved)
+}
+
+inline fn SmallPlan.count_kept(edit self, outline: Outline) {
+  @kept = @sizes
+  for id in 1..outline.buckets.size {
+    level = outline.levels[id]
+    start = outline.starts[level.field]
+    run = (lanes_where(@sources, source => source <= start) >> 1).count_ones()
+    is_carried = (@growths[id] != 0) & (@widths[id] == level.width)
+    @kept[run] -= i32(level.width) * i32(Int(is_carried))
+  }
+}
+
+inline fn SmallPlan.cheapest_start(edit self, old_start: Size, last_start: Size) -> Size {
+  var total = 0, largest = 0
+  for i in 0..@run_count {
+    total += Int(@kept[i])
+    largest = max(largest, Int(@kept[i]) * lanes + i)
+  }
+
+  // Usually one run has most of the bytes.
+  start = old_start - Int(@shifts[largest & (lanes - 1)])
+  if largest / lanes * 2 > total and 0 <= start <= last_start { return start }
+
+  @runs.clear()
+  for i in 0..@run_count {
+    @runs.push(Run {
+      source: old_start + Int(@sources[i]),
+      offset: Int(@sources[i]) + Int(@shifts[i]),
+      size: Int(@kept[i]),
+    })
+  }
+
+  moves.cheapest_start(@runs, old_start, last_start, edit @anchors)
+}
+
+// Moves the runs that go left from the first on, and then those that go right from the last back.
+inline fn SmallPlan.move_runs(self, edit buffer: [u8], old_start: Size, start: Size) -> Int {
+  staying = i32((old_start - start).clamp(-(1 << 30), 1 << 30))
+  all = (u32(1) << @run_count) - 1
+  var left = lanes_where(@shifts, shift => shift < staying) & all
+  var right = lanes_where(@shifts, shift => shift > staying) & all
+  var moved = 0
+  while (left | right) != 0 {
+    first_left = left.trailing_zeros()
+    last_right = right.bit_width() - 1
+    i = (if left != 0 { first_left } else { last_right }) & (lanes - 1)
+    left &= ~(u32(1) << i)
+    right &= ~(u32(1) << i)
+    source = Int(@sources[i])
+    buffer.copy_items(old_start + source, start + source + Int(@shifts[i]), Int(@sizes[i]))
+    moved += Int(@kept[i])
+  }
+
+  moved
+}
+
+// Moves each field's start with the run that it's in.
+inline fn SmallPlan.shift_starts(self, edit outline: Outline) {
+  for block in 0..outline.fields.size.ceil_div(64) {
+    edit starts = outline.starts[block * 64..block * 64 + 64]
+    var rows = [[i32(0); 16]; 4], shifts = [[i32(0); 16]; 4]
+    for r in 0..4 {
+      for k in 0..16 { rows[r][k] = starts[r * 16 + k] }
+    }
+
+    var i = 1
+    while i < @run_count {
+      (source, shift) = (@sources[i], @shifts[i])
+      for r in 0..4 {
+        for k in 0..16 {
+          shifts[r][k] = if source > rows[r][k] { shifts[r][k] } else { shift }
+        }
+      }
+
+      i += 1
+    }
+
+    for r in 0..4 {
+      for k in 0..16 { starts[r * 16 + k] = rows[r][k] + shifts[r][k] }
+    }
+  }
+}
+
+// Writes the new fields, and notes the sizes of those that were rewritten.
+inline fn SmallPlan.write_fields(self, edit message: [u8], batch: [Edit], edit outline: Outline) {
+  for index, patch in @patches[..batch.size] {
+    at = Int(patch.offset)
+    size = Int(patch.new_size)
+    if size <= window and 0 <= at <= message.size - window {
       var row = [u8(0); window]
-      count = u8(patch.new_size)
+      count = u8(size)
       for k in 0..window { row[k] = message[at + k] }
       for k in 0..window {
         row[k] = if u8(k) < count { patch.bytes[k] } else { row[k] }
       }
 
       for k in 0..window { message[at + k] = row[k] }
-    } else {
-      message[at..at + patch.new_size].copy_from(patch.bytes[..patch.new_size])
-    }
-  }
-
-  if size <= max_message_size and @update(edit outline) {
-    outline.copy_bytes(message)
-  } else {
-    outline.forget()
-  }
-
-  (start, moved)
-}
-
-// Moves each field's start with the run that it's in.
-inline fn Outline.shift(edit self, runs: [Run]) {
-  for block in 0..@fields.size.ceil_div(32) {
-    edit starts = @starts[block * 32..block * 32 + 32]
-    var row = [i32(0); 32], shifts = [i32(0); 32]
-    for k in 0..32 { row[k] = starts[k] }
-    for run in runs {
-      source = i32(run.source)
-      shift = i32(run.offset - run.source)
-      for k in 0..32 {
-        shifts[k] = if row[k] >= source { shift } else { shifts[k] }
-      }
+    } else if batch[index].new_field() is some((number, value)) {
+      wire.write_field(edit message[at..at + size], number, value)
+      if size >= large_size and patch.field != 0 { outline.large_fields.push_unique(patch.field) }
     }
 
-    for k in 0..32 { starts[k] = row[k] + shifts[k] }
+    // An addition writes to field 0, whose size is set afterward.
+    outline.fields[patch.field].size = patch.new_size
   }
+
+  outline.fields[0].size = i32(message.size + 1)
+  outline.levels[0].length = i32(message.size)
 }
 
-// Makes the outline's fields those of the edited message, and returns false if it can't.
-inline fn SmallPlan.update(self, edit outline: Outline) -> Bool {
-  for id, edit level in outline.levels {
-    level.length = u32(Int(level.length) + @growths[id])
-    edit field = outline.fields[level.field]
-    field.size = u32(Int(field.size) + @field_growths[id])
-  }
-
-  for Rewrite { patch, field, .. } in @replacements[..@replacement_count] {
-    if outline.fields[field].inner != 0 { return false }
-    outline.place(field, @patches[patch].offset, @patches[patch].new_size)
-  }
-
-  for Rewrite { level, field, .. } in @removals[..@removal_count] {
-    if outline.fields[field].inner != 0 { return false }
-    outline.remove(level, field)
-  }
-
-  for Addition { patch, level, number } in @additions[..@addition_count] {
-    if not outline.add(level, number, @patches[patch].offset, @patches[patch].new_size) {
-      return false
+inline fn SmallPlan.write_lengths(self, edit message: [u8], edit outline: Outline) {
+  for id in 1..outline.buckets.size {
+    edit level = outline.levels[id]
+    growth = @growths[id]
+    level.length = i32(Int(level.length) + growth)
+    level.width = @widths[id]
+    outline.fields[level.field].size = i32(level.tag_size) + i32(level.width) + level.length
+    var at = Int(outline.starts[level.field]) + Int(level.tag_size)
+    length = u32(level.length)
+    if 0 <= at <= message.size - 4 and length < 1 << 28 {
+      mask = u32((u64(1) << (8 * min(Int(level.width), 4))) - 1) * u32(Int(growth != 0))
+      spread =
+        length + (length & 0xfff_ff80) + 2 * (length & 0xfff_c000) + 4 * (length & 0xfe0_0000)
+      word = spread | ((mask >> 8) & 0x80_8080)
+      message.store_le32(at, (message.load_le32(at) & ~mask) | (word & mask))
+    } else if growth != 0 {
+      wire.write_varint(edit message, edit at, u64(length))
     }
   }
-
-  true
 }
 
-inline fn Outline.place(edit self, id: FieldId, start: Int, size: Int) {
-  @starts[id] = i32(start)
-  @fields[id].size = u32(size)
-  if size >= large_size { @large_fields.push_unique(id) }
-}
-
-inline fn Outline.remove(edit self, level: LevelId, id: FieldId) {
-  Field { number, earlier, .. } = @fields[id]
-  edit bucket = @levels[level].buckets[Int(number) % bucket_count]
-  if bucket == id {
-    bucket = earlier
-  } else {
-    var later: FieldId = bucket
-    while @fields[later].earlier != id { later = @fields[later].earlier }
-    @fields[later].earlier = earlier
+inline fn SmallPlan.list_additions(self, edit outline: Outline) -> Bool {
+  var additions = @additions
+  while additions != 0 {
+    patch = @patches[additions.trailing_zeros()]
+    if not outline.add(patch.level, patch.number, patch.offset, patch.new_size) { return false }
+    additions &= additions - 1
   }
 
-  @fields[id] = Field { number: 0, size: 0, earlier: @free, inner: 0 }
-  @starts[id] = -1
-  @free = id
-}
-
-inline fn Outline.add(
-  edit self,
-  level: LevelId,
-  number: FieldNumber,
-  start: Int,
-  size: Int,
-) -> Bool {
-  if @free == 0 {
-    if @fields.size >= max_fields { return false }
-    @free = u16(@fields.size)
-    @fields.push(Field { number: 0, size: 0, earlier: 0, inner: 0 })
-  }
-
-  id = @free
-  @free = @fields[id].earlier
-  edit bucket = @levels[level].buckets[number % bucket_count]
-  var later: FieldId = 0, earlier: FieldId = bucket
-  while Int(@starts[earlier]) > start {
-    later = earlier
-    earlier = @fields[earlier].earlier
-  }
-
-  if later == 0 { bucket = id } else { @fields[later].earlier = id }
-  @fields[id] = Field { number: u32(number), size: 0, earlier, inner: 0 }
-  @place(id, start, size)
   true
 }
