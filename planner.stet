@@ -1,8 +1,7 @@
 // Turns a batch of edits into patches, in one walk that only reads the message. Going in, it
 // follows all the paths together. Coming out, it finds each enclosing length from the ones inside
 // it.
-import sorted
-import ./edits { Edit, Refusal }
+import ./edits { Edit, Refusal, Step }
 import ./wire { FieldNumber, Token }
 
 // Replaces `old_size` bytes of the message, from offset `at`, with `new_size` bytes of content.
@@ -17,12 +16,13 @@ type Role = insert_before | rewrite | enter
 // An append has no step left in its message. It takes this number, which sorts after every field's.
 const end_of_message = 1 << 29
 
-// An edit's current step. The targets of one message are adjacent, and sorted by these fields.
-data Target { number: Size, occurrence: Size, role: Role, edit_index: Size }
+// An edit's current step, which `is_single` if it's a `field` step. The targets of one message are
+// adjacent, and sorted by number, occurrence, role and index.
+data Target { occurrence: Size, edit_index: Size, number: u32, role: Role, is_single: Bool }
 
 // Counts the occurrences of one field number in a message. The targets from `next` to `end` are
 // still to be found, and `needs_single` is an edit that names this number with a `field` step.
-data Counter { number: Size, seen: Size, next: Size, end: Size, needs_single: Size? }
+data Counter { number: u32, seen: Size, next: Size, end: Size, needs_single: Size? }
 
 // A message that's being read. Its counters are those from `first_counter` on, and `filter` has
 // bit `number % 64` set for each, so that most fields are passed over without a search.
@@ -39,25 +39,24 @@ pub type Planner {
   pub readonly patches: List<Patch> = [],  // These are in the order of the message.
   pub readonly growth: Int = 0,  // The change in the message's size, from all the patches.
   targets: List<Target> = [],
+  shared_depth: Size = 0,  // Every edit begins by going into this many of the same fields.
   counters: List<Counter> = [],
   parents: List<Parent> = [],
 }
 
 pub fn Planner.new() -> Planner { Planner {} }
 
-pub fn Planner.plan(edit self, message: [u8], batch: [Edit]) fails Refusal {
+pub simd fn Planner.plan(edit self, message: [u8], batch: [Edit]) fails Refusal {
   @patches.clear()
   @growth = 0
   @targets.clear()
   @counters.clear()
   @parents.clear()
-  for index, change in batch {
-    check_edit(change, index)
-    @targets.push(target_of(change, index, depth: 0))
-  }
+  @list_targets(batch)
 
   // A path can be of any length, so the walk keeps its own stack and doesn't recurse.
-  var level = @open_level(batch, 0, batch.size, 0, message.size)
+  (first, last) = @shared_targets(batch)
+  var level = @open_level(first, last, 0, message.size)
   var missing: Size? = none
   loop {
     if @next_match(message, edit level) is some(found) {
@@ -79,19 +78,54 @@ pub fn Planner.plan(edit self, message: [u8], batch: [Edit]) fails Refusal {
   if missing is some(index) { fail :missing(index) }
 }
 
-fn check_edit(change: Edit, index: Size) fails Refusal {
-  if change.path().is_empty() and change is not :append(_, _, _) { fail :empty_path(index) }
+// Checks each edit, and lists its target in the first message where the paths may part.
+fn Planner.list_targets(edit self, batch: [Edit]) fails Refusal {
+  @targets.reserve_exact(batch.size + 1)
+  var shared: [Step] = [], settled = 0
+  for index, change in batch {
+    path = change.path()
+    entered =
+      path.slice(0, path.size - Int(change is not :append(_, _, _))) else fail :empty_path(index)
 
-  // No length fences a group in, so damage in a new one would spread to the fields after it.
-  if change.new_field() is some((_, :group(fields))) and not wire.is_message(fields) {
-    fail :malformed_group(index)
+    // No length fences a group in, so damage in a new one would spread to the fields after it.
+    if change.new_field() is some((_, :group(fields))) and not wire.is_message(fields) {
+      fail :malformed_group(index)
+    }
+
+    if index == 0 {
+      shared = entered
+    } else if not entered.starts_with(shared) {
+      shared = shared[..shared.common_prefix(entered).size]
+      settled = index
+    }
+
+    @targets.push(target_of(change, index, shared.size))
+  }
+
+  @shared_depth = shared.size
+  for index in 0..settled {
+    @targets[index] = target_of(batch[index], index, shared.size)
   }
 }
 
-fn target_of(change: Edit, edit_index: Size, depth: Size) -> Target {
+// Returns the range of the targets in a message that every edit goes into. Until the paths part,
+// the first edit stands for them all.
+fn Planner.shared_targets(edit self, batch: [Edit]) -> (Size, Size) {
+  if @parents.size == @shared_depth { return (0, batch.size) }
+  @targets.truncate(batch.size)
+  @targets.push(target_of(batch[0], 0, @parents.size))
+  (batch.size, batch.size + 1)
+}
+
+inline fn target_of(change: Edit, edit_index: Size, depth: Size) -> Target {
   path = change.path()
-  step = path.get(depth)
-    else return Target { number: end_of_message, occurrence: 0, role: :insert_before, edit_index }
+  step = path.get(depth) else return Target {
+    number: end_of_message,
+    occurrence: 0,
+    role: :insert_before,
+    edit_index,
+    is_single: false,
+  }
 
   is_last = depth + 1 == path.size
   role: Role = match change {
@@ -100,44 +134,56 @@ fn target_of(change: Edit, edit_index: Size, depth: Size) -> Target {
     else => :enter
   }
 
-  Target { number: step.number(), occurrence: step.occurrence(), role, edit_index }
+  Target {
+    number: u32(step.number()),
+    occurrence: step.occurrence(),
+    role,
+    edit_index,
+    is_single: step is :field(_),
+  }
 }
 
-fn Target.is_before(self, other: Target) -> Bool {
-  (@number, @occurrence, Int(@role), @edit_index)
-    < (other.number, other.occurrence, Int(other.role), other.edit_index)
+// Targets begin in the order of the batch, and their sort is stable, so this leaves the index out.
+inline fn Target.is_before(self, other: Target) -> Bool {
+  if @number != other.number { return @number < other.number }
+  @occurrence * 4 + Int(@role) < other.occurrence * 4 + Int(other.role)
+}
+
+fn sort_targets(edit targets: [Target]) {
+  var descents = 0
+  for i in 1..targets.size { descents += Int(targets[i].is_before(targets[i - 1])) }
+  if descents == 0 { return }
+
+  // Merging is quicker for a batch that was made in a few sorted parts.
+  if descents < 16 or targets.any(target => target.occurrence >= 1 << 31) {
+    targets.sort_with((a, b) => a.is_before(b))
+  } else {
+    targets.sort_by_int(
+      target => (Int(target.number) << 33) + target.occurrence * 4 + Int(target.role)
+    )
+  }
 }
 
 // Prepares to look for the targets from `first` to `last` in the bytes from `start` to `end`.
-fn Planner.open_level(
-  edit self,
-  batch: [Edit],
-  first: Size,
-  last: Size,
-  start: Size,
-  end: Size,
-) -> Level {
-  sorted.sort_unstable(edit @targets[first..last], (a, b) => a.is_before(b))
+fn Planner.open_level(edit self, first: Size, last: Size, start: Size, end: Size) -> Level {
+  sort_targets(edit @targets[first..last])
   var level = Level { at: start, end, first_counter: @counters.size, filter: 0 }
-  for i in first..last {
-    target = @targets[i]
-    if i == first or @targets[i - 1].number != target.number {
-      @counters.push(Counter {
-        number: target.number,
-        seen: 0,
-        next: i,
-        end: i,
-        needs_single: none,
-      })
+  targets = @targets[..last]
+  var i = first
+  while i < last {
+    number = targets[i].number
+    var counter = Counter { number, seen: 0, next: i, end: i, needs_single: none }
+    while i < last and targets[i].number == number {
+      if targets[i].is_single {
+        counter.needs_single = counter.needs_single else targets[i].edit_index
+      }
 
-      level.filter |= filter_bit(target.number)
+      i += 1
     }
 
-    edit counter = @counters[@counters.size - 1]
-    counter.end = i + 1
-    if batch[target.edit_index].path().get(@parents.size) is some(:field(_)) {
-      counter.needs_single = counter.needs_single else target.edit_index
-    }
+    counter.end = i
+    @counters.push(counter)
+    level.filter |= filter_bit(Int(number))
   }
 
   level
@@ -194,8 +240,8 @@ inline fn count_field(
   targets: [Target],
   number: FieldNumber,
 ) -> (Size, Size) fails Refusal {
-  position = counters.partition_point(counter => counter.number < number)
-  if position == counters.size or counters[position].number != number { return (0, 0) }
+  position = counters.partition_point(counter => Int(counter.number) < number)
+  if position == counters.size or Int(counters[position].number) != number { return (0, 0) }
 
   edit counter = counters[position]
   if counter.seen > 0 and counter.needs_single is some(index) { fail :ambiguous(index) }
@@ -210,8 +256,8 @@ inline fn count_field(
 
 // Plans the edits that pick one field. If they go inside it, that becomes the current level.
 fn Planner.edit_field(edit self, batch: [Edit], found: Match, edit level: Level) fails Refusal {
-  Match { start, field, last, .. } = found
-  var first = found.first
+  Match { start, field, .. } = found
+  var first = found.first, last = found.last
   while @targets[first].role is :insert_before {
     @patch_field(batch, @targets[first].edit_index, start, old_size: 0)
     first += 1
@@ -234,13 +280,17 @@ fn Planner.edit_field(edit self, batch: [Edit], found: Match, edit level: Level)
   // The new length isn't known yet, so an empty patch holds its place in the order.
   @parents.push(Parent { level, field, length_patch: @patches.size, growth_before: @growth })
   @patches.push(Patch { at: field.tag_end, old_size: 0, new_size: 0, content: :nothing })
-  for edit target in @targets[first..last] {
-    target = target_of(batch[target.edit_index], target.edit_index, @parents.size)
+  if @parents.size <= @shared_depth {
+    (first, last) = @shared_targets(batch)
+  } else {
+    for edit target in @targets[first..last] {
+      target = target_of(batch[target.edit_index], target.edit_index, @parents.size)
+    }
   }
 
   is_group = field.wire_type is :group_start
   end = if is_group { level.end } else { field.end }
-  level = @open_level(batch, first, last, field.payload_start, end)
+  level = @open_level(first, last, field.payload_start, end)
   if is_group { level.group = Group { number: field.number, start } }
 }
 

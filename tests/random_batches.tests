@@ -257,3 +257,15 @@ test "batches of up to twenty edits agree with the plain version" {
     expect compare.apply(edit buffer, edit span, batch, edit workspace) is none
   }
 }
+
+test "a shuffled batch is refused for the same edit, however large its occurrences are" {
+  var rng = random.new(each(0..4)), workspace = Workspace(), batch = List<Edit>()
+  beyond = each(100, 1 << 31, 1 << 55)
+  var paths = List.filled_by(100, i => [Step.nth(1, i)])
+  paths.extend([[:nth(1, beyond + 1)], [:nth(1, beyond)], [:nth(2, 0)]])
+  rng.shuffle(edit paths)
+  for path in paths { batch.push(:remove(path)) }
+  var buffer = hex("0801").repeat(100), span = Span { start: 0, end: 200 }
+  expect compare.apply(edit buffer, edit span, batch, edit workspace)
+    == :missing(try paths.find([:nth(1, beyond)]))
+}
