@@ -1,8 +1,10 @@
 // Turns a batch of edits into patches, in one walk that only reads the message. Going in, it
 // follows all the paths together. Coming out, it finds each enclosing length from the ones inside
 // it.
+part leaves
+
 import ./edits { Edit, Refusal, Step }
-import ./wire { FieldNumber, Token }
+import ./wire { FieldNumber, Token, Value }
 
 // Replaces `old_size` bytes of the message, from offset `at`, with `new_size` bytes of content.
 pub data Patch { at: Size, old_size: Size, new_size: Size, content: Content }
@@ -42,6 +44,7 @@ pub type Planner {
   shared_depth: Size = 0,  // Every edit begins by going into this many of the same fields.
   counters: List<Counter> = [],
   parents: List<Parent> = [],
+  leaf: Leaf = Leaf {},
 }
 
 pub fn Planner.new() -> Planner { Planner {} }
@@ -60,7 +63,7 @@ pub simd fn Planner.plan(edit self, message: [u8], batch: [Edit]) fails Refusal 
   var missing: Size? = none
   loop {
     if @next_match(message, edit level) is some(found) {
-      @edit_field(batch, found, edit level)
+      @edit_field(message, batch, found, edit level)
     } else {
       unmatched = @close_level(batch, level)
       missing = missing else unmatched
@@ -197,11 +200,19 @@ data Match { start: Size, field: Token, first: Size, last: Size }
 // Reads on to the next field that an edit picks, or returns none at the end of the level. It reads
 // to the end even when no targets are left, since a duplicate or damage there changes what they
 // mean.
-fn Planner.next_match(edit self, message: [u8], edit level: Level) -> Match? fails Refusal {
+inline fn Planner.next_match(edit self, message: [u8], edit level: Level) -> Match? fails Refusal {
   bytes = message[..level.end]
   edit counters = @counters[level.first_counter..]
   var at = level.at
   while at < bytes.size {
+    if at <= bytes.size - wire.lookahead
+        and wire.skip_usual_field(bytes, at) is some((number, end))
+        and end <= bytes.size
+        and level.filter & filter_bit(Int(number)) == 0 {
+      at = end
+      continue
+    }
+
     start = at
     var field = wire.read_token(bytes, start) else fail :malformed(start)
     if field.wire_type is :group_end {
@@ -255,7 +266,13 @@ inline fn count_field(
 }
 
 // Plans the edits that pick one field. If they go inside it, that becomes the current level.
-fn Planner.edit_field(edit self, batch: [Edit], found: Match, edit level: Level) fails Refusal {
+inline fn Planner.edit_field(
+  edit self,
+  message: [u8],
+  batch: [Edit],
+  found: Match,
+  edit level: Level,
+) fails Refusal {
   Match { start, field, .. } = found
   var first = found.first, last = found.last
   while @targets[first].role is :insert_before {
@@ -276,6 +293,7 @@ fn Planner.edit_field(edit self, batch: [Edit], found: Match, edit level: Level)
   }
 
   if field.wire_type is not (:bytes | :group_start) { fail :not_a_message(index) }
+  if field.wire_type is :bytes and @plan_leaf(message, batch, field, first, last) { return }
 
   // The new length isn't known yet, so an empty patch holds its place in the order.
   @parents.push(Parent { level, field, length_patch: @patches.size, growth_before: @growth })
@@ -296,10 +314,10 @@ fn Planner.edit_field(edit self, batch: [Edit], found: Match, edit level: Level)
 
 // Replaces `old_size` bytes with the field that an edit writes, if it writes one.
 fn Planner.patch_field(edit self, batch: [Edit], index: Size, at: Size, old_size: Size) {
-  var patch = Patch { at, old_size, new_size: 0, content: :nothing }
-  if batch[index].new_field() is some((number, value)) {
-    patch.new_size = wire.field_size(number, value)
-    patch.content = :field(index)
+  patch = if batch[index].new_field() is some((number, value)) {
+    field_patch(index, at, old_size, number, value)
+  } else {
+    Patch { at, old_size, new_size: 0, content: :nothing }
   }
 
   @growth += patch.new_size - old_size
@@ -330,11 +348,27 @@ fn Planner.repair_length(edit self, parent: Parent) {
   // A length that's still right keeps its bytes, even if they're padded.
   if @growth == parent.growth_before { return }
 
-  field = parent.field
-  length = field.end - field.payload_start + @growth - parent.growth_before
-  edit patch = @patches[parent.length_patch]
-  patch.old_size = field.payload_start - field.tag_end
-  patch.new_size = wire.varint_size(u64(length))
-  patch.content = :length(length)
+  patch = length_patch(parent.field, @growth - parent.growth_before)
+  @patches[parent.length_patch] = patch
   @growth += patch.new_size - patch.old_size
+}
+
+inline fn length_patch(field: Token, growth: Int) -> Patch {
+  length = field.end - field.payload_start + growth
+  Patch {
+    at: field.tag_end,
+    old_size: field.payload_start - field.tag_end,
+    new_size: wire.varint_size(u64(length)),
+    content: :length(length),
+  }
+}
+
+inline fn field_patch(
+  index: Size,
+  at: Size,
+  old_size: Size,
+  number: FieldNumber,
+  value: Value,
+) -> Patch {
+  Patch { at, old_size, new_size: wire.field_size(number, value), content: :field(index) }
 }

@@ -74,6 +74,50 @@ pub inline fn read_field(bytes: [u8], start: Size) -> Token? {
 
 const high_bits: u64 = 0x8080_8080_8080_8080
 
+// The quick readers look at up to this many bytes from the start of a field.
+pub const lookahead = 12
+
+// Returns the size of the varint at `at`, or 0 if it has over 64 bits, without a branch.
+inline fn measure_varint(bytes: [u8], at: Size) -> Int {
+  require at + 10 <= bytes.size
+
+  continued = (~bytes.load_le64(at) & high_bits).trailing_zeros() >> 3
+  tail = Int(bytes.load_le16(at + 8)) & -(continued >> 3)
+  size = continued + 1 + ((tail >> 7) & 1)
+  if (tail & 0x80 != 0) & (tail >= 0x200) { 0 } else { size }
+}
+
+// Returns the number and the end of the field at `start`, which may be past the end of the bytes.
+// It returns none if the field is damaged or unusual, which `read_token` can tell apart. It
+// branches on the field's kind, which is quickest where a layout repeats.
+pub inline fn skip_usual_field(bytes: [u8], start: Size) -> (u16, Int)? {
+  require start + lookahead <= bytes.size
+
+  var tag = Int(bytes[start]), at = start + 1
+  if tag >= 0x80 {
+    if bytes[at] >= 0x80 { return none }
+    tag += (Int(bytes[at]) - 1) * 0x80
+    at += 1
+  }
+
+  if tag < 8 { return none }
+  number = u16(tag >> 3)
+  code = tag & 7
+  if code == 2 {
+    length = Int(bytes[at])
+    if length < 0x80 { return (number, at + 1 + length) }
+    if bytes[at + 1] >= 0x80 { return none }
+    return (number, at + 2 + length + (Int(bytes[at + 1]) - 1) * 0x80)
+  }
+
+  if code == 0 {
+    size = measure_varint(bytes, at)
+    return if size == 0 { none } else { (number, at + size) }
+  }
+
+  if code == 1 { (number, at + 8) } else if code == 5 { (number, at + 4) } else { none }
+}
+
 // Returns the number and the size of the field at `start`, or none if it can't be read or is a
 // group's tag. For most fields it takes no branch that depends on their kind, since a message
 // that's new to the processor would have it guess wrong every other time.

@@ -67,7 +67,7 @@ test "a group ends at its own end tag" {
   expect find_group_end(hex(each("0b", "0b 14", "0b 13 0c 14", "0b 0b 0c", "0b 08")), 1, 1) is none
 }
 
-test "a field is measured as it's read, whatever its first bytes are and however it's cut" {
+test "a field is measured and skipped as it's read, whatever its first bytes are and however it's cut" {
   tag = hex(each("00", "0a", "78", "8000", "8001", "f97f", "fa7f", "888001", "8d00"))
   for code in 0..8 {
     for continued in 0..=15 {
@@ -81,6 +81,9 @@ test "a field is measured as it's read, whatever its first bytes are and however
           }
 
           expect measure_field(bytes[..size], 0) == expected
+          if size >= lookahead and skip_usual_field(bytes[..size], 0) is some((number, end)) {
+            expect if end <= size { expected == (Int(number), end) } else { expected is none }
+          }
         }
       }
     }

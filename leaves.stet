@@ -1,0 +1,126 @@
+// A shortcut for a leaf, which is a small message that a few edits end in, such as one record of a
+// bulk export. It lists the fields and then looks each edit up, so it has no targets to sort, and
+// no branch that depends on where a field is. It declines any fault, which the planner then finds.
+part of planner
+
+const max_leaf_fields = 64
+const max_leaf_edits = 8
+
+// Field i has `numbers[i]`, and goes from `starts[i]` to `starts[i + 1]`.
+data Leaf {
+  numbers: [u16; max_leaf_fields] = [0; max_leaf_fields],
+  starts: [Int; max_leaf_fields + 1] = [0; max_leaf_fields + 1],
+  patches: [Patch; max_leaf_edits] =
+    [Patch { at: 0, old_size: 0, new_size: 0, content: :nothing }; max_leaf_edits],
+}
+
+// Plans the targets from `first` to `last`, which go into a field. It returns false if it declines,
+// and then has planned nothing.
+inline fn Planner.plan_leaf(
+  edit self,
+  message: [u8],
+  batch: [Edit],
+  field: Token,
+  first: Size,
+  last: Size,
+) -> Bool {
+  depth = @parents.size + 1
+  if depth <= @shared_depth or last - first > max_leaf_edits { return false }
+  if batch[@targets[first].edit_index].path().size > depth + 1 { return false }
+  field_count = @leaf.list_fields(message, field.payload_start, field.end) else return false
+  var growth = 0
+  for count, target in @targets[first..last] {
+    patch = @leaf.patch_for(batch[target.edit_index], target.edit_index, depth, field_count)
+      else return false
+
+    if not @leaf.insert(patch, count) { return false }
+    growth += patch.new_size - patch.old_size
+  }
+
+  if growth != 0 {
+    patch = length_patch(field, growth)
+    @patches.push(patch)
+    @growth += growth + patch.new_size - patch.old_size
+  }
+
+  for patch in @leaf.patches[..last - first] { @patches.push(patch) }
+  true
+}
+
+// Returns how many fields there are, or none if there are too many or one is unusual.
+inline fn Leaf.list_fields(edit self, message: [u8], start: Size, end: Size) -> Size? {
+  if end > message.size - wire.lookahead { return none }
+  var at: Int = start, count = 0
+  while at < end {
+    if count >= max_leaf_fields { return none }
+    @starts[count] = at
+    (number, next) = try wire.skip_usual_field(message, at)
+    @numbers[count] = number
+    count += 1
+    at = next
+  }
+
+  if at != end { return none }
+  @starts[count] = end
+  count
+}
+
+inline fn Leaf.patch_for(self, change: Edit, index: Size, depth: Size, count: Size) -> Patch? {
+  match change {
+    :remove(path) => {
+      i = try @find(path, depth, count)
+      Patch {
+        at: @starts[i],
+        old_size: @starts[i + 1] - @starts[i],
+        new_size: 0,
+        content: :nothing,
+      }
+    }
+    :replace(path, value) => {
+      i = try @find(path, depth, count)
+      field_patch(index, @starts[i], @starts[i + 1] - @starts[i], path[depth].number(), value)
+    }
+    :insert_before(path, number, value) =>
+      field_patch(index, @starts[try @find(path, depth, count)], 0, number, value)
+    :append(path, number, value) => if path.size == depth {
+      field_patch(index, @starts[count], 0, number, value)
+    } else {
+      none
+    }
+  }
+}
+
+// Returns the position of the field that a path ends at, among the first `count`.
+inline fn Leaf.find(self, path: [Step], depth: Size, count: Size) -> Size? {
+  if path.size != depth + 1 or count == 0 { return none }
+  step = path[depth]
+  number = try u16.of(step.number())
+  var named: u64 = 0
+  for k in 0..max_leaf_fields {
+    named |= if @numbers[k] == number { u64(1) << k } else { 0 }
+  }
+
+  named &= u64.max_value() >> (64 - count)
+  occurrence = step.occurrence()
+  copies = named.count_ones()
+  if occurrence >= copies or (step is :field(_) and copies > 1) { return none }
+
+  // The copies of a repeated field are usually adjacent.
+  lowest = named.trailing_zeros()
+  if named.bit_width() - lowest == copies { return lowest + occurrence }
+  for _ in 0..occurrence { named &= named - 1 }
+  named.trailing_zeros()
+}
+
+// Adds a patch to the `count` that are in order, and returns false if it conflicts with one.
+inline fn Leaf.insert(edit self, patch: Patch, count: Size) -> Bool {
+  var i = count
+  while i > 0 and @patches[i - 1].at + @patches[i - 1].old_size > patch.at {
+    if @patches[i - 1].at < patch.at + patch.old_size { return false }
+    @patches[i] = @patches[i - 1]
+    i -= 1
+  }
+
+  @patches[i] = patch
+  true
+}
