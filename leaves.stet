@@ -34,13 +34,13 @@ inline fn Planner.plan_leaf(
       else return false
 
     if not @leaf.insert(patch, count) { return false }
-    growth += patch.new_size - patch.old_size
+    growth += patch.growth()
   }
 
   if growth != 0 {
     patch = length_patch(field, growth)
     @patches.push(patch)
-    @growth += growth + patch.new_size - patch.old_size
+    @growth += growth + patch.growth()
   }
 
   for patch in @leaf.patches[..last - first] { @patches.push(patch) }
@@ -115,8 +115,8 @@ inline fn Leaf.find(self, path: [Step], depth: Size, count: Size) -> Size? {
 // Adds a patch to the `count` that are in order, and returns false if it conflicts with one.
 inline fn Leaf.insert(edit self, patch: Patch, count: Size) -> Bool {
   var i = count
-  while i > 0 and @patches[i - 1].at + @patches[i - 1].old_size > patch.at {
-    if @patches[i - 1].at < patch.at + patch.old_size { return false }
+  while i > 0 and @patches[i - 1].end() > patch.at {
+    if @patches[i - 1].at < patch.end() { return false }
     @patches[i] = @patches[i - 1]
     i -= 1
   }

@@ -1,108 +1,154 @@
 // Chooses where the edited message goes in its buffer, and moves the surviving bytes there. Nothing
-// here knows the format.
-
-// Bytes that survive a batch, with no edit among them. `source` is their position in the buffer,
-// and `offset` is their position in the edited message. Runs are listed in order, and don't overlap
-// in either place.
-pub data Run { source: Size, offset: Size, size: Size }
+// here knows the format. The bytes between two patches are a gap, and each gap stays put for just
+// one start of the edited message, so only those starts can save anything.
+import ./patches { Patch, Patches }
 
 // If the edited message begins at `start`, then this many bytes needn't move.
-pub data Anchor { start: Size, size: Size }
+pub data Anchor { start: Int, size: Int }
 
-// Returns the start from 0 to `last_start` that leaves the most bytes where they are. Of several,
-// it's the nearest to `old_start`, and then the lower. `anchors` is scratch space.
+// Whether one start is better than another: it keeps more bytes, is nearer to the old, or is lower.
+pub inline fn Anchor.beats(self, other: Anchor, old_start: Size) -> Bool {
+  if @size != other.size { return @size > other.size }
+  ((@start - old_start).abs(), @start) < ((other.start - old_start).abs(), other.start)
+}
+
+const max_tally_size = 1024
+
+// Returns the best start from 0 to `last_start`. `anchors` is scratch space.
 pub fn cheapest_start(
-  runs: [Run],
+  patches: Patches,
   old_start: Size,
+  old_size: Size,
   last_start: Size,
   edit anchors: List<Anchor>,
 ) -> Size {
-  claim result <= last_start
+  tested claim result <= last_start
 
-  // Each run stays put for just one start, so only those starts can save anything.
+  // Gaps that are far apart can share a start, if the edits between them cancel out. But starts
+  // usually drift one way or stay close together, so a small table can add up the recent ones.
+  // That's exact unless a start comes back among those that were dropped from it.
+  tally_size = min(2 << (patches.count() + 1).bit_width(), max_tally_size)
   anchors.clear()
-  for run in runs {
-    invariant every anchor in anchors { anchor.start <= last_start }
+  anchors.grow_by(tally_size, Anchor { start: -1, size: 0 })
+  var best = Anchor { start: min(old_start, last_start), size: 0 }
+  var lowest_dropped = Int.max_value(), highest_dropped = -1, is_exact = true
+  each_anchor(patches, old_start, old_size, last_start, (start, size) => {
+    edit total = anchors[start & (tally_size - 1)]
+    if lowest_dropped <= start <= highest_dropped { is_exact = false }
+    is_dropped = (total.start != start) & (total.size > 0)
+    lowest_dropped = min(lowest_dropped, if is_dropped { total.start } else { lowest_dropped })
+    highest_dropped = max(highest_dropped, if is_dropped { total.start } else { highest_dropped })
+    total = Anchor { start, size: size + (if is_dropped { 0 } else { total.size }) }
+    if total.size >= best.size and total.beats(best, old_start) { best = total }
+  })
 
-    start = run.source - run.offset
-    if start < 0 or start > last_start { continue }
-    if edit anchors.last() is some(last) and last.start == start {
-      last.size += run.size
-    } else {
-      anchors.push(Anchor { start, size: run.size })
-    }
-  }
+  if is_exact { return best.start }
+  anchors.clear()
+  each_anchor(patches, old_start, old_size, last_start, (start, size) => {
+    anchors.push(Anchor { start, size })
+  })
 
-  // Runs that are far apart can share a start, if the edits between them cancel out.
   anchors.sort_by_int(anchor => anchor.start)
-  var best = Anchor { start: min(old_start, last_start), size: 0 }, size = 0
-  for i, anchor in anchors {
-    size += anchor.size
-    if i + 1 < anchors.size and anchors[i + 1].start == anchor.start { continue }
-    is_nearer = (anchor.start - old_start).abs() < (best.start - old_start).abs()
-    if size > best.size or (size == best.size and is_nearer) {
-      best = Anchor { start: anchor.start, size }
-    }
-
-    size = 0
+  var total = Anchor { start: -1, size: 0 }
+  for Anchor { start, size } in anchors {
+    total = Anchor { start, size: size + (if start == total.start { total.size } else { 0 }) }
+    if total.beats(best, old_start) { best = total }
   }
 
   best.start
 }
 
-// Copies each run straight to its place in a message that begins at `start`, and returns how many
-// bytes that copied.
-pub fn move_runs(edit buffer: [u8], runs: [Run], start: Size) -> Int {
-  proved require are_in_order(runs)
-
-  // No run is overwritten, either before it has moved or after.
-  claim every run in runs { holds(buffer, start + run.offset, old buffer, run) }
-
-  // Runs never pass each other. So one that goes left can only land on earlier runs that go left,
-  // and one that goes right on later runs that go right. This order moves those out of its way.
-  var moved = 0
-  for i, run in runs {
-    invariant every k, each in runs {
-      holds(buffer, if k < i { leftmost(each, start) } else { each.source }, old buffer, each)
-    }
-
-    if start + run.offset < run.source { moved += move_run(edit buffer, run, start) }
+// Passes on each start that fits, with the size of the adjacent gaps that it leaves in place.
+inline fn each_anchor(
+  patches: Patches,
+  old_start: Size,
+  old_size: Size,
+  last_start: Size,
+  visit: fn(Int, Int),
+) {
+  var start: Int = old_start, size = 0, end = 0
+  for i in 0..patches.count() {
+    patch = patches.get(i)
+    size += patch.at - end
+    end = patch.end()
+    if patch.growth() == 0 { continue }
+    if 0 <= start <= last_start { visit(start, size) }
+    start -= patch.growth()
+    size = 0
   }
 
-  for i, run in reverse runs {
-    invariant every k, each in runs {
-      holds(
-        buffer,
-        if k < i { leftmost(each, start) } else { start + each.offset },
-        old buffer,
-        each,
-      )
+  if 0 <= start <= last_start { visit(start, size + old_size - end) }
+}
+
+// A run is the gaps that move together, in one copy. It's cheaper to carry the old bytes of a small
+// patch along, and overwrite them, than to go around them. Any other patch ends a run.
+inline fn is_carried(patch: Patch) -> Bool { patch.growth() == 0 and patch.old_size <= 32 }
+
+// Copies each run straight to its place in a message that begins at `start`, and has `write` fill
+// in each patch. It returns how many surviving bytes it copied.
+pub inline fn rearrange(
+  edit buffer: [u8],
+  patches: Patches,
+  old_start: Size,
+  old_size: Size,
+  start: Size,
+  write: fn(edit [u8], Patch),
+) -> Int {
+  // Runs never pass each other. So if one doesn't go right, nothing before it can land on it or on
+  // a later run, and a group of runs can end there. All but the first of a group go right, so they
+  // move from the last back. Patches are written once the run that they follow has left.
+  count = patches.count()
+  var first = 0, shift = start - old_start, source = 0, moved = 0
+  while first <= count {
+    var last = first, next_shift = shift, gap_end: Int = old_size, next_source = 0, is_single = true
+    while last < count {
+      patch = patches.get(last)
+      if not is_carried(patch) {
+        next_shift = shift + patch.growth()
+        if next_shift <= 0 {
+          (gap_end, next_source) = (patch.at, patch.end())
+          break
+        }
+
+        shift = next_shift
+        is_single = false
+      }
+
+      last += 1
     }
 
-    if start + run.offset > run.source { moved += move_run(edit buffer, run, start) }
+    var high = last
+    loop {
+      var low = first, run_start = source
+      if not is_single {
+        low = high
+        while low > first and is_carried(patches.get(low - 1)) { low -= 1 }
+        if low > first { run_start = patches.get(low - 1).end() }
+      }
+
+      origin = old_start + shift
+      if shift != 0 {
+        buffer.copy_items(old_start + run_start, origin + run_start, gap_end - run_start)
+        moved += gap_end - run_start
+      }
+
+      for i in low..min(high + 1, count) {
+        patch = patches.get(i)
+        if i < high and shift != 0 { moved -= patch.old_size }
+        if patch.new_size > 0 {
+          write(edit buffer[origin + patch.at..origin + patch.at + patch.new_size], patch)
+        }
+      }
+
+      if low == first { break }
+      high = low - 1
+      patch = patches.get(high)
+      gap_end = patch.at
+      shift -= patch.growth()
+    }
+
+    (first, shift, source) = (last + 1, next_shift, next_source)
   }
 
   moved
 }
-
-fn move_run(edit buffer: [u8], run: Run, start: Size) -> Size {
-  buffer.copy_items(run.source, start + run.offset, run.size)
-  run.size
-}
-
-pub spec fn are_in_order(runs: [Run]) -> Bool {
-  every j in 0..runs.size {
-    every i in 0..j {
-      runs[i].source + runs[i].size <= runs[j].source
-        and runs[i].offset + runs[i].size <= runs[j].offset
-    }
-  }
-}
-
-// Whether the buffer has, at this position, the bytes that the run had in the original.
-spec fn holds(buffer: [u8], at: Int, original: [u8], run: Run) -> Bool {
-  every i in 0..run.size { buffer.get(at + i) == original.get(run.source + i) }
-}
-
-// Where a run is once all those that go left have moved.
-spec fn leftmost(run: Run, start: Size) -> Int { min(start + run.offset, run.source) }

@@ -3,38 +3,59 @@ type Few = Int where 0 <= it <= 4
 // An edit, and the bytes that survive after it.
 data Piece { removed: Few, inserted: Few, kept: Few }
 
+// Returns the pieces' patches, and the sizes of the message before and after.
+fn patches_of(pieces: [Piece], scale: Size = 1) -> (Patches, Size, Size) {
+  var patches = Patches(), old_size: Size = 0, new_size: Size = 0
+  for Piece { removed, inserted, kept } in pieces {
+    patches.push(Patch {
+      at: old_size,
+      old_size: removed * scale,
+      new_size: inserted * scale,
+      content: :field,
+      value: patches.count(),
+    })
+
+    old_size += removed * scale + kept
+    new_size += inserted * scale + kept
+  }
+
+  (patches, old_size, new_size)
+}
+
 // Lays the pieces out in a buffer of distinct bytes, and checks the choice of a start and the moves
 // against every start that fits.
 fn check_pieces(pieces: [Piece], room_before: Size, room_after: Size) {
-  var runs = List<Run>(), source: Size = room_before, offset: Size = 0
-  for piece in pieces {
-    source += piece.removed
-    offset += piece.inserted
-    if piece.kept > 0 { runs.push(Run { source, offset, size: piece.kept }) }
-    source += piece.kept
-    offset += piece.kept
-  }
-
-  original = List.filled_by(max(source + room_after, offset), i => u8(i))
-  last_start = original.size - offset
+  (patches, old_size, new_size) = patches_of(pieces)
+  original = List.filled_by(max(room_before + old_size + room_after, new_size), i => u8(i))
+  last_start = original.size - new_size
   var choices = List<(Int, Int, Int)>()
   for start in 0..=last_start {
     var buffer = copy original, expected = copy original, displaced = 0
-    for run in runs {
-      for i in 0..run.size {
-        expected[start + run.offset + i] = original[run.source + i]
-        if start + run.offset + i != run.source + i { displaced += 1 }
+    var source: Int = room_before, target = start
+    for i, piece in pieces {
+      expected[target..target + piece.inserted].fill(u8(255 - i))
+      source += piece.removed
+      target += piece.inserted
+      for _ in 0..piece.kept {
+        expected[target] = original[source]
+        if target != source { displaced += 1 }
+        (source, target) = (source + 1, target + 1)
       }
     }
 
+    moved = rearrange(edit buffer, patches, room_before, old_size, start, (edit out, patch) => {
+      out.fill(u8(255 - patch.value))
+    })
+
     // A byte with a new position takes at least one copy, so an equal count means exactly one.
-    expect move_runs(edit buffer, runs, start) == displaced
+    expect moved == displaced
     expect buffer == expected
     choices.push((displaced, (start - room_before).abs(), start))
   }
 
   var anchors = List<Anchor>()
-  expect some(cheapest_start(runs, room_before, last_start, edit anchors)) == choices.min()?.2
+  expect some(cheapest_start(patches, room_before, old_size, last_start, edit anchors))
+    == choices.min()?.2
 }
 
 type Pieces = List<Piece> where it.size <= 24
@@ -49,7 +70,7 @@ test "the start is the cheapest, and each byte is moved once" (
 
 test "every small arrangement of three runs" {
   var shapes = List<Piece>()
-  for (removed, inserted) in [(0, 0), (0, 1), (1, 0), (0, 2), (2, 0)] {
+  for (removed, inserted) in [(0, 0), (0, 1), (1, 0), (0, 2), (2, 0), (1, 1)] {
     for kept in 1..=2 { shapes.push(Piece { removed, inserted, kept }) }
   }
 
@@ -63,13 +84,28 @@ test "every small arrangement of three runs" {
 }
 
 test "two runs that share a start outweigh a larger one between them" {
-  runs = [
-    Run { source: 5, offset: 0, size: 3 },
-    Run { source: 8, offset: 4, size: 5 },
-    Run { source: 14, offset: 9, size: 3 },
-  ]
+  (patches, old_size, _) = patches_of([
+    Piece { removed: 0, inserted: 0, kept: 3 },
+    Piece { removed: 0, inserted: 1, kept: 4 },
+    Piece { removed: 1, inserted: 0, kept: 3 },
+  ])
 
   var anchors = List<Anchor>()
-  expect cheapest_start(runs, 5, 10, edit anchors) == 5
-  expect cheapest_start(runs, 5, 4, edit anchors) == 4
+  expect cheapest_start(patches, 5, old_size, 10, edit anchors) == 5
+  expect cheapest_start(patches, 5, old_size, 4, edit anchors) == 4
+}
+
+test "the start is the cheapest when starts push each other out of the table" (pieces: Pieces) {
+  scale = each(7, 16, 1024)
+  (patches, old_size, _) = patches_of(pieces, scale)
+  old_start = 10 * scale
+  var staying = Map.of_pairs([(old_start, 0)]), start = old_start, anchors = List<Anchor>()
+  for piece in pieces {
+    start += (piece.removed - piece.inserted) * scale
+    if 0 <= start <= 2 * old_start { staying.get_or_insert(start, 0) += piece.kept }
+  }
+
+  choices = staying.map((at, size) => (-size, (at - old_start).abs(), at))
+  expect some(cheapest_start(patches, old_start, old_size, 2 * old_start, edit anchors))
+    == choices.min()?.2
 }

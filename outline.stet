@@ -10,7 +10,7 @@ part small_batches
 
 import hint
 import ./edits { Edit, Step }
-import ./moves { Anchor, Run }
+import ./moves { Anchor }
 import ./wire { FieldNumber, Value }
 
 // These keep the outline small. A message beyond them goes to the planner.

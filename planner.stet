@@ -4,13 +4,8 @@
 part leaves
 
 import ./edits { Edit, Refusal, Step }
+import ./patches { Patch, Patches }
 import ./wire { FieldNumber, Token, Value }
-
-// Replaces `old_size` bytes of the message, from offset `at`, with `new_size` bytes of content.
-pub data Patch { at: Size, old_size: Size, new_size: Size, content: Content }
-
-// A `field` has the position in the batch of the edit that writes it.
-pub type Content = nothing | length(Size) | field(Size)
 
 // What an edit does with the field that its current step picks, in the order that they're planned.
 type Role = insert_before | rewrite | enter
@@ -38,7 +33,7 @@ data Parent { level: Level, field: Token, length_patch: Size, growth_before: Int
 
 // The lists are kept from one batch to the next, to save allocating them.
 pub type Planner {
-  pub readonly patches: List<Patch> = [],  // These are in the order of the message.
+  pub readonly patches: Patches = Patches(),  // These are in the order of the message.
   pub readonly growth: Int = 0,  // The change in the message's size, from all the patches.
   targets: List<Target> = [],
   shared_depth: Size = 0,  // Every edit begins by going into this many of the same fields.
@@ -51,6 +46,7 @@ pub fn Planner.new() -> Planner { Planner {} }
 
 pub simd fn Planner.plan(edit self, message: [u8], batch: [Edit]) fails Refusal {
   @patches.clear()
+  @patches.reserve(2 * batch.size)  // That leaves room for a length around each edit.
   @growth = 0
   @targets.clear()
   @counters.clear()
@@ -296,7 +292,7 @@ inline fn Planner.edit_field(
   if field.wire_type is :bytes and @plan_leaf(message, batch, field, first, last) { return }
 
   // The new length isn't known yet, so an empty patch holds its place in the order.
-  @parents.push(Parent { level, field, length_patch: @patches.size, growth_before: @growth })
+  @parents.push(Parent { level, field, length_patch: @patches.count(), growth_before: @growth })
   @patches.push(Patch { at: field.tag_end, old_size: 0, new_size: 0, content: :nothing })
   if @parents.size <= @shared_depth {
     (first, last) = @shared_targets(batch)
@@ -320,7 +316,7 @@ fn Planner.patch_field(edit self, batch: [Edit], index: Size, at: Size, old_size
     Patch { at, old_size, new_size: 0, content: :nothing }
   }
 
-  @growth += patch.new_size - old_size
+  @growth += patch.growth()
   @patches.push(patch)
 }
 
@@ -349,8 +345,8 @@ fn Planner.repair_length(edit self, parent: Parent) {
   if @growth == parent.growth_before { return }
 
   patch = length_patch(parent.field, @growth - parent.growth_before)
-  @patches[parent.length_patch] = patch
-  @growth += patch.new_size - patch.old_size
+  @patches.set(parent.length_patch, patch)
+  @growth += patch.growth()
 }
 
 inline fn length_patch(field: Token, growth: Int) -> Patch {
@@ -359,7 +355,8 @@ inline fn length_patch(field: Token, growth: Int) -> Patch {
     at: field.tag_end,
     old_size: field.payload_start - field.tag_end,
     new_size: wire.varint_size(u64(length)),
-    content: :length(length),
+    content: :length,
+    value: length,
   }
 }
 
@@ -370,5 +367,5 @@ inline fn field_patch(
   number: FieldNumber,
   value: Value,
 ) -> Patch {
-  Patch { at, old_size, new_size: wire.field_size(number, value), content: :field(index) }
+  Patch { at, old_size, new_size: wire.field_size(number, value), content: :field, value: index }
 }

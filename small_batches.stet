@@ -40,8 +40,6 @@ pub type SmallPlan {
   shifts: [i32; lanes] = [0; lanes],
   kept: [i32; lanes] = [0; lanes],
   run_count: Size = 0,
-  runs: List<Run> = [],
-  anchors: List<Anchor> = [],
 }
 
 pub fn SmallPlan.new() -> SmallPlan { SmallPlan {} }
@@ -284,7 +282,7 @@ inline fn SmallPlan.count_kept(edit self, outline: Outline) {
   }
 }
 
-inline fn SmallPlan.cheapest_start(edit self, old_start: Size, last_start: Size) -> Size {
+inline fn SmallPlan.cheapest_start(self, old_start: Size, last_start: Size) -> Size {
   var total = 0, largest = 0
   for i in 0..@run_count {
     total += Int(@kept[i])
@@ -295,16 +293,20 @@ inline fn SmallPlan.cheapest_start(edit self, old_start: Size, last_start: Size)
   start = old_start - Int(@shifts[largest & (lanes - 1)])
   if largest / lanes * 2 > total and 0 <= start <= last_start { return start }
 
-  @runs.clear()
-  for i in 0..@run_count {
-    @runs.push(Run {
-      source: old_start + Int(@sources[i]),
-      offset: Int(@sources[i]) + Int(@shifts[i]),
-      size: Int(@kept[i]),
-    })
+  var best = Anchor { start: min(old_start, last_start), size: 0 }
+  for shift in @shifts[..@run_count] {
+    var anchor = Anchor { start: old_start - Int(shift), size: 0 }
+    if anchor.start < 0 or anchor.start > last_start { continue }
+    var sharing = lanes_where(@shifts, other => other == shift) & ((u32(1) << @run_count) - 1)
+    while sharing != 0 {
+      anchor.size += Int(@kept[sharing.trailing_zeros()])
+      sharing &= sharing - 1
+    }
+
+    if anchor.beats(best, old_start) { best = anchor }
   }
 
-  moves.cheapest_start(@runs, old_start, last_start, edit @anchors)
+  best.start
 }
 
 // Moves the runs that go left from the first on, and then those that go right from the last back.

@@ -3,9 +3,10 @@
 pub module
 
 import ./edits
-import ./moves { Anchor, Run }
+import ./moves { Anchor }
 import ./outline { Outline, SmallPlan }
-import ./planner { Patch, Planner }
+import ./patches { Patches }
+import ./planner { Planner }
 import ./wire
 
 pub type FieldNumber = wire.FieldNumber
@@ -22,7 +23,6 @@ pub type Workspace {
   outline: Outline,
   small_plan: SmallPlan,
   planner: Planner,
-  runs: List<Run> = [],
   anchors: List<Anchor> = [],
   // How many surviving bytes were moved by the last batch that was applied.
   pub readonly bytes_moved: Int = 0,
@@ -63,46 +63,37 @@ fn Workspace.splice(edit self, edit buffer: [u8], edit span: Span, batch: [Edit]
   size = span.end - span.start + @planner.growth
   if size > buffer.size { fail :no_room(size) }
 
-  // Nothing can fail from here on. The patches go last, since they may land on bytes that survive.
-  list_runs(@planner.patches, span, edit @runs)
-  start = moves.cheapest_start(@runs, span.start, buffer.size - size, edit @anchors)
-  @bytes_moved = moves.move_runs(edit buffer, @runs, start)
+  // Nothing can fail from here on.
+  old_size = span.end - span.start
+  start =
+    moves.cheapest_start(@planner.patches, span.start, old_size, buffer.size - size, edit @anchors)
+  @bytes_moved = carry_out(edit buffer, span, start, @planner.patches, batch)
   span = Span { start, end: start + size }
-  write_patches(edit buffer[span.start..span.end], @planner.patches, batch)
 }
 
-// Lists the bytes that are left between the patches.
-fn list_runs(patches: [Patch], span: Span, edit runs: List<Run>) {
-  claim moves.are_in_order(runs)
-
-  runs.clear()
-  var source = span.start, offset = 0
-  for patch in patches {
-    if patch.old_size == 0 and patch.new_size == 0 { continue }
-    size: Size = span.start + patch.at - source
-    if size > 0 { runs.push(Run { source, offset, size }) }
-    source += size + patch.old_size
-    offset += size + patch.new_size
-  }
-
-  if source < span.end { runs.push(Run { source, offset, size: span.end - source }) }
-}
-
-fn write_patches(edit message: [u8], patches: [Patch], batch: [Edit]) {
-  var growth = 0
-  for patch in patches {
-    var at = patch.at + growth
-    match patch.content {
-      :nothing => {}
-      :length(length) => wire.write_varint(edit message, edit at, u64(length))
-      :field(index) => {
-        (number, value) = batch[index].new_field() else panic("a field's patch has a field")
-        wire.write_field(edit message[at..at + patch.new_size], number, value)
+simd fn carry_out(
+  edit buffer: [u8],
+  span: Span,
+  start: Size,
+  patches: Patches,
+  batch: [Edit],
+) -> Int {
+  moves.rearrange(
+    edit buffer,
+    patches,
+    span.start,
+    span.end - span.start,
+    start,
+    (edit out, patch) => {
+      if patch.content is :length {
+        var at = 0
+        wire.write_varint(edit out, edit at, u64(patch.value))
+      } else {
+        (number, value) = batch[patch.value].new_field() else panic("a field's patch has a field")
+        wire.write_field(edit out, number, value)
       }
-    }
-
-    growth += patch.new_size - patch.old_size
-  }
+    },
+  )
 }
 
 // Returns the value of the field at a path, or none if it isn't there. It fails where a batch of
@@ -118,7 +109,8 @@ pub fn get(message: [u8], path: [Step], edit workspace: Workspace) -> Value? fai
 
   // Planning the field's removal finds it by the same rules as any edit, and writes nothing.
   workspace.planner.plan(message, [:remove(path)]) catch :missing(_) { return none }
-  removal = workspace.planner.patches.last() else panic("a removal has a patch")
+  patches = workspace.planner.patches
+  removal = patches.get(patches.count() - 1)
   wire.read_value(message, removal.at) else panic("the planner has read this field")
 }
 

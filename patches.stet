@@ -1,0 +1,68 @@
+// The changes that a batch makes to a message's bytes. A large batch has many, so they're packed.
+
+// Replaces `old_size` bytes of the message, from offset `at`, with `new_size` bytes of content.
+// `value` is the length to write, or the position in the batch of the edit that writes the field.
+pub data Patch { at: Size, old_size: Size, new_size: Size, content: Content, value: Size = 0 }
+
+pub type Content = nothing | length | field
+
+pub inline fn Patch.end(self) -> Int { @at + @old_size }
+pub inline fn Patch.growth(self) -> Int { @new_size - @old_size }
+
+// A patch whose numbers are small. For any other, `at` and `value` are the high and low halves of
+// its position among the wide ones, and `new_size` is `wide_mark`.
+data Packed { at: u32, value: u32, old_size: u16, new_size: u8, content: Content }
+
+const wide_mark = 255
+
+pub type Patches { packed: List<Packed> = [], wide: List<Patch> = [] }
+
+pub fn Patches.new() -> Patches { Patches {} }
+
+pub inline fn Patches.count(self) -> Size { @packed.size }
+
+pub fn Patches.clear(edit self) {
+  @packed.clear()
+  @wide.clear()
+}
+
+pub fn Patches.reserve(edit self, count: Size) { @packed.reserve_exact(count) }
+
+pub inline fn Patches.push(edit self, patch: Patch) {
+  packed = @pack(patch)
+  @packed.push(packed)
+}
+
+pub inline fn Patches.set(edit self, i: Size, patch: Patch) {
+  packed = @pack(patch)
+  @packed[i] = packed
+}
+
+pub inline fn Patches.get(self, i: Size) -> Patch {
+  Packed { at, value, old_size, new_size, content } = @packed[i]
+  if new_size == wide_mark { return @wide[(Int(at) << 32) + Int(value)] }
+  Patch { at, old_size, new_size, content, value }
+}
+
+inline fn Patches.pack(edit self, patch: Patch) -> Packed {
+  Patch { at, old_size, new_size, content, value } = patch
+  if at < 1 << 32 and value < 1 << 32 and old_size < 1 << 16 and new_size < wide_mark {
+    return Packed {
+      at: u32(at),
+      value: u32(value),
+      old_size: u16(old_size),
+      new_size: u8(new_size),
+      content,
+    }
+  }
+
+  i = @wide.size
+  @wide.push(patch)
+  Packed {
+    at: u32(i >> 32),
+    value: u32(i & 0xffff_ffff),
+    old_size: 0,
+    new_size: wide_mark,
+    content,
+  }
+}

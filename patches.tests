@@ -1,0 +1,16 @@
+test "a patch comes back as it went in, whether it's packed or not" {
+  small = Patch { at: 1, old_size: 2, new_size: 3, content: :length, value: 4 }
+  patch = Patch {
+    at: each(0, (1 << 32) - 1, 1 << 32),
+    old_size: each(0, 65_535, 65_536),
+    new_size: each(0, 254, 255, 256),
+    content: each(Content.all),
+    value: each(0, (1 << 32) - 1, 1 << 32),
+  }
+
+  var patches = Patches()
+  for each_patch in [patch, small, small] { patches.push(each_patch) }
+  patches.set(2, Patch { ..patch, at: patch.at + 1 })
+  expect patches.count() == 3 and patches.get(0) == patch and patches.get(1) == small
+  expect patches.get(2) == Patch { ..patch, at: patch.at + 1 }
+}
