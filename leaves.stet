@@ -3,6 +3,8 @@
 // no branch that depends on where a field is. It declines any fault, which the planner then finds.
 part of planner
 
+import hint
+
 const max_leaf_fields = 64
 const max_leaf_edits = 8
 
@@ -14,50 +16,96 @@ data Leaf {
     [Patch { at: 0, old_size: 0, new_size: 0, content: :nothing }; max_leaf_edits],
 }
 
-// Plans the targets from `first` to `last`, which go into a field. It returns false if it declines,
-// and then has planned nothing.
-inline fn Planner.plan_leaf(
+// Reads on from `start` through a level's usual fields, and plans those that are leaves. It returns
+// where it stopped, which is at the level's end or at a field that needs the rest of the planner.
+simd fn Planner.skim(edit self, message: [u8], batch: [Edit], level: Level, start: Size) -> Size {
+  hint.no_inline()
+  edit counters = @counters[level.first_counter..]
+  stop = min(level.end, message.size - wire.lookahead)
+  depth = @parents.size + 1
+  var at: Size = start, position = 0
+  while at < stop {
+    field = wire.read_usual_field(message, at) else break
+    if field.end > level.end { break }
+    if level.filter & filter_bit(Int(field.number)) == 0 {
+      at = field.end
+      continue
+    }
+
+    if counters[position].number != u32(field.number) {
+      position = find_counter(counters, Int(field.number)) else {
+        at = field.end
+        continue
+      }
+    }
+
+    edit counter = counters[position]
+    if counter.seen > 0 and counter.needs_single is not none { break }
+    last = counter.end_of_matches(@targets)
+    if counter.next < last {
+      if depth <= @shared_depth { break }
+      targets = @targets[counter.next..last]
+      @growth += @leaf.plan(message, batch, field, targets, depth, edit @patches) else break
+      counter.next = last
+    }
+
+    counter.seen += 1
+    at = field.end
+  }
+
+  at
+}
+
+// Plans the targets that pick a field, and returns the change in its size. It returns none if it
+// declines, and then has planned nothing.
+inline fn Leaf.plan(
   edit self,
   message: [u8],
   batch: [Edit],
-  field: Token,
-  first: Size,
-  last: Size,
-) -> Bool {
-  depth = @parents.size + 1
-  if depth <= @shared_depth or last - first > max_leaf_edits { return false }
-  if batch[@targets[first].edit_index].path().size > depth + 1 { return false }
-  field_count = @leaf.list_fields(message, field.payload_start, field.end) else return false
-  var growth = 0
-  for count, target in @targets[first..last] {
-    patch = @leaf.patch_for(batch[target.edit_index], target.edit_index, depth, field_count)
-      else return false
+  field: Usual,
+  targets: [Target],
+  depth: Size,
+  edit patches: Patches,
+) -> Int? {
+  if field.payload_start == field.tag_end or targets.size > max_leaf_edits { return none }
+  if targets[0].role is not :enter or batch[targets[0].edit_index].path().size > depth + 1 {
+    return none
+  }
 
-    if not @leaf.insert(patch, count) { return false }
+  field_count = try @list_fields(message, field.payload_start, field.end)
+  var growth = 0
+  for count, target in targets {
+    patch = try @patch_for(batch[target.edit_index], target.edit_index, depth, field_count)
+    if not @insert(patch, count) { return none }
     growth += patch.growth()
   }
 
   if growth != 0 {
-    patch = length_patch(field, growth)
-    @patches.push(patch)
-    @growth += growth + patch.growth()
+    length = field.end - field.payload_start + growth
+    patch = length_patch(field.tag_end, field.payload_start, length)
+    patches.push(patch)
+    growth += patch.growth()
   }
 
-  for patch in @leaf.patches[..last - first] { @patches.push(patch) }
-  true
+  for patch in @patches[..targets.size] { patches.push(patch) }
+  growth
 }
 
 // Returns how many fields there are, or none if there are too many or one is unusual.
-inline fn Leaf.list_fields(edit self, message: [u8], start: Size, end: Size) -> Size? {
+simd fn Leaf.list_fields(edit self, message: [u8], start: Size, end: Size) -> Size? {
+  hint.no_inline()
+
+  // The leaves that follow are probably read too, and the processor is slow to see that.
+  for line in 0..8 { message.prefetch(end + 2048 + 64 * line) }
   if end > message.size - wire.lookahead { return none }
   var at: Int = start, count = 0
   while at < end {
     if count >= max_leaf_fields { return none }
     @starts[count] = at
-    (number, next) = try wire.skip_usual_field(message, at)
-    @numbers[count] = number
+    field = try wire.read_usual_field(message, at)
+    @numbers[count] = field.number
     count += 1
-    at = next
+    at = field.end
   }
 
   if at != end { return none }

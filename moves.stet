@@ -1,6 +1,7 @@
 // Chooses where the edited message goes in its buffer, and moves the surviving bytes there. Nothing
 // here knows the format. The bytes between two patches are a gap, and each gap stays put for just
 // one start of the edited message, so only those starts can save anything.
+import hint
 import ./patches { Patch, Patches }
 
 // If the edited message begins at `start`, then this many bytes needn't move.
@@ -39,7 +40,10 @@ pub fn cheapest_start(
     lowest_dropped = min(lowest_dropped, if is_dropped { total.start } else { lowest_dropped })
     highest_dropped = max(highest_dropped, if is_dropped { total.start } else { highest_dropped })
     total = Anchor { start, size: size + (if is_dropped { 0 } else { total.size }) }
-    if total.size >= best.size and total.beats(best, old_start) { best = total }
+    if total.size >= best.size {
+      hint.cold_path()
+      if total.beats(best, old_start) { best = total }
+    }
   })
 
   if is_exact { return best.start }
@@ -128,6 +132,8 @@ pub inline fn rearrange(
 
       origin = old_start + shift
       if shift != 0 {
+        ahead = old_start + run_start + (if shift < 0 { 2048 } else { -2048 })
+        for line in 0..6 { buffer.prefetch(ahead + 64 * line) }
         buffer.copy_items(old_start + run_start, origin + run_start, gap_end - run_start)
         moved += gap_end - run_start
       }

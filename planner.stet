@@ -5,7 +5,7 @@ part leaves
 
 import ./edits { Edit, Refusal, Step }
 import ./patches { Patch, Patches }
-import ./wire { FieldNumber, Token, Value }
+import ./wire { FieldNumber, Token, Usual, Value }
 
 // What an edit does with the field that its current step picks, in the order that they're planned.
 type Role = insert_before | rewrite | enter
@@ -44,7 +44,7 @@ pub type Planner {
 
 pub fn Planner.new() -> Planner { Planner {} }
 
-pub simd fn Planner.plan(edit self, message: [u8], batch: [Edit]) fails Refusal {
+pub fn Planner.plan(edit self, message: [u8], batch: [Edit]) fails Refusal {
   @patches.clear()
   @patches.reserve(2 * batch.size)  // That leaves room for a length around each edit.
   @growth = 0
@@ -58,8 +58,8 @@ pub simd fn Planner.plan(edit self, message: [u8], batch: [Edit]) fails Refusal 
   var level = @open_level(first, last, 0, message.size)
   var missing: Size? = none
   loop {
-    if @next_match(message, edit level) is some(found) {
-      @edit_field(message, batch, found, edit level)
+    if @next_match(message, batch, edit level) is some(found) {
+      @edit_field(batch, found, edit level)
     } else {
       unmatched = @close_level(batch, level)
       missing = missing else unmatched
@@ -196,19 +196,13 @@ data Match { start: Size, field: Token, first: Size, last: Size }
 // Reads on to the next field that an edit picks, or returns none at the end of the level. It reads
 // to the end even when no targets are left, since a duplicate or damage there changes what they
 // mean.
-inline fn Planner.next_match(edit self, message: [u8], edit level: Level) -> Match? fails Refusal {
+fn Planner.next_match(edit self, message: [u8], batch: [Edit], edit level: Level) -> Match?
+    fails Refusal {
   bytes = message[..level.end]
-  edit counters = @counters[level.first_counter..]
   var at = level.at
   while at < bytes.size {
-    if at <= bytes.size - wire.lookahead
-        and wire.skip_usual_field(bytes, at) is some((number, end))
-        and end <= bytes.size
-        and level.filter & filter_bit(Int(number)) == 0 {
-      at = end
-      continue
-    }
-
+    at = @skim(message, batch, level, at)
+    if at == bytes.size { break }
     start = at
     var field = wire.read_token(bytes, start) else fail :malformed(start)
     if field.wire_type is :group_end {
@@ -220,7 +214,7 @@ inline fn Planner.next_match(edit self, message: [u8], edit level: Level) -> Mat
 
     var first = 0, last = 0
     if level.filter & filter_bit(field.number) != 0 {
-      (first, last) = count_field(edit counters, @targets, field.number)
+      (first, last) = count_field(edit @counters[level.first_counter..], @targets, field.number)
     }
 
     // A group that's entered finds its own end. Looking for it here too would read the innermost
@@ -247,28 +241,32 @@ inline fn count_field(
   targets: [Target],
   number: FieldNumber,
 ) -> (Size, Size) fails Refusal {
-  position = counters.partition_point(counter => Int(counter.number) < number)
-  if position == counters.size or Int(counters[position].number) != number { return (0, 0) }
-
-  edit counter = counters[position]
+  edit counter = counters[find_counter(counters, number) else return (0, 0)]
   if counter.seen > 0 and counter.needs_single is some(index) { fail :ambiguous(index) }
   first = counter.next
-  while counter.next < counter.end and targets[counter.next].occurrence == counter.seen {
-    counter.next += 1
-  }
-
+  counter.next = counter.end_of_matches(targets)
   counter.seen += 1
   (first, counter.next)
 }
 
+inline fn find_counter(counters: [Counter], number: Int) -> Size? {
+  position = counters.partition_point(counter => Int(counter.number) < number)
+  if position < counters.size and Int(counters[position].number) == number {
+    position
+  } else {
+    none
+  }
+}
+
+// The targets from `next` to the result pick the occurrence that's about to be counted.
+inline fn Counter.end_of_matches(self, targets: [Target]) -> Size {
+  var end: Size = @next
+  while end < @end and targets[end].occurrence == @seen { end += 1 }
+  end
+}
+
 // Plans the edits that pick one field. If they go inside it, that becomes the current level.
-inline fn Planner.edit_field(
-  edit self,
-  message: [u8],
-  batch: [Edit],
-  found: Match,
-  edit level: Level,
-) fails Refusal {
+fn Planner.edit_field(edit self, batch: [Edit], found: Match, edit level: Level) fails Refusal {
   Match { start, field, .. } = found
   var first = found.first, last = found.last
   while @targets[first].role is :insert_before {
@@ -289,7 +287,6 @@ inline fn Planner.edit_field(
   }
 
   if field.wire_type is not (:bytes | :group_start) { fail :not_a_message(index) }
-  if field.wire_type is :bytes and @plan_leaf(message, batch, field, first, last) { return }
 
   // The new length isn't known yet, so an empty patch holds its place in the order.
   @parents.push(Parent { level, field, length_patch: @patches.count(), growth_before: @growth })
@@ -344,16 +341,16 @@ fn Planner.repair_length(edit self, parent: Parent) {
   // A length that's still right keeps its bytes, even if they're padded.
   if @growth == parent.growth_before { return }
 
-  patch = length_patch(parent.field, @growth - parent.growth_before)
+  Token { tag_end, payload_start, end, .. } = parent.field
+  patch = length_patch(tag_end, payload_start, end - payload_start + @growth - parent.growth_before)
   @patches.set(parent.length_patch, patch)
   @growth += patch.growth()
 }
 
-inline fn length_patch(field: Token, growth: Int) -> Patch {
-  length = field.end - field.payload_start + growth
+inline fn length_patch(tag_end: Size, payload_start: Size, length: Size) -> Patch {
   Patch {
-    at: field.tag_end,
-    old_size: field.payload_start - field.tag_end,
+    at: tag_end,
+    old_size: payload_start - tag_end,
     new_size: wire.varint_size(u64(length)),
     content: :length,
     value: length,

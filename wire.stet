@@ -77,23 +77,38 @@ const high_bits: u64 = 0x8080_8080_8080_8080
 // The quick readers look at up to this many bytes from the start of a field.
 pub const lookahead = 12
 
-// Returns the size of the varint at `at`, or 0 if it has over 64 bits, without a branch.
-inline fn measure_varint(bytes: [u8], at: Size) -> Int {
+// Returns the size of the varint at `at`, or none if it has over 64 bits. No branch depends on its
+// size.
+inline fn measure_varint(bytes: [u8], at: Size) -> Int? {
   require at + 10 <= bytes.size
 
   continued = (~bytes.load_le64(at) & high_bits).trailing_zeros() >> 3
   tail = Int(bytes.load_le16(at + 8)) & -(continued >> 3)
-  size = continued + 1 + ((tail >> 7) & 1)
-  if (tail & 0x80 != 0) & (tail >= 0x200) { 0 } else { size }
+  has_tenth = (tail >> 7) & 1
+  if (tail >> 9) * has_tenth != 0 { return none }
+  continued + 1 + has_tenth
 }
 
-// Returns the number and the end of the field at `start`, which may be past the end of the bytes.
-// It returns none if the field is damaged or unusual, which `read_token` can tell apart. It
-// branches on the field's kind, which is quickest where a layout repeats.
-pub inline fn skip_usual_field(bytes: [u8], start: Size) -> (u16, Int)? {
+// Like a Token, but its end may be past the end of the bytes. It has a length if it's `bytes`.
+pub data Usual { number: u16, tag_end: Int, payload_start: Int, end: Int }
+
+// Reads the field at `start`. It returns none if that's damaged or unusual, which `read_token` can
+// tell apart. It branches on the field's kind, which is quickest where a layout repeats.
+pub inline fn read_usual_field(bytes: [u8], start: Size) -> Usual? {
   require start + lookahead <= bytes.size
 
   var tag = Int(bytes[start]), at = start + 1
+
+  // This is the commonest kind, a short string or message with a number under 16.
+  if bytes.load_le16(start) & 0x8087 == 2 and tag >= 8 {
+    return Usual {
+      number: u16(tag >> 3),
+      tag_end: at,
+      payload_start: at + 1,
+      end: at + 1 + Int(bytes[at]),
+    }
+  }
+
   if tag >= 0x80 {
     if bytes[at] >= 0x80 { return none }
     tag += (Int(bytes[at]) - 1) * 0x80
@@ -101,21 +116,25 @@ pub inline fn skip_usual_field(bytes: [u8], start: Size) -> (u16, Int)? {
   }
 
   if tag < 8 { return none }
-  number = u16(tag >> 3)
+  var payload_start = at, size = 0
   code = tag & 7
   if code == 2 {
-    length = Int(bytes[at])
-    if length < 0x80 { return (number, at + 1 + length) }
-    if bytes[at + 1] >= 0x80 { return none }
-    return (number, at + 2 + length + (Int(bytes[at + 1]) - 1) * 0x80)
+    (payload_start, size) = (at + 1, Int(bytes[at]))
+    if size >= 0x80 {
+      if bytes[at + 1] >= 0x80 { return none }
+      (payload_start, size) = (at + 2, size + (Int(bytes[at + 1]) - 1) * 0x80)
+    }
+  } else if code == 0 {
+    size = try measure_varint(bytes, at)
+  } else if code == 1 {
+    size = 8
+  } else if code == 5 {
+    size = 4
+  } else {
+    return none
   }
 
-  if code == 0 {
-    size = measure_varint(bytes, at)
-    return if size == 0 { none } else { (number, at + size) }
-  }
-
-  if code == 1 { (number, at + 8) } else if code == 5 { (number, at + 4) } else { none }
+  Usual { number: u16(tag >> 3), tag_end: at, payload_start, end: payload_start + size }
 }
 
 // Returns the number and the size of the field at `start`, or none if it can't be read or is a

@@ -81,7 +81,8 @@ test "a field is measured and skipped as it's read, whatever its first bytes are
           }
 
           expect measure_field(bytes[..size], 0) == expected
-          if size >= lookahead and skip_usual_field(bytes[..size], 0) is some((number, end)) {
+          if size >= lookahead and read_usual_field(bytes[..size], 0) is some(field) {
+            Usual { number, end, .. } = field
             expect if end <= size { expected == (Int(number), end) } else { expected is none }
           }
         }
