@@ -9,6 +9,7 @@
 part small_batches
 
 import hint
+import cpu/simd512
 import ./edits { Edit, Step }
 import ./moves { Anchor }
 import ./wire { FieldNumber, Value }
@@ -38,7 +39,7 @@ type LevelId = u8 where it < max_levels
 
 // `earlier` is the field before this one in its bucket. `inner` is the level that's in it, or 0 if
 // no path has gone inside. A field that was removed has a size of 0.
-data Field { number: u32, size: i32, earlier: FieldId, inner: LevelId }
+data Field { number: u32 = 0, size: i32 = 0, earlier: FieldId = 0, inner: LevelId = 0 }
 
 // A message whose fields have all been read. It's the payload of `field`, which is in `parent`, and
 // its length takes `width` bytes. Most paths go the same way, so `way` has the number of the last
@@ -58,7 +59,8 @@ pub type Outline {
   // Each level has a row, and there are none if nothing is remembered. A bucket has the last of the
   // fields whose numbers agree in their low bits.
   buckets: List<[FieldId; bucket_count]> = [],
-  fields: List<Field> = [],
+  fields: List<Field> = [],  // Only the first `field_count` are in use.
+  field_count: Size = 0,
   // These are apart from the fields, to be shifted in vectors. An unused one is -1, and never
   // shifts.
   starts: [i32; max_fields] = [-1; max_fields],
@@ -66,6 +68,7 @@ pub type Outline {
   // Each block is a copy of the message's bytes from its start.
   blocks: List<[u8; block_size]> = [],
   block_starts: List<u32> = [],
+  block_count: Size = 0,
   is_copy_stale: Bool = false,
   calls_to_skip: Size = 0,
 }
@@ -93,8 +96,9 @@ inline fn Outline.describes(self, message: [u8]) -> Bool {
   if @buckets.is_empty() or Int(@levels[0].length) != message.size { return false }
   if message.size < block_size { return message == @blocks[0][..message.size] }
   var differences = [u8(0); 64]
-  for i, block in @blocks {
-    start = Int(@block_starts[i])
+  block_starts = @block_starts[..@block_count]
+  for i, block in @blocks[..@block_count] {
+    start = Int(block_starts[i])
     bytes = message[start..start + block_size]
     for k in 0..64 {
       differences[k] |= (bytes[k] ^ block[k]) | (bytes[64 + k] ^ block[64 + k])
@@ -112,39 +116,47 @@ inline fn Outline.describes(self, message: [u8]) -> Bool {
 // Copies all of the message but the large payloads that haven't been read.
 simd fn Outline.copy_bytes(edit self, message: [u8]) {
   hint.no_inline()
+  simd512.enable()
   @is_copy_stale = false
-  @block_starts.clear()
   if message.size < block_size {
     @blocks.grow_to(1, [0; block_size])
+    @block_starts.grow_to(1, 0)
     @blocks[0][..message.size].copy_from(message)
     return
   }
 
   @large_fields.retain(id => @fields[id].size >= large_size and @fields[id].inner == 0)
   if @large_fields.size > 1 { @large_fields.sort_by(id => @starts[id]) }
-  var at = 0
-  for id in @large_fields {
-    while at < Int(@starts[id]) + max_head_size {
-      @block_starts.push(u32(at))
+  var at = 0, count = 0
+  for i in 0..=@large_fields.size {
+    var end: Int = message.size, next: Int = message.size
+    if @large_fields.get(i) is some(id) {
+      (end, next) = (Int(@starts[id]) + max_head_size, Int(@starts[id]) + Int(@fields[id].size))
+    }
+
+    needed = count + ((end - at) / block_size + 1)
+    if needed > @blocks.size {
+      @blocks.grow_to(needed, [0; block_size])
+      @block_starts.grow_to(needed, 0)
+    }
+
+    edit blocks = @blocks[..]
+    edit block_starts = @block_starts[..blocks.size]
+    while at < end {
+      start = min(at, message.size - block_size)
+      bytes = message[start..start + block_size]
+      edit block = blocks[count]
+      for k in 0..64 { block[k] = bytes[k] }
+      for k in 64..128 { block[k] = bytes[k] }
+      block_starts[count] = u32(start)
+      count += 1
       at += block_size
     }
 
-    at = Int(@starts[id]) + Int(@fields[id].size)
+    at = next
   }
 
-  while at < message.size {
-    @block_starts.push(u32(min(at, message.size - block_size)))
-    at += block_size
-  }
-
-  @blocks.grow_to(@block_starts.size, [0; block_size])
-  @blocks.truncate(@block_starts.size)
-  for i, edit block in @blocks {
-    start = Int(@block_starts[i])
-    bytes = message[start..start + block_size]
-    for k in 0..64 { block[k] = bytes[k] }
-    for k in 64..128 { block[k] = bytes[k] }
-  }
+  @block_count = count
 }
 
 fn Outline.start_over(edit self, message: [u8]) -> Bool {
@@ -159,14 +171,15 @@ fn Outline.start_over(edit self, message: [u8]) -> Bool {
   message.prefetch(0)
 
   // The whole message is a field that ends with it, and starts before anything that can shift.
-  @fields.push(Field { number: 0, size: i32(message.size + 1), earlier: 0, inner: 0 })
+  _ = @new_field()
+  @fields[0] = Field { size: i32(message.size + 1) }
   @read_level(message, Level { length: i32(message.size) }, 0)
 }
 
 fn Outline.forget(edit self) {
-  @starts[..@fields.size].fill(-1)
+  @starts[..@field_count].fill(-1)
   @buckets.clear()
-  @fields.clear()
+  @field_count = 0
   @large_fields.clear()
   @is_copy_stale = false
 }
@@ -277,44 +290,72 @@ fn Outline.open(edit self, message: [u8], parent: LevelId, id: FieldId) -> Bool 
 }
 
 // Adds a level whose fields begin at `start`. If it can't, it forgets everything.
-simd fn Outline.read_level(edit self, message: [u8], level: Level, start: Size) -> Bool {
+fn Outline.read_level(edit self, message: [u8], level: Level, start: Size) -> Bool {
   hint.no_inline()
   if @buckets.size == max_levels { return @give_up() }
   @levels[@buckets.size] = level
   @buckets.push([0; bucket_count])
-  edit buckets = @buckets[@buckets.size - 1]
   end = start + Int(level.length)
-  var at = start
+  var at: Size = start
   while at < end {
-    (number, size) = wire.measure_field(message, at) else break
-    if size > end - at or @fields.size >= max_fields { break }
-    id: FieldId = u16(@fields.size)
-    edit bucket = buckets[number % bucket_count]
-    @fields.push(Field { number: u32(number), size: i32(size), earlier: bucket, inner: 0 })
-    @starts[id] = i32(at)
+    at = @read_usual_fields(message, at, end)
+    if at == end { break }
+    token = wire.read_token(message[..end], at) else return @give_up()
+    if token.wire_type is (:group_start | :group_end) { return @give_up() }
+    message.prefetch(token.end)
+    id = @new_field() else return @give_up()
+    edit bucket = @buckets[@buckets.size - 1][token.number % bucket_count]
+    @fields[id] = Field { number: u32(token.number), earlier: bucket }
     bucket = id
-    at += size
-    if size >= large_size {
-      @large_fields.push(id)
-      message.prefetch(at)
-    }
+    @place(id, i32(at), i32(token.end - at))
+    at = token.end
   }
 
-  if at < end { return @give_up() }
   @is_copy_stale = true
   true
 }
 
-inline fn Outline.resize(edit self, id: FieldId, size: i32) {
+// Adds usual fields to the newest level while there's room, and returns where it stopped.
+simd fn Outline.read_usual_fields(edit self, message: [u8], start: Size, end: Size) -> Size {
+  require end <= max_message_size
+
+  edit buckets = @buckets[@buckets.size - 1]
+  edit fields = @fields[..min(@fields.size, max_fields)]
+  stop = min(end, message.size - wire.lookahead)
+  var at: Size = start, count: Size = @field_count
+  while at < stop and count < fields.size {
+    (number, size) = wire.measure_usual_field(message, at) else break
+    if at + size > end { break }
+    edit bucket = buckets[number % bucket_count]
+    fields[count] = Field { number: u32(number), size: i32(size), earlier: bucket }
+    @starts[count] = i32(at)
+    bucket = u16(count)
+    count += 1
+    at += size
+  }
+
+  @field_count = count
+  at
+}
+
+// Returns none if the outline is full.
+inline fn Outline.new_field(edit self) -> FieldId? {
+  if @field_count >= max_fields { return none }
+  if @field_count == @fields.size { @fields.grow_by(64, Field {}) }
+  @field_count += 1
+  u16(@field_count - 1)
+}
+
+inline fn Outline.place(edit self, id: FieldId, start: i32, size: i32) {
+  @starts[id] = start
   @fields[id].size = size
-  if size >= large_size { @large_fields.push_unique(id) }
+  if size >= large_size { @large_fields.push(id) }
 }
 
 // Lists a field that a batch has added, and returns false if the outline is full.
 inline fn Outline.add(edit self, level: LevelId, number: u32, start: i32, size: i32) -> Bool {
-  if @fields.size >= max_fields { return false }
+  id = @new_field() else return false
   if @levels[level].way == number { @levels[level].way = 0 }
-  id: FieldId = u16(@fields.size)
   edit bucket = @buckets[level][Int(number) % bucket_count]
   var later: FieldId = 0, earlier: FieldId = bucket
   while earlier != 0 and (@fields[earlier].size == 0 or @starts[earlier] > start) {
@@ -323,8 +364,7 @@ inline fn Outline.add(edit self, level: LevelId, number: u32, start: i32, size: 
   }
 
   if later == 0 { bucket = id } else { @fields[later].earlier = id }
-  @fields.push(Field { number, size: 0, earlier, inner: 0 })
-  @starts[id] = start
-  @resize(id, size)
+  @fields[id] = Field { number, earlier }
+  @place(id, start, size)
   true
 }

@@ -51,6 +51,7 @@ pub simd fn SmallPlan.make(
   batch: [Edit],
   edit outline: Outline,
 ) -> Size? {
+  simd512.enable()
   if batch.size > max_patches or not outline.recall(message) { return none }
   size = @plan(message, batch, edit outline)
   if outline.is_copy_stale { outline.copy_bytes(message) }
@@ -259,6 +260,7 @@ pub simd fn SmallPlan.carry_out(
   batch: [Edit],
   edit outline: Outline,
 ) -> (Size, Int) {
+  simd512.enable()
   @count_kept(outline)
   start = @cheapest_start(old_start, buffer.size - size)
   moved = @move_runs(edit buffer, old_start, start)
@@ -332,7 +334,7 @@ inline fn SmallPlan.move_runs(self, edit buffer: [u8], old_start: Size, start: S
 
 // Moves each field's start with the run that it's in.
 inline fn SmallPlan.shift_starts(self, edit outline: Outline) {
-  for block in 0..outline.fields.size.ceil_div(64) {
+  for block in 0..outline.field_count.ceil_div(64) {
     edit starts = outline.starts[block * 64..block * 64 + 64]
     var rows = [[i32(0); 16]; 4], shifts = [[i32(0); 16]; 4]
     for r in 0..4 {

@@ -102,7 +102,8 @@ pub fn get(message: [u8], path: [Step], edit workspace: Workspace) -> Value? fai
   from message
 
   match workspace.outline.search(message, path) {
-    :found(at) => return wire.read_value(message, at) else panic("the outline has read this field")
+    :found(at) =>
+      return wire.read_usual_value(message, at) else panic("the outline has read this field")
     :missing => return none
     :declined => {}
   }

@@ -137,38 +137,38 @@ pub inline fn read_usual_field(bytes: [u8], start: Size) -> Usual? {
   Usual { number: u16(tag >> 3), tag_end: at, payload_start, end: payload_start + size }
 }
 
-// Returns the number and the size of the field at `start`, or none if it can't be read or is a
-// group's tag. For most fields it takes no branch that depends on their kind, since a message
-// that's new to the processor would have it guess wrong every other time.
-pub inline fn measure_field(bytes: [u8], start: Size) -> (FieldNumber, Size)? {
-  if start <= bytes.size - 16 {
-    low = bytes.load_le64(start)
-    has_second = (low >> 7) & 1
-    number = Int(((low & 0x7f) >> 3) | (((low >> 4) & 0x7f0) * has_second))
-    tag_size = 1 + Int(has_second)
-    rest = low >> (8 * tag_size)
+// For each wire type, the size of a payload without its varint or contents, and a mask for its
+// first byte that keeps only a length. A group or an invalid type has a size that's unusually
+// large.
+const fixed_sizes: [u8; 8] = [0, 8, 1, 0xff, 0xff, 4, 0xff, 0xff]
+const length_masks: [u8; 8] = [0, 0, 0xff, 0, 0, 0, 0, 0]
 
-    // After a tag of one or two bytes, a varint ends at the second byte without its high bit.
-    stops = ~low & high_bits
-    low_bits = (stops & (stops -% 1)).trailing_zeros()
-    high = (~bytes.load_le64(start + 8) & high_bits).trailing_zeros()
-    varint_end = (low_bits + (low_bits >> 6) * high) / 8 + 1
-    last = Int(bytes[start + min(varint_end, 16) - 1])
+// Returns the number and the size of a usual field, and none for at least what `read_usual_field`
+// does. It takes no branch that depends on the field's kind, since in a message that's new to the
+// processor, it would guess wrong every other time.
+pub inline fn measure_usual_field(bytes: [u8], start: Size) -> (FieldNumber, Int)? {
+  require start + lookahead <= bytes.size
 
-    code = Int(low & 7)
-    other_end = tag_size + Int((u64(0x04_00_00_01_08_00) >> (8 * code)) & 0xff)
-    length = Int(rest & 0xff) & -Int(code == 2)
-    size = other_end + length + ((varint_end - tag_size) & -Int(code == 0))
-    is_plain = (low & 0x8080 != 0x8080)
-      & ((0b100111 >> code) & 1 == 1)
-      & (length < 0x80)
-      & (((varint_end - tag_size) * 0x80 + last) & -Int(code == 0) <= 10 * 0x80 + 1)
-    if is_plain and number >= 1 and size <= bytes.size - start { return (number, size) }
-  }
+  word = bytes.load_le64(start)
+  tail = bytes.load_le32(start + 8)
+  has_second = Int((word >> 7) & 1)
+  code = Int(word & 7)
 
-  token = try read_token(bytes, start)
-  if token.wire_type is (:group_start | :group_end) { return none }
-  (token.number, token.end - start)
+  // After a tag of one or two bytes, a varint ends at the second byte without its high bit.
+  stops = ~word & high_bits
+  early_stop = (stops & (stops -% 1)).trailing_zeros()
+  late_stop = 64 + (~tail & 0x8080_8080).trailing_zeros()
+  varint_last = (if early_stop < 64 { early_stop } else { late_stop }) >> 3
+
+  first_byte = Int((word >> (8 + 8 * has_second)) & u64(length_masks[code]))
+  payload_size = Int(fixed_sizes[code]) + first_byte
+  last = if code == 0 { varint_last } else { has_second + payload_size }
+
+  // If a varint's first nine bytes all continue it, the tenth has room for just one bit.
+  is_too_long = (code == 0) & (last - has_second >= 10) & (bytes[start + has_second + 10] > 1)
+  if word & 0x8080 == 0x8080 or payload_size > 0x80 or is_too_long { return none }
+  number = Int((word >> 3) & 0xf) | (Int((word >> 4) & 0x7f0) & -has_second)
+  (try FieldNumber.of(number), last + 1)
 }
 
 // Returns the value of the field at `start`, or none if it can't be read.
@@ -186,6 +186,32 @@ pub fn read_value(bytes: [u8], start: Size) -> Value? {
     :group_end => none
     :fixed32 => :fixed32(try bytes.le32(at))
   }
+}
+
+// The same, for a field that's known to be valid. Usually its only branch picks the value's case.
+pub inline fn read_usual_value(bytes: [u8], start: Size) -> Value? {
+  if start <= bytes.size - lookahead and bytes.load_le16(start) & 0x8080 != 0x8080 {
+    at = start + 1 + Int(bytes[start] >> 7)
+    word = bytes.load_le64(at)
+    match bytes[start] & 7 {
+      0 => {
+        stops = ~word & high_bits
+        eighths = word & (stops ^ (stops -% 1)) & ~high_bits
+        quarters = (eighths & 0x007f_007f_007f_007f) | ((eighths & 0x7f00_7f00_7f00_7f00) >> 1)
+        halves = (quarters & 0x0000_3fff_0000_3fff) | ((quarters & 0x3fff_0000_3fff_0000) >> 2)
+        low = (halves & 0x0fff_ffff) | ((halves & 0x0fff_ffff_0000_0000) >> 4)
+        tail = u64(bytes.load_le16(at + 8))
+        top = (tail & 0x7f) | (tail & (tail >> 1) & 0x80)
+        return :varint(low | (if stops == 0 { top << 56 } else { 0 }))
+      }
+      1 => return :fixed64(word)
+      2 if word & 0x80 == 0 => return :bytes(bytes[at + 1..at + 1 + Int(word & 0x7f)])
+      5 => return :fixed32(u32(word & 0xffff_ffff))
+      else => {}
+    }
+  }
+
+  read_value(bytes, start)
 }
 
 // Whether the bytes are a sequence of whole fields.

@@ -67,26 +67,59 @@ test "a group ends at its own end tag" {
   expect find_group_end(hex(each("0b", "0b 14", "0b 13 0c 14", "0b 0b 0c", "0b 08")), 1, 1) is none
 }
 
-test "a field is measured and skipped as it's read, whatever its first bytes are and however it's cut" {
+// The quick readers may decline a field, but what they do say has to be right.
+fn check_readers(bytes: [u8]) {
+  token = read_token(bytes, 0)
+  if token is not none { expect read_usual_value(bytes, 0) == read_value(bytes, 0) }
+  if bytes.size < lookahead { return }
+  if measure_usual_field(bytes, 0) is some((number, size)) {
+    expect if size > bytes.size {
+      token is none
+    } else {
+      token?.number == number and token?.end == size
+    }
+
+    expect token?.wire_type is not some(:group_start | :group_end)
+  }
+
+  if read_usual_field(bytes, 0) is some(Usual { number, tag_end, payload_start, end }) {
+    expect (end > bytes.size) == (token is none)
+    whole = token else return
+    expect (whole.number, whole.tag_end, whole.payload_start, whole.end)
+      == (Int(number), tag_end, payload_start, end)
+    expect whole.wire_type is not (:group_start | :group_end)
+  }
+}
+
+test "the quick readers agree with the plain ones on any bytes" (bytes: [u8; 14]) {
+  check_readers(bytes)
+}
+
+test "they agree on every kind of field, however long its numbers are and wherever it's cut" {
   tag = hex(each("00", "0a", "78", "8000", "8001", "f97f", "fa7f", "888001", "8d00"))
   for code in 0..8 {
     for continued in 0..=15 {
       for last in [0, 1, 2, 9, 0x7f] {
         var bytes = concat([tag, List.filled(continued, u8(0x81)), [u8(last)], [u8(0xff); 140]])
         bytes[0] = (bytes[0] & 0xf8) | u8(code)
-        for size in [1, 2, 10, 12, 15, 16, 17, 128, 129, 130, 140] {
-          var expected: (FieldNumber, Size)? = none
-          if read_token(bytes[..size], 0) is some(token) and code is not (3 | 4) {
-            expected = (token.number, token.end)
-          }
-
-          expect measure_field(bytes[..size], 0) == expected
-          if size >= lookahead and read_usual_field(bytes[..size], 0) is some(field) {
-            Usual { number, end, .. } = field
-            expect if end <= size { expected == (Int(number), end) } else { expected is none }
-          }
+        for size in [1, 2, 10, 11, 12, 13, 15, 16, 17, 128, 129, 130, 140] {
+          check_readers(bytes[..size])
         }
       }
+    }
+  }
+}
+
+test "the quick readers take every usual field" {
+  number: FieldNumber = each(1, 15, 16, 2047)
+  text = List.filled(each(0, 127), u8(0xff))
+  for bits in 0..64 {
+    n = u64.max_value() >> bits
+    for value in [Value.varint(n), :fixed64(n), :fixed32(u32.wrap(n)), :bytes(text)] {
+      field = encoded(number, value)
+      bytes = concat([field, [0xff; lookahead]])
+      expect measure_usual_field(bytes, 0) == (number, field.size)
+      expect read_usual_field(bytes, 0)?.end == field.size and read_usual_value(bytes, 0) == value
     }
   }
 }
