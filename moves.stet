@@ -134,7 +134,7 @@ pub inline fn rearrange(
       if shift != 0 {
         ahead = old_start + run_start + (if shift < 0 { 2048 } else { -2048 })
         for line in 0..6 { buffer.prefetch(ahead + 64 * line) }
-        buffer.copy_items(old_start + run_start, origin + run_start, gap_end - run_start)
+        move_bytes(edit buffer, old_start + run_start, origin + run_start, gap_end - run_start)
         moved += gap_end - run_start
       }
 
@@ -157,4 +157,33 @@ pub inline fn rearrange(
   }
 
   moved
+}
+
+// Like `copy_items`, but with fewer branches on the size, which the processor can't guess.
+pub inline fn move_bytes(edit buffer: [u8], from: Size, to: Size, size: Size) {
+  if size <= 64 and max(from, to) + 64 <= buffer.size {
+    var source = [u8(0); 64], row = [u8(0); 64]
+    count = u8(size)
+    for k in 0..64 { source[k] = buffer[from + k] }
+    for k in 0..64 { row[k] = buffer[to + k] }
+    for k in 0..64 {
+      row[k] = if u8(k) < count { source[k] } else { row[k] }
+    }
+
+    for k in 0..64 { buffer[to + k] = row[k] }
+  } else if 64 < size <= 6 * 64 and max(from, to) + size <= buffer.size {
+    // The rows that would go past the end overlap the last one.
+    var rows = [[u8(0); 64]; 6]
+    for r in 0..6 {
+      at = from + min(64 * r, size - 64)
+      for k in 0..64 { rows[r][k] = buffer[at + k] }
+    }
+
+    for r in 0..6 {
+      at = to + min(64 * r, size - 64)
+      for k in 0..64 { buffer[at + k] = rows[r][k] }
+    }
+  } else {
+    buffer.copy_items(from, to, size)
+  }
 }

@@ -109,3 +109,18 @@ test "the start is the cheapest when starts push each other out of the table" (p
   expect some(cheapest_start(patches, old_start, old_size, 2 * old_start, edit anchors))
     == choices.min()?.2
 }
+
+test "bytes of every size are moved as by copy_items, however they overlap" {
+  set_time_limit(120s)
+  from = each(0, 70)
+  to = each(0, 1, 69, 71, 134)
+  for size in 0..400 {
+    for room in [0, 70] {
+      var buffer = List.filled_by(max(from, to) + size + room, i => u8(i % 251))
+      var expected = copy buffer
+      move_bytes(edit buffer, from, to, size)
+      expected.copy_items(from, to, size)
+      expect buffer == expected
+    }
+  }
+}

@@ -24,9 +24,6 @@ data Patch {
   bytes: [u8; window] = [0; window],
 }
 
-// The change in a level's length, and the new length's width.
-data Growth { amount: Int = 0, width: u8 = 0 }
-
 pub type SmallPlan {
   patches: [Patch; lanes] = [Patch {}; lanes],
   keys: [Int; lanes] = [0; lanes],               // These sort the patches.
@@ -262,7 +259,7 @@ pub simd fn SmallPlan.carry_out(
 ) -> (Size, Int) {
   simd512.enable()
   @count_kept(outline)
-  start = @cheapest_start(old_start, buffer.size - size)
+  start = @cheapest_start(old_start, buffer.size - size, outline.levels[0].length / 2)
   moved = @move_runs(edit buffer, old_start, start)
   @shift_starts(edit outline)
   edit message = buffer[start..start + size]
@@ -284,22 +281,20 @@ inline fn SmallPlan.count_kept(edit self, outline: Outline) {
   }
 }
 
-inline fn SmallPlan.cheapest_start(self, old_start: Size, last_start: Size) -> Size {
-  var total = 0, largest = 0
-  for i in 0..@run_count {
-    total += Int(@kept[i])
-    largest = max(largest, Int(@kept[i]) * lanes + i)
+inline fn SmallPlan.cheapest_start(self, old_start: Size, last_start: Size, half: i32) -> Size {
+  // Usually one run has over half of the bytes, and then no other start can do as well.
+  all = (u32(1) << @run_count) - 1
+  largest = lanes_where(@kept, kept => kept > half) & all
+  if largest != 0 {
+    start = old_start - Int(@shifts[largest.trailing_zeros()])
+    if 0 <= start <= last_start { return start }
   }
-
-  // Usually one run has most of the bytes.
-  start = old_start - Int(@shifts[largest & (lanes - 1)])
-  if largest / lanes * 2 > total and 0 <= start <= last_start { return start }
 
   var best = Anchor { start: min(old_start, last_start), size: 0 }
   for shift in @shifts[..@run_count] {
     var anchor = Anchor { start: old_start - Int(shift), size: 0 }
     if anchor.start < 0 or anchor.start > last_start { continue }
-    var sharing = lanes_where(@shifts, other => other == shift) & ((u32(1) << @run_count) - 1)
+    var sharing = lanes_where(@shifts, other => other == shift) & all
     while sharing != 0 {
       anchor.size += Int(@kept[sharing.trailing_zeros()])
       sharing &= sharing - 1
@@ -325,7 +320,8 @@ inline fn SmallPlan.move_runs(self, edit buffer: [u8], old_start: Size, start: S
     left &= ~(u32(1) << i)
     right &= ~(u32(1) << i)
     source = Int(@sources[i])
-    buffer.copy_items(old_start + source, start + source + Int(@shifts[i]), Int(@sizes[i]))
+    target = start + source + Int(@shifts[i])
+    moves.move_bytes(edit buffer, old_start + source, target, Int(@sizes[i]))
     moved += Int(@kept[i])
   }
 
@@ -341,16 +337,13 @@ inline fn SmallPlan.shift_starts(self, edit outline: Outline) {
       for k in 0..16 { rows[r][k] = starts[r * 16 + k] }
     }
 
-    var i = 1
-    while i < @run_count {
+    for i in 1..@run_count {
       (source, shift) = (@sources[i], @shifts[i])
       for r in 0..4 {
         for k in 0..16 {
           shifts[r][k] = if source > rows[r][k] { shifts[r][k] } else { shift }
         }
       }
-
-      i += 1
     }
 
     for r in 0..4 {
