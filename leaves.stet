@@ -16,24 +16,25 @@ data Leaf {
     [Patch { at: 0, old_size: 0, new_size: 0, content: :nothing }; max_leaf_edits],
 }
 
-// Reads on from `start` through a level's usual fields, and plans those that are leaves. It returns
+// Reads on from `start` through a level's fields, and plans those that are leaves. It returns
 // where it stopped, which is at the level's end or at a field that needs the rest of the planner.
 simd fn Planner.skim(edit self, message: [u8], batch: [Edit], level: Level, start: Size) -> Size {
   hint.no_inline()
   edit counters = @counters[level.first_counter..]
-  stop = min(level.end, message.size - wire.lookahead)
+  bytes = message[..level.end]
+  filter = level.filter
   depth = @parents.size + 1
   var at: Size = start, position = 0
-  while at < stop {
-    field = wire.read_usual_field(message, at) else break
-    if field.end > level.end { break }
-    if level.filter & filter_bit(Int(field.number)) == 0 {
+  while at < bytes.size {
+    field = wire.read_token(bytes, at) else break
+    if field.wire_type is (:group_start | :group_end) { break }
+    if filter & filter_bit(field.number) == 0 {
       at = field.end
       continue
     }
 
     if counters[position].number != u32(field.number) {
-      position = find_counter(counters, Int(field.number)) else {
+      position = find_counter(counters, field.number) else {
         at = field.end
         continue
       }
@@ -62,12 +63,12 @@ inline fn Leaf.plan(
   edit self,
   message: [u8],
   batch: [Edit],
-  field: Usual,
+  field: Token,
   targets: [Target],
   depth: Size,
   edit patches: Patches,
 ) -> Int? {
-  if field.payload_start == field.tag_end or targets.size > max_leaf_edits { return none }
+  if field.wire_type is not :bytes or targets.size > max_leaf_edits { return none }
   if targets[0].role is not :enter or batch[targets[0].edit_index].path().size > depth + 1 {
     return none
   }
@@ -81,8 +82,7 @@ inline fn Leaf.plan(
   }
 
   if growth != 0 {
-    length = field.end - field.payload_start + growth
-    patch = length_patch(field.tag_end, field.payload_start, length)
+    patch = length_patch(field, growth)
     patches.push(patch)
     growth += patch.growth()
   }
@@ -102,10 +102,10 @@ simd fn Leaf.list_fields(edit self, message: [u8], start: Size, end: Size) -> Si
   while at < end {
     if count >= max_leaf_fields { return none }
     @starts[count] = at
-    field = try wire.read_usual_field(message, at)
-    @numbers[count] = field.number
+    (number, next) = try wire.skip_usual_field(message, at)
+    @numbers[count] = number
     count += 1
-    at = field.end
+    at = next
   }
 
   if at != end { return none }

@@ -17,6 +17,7 @@ import ./wire { FieldNumber, Value }
 // These keep the outline small. A message beyond them goes to the planner.
 const max_fields = 512
 const max_levels = 16
+const max_blocks = 128
 const max_message_size = (1 << 28) - 1
 
 // After a message that can't be outlined, this many calls go straight to the planner.
@@ -69,7 +70,7 @@ pub type Outline {
   blocks: List<[u8; block_size]> = [],
   block_starts: List<u32> = [],
   block_count: Size = 0,
-  is_copy_stale: Bool = false,
+  is_copy_stale: Bool = true,  // While this is set, the next call starts over.
   calls_to_skip: Size = 0,
 }
 
@@ -81,10 +82,13 @@ pub type Search = found(Size) | missing | declined
 // Returns the offset of the field at a path.
 pub simd fn Outline.search(edit self, message: [u8], path: [Step]) -> Search {
   if path.is_empty() or not @recall(message) { return :declined }
-  place = @locate(message, path)
-  if @is_copy_stale { @copy_bytes(message) }
-  (_, id) = place else return :declined
-  if id == 0 { :missing } else { :found(Int(@starts[id])) }
+  search: Search = match @locate(message, path) {
+    some((_, id)) => if id == 0 { :missing } else { :found(Int(@starts[id])) }
+    none => :declined
+  }
+
+  if @is_copy_stale { @copy_bytes(message) }  // This comes last, since it may forget everything.
+  search
 }
 
 // Makes this the outline of the message, and returns false if it can't.
@@ -93,7 +97,7 @@ inline fn Outline.recall(edit self, message: [u8]) -> Bool {
 }
 
 inline fn Outline.describes(self, message: [u8]) -> Bool {
-  if @buckets.is_empty() or Int(@levels[0].length) != message.size { return false }
+  if @is_copy_stale or Int(@levels[0].length) != message.size { return false }
   if message.size < block_size { return message == @blocks[0][..message.size] }
   var differences = [u8(0); 64]
   block_starts = @block_starts[..@block_count]
@@ -117,11 +121,12 @@ inline fn Outline.describes(self, message: [u8]) -> Bool {
 simd fn Outline.copy_bytes(edit self, message: [u8]) {
   hint.no_inline()
   simd512.enable()
-  @is_copy_stale = false
+  if @buckets.is_empty() { return }
   if message.size < block_size {
     @blocks.grow_to(1, [0; block_size])
     @block_starts.grow_to(1, 0)
     @blocks[0][..message.size].copy_from(message)
+    @is_copy_stale = false
     return
   }
 
@@ -136,6 +141,11 @@ simd fn Outline.copy_bytes(edit self, message: [u8]) {
 
     needed = count + ((end - at) / block_size + 1)
     if needed > @blocks.size {
+      if needed > max_blocks {
+        _ = @give_up()
+        return
+      }
+
       @blocks.grow_to(needed, [0; block_size])
       @block_starts.grow_to(needed, 0)
     }
@@ -157,6 +167,7 @@ simd fn Outline.copy_bytes(edit self, message: [u8]) {
   }
 
   @block_count = count
+  @is_copy_stale = false
 }
 
 fn Outline.start_over(edit self, message: [u8]) -> Bool {
@@ -181,7 +192,7 @@ fn Outline.forget(edit self) {
   @buckets.clear()
   @field_count = 0
   @large_fields.clear()
-  @is_copy_stale = false
+  @is_copy_stale = true
 }
 
 fn Outline.give_up(edit self) -> Bool {

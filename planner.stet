@@ -5,7 +5,7 @@ part leaves
 
 import ./edits { Edit, Refusal, Step }
 import ./patches { Patch, Patches }
-import ./wire { FieldNumber, Token, Usual, Value }
+import ./wire { FieldNumber, Token, Value }
 
 // What an edit does with the field that its current step picks, in the order that they're planned.
 type Role = insert_before | rewrite | enter
@@ -341,16 +341,16 @@ fn Planner.repair_length(edit self, parent: Parent) {
   // A length that's still right keeps its bytes, even if they're padded.
   if @growth == parent.growth_before { return }
 
-  Token { tag_end, payload_start, end, .. } = parent.field
-  patch = length_patch(tag_end, payload_start, end - payload_start + @growth - parent.growth_before)
+  patch = length_patch(parent.field, @growth - parent.growth_before)
   @patches.set(parent.length_patch, patch)
   @growth += patch.growth()
 }
 
-inline fn length_patch(tag_end: Size, payload_start: Size, length: Size) -> Patch {
+inline fn length_patch(field: Token, growth: Int) -> Patch {
+  length = field.end - field.payload_start + growth
   Patch {
-    at: tag_end,
-    old_size: payload_start - tag_end,
+    at: field.tag_end,
+    old_size: field.payload_start - field.tag_end,
     new_size: wire.varint_size(u64(length)),
     content: :length,
     value: length,

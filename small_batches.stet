@@ -51,7 +51,7 @@ pub simd fn SmallPlan.make(
   simd512.enable()
   if batch.size > max_patches or not outline.recall(message) { return none }
   size = @plan(message, batch, edit outline)
-  if outline.is_copy_stale { outline.copy_bytes(message) }
+  if size is none and outline.is_copy_stale { outline.copy_bytes(message) }
   size
 }
 

@@ -89,24 +89,17 @@ inline fn measure_varint(bytes: [u8], at: Size) -> Int? {
   continued + 1 + has_tenth
 }
 
-// Like a Token, but its end may be past the end of the bytes. It has a length if it's `bytes`.
-pub data Usual { number: u16, tag_end: Int, payload_start: Int, end: Int }
-
-// Reads the field at `start`. It returns none if that's damaged or unusual, which `read_token` can
-// tell apart. It branches on the field's kind, which is quickest where a layout repeats.
-pub inline fn read_usual_field(bytes: [u8], start: Size) -> Usual? {
+// Returns the number and the end of the field at `start`, which may be past the end of the bytes.
+// It returns none if the field is damaged or unusual, which `read_token` can tell apart. It
+// branches on the field's kind but not on its size, which is quickest where a layout repeats.
+pub inline fn skip_usual_field(bytes: [u8], start: Size) -> (u16, Int)? {
   require start + lookahead <= bytes.size
 
   var tag = Int(bytes[start]), at = start + 1
 
   // This is the commonest kind, a short string or message with a number under 16.
   if bytes.load_le16(start) & 0x8087 == 2 and tag >= 8 {
-    return Usual {
-      number: u16(tag >> 3),
-      tag_end: at,
-      payload_start: at + 1,
-      end: at + 1 + Int(bytes[at]),
-    }
+    return (u16(tag >> 3), at + 1 + Int(bytes[at]))
   }
 
   if tag >= 0x80 {
@@ -116,25 +109,17 @@ pub inline fn read_usual_field(bytes: [u8], start: Size) -> Usual? {
   }
 
   if tag < 8 { return none }
-  var payload_start = at, size = 0
+  number = u16(tag >> 3)
   code = tag & 7
   if code == 2 {
-    (payload_start, size) = (at + 1, Int(bytes[at]))
-    if size >= 0x80 {
-      if bytes[at + 1] >= 0x80 { return none }
-      (payload_start, size) = (at + 2, size + (Int(bytes[at + 1]) - 1) * 0x80)
-    }
-  } else if code == 0 {
-    size = try measure_varint(bytes, at)
-  } else if code == 1 {
-    size = 8
-  } else if code == 5 {
-    size = 4
-  } else {
-    return none
+    length = Int(bytes[at])
+    if length < 0x80 { return (number, at + 1 + length) }
+    if bytes[at + 1] >= 0x80 { return none }
+    return (number, at + 2 + length + (Int(bytes[at + 1]) - 1) * 0x80)
   }
 
-  Usual { number: u16(tag >> 3), tag_end: at, payload_start, end: payload_start + size }
+  if code == 0 { return (number, at + (try measure_varint(bytes, at))) }
+  if code == 1 { (number, at + 8) } else if code == 5 { (number, at + 4) } else { none }
 }
 
 // For each wire type, the size of a payload without its varint or contents, and a mask for its
@@ -143,9 +128,9 @@ pub inline fn read_usual_field(bytes: [u8], start: Size) -> Usual? {
 const fixed_sizes: [u8; 8] = [0, 8, 1, 0xff, 0xff, 4, 0xff, 0xff]
 const length_masks: [u8; 8] = [0, 0, 0xff, 0, 0, 0, 0, 0]
 
-// Returns the number and the size of a usual field, and none for at least what `read_usual_field`
-// does. It takes no branch that depends on the field's kind, since in a message that's new to the
-// processor, it would guess wrong every other time.
+// Like `skip_usual_field`, but returns the field's size, and declines a length of two bytes. It
+// takes no branch on the field's kind, which the processor can't guess in a message that's new to
+// it.
 pub inline fn measure_usual_field(bytes: [u8], start: Size) -> (FieldNumber, Int)? {
   require start + lookahead <= bytes.size
 

@@ -82,12 +82,14 @@ fn check_readers(bytes: [u8]) {
     expect token?.wire_type is not some(:group_start | :group_end)
   }
 
-  if read_usual_field(bytes, 0) is some(Usual { number, tag_end, payload_start, end }) {
-    expect (end > bytes.size) == (token is none)
-    whole = token else return
-    expect (whole.number, whole.tag_end, whole.payload_start, whole.end)
-      == (Int(number), tag_end, payload_start, end)
-    expect whole.wire_type is not (:group_start | :group_end)
+  if skip_usual_field(bytes, 0) is some((number, end)) {
+    expect if end > bytes.size {
+      token is none
+    } else {
+      token?.number == Int(number) and token?.end == end
+    }
+
+    expect token?.wire_type is not some(:group_start | :group_end)
   }
 }
 
@@ -119,7 +121,7 @@ test "the quick readers take every usual field" {
       field = encoded(number, value)
       bytes = concat([field, [0xff; lookahead]])
       expect measure_usual_field(bytes, 0) == (number, field.size)
-      expect read_usual_field(bytes, 0)?.end == field.size and read_usual_value(bytes, 0) == value
+      expect skip_usual_field(bytes, 0)?.1 == field.size and read_usual_value(bytes, 0) == value
     }
   }
 }

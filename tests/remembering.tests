@@ -108,3 +108,35 @@ test "the largest small batch changes every length of the deepest message that's
     expect compare.apply(edit buffer, edit span, batch, edit workspace) is none
   }
 }
+
+test "a message grows until its copy would be too large, and is refused for room on the way" {
+  set_time_limit(120s)
+  text = List.filled(250, u8(7))
+  message = encoded(1, :bytes(text)).repeat(61)
+  var workspace = Workspace(), buffer = concat([message, [0; 1600]])
+  var span = Span { start: 0, end: message.size }
+  for round in 0..8 {
+    refusal = compare.apply(edit buffer, edit span, [:append([], 1, :bytes(text))], edit workspace)
+    expect (refusal is none) == (round < 6)
+    compare.get(buffer[span.start..span.end], [:nth(1, 61 + round)], edit workspace)
+  }
+}
+
+test "a level that a refused batch has read isn't trusted in another message" {
+  var workspace = Workspace(), buffer = sample(), span = Span { start: 0, end: buffer.size }
+  compare.get(buffer, [:field(2)], edit workspace)
+  expect compare.apply(
+    edit buffer,
+    edit span,
+    [:append([:field(5)], 1, :varint(1))],
+    edit workspace,
+  ) is some(:no_room(_))
+  buffer[buffer.size - 4] = 0x38
+  compare.get(buffer, [:field(5), :field(7)], edit workspace)
+}
+
+test "a field is read from a message whose copy would be too large" {
+  var workspace = Workspace()
+  message = encoded(1, :bytes(List.filled(each(250, 300), u8(7)))).repeat(200)
+  for _ in 0..20 { compare.get(message, [:nth(1, 150)], edit workspace) }
+}
