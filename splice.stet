@@ -117,7 +117,5 @@ pub fn get(message: [u8], path: [Step], edit workspace: Workspace) -> Value? fai
 
 // Appends one field to a message that's being built, such as a nested message to insert.
 pub fn put_field(edit message: List<u8>, number: FieldNumber, value: Value) {
-  start = message.size
-  message.grow_by(wire.field_size(number, value), 0)
-  wire.write_field(edit message[start..], number, value)
+  wire.put_field(edit message, number, value)
 }

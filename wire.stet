@@ -320,4 +320,32 @@ pub fn write_field(edit out: [u8], number: FieldNumber, value: Value) {
   }
 }
 
+// Appends a field. Unlike growing the list for `write_field`, this writes each byte only once.
+pub inline fn put_field(edit out: List<u8>, number: FieldNumber, value: Value) {
+  match value {
+    :varint(n) => {
+      leb128.put(edit out, tag_of(number, :varint))
+      leb128.put(edit out, n)
+    }
+    :fixed64(n) => {
+      leb128.put(edit out, tag_of(number, :fixed64))
+      out.put_le64(n)
+    }
+    :bytes(payload) => {
+      leb128.put(edit out, tag_of(number, :bytes))
+      leb128.put(edit out, u64(payload.size))
+      out.extend(payload)
+    }
+    :group(fields) => {
+      leb128.put(edit out, tag_of(number, :group_start))
+      out.extend(fields)
+      leb128.put(edit out, tag_of(number, :group_end))
+    }
+    :fixed32(n) => {
+      leb128.put(edit out, tag_of(number, :fixed32))
+      out.put_le32(n)
+    }
+  }
+}
+
 fn tag_of(number: FieldNumber, wire_type: WireType) -> u64 { u64(number * 8 + Int(wire_type)) }

@@ -4,6 +4,9 @@ import ./helpers { hex }
 fn encoded(number: FieldNumber, value: Value) -> List<u8> {
   var out = List.filled(field_size(number, value), u8(0xee))
   write_field(edit out, number, value)
+  var appended = hex("ee")
+  put_field(edit appended, number, value)
+  expect appended == hex("ee") + out
   out
 }
 
