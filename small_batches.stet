@@ -126,7 +126,8 @@ inline fn sort_key(at: i32, level: LevelId, is_rewrite: Bool, index: Size) -> In
   ((Int(at) * max_levels + max_levels - 1 - Int(level)) * 2 + Int(is_rewrite)) * lanes + index
 }
 
-// Returns the size of a field, and writes it if it fits the window. It declines a group.
+// Returns the size of a field, and writes it if it fits the window. It declines a group or a
+// huge payload.
 inline fn encode(edit out: [u8; window], number: FieldNumber, value: Value) -> i32? {
   tag_size = wire.write_small_varint_loosely(edit out, 0, number * 8)
   match value {
@@ -142,7 +143,8 @@ inline fn encode(edit out: [u8; window], number: FieldNumber, value: Value) -> i
       i32(tag_size + 4)
     }
     :bytes(payload) => {
-      if payload.size > max_message_size { return none }
+      // This keeps every shift within an i32, even in a batch that turns out to conflict.
+      if payload.size > max_message_size / lanes { return none }
       if payload.size > window - tag_size - 1 { return i32(wire.field_size(number, value)) }
       out[0] |= 2
       out[tag_size] = u8(payload.size)
@@ -308,7 +310,7 @@ inline fn SmallPlan.cheapest_start(self, old_start: Size, last_start: Size, half
 
 // Moves the runs that go left from the first on, and then those that go right from the last back.
 inline fn SmallPlan.move_runs(self, edit buffer: [u8], old_start: Size, start: Size) -> Int {
-  staying = i32((old_start - start).clamp(-(1 << 30), 1 << 30))
+  staying = i32(old_start - start)
   all = (u32(1) << @run_count) - 1
   var left = lanes_where(@shifts, shift => shift < staying) & all
   var right = lanes_where(@shifts, shift => shift > staying) & all

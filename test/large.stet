@@ -79,9 +79,35 @@ fn large() {
   }
 }
 
+// A small batch goes one way or another by the sizes of its values and of the edited message.
+fn large_values() {
+  for size in [(1 << 24) - 1, 1 << 24] {
+    var field = List<u8>(), batch = List<Edit>()
+    payload = List.filled(size, u8(7))
+    splice.put_field(edit field, 2, :bytes(payload))
+    batch.push(:append([:field(1)], 2, :bytes(payload)))
+    _ = check("a value of {size.with_commas()} bytes", nested([], 1), batch, nested(field, 1), 0)
+  }
+
+  // The first edited message is as large as an outline can be, and the second a byte larger.
+  for size in [(1 << 28) - 8, (1 << 28) - 7] {
+    var message = List<u8>()
+    splice.put_field(edit message, 2, :bytes(List.filled(size, u8(7))))
+    expected = concat([message, [0x08, 1]])
+    _ = check(
+      "{expected.size.with_commas()} bytes",
+      message,
+      [:append([], 1, :varint(1))],
+      expected,
+      0,
+    )
+  }
+}
+
 fn main() {
   deep()
   wide("a million edits of a repeated field", is_repeated: true)
   wide("a million edits of different fields", is_repeated: false)
   large()
+  large_values()
 }

@@ -234,17 +234,16 @@ test "they agree on a sample with any one byte changed, or cut short anywhere" {
   }
 }
 
-// Edits that would be refused are left out, or few batches of this size would be applied.
-test "batches of up to twenty edits agree with the plain version" {
-  set_time_limit(120s)
-  var rng = random.new(each(0..20)), workspace = Workspace()
-  has_groups = each(true, false)
+// Edits that would be refused are left out, or few batches of this size would be applied. Between
+// batches, fields are read, and now and then the caller changes a byte.
+fn relay_large_batches(seed: Int, has_groups: Bool) {
+  var rng = random.new(seed), workspace = Workspace()
   message = some_message(edit rng, depth: 4, has_groups)
   var buffer = concat([[0; 500], message, [0; 500]])
   var span = Span { start: 500, end: 500 + message.size }
-  for _ in 0..8 {
+  for round in 0..16 {
     drafts = List.filled_by(
-      rng.below(26),
+      rng.below(if round % 2 == 0 { 26 } else { 6 }),
       _ => some_draft(edit rng, buffer[span.start..span.end], has_groups),
     )
 
@@ -254,8 +253,23 @@ test "batches of up to twenty edits agree with the plain version" {
       { _ = plain.apply(buffer, span, batch) } catch _ { batch.truncate(batch.size - 1) }
     }
 
-    expect compare.apply(edit buffer, edit span, batch, edit workspace) is none
+    refusal = compare.apply(edit buffer, edit span, batch, edit workspace)
+    expect refusal is none or (batch.is_empty() and refusal is some(:malformed(_)))
+    if rng.chance(0.1) { buffer[rng.between(span.start, span.end) % buffer.size] ^= 8 }
+    for draft in drafts.first_items(3) {
+      compare.get(buffer[span.start..span.end], draft.path, edit workspace)
+    }
   }
+}
+
+test "batches of up to 25 edits agree with the plain version" {
+  set_time_limit(120s)
+  relay_large_batches(each(0..20), each(true, false))
+}
+
+test "so do those from any seed" (seed: Int, has_groups: Bool) {
+  set_time_limit(120s)
+  relay_large_batches(seed, has_groups)
 }
 
 test "a shuffled batch is refused for the same edit, however large its occurrences are" {
