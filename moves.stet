@@ -23,7 +23,7 @@ pub fn cheapest_start(
   last_start: Size,
   edit anchors: List<Anchor>,
 ) -> Size {
-  tested claim result <= last_start
+  claim result <= last_start
 
   // Gaps that are far apart can share a start, if the edits between them cancel out. But starts
   // usually drift one way or stay close together, so a small table can add up the recent ones.
