@@ -3,8 +3,6 @@
 // no branch that depends on where a field is. It declines any fault, which the planner then finds.
 part of planner
 
-import hint
-
 const max_leaf_fields = 64
 const max_leaf_edits = 8
 
@@ -19,7 +17,6 @@ data Leaf {
 // Reads on from `start` through a level's fields, and plans those that are leaves. It returns
 // where it stopped, which is at the level's end or at a field that needs the rest of the planner.
 simd fn Planner.skim(edit self, message: [u8], batch: [Edit], level: Level, start: Size) -> Size {
-  hint.no_inline()
   edit counters = @counters[level.first_counter..]
   bytes = message[..level.end]
   filter = level.filter
@@ -93,8 +90,6 @@ inline fn Leaf.plan(
 
 // Returns how many fields there are, or none if there are too many or one is unusual.
 simd fn Leaf.list_fields(edit self, message: [u8], start: Size, end: Size) -> Size? {
-  hint.no_inline()
-
   // The leaves that follow are probably read too, and the processor is slow to see that.
   for line in 0..8 { message.prefetch(end + 2048 + 64 * line) }
   if end > message.size - wire.lookahead { return none }

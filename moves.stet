@@ -1,7 +1,6 @@
 // Chooses where the edited message goes in its buffer, and moves the surviving bytes there. Nothing
 // here knows the format. The bytes between two patches are a gap, and each gap stays put for just
 // one start of the edited message, so only those starts can save anything.
-import hint
 import ./patches { Patch, Patches }
 
 // If the edited message begins at `start`, then this many bytes needn't move.
@@ -41,7 +40,6 @@ pub fn cheapest_start(
     highest_dropped = max(highest_dropped, if is_dropped { total.start } else { highest_dropped })
     total = Anchor { start, size: size + (if is_dropped { 0 } else { total.size }) }
     if total.size >= best.size {
-      hint.cold_path()
       if total.beats(best, old_start) { best = total }
     }
   })

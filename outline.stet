@@ -8,7 +8,6 @@
 // the planner does the job.
 part small_batches
 
-import hint
 import cpu/simd512
 import ./edits { Edit, Step }
 import ./moves { Anchor }
@@ -119,7 +118,6 @@ inline fn Outline.describes(self, message: [u8]) -> Bool {
 
 // Copies all of the message but the large payloads that haven't been read.
 simd fn Outline.copy_bytes(edit self, message: [u8]) {
-  hint.no_inline()
   simd512.enable()
   if @buckets.is_empty() { return }
   if message.size < block_size {
@@ -171,7 +169,6 @@ simd fn Outline.copy_bytes(edit self, message: [u8]) {
 }
 
 fn Outline.start_over(edit self, message: [u8]) -> Bool {
-  hint.no_inline()
   @forget()
   if @calls_to_skip > 0 {
     @calls_to_skip -= 1
@@ -229,7 +226,6 @@ inline fn Outline.descend(edit self, message: [u8], path: [Step]) -> Descent {
 }
 
 fn Outline.explore(edit self, message: [u8], first: LevelId, path: [Step]) -> Descent {
-  hint.no_inline()
   var level: LevelId = first
   for step in path {
     id = @find(level, step) else return :declined
@@ -259,7 +255,6 @@ inline fn Outline.find(self, level: LevelId, step: Step) -> FieldId? {
 }
 
 fn Outline.find_among(self, last: FieldId, step: Step) -> FieldId? {
-  hint.no_inline()
   var count = 0, id: FieldId = last
   while id != 0 {
     count += Int(@fields[id].has_number(step.number()))
@@ -302,7 +297,6 @@ fn Outline.open(edit self, message: [u8], parent: LevelId, id: FieldId) -> Bool 
 
 // Adds a level whose fields begin at `start`. If it can't, it forgets everything.
 fn Outline.read_level(edit self, message: [u8], level: Level, start: Size) -> Bool {
-  hint.no_inline()
   if @buckets.size == max_levels { return @give_up() }
   @levels[@buckets.size] = level
   @buckets.push([0; bucket_count])
