@@ -39,9 +39,7 @@ pub fn cheapest_start(
     lowest_dropped = min(lowest_dropped, if is_dropped { total.start } else { lowest_dropped })
     highest_dropped = max(highest_dropped, if is_dropped { total.start } else { highest_dropped })
     total = Anchor { start, size: size + (if is_dropped { 0 } else { total.size }) }
-    if total.size >= best.size {
-      if total.beats(best, old_start) { best = total }
-    }
+    if total.beats(best, old_start) { best = total }
   })
 
   if is_exact { return best.start }
@@ -102,6 +100,7 @@ pub inline fn rearrange(
   count = patches.count()
   var first = 0, shift = start - old_start, source = 0, moved = 0
   while first <= count {
+    // Find the patch that ends the group, and the shift of the group's last run.
     var last = first, next_shift = shift, gap_end: Int = old_size, next_source = 0, is_single = true
     while last < count {
       patch = patches.get(last)
@@ -119,6 +118,7 @@ pub inline fn rearrange(
       last += 1
     }
 
+    // Each pass moves the run that carries the patches from `low` up to `high`.
     var high = last
     loop {
       var low = first, run_start = source
@@ -130,6 +130,7 @@ pub inline fn rearrange(
 
       origin = old_start + shift
       if shift != 0 {
+        // The processor doesn't see by itself which way a series of short copies is going.
         ahead = old_start + run_start + (if shift < 0 { 2048 } else { -2048 })
         for line in 0..6 { buffer.prefetch(ahead + 64 * line) }
         move_bytes(edit buffer, old_start + run_start, origin + run_start, gap_end - run_start)

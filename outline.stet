@@ -116,7 +116,8 @@ inline fn Outline.describes(self, message: [u8]) -> Bool {
   unequal == 0
 }
 
-// Copies all of the message but the large payloads that haven't been read.
+// Copies all of the message but the large payloads that haven't been read. If that's too much, it
+// forgets everything.
 simd fn Outline.copy_bytes(edit self, message: [u8]) {
   simd512.enable()
   if @buckets.is_empty() { return }
@@ -225,6 +226,7 @@ inline fn Outline.descend(edit self, message: [u8], path: [Step]) -> Descent {
   :reached(level)
 }
 
+// The same for any path, from the level `first`. It reads the levels that are new.
 fn Outline.explore(edit self, message: [u8], first: LevelId, path: [Step]) -> Descent {
   var level: LevelId = first
   for step in path {
@@ -254,6 +256,7 @@ inline fn Outline.find(self, level: LevelId, step: Step) -> FieldId? {
   @find_among(id, step)
 }
 
+// The same for a bucket of several fields, or of a removed one.
 fn Outline.find_among(self, last: FieldId, step: Step) -> FieldId? {
   var count = 0, id: FieldId = last
   while id != 0 {
@@ -362,6 +365,9 @@ inline fn Outline.add(edit self, level: LevelId, number: u32, start: i32, size: 
   id = @new_field() else return false
   if @levels[level].way == number { @levels[level].way = 0 }
   edit bucket = @buckets[level][Int(number) % bucket_count]
+
+  // A bucket goes from its last field to its first. Any removed ones next to the new field drop
+  // out.
   var later: FieldId = 0, earlier: FieldId = bucket
   while earlier != 0 and (@fields[earlier].size == 0 or @starts[earlier] > start) {
     if @fields[earlier].size > 0 { later = earlier }

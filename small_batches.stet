@@ -30,8 +30,9 @@ pub type SmallPlan {
   additions: u32 = 0,                            // This has a bit for each patch that adds a field.
   growths: [Int; max_levels] = [0; max_levels],  // The change in each level's length.
   widths: [u8; max_levels] = [0; max_levels],    // The width of each new length.
-  // Each run has `size` bytes from `source` in the message, and they shift by `shift` within it. Of
-  // those, `kept` survive. The others are lengths, which are carried along and then overwritten.
+  // Run i has `sizes[i]` bytes from `sources[i]` in the message, which shift by `shifts[i]` within
+  // it. Of those, `kept[i]` survive. The others are lengths, which are carried along and then
+  // overwritten.
   sources: [i32; lanes] = [0; lanes],
   sizes: [i32; lanes] = [0; lanes],
   shifts: [i32; lanes] = [0; lanes],
@@ -272,6 +273,7 @@ pub simd fn SmallPlan.carry_out(
   (start, moved)
 }
 
+// Takes each length that's carried along and overwritten out of its run's surviving bytes.
 inline fn SmallPlan.count_kept(edit self, outline: Outline) {
   @kept = @sizes
   for id in 1..outline.buckets.size {
@@ -283,6 +285,7 @@ inline fn SmallPlan.count_kept(edit self, outline: Outline) {
   }
 }
 
+// Chooses as `moves.cheapest_start` does. `half` is half of the old message's size.
 inline fn SmallPlan.cheapest_start(self, old_start: Size, last_start: Size, half: i32) -> Size {
   // Usually one run has over half of the bytes, and then no other start can do as well.
   all = (u32(1) << @run_count) - 1
@@ -381,6 +384,7 @@ inline fn SmallPlan.write_fields(self, edit message: [u8], batch: [Edit], edit o
   outline.levels[0].length = i32(message.size)
 }
 
+// Writes the new lengths, and notes them in the outline.
 inline fn SmallPlan.write_lengths(self, edit message: [u8], edit outline: Outline) {
   for id in 1..outline.buckets.size {
     edit level = outline.levels[id]
@@ -391,6 +395,7 @@ inline fn SmallPlan.write_lengths(self, edit message: [u8], edit outline: Outlin
     var at = Int(outline.starts[level.field]) + Int(level.tag_size)
     length = u32(level.length)
     if 0 <= at <= message.size - 4 and length < 1 << 28 {
+      // The mask covers the length's bytes, or none of them if it's still right.
       mask = u32((u64(1) << (8 * min(Int(level.width), 4))) - 1) * u32(Int(growth != 0))
       spread =
         length + (length & 0xfff_ff80) + 2 * (length & 0xfff_c000) + 4 * (length & 0xfe0_0000)
@@ -402,6 +407,7 @@ inline fn SmallPlan.write_lengths(self, edit message: [u8], edit outline: Outlin
   }
 }
 
+// Returns false if the outline has no room for the new fields.
 inline fn SmallPlan.list_additions(self, edit outline: Outline) -> Bool {
   var additions = @additions
   while additions != 0 {
