@@ -94,6 +94,7 @@ inline fn measure_varint(bytes: [u8], at: Size) -> Int? {
 // branches on the field's kind but not on its size, which is quickest where a layout repeats.
 pub inline fn skip_usual_field(bytes: [u8], start: Size) -> (u16, Int)? {
   require start + lookahead <= bytes.size
+  claim never panics
 
   var tag = Int(bytes[start]), at = start + 1
 
@@ -133,6 +134,7 @@ const length_masks: [u8; 8] = [0, 0, 0xff, 0, 0, 0, 0, 0]
 // it.
 pub inline fn measure_usual_field(bytes: [u8], start: Size) -> (FieldNumber, Int)? {
   require start + lookahead <= bytes.size
+  claim never panics
 
   word = bytes.load_le64(start)
   tail = bytes.load_le32(start + 8)
