@@ -12,6 +12,7 @@
 4. Conflicting edits are always refused. A batch is refused for room only if the edited message is larger than the whole buffer.
 5. No surviving byte is moved more than once in a batch, and no other position in the buffer would have moved fewer.
 6. A damaged or hostile message can't crash or hang my service.
+7. A call's answer never depends on what my workspace was used for before.
 
 ## Other rules
 - A length that changes is written in its shortest form. One that's still right keeps its bytes, even if it's padded.
