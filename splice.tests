@@ -54,6 +54,23 @@ test "a padded length is kept while it's right, and is rewritten in its shortest
   expect spliced(hex("8a00 828000 1001"), [:remove(path)]).message == hex("8a00 00")
 }
 
+test "a length that's padded to five bytes and is still right isn't damaged" {
+  expect spliced(hex("0a 8280808000 0801"), [:replace([:field(1), :field(1)], :varint(2))]).message
+    == hex("0a 8280808000 0802")
+}
+
+// A small batch writes a length of up to four bytes as one word, unless it's near the end.
+test "a length of any width is kept or shortened, wherever it is" {
+  length = concat([[0x82], List.filled(each(0..=8), u8(0x80)), [0]])
+  rest = hex("1001").repeat(each(0..3))
+  message = concat([hex("0a"), length, hex("0801"), rest])
+  path: [Step] = [:field(1), :field(1)]
+  expect spliced(message, [:replace(path, :varint(2))]).message
+    == concat([hex("0a"), length, hex("0802"), rest])
+  expect spliced(message, [:replace(path, :varint(150))]).message == hex("0a03 089601") + rest
+  expect spliced(message, [:remove(path)]).message == hex("0a00") + rest
+}
+
 test "every path refers to the message before the batch" {
   batch: [Edit] = [:remove([:nth(1, 0)]), :replace([:nth(1, 2)], :varint(9)), :remove([:nth(1, 1)])]
   expect spliced(hex("0801 1001 0802 0803 0804"), batch).message == hex("1001 0809 0804")

@@ -34,6 +34,29 @@ test "a change to any byte between two reads is noticed" {
   }
 }
 
+test "a change to a large field's length is noticed where the copy would otherwise end" {
+  var workspace = Workspace(), message = List<u8>()
+  for (number, size) in [(1, 124), (2, 300), (4, 200)] {
+    message.append(encoded(number, :bytes(List.filled(size, u8(7)))))
+  }
+
+  expect splice.get(message, [:field(1)], edit workspace) is some(:bytes(_))
+  message[128] = 0x7f
+  expect splice.get(message, [:field(1)], edit workspace) fails :malformed(126)
+}
+
+// The copy is made in blocks of 128 bytes, so this puts each byte of a head just past the first.
+test "a change to any byte of a large field's tag or length is noticed, however long they are" {
+  head = hex(each("12 ac02", "92808080808080808000 ac828080808080808000"))
+  for changed in 0..head.size {
+    first = encoded(1, :bytes(List.filled(126 - changed, u8(7))))
+    var workspace = Workspace(), message = concat([first, head, [7; 300], hex("2001").repeat(100)])
+    compare.get(message, [:field(2)], edit workspace)
+    message[128] ^= 0x40
+    compare.get(message, [:field(2)], edit workspace)
+  }
+}
+
 test "a message that's cut short or extended is read again" {
   var workspace = Workspace()
   message = sample() + hex("1002")
