@@ -177,6 +177,9 @@ pub fn read_value(bytes: [u8], start: Size) -> Value? {
 
 // The same, for a field that's known to be valid. Usually its only branch picks the value's case.
 pub inline fn read_usual_value(bytes: [u8], start: Size) -> Value? {
+  claim never panics
+  claim terminates
+
   if start <= bytes.size - lookahead and bytes.load_le16(start) & 0x8080 != 0x8080 {
     at = start + 1 + Int(bytes[start] >> 7)
     word = bytes.load_le64(at)
@@ -192,7 +195,7 @@ pub inline fn read_usual_value(bytes: [u8], start: Size) -> Value? {
         return :varint(low | (if stops == 0 { top << 56 } else { 0 }))
       }
       1 => return :fixed64(word)
-      2 if word & 0x80 == 0 => return :bytes(bytes[at + 1..at + 1 + Int(word & 0x7f)])
+      2 if word & 0x80 == 0 => return :bytes(try bytes.slice(at + 1, at + 1 + Int(word & 0x7f)))
       5 => return :fixed32(u32(word & 0xffff_ffff))
       else => {}
     }
@@ -237,14 +240,34 @@ pub fn find_group_end(bytes: [u8], number: FieldNumber, body_start: Size) -> (Si
   none
 }
 
+// How many digits n has in base 128.
+pub spec fn digit_count(n: u64) -> Int {
+  claim 1 <= result <= 10
+
+  1
+    + Int(n >= 1 << 7)
+    + Int(n >= 1 << 14)
+    + Int(n >= 1 << 21)
+    + Int(n >= 1 << 28)
+    + Int(n >= 1 << 35)
+    + Int(n >= 1 << 42)
+    + Int(n >= 1 << 49)
+    + Int(n >= 1 << 56)
+    + Int(n >= 1 << 63)
+}
+
 pub fn varint_size(n: u64) -> Int {
   claim 1 <= result <= 10
+  claim result == digit_count(n)
 
   (Int((n | 1).bit_width()) + 6) / 7
 }
 
 // The number of bytes that `write_field` writes.
 pub fn field_size(number: FieldNumber, value: Value) -> Int {
+  claim never panics
+  claim 2 <= result <= (1 << 48) + 20
+
   tag_size = varint_size(u64(number) * 8)
   match value {
     :varint(n) => tag_size + varint_size(n)
@@ -257,8 +280,15 @@ pub fn field_size(number: FieldNumber, value: Value) -> Int {
 
 // Writes the shortest encoding of n, and moves `at` past it.
 pub inline fn write_varint(edit out: [u8], edit at: Int, n: u64) {
+  claim terminates
+  claim at == old at + varint_size(n)
+  claim every i in 0..out.size { old at <= i < at or out[i] == (old out)[i] }
+
   var rest = n
   while rest >= 0x80 {
+    invariant at >= old at and at + digit_count(rest) == old at + digit_count(n)
+    invariant every i in 0..out.size { old at <= i < at or out[i] == (old out)[i] }
+
     out[at] = u8.wrap(rest) | 0x80
     at += 1
     rest >>= 7
@@ -274,6 +304,10 @@ const continuations: List<u64> =
 
 // Like `write_varint`, but takes no branch, and may overwrite any of the ten bytes from `at`.
 pub inline fn write_varint_loosely(edit out: [u8], at: Size, n: u64) -> Int {
+  require at + 10 <= out.size
+  claim never panics
+  claim result == varint_size(n)
+
   size = varint_size(n)
   halves = (n & 0x0fff_ffff) | ((n & 0x00ff_ffff_f000_0000) << 4)
   quarters = (halves & 0x0000_3fff_0000_3fff) | ((halves & 0x0fff_c000_0fff_c000) << 2)
@@ -285,6 +319,10 @@ pub inline fn write_varint_loosely(edit out: [u8], at: Size, n: u64) -> Int {
 
 // The same, but quicker for a number that's almost always small, such as a tag or a length.
 pub inline fn write_small_varint_loosely(edit out: [u8], at: Size, n: Size) -> Int {
+  require at + 10 <= out.size
+  claim never panics
+  claim result == varint_size(u64(n))
+
   if n >= 1 << 21 { return write_varint_loosely(edit out, at, u64(n)) }
   size = 1 + Int(n >= 1 << 7) + Int(n >= 1 << 14)
   spread = n + (n & 0x1f_ff80) + 2 * (n & 0x1f_c000)
@@ -294,6 +332,8 @@ pub inline fn write_small_varint_loosely(edit out: [u8], at: Size, n: Size) -> I
 
 // Fills `out`, whose size has to be the field's `field_size`.
 pub fn write_field(edit out: [u8], number: FieldNumber, value: Value) {
+  claim terminates
+
   var at = 0
   match value {
     :varint(n) => {
