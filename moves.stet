@@ -160,6 +160,12 @@ pub inline fn rearrange(
 
 // Like `copy_items`, but with fewer branches on the size, which the processor can't guess.
 pub inline fn move_bytes(edit buffer: [u8], from: Size, to: Size, size: Size) {
+  claim terminates
+  claim max(from, to) + size <= buffer.size
+  claim every i in 0..buffer.size {
+    buffer[i] == (old buffer)[if to <= i < to + size { from + i - to } else { i }]
+  }
+
   if size <= 64 and max(from, to) + 64 <= buffer.size {
     var source = [u8(0); 64], row = [u8(0); 64]
     count = u8(size)

@@ -15,36 +15,80 @@ data Packed { at: u32, value: u32, old_size: u16, new_size: u8, content: Content
 
 const wide_mark = 255
 
-pub type Patches { packed: List<Packed> = [], wide: List<Patch> = [] }
+// Proofs see the patches as the plain list `all`.
+pub type Patches {
+  packed: List<Packed> = [],
+  wide: List<Patch> = [],
+  pub readonly all: ProofOnly<List<Patch>> = proof_only([]),
+}
+  claim @all.size == @packed.size
+  claim every i in 0..@packed.size { stands_for(@packed[i], @wide, @all[i]) }
+
+spec fn stands_for(packed: Packed, wide: [Patch], patch: Patch) -> Bool {
+  Packed { at, value, old_size, new_size, content } = packed
+  if new_size != wide_mark {
+    return patch == Patch { at, old_size, new_size, content, value }
+  }
+
+  i = (Int(at) << 32) + Int(value)
+  i < wide.size and wide[i] == patch
+}
 
 pub fn Patches.new() -> Patches { Patches {} }
 
-pub inline fn Patches.count(self) -> Size { @packed.size }
+pub inline fn Patches.count(self) -> Size {
+  claim result == @all.size
 
-pub fn Patches.clear(edit self) {
-  @packed.clear()
-  @wide.clear()
+  @packed.size
 }
 
-pub fn Patches.reserve(edit self, count: Size) { @packed.reserve_exact(count) }
+pub fn Patches.clear(edit self) {
+  claim @all == []
+
+  @packed.clear()
+  @wide.clear()
+  @all = proof_only([])
+}
+
+pub fn Patches.reserve(edit self, count: Size) {
+  claim @all == old @all
+
+  @packed.reserve_exact(count)
+}
 
 pub inline fn Patches.push(edit self, patch: Patch) {
-  packed = @pack(patch)
+  claim never panics
+  claim @all == old @all + [patch]
+
+  packed = pack(patch, edit @wide)
   @packed.push(packed)
+  @all = proof_only(@all + [patch])
 }
 
 pub inline fn Patches.set(edit self, i: Size, patch: Patch) {
-  packed = @pack(patch)
+  require i < @count()
+  claim never panics
+  claim @all == (old @all).with_item_at(i, patch)
+
+  packed = pack(patch, edit @wide)
   @packed[i] = packed
+  @all = proof_only(@all.with_item_at(i, patch))
 }
 
 pub inline fn Patches.get(self, i: Size) -> Patch {
+  require i < @count()
+  claim never panics
+  claim result == @all[i]
+
   Packed { at, value, old_size, new_size, content } = @packed[i]
   if new_size == wide_mark { return @wide[(Int(at) << 32) + Int(value)] }
   Patch { at, old_size, new_size, content, value }
 }
 
-inline fn Patches.pack(edit self, patch: Patch) -> Packed {
+inline fn pack(patch: Patch, edit wide: List<Patch>) -> Packed {
+  claim stands_for(result, wide, patch)
+  claim wide == old wide or wide == old wide + [patch]
+
   Patch { at, old_size, new_size, content, value } = patch
   if at < 1 << 32 and value < 1 << 32 and old_size < 1 << 16 and new_size < wide_mark {
     return Packed {
@@ -56,8 +100,8 @@ inline fn Patches.pack(edit self, patch: Patch) -> Packed {
     }
   }
 
-  i = @wide.size
-  @wide.push(patch)
+  i = wide.size
+  wide.push(patch)
   Packed {
     at: u32(i >> 32),
     value: u32(i & 0xffff_ffff),
