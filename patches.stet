@@ -9,6 +9,30 @@ pub type Content = nothing | length | field
 pub inline fn Patch.end(self) -> Int { @at + @old_size }
 pub inline fn Patch.growth(self) -> Int { @new_size - @old_size }
 
+// The patches are in order, don't overlap, and are all in the message's bytes from `from` to `to`.
+pub spec fn are_in_order(patches: [Patch], from: Int, to: Int) -> Bool {
+  from <= to
+    and (every patch in patches { from <= patch.at and patch.at + patch.old_size <= to })
+    and every j in 0..patches.size {
+      every i in 0..j { patches[i].at + patches[i].old_size <= patches[j].at }
+    }
+}
+
+// The change in the message's size from these patches.
+pub spec fn growth_of(patches: [Patch]) -> Int {
+  patches.sum(patch => patch.new_size - patch.old_size)
+}
+
+pub proof fn removes_no_more_than_there_is(patches: [Patch], from: Int, to: Int) {
+  require are_in_order(patches, from, to)
+  decreases patches.size
+  claim growth_of(patches) >= from - to
+
+  if patches.last() is some(last) {
+    removes_no_more_than_there_is(patches[..patches.size - 1], from, last.at)
+  }
+}
+
 // A patch whose numbers are small. For any other, `at` and `value` are the high and low halves of
 // its position among the wide ones, and `new_size` is `wide_mark`.
 data Packed { at: u32, value: u32, old_size: u16, new_size: u8, content: Content }

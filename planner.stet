@@ -1,10 +1,10 @@
 // Turns a batch of edits into patches, in one walk that only reads the message. Going in, it
 // follows all the paths together. Coming out, it finds each enclosing length from the ones inside
 // it.
-part leaves
+part leaves, proofs/planner
 
 import ./edits { Edit, Refusal, Step }
-import ./patches { Patch, Patches }
+import ./patches { Patch, Patches, are_in_order, growth_of, removes_no_more_than_there_is }
 import ./wire { FieldNumber, Token, Value }
 
 // What an edit does with the field that its current step picks, in the order that they're planned.
@@ -13,9 +13,21 @@ type Role = insert_before | rewrite | enter
 // An append has no step left in its message. It takes this number, which sorts after every field's.
 const end_of_message = 1 << 29
 
+// Edits can share a payload, so a batch can add more bytes than a Size can count. Planning stops
+// here, which is far beyond any buffer.
+const max_growth = 1 << 55
+
+type TargetNumber = u32 where it <= end_of_message
+
 // An edit's current step, which `is_single` if it's a `field` step. The targets of one message are
 // adjacent, and sorted by number, occurrence, role and index.
-data Target { occurrence: Size, edit_index: Size, number: u32, role: Role, is_single: Bool }
+data Target {
+  occurrence: Size,
+  edit_index: Size,
+  number: TargetNumber,
+  role: Role,
+  is_single: Bool,
+}
 
 // Counts the occurrences of one field number in a message. The targets from `next` to `end` are
 // still to be found, and `needs_single` is an edit that names this number with a `field` step.
@@ -44,7 +56,29 @@ pub type Planner {
 
 pub fn Planner.new() -> Planner { Planner {} }
 
+// A patch has just the room that its content takes.
+pub spec fn is_writable(patch: Patch, batch: [Edit]) -> Bool {
+  match patch.content {
+    :nothing => patch.new_size == 0
+    :length => patch.new_size == wire.digit_count(u64(patch.value))
+    :field => patch.value < batch.size
+      and batch[patch.value].new_field() is some((number, value))
+      and patch.new_size == wire.field_size(number, value)
+  }
+}
+
+pub spec fn is_plan(patches: [Patch], batch: [Edit], from: Int, to: Int) -> Bool {
+  are_in_order(patches, from, to) and every patch in patches { is_writable(patch, batch) }
+}
+
 pub fn Planner.plan(edit self, message: [u8], batch: [Edit]) fails Refusal {
+  claim never panics
+  claim terminates
+  claim if succeeds { is_plan(@patches.all, batch, 0, message.size) }
+  claim if succeeds {
+    @growth == growth_of(@patches.all) and -message.size <= @growth <= max_growth
+  }
+
   @patches.clear()
   @patches.reserve(2 * batch.size)  // That leaves room for a length around each edit.
   @growth = 0
@@ -57,17 +91,25 @@ pub fn Planner.plan(edit self, message: [u8], batch: [Edit]) fails Refusal {
   (first, last) = @shared_targets(batch)
   var level = @open_level(first, last, 0, message.size)
   var missing: Size? = none
+  proof starts_empty(batch)
   loop {
+    invariant @is_reading(message.size, batch, level)
+    decreases 2 * (message.size - level.at) + @parents.size
+
     if @next_match(message, batch, edit level) is some(found) {
-      @edit_field(batch, found, edit level)
+      @edit_field(batch, found, edit level, proof_only(message.size))
     } else {
       unmatched = @close_level(batch, level)
       missing = missing else unmatched
+      spec waiting = @parents
       parent = @parents.pop() else break
+      prove waiting == @parents + [parent]
       if level.group is none {
-        @repair_length(parent)
+        @repair_length(parent, proof_only(batch))
         level = copy parent.level
       } else {
+        proof leaves(@patches.all, @growth, @parents, parent, batch, level.end)
+        proof reads_on(@patches.all, @growth, @parents, batch, level.end, level.at)
         level = Level { ..parent.level, at: level.at }
       }
     }
@@ -79,9 +121,16 @@ pub fn Planner.plan(edit self, message: [u8], batch: [Edit]) fails Refusal {
 
 // Checks each edit, and lists its target in the first message where the paths may part.
 fn Planner.list_targets(edit self, batch: [Edit]) fails Refusal {
+  proved require @targets.is_empty()
+  claim never panics
+  claim if succeeds { are_targets(@targets, @shared_depth, batch.size) }
+
   @targets.reserve_exact(batch.size + 1)
   var shared: [Step] = [], settled = 0
   for index, change in batch {
+    invariant @targets.size == index and settled <= index and (index > 0 or shared.is_empty())
+    invariant every target in @targets { target.edit_index < batch.size }
+
     path = change.path()
     entered =
       path.slice(0, path.size - Int(change is not :append(_, _, _))) else fail :empty_path(index)
@@ -103,6 +152,8 @@ fn Planner.list_targets(edit self, batch: [Edit]) fails Refusal {
 
   @shared_depth = shared.size
   for index in 0..settled {
+    invariant every target in @targets { target.edit_index < batch.size }
+
     @targets[index] = target_of(batch[index], index, shared.size)
   }
 }
@@ -110,6 +161,11 @@ fn Planner.list_targets(edit self, batch: [Edit]) fails Refusal {
 // Returns the range of the targets in a message that every edit goes into. Until the paths part,
 // the first edit stands for them all.
 fn Planner.shared_targets(edit self, batch: [Edit]) -> (Size, Size) {
+  proved require are_targets(@targets, @shared_depth, batch.size), @parents.size <= @shared_depth
+  claim never panics
+  claim are_targets(@targets, @shared_depth, batch.size)
+  claim result.0 <= result.1 <= @targets.size and @targets.size >= old @targets.size
+
   if @parents.size == @shared_depth { return (0, batch.size) }
   @targets.truncate(batch.size)
   @targets.push(target_of(batch[0], 0, @parents.size))
@@ -117,6 +173,9 @@ fn Planner.shared_targets(edit self, batch: [Edit]) -> (Size, Size) {
 }
 
 inline fn target_of(change: Edit, edit_index: Size, depth: Size) -> Target {
+  claim never panics
+  claim result.edit_index == edit_index
+
   path = change.path()
   step = path.get(depth) else return Target {
     number: end_of_message,
@@ -149,6 +208,10 @@ inline fn Target.is_before(self, other: Target) -> Bool {
 }
 
 fn sort_targets(edit targets: [Target]) {
+  claim never panics
+  claim terminates
+  claim is_permutation(targets, old targets)
+
   var descents = 0
   for i in 1..targets.size { descents += Int(targets[i].is_before(targets[i - 1])) }
   if descents == 0 { return }
@@ -165,14 +228,30 @@ fn sort_targets(edit targets: [Target]) {
 
 // Prepares to look for the targets from `first` to `last` in the bytes from `start` to `end`.
 fn Planner.open_level(edit self, first: Size, last: Size, start: Size, end: Size) -> Level {
+  proved require first <= last <= @targets.size, are_counters(@counters, @targets.size, start)
+  claim never panics
+  claim terminates
+  claim @targets.size == old @targets.size and is_permutation(@targets, old @targets)
+  claim are_counters(@counters, @targets.size, start)
+  claim result.at == start and result.end == end and result.group is none
+  claim result.first_counter == old @counters.size
+    and result.is_within(end, @counters.size) == (start <= end)
+
   sort_targets(edit @targets[first..last])
   var level = Level { at: start, end, first_counter: @counters.size, filter: 0 }
   targets = @targets[..last]
   var i = first
   while i < last {
+    invariant are_counters(@counters, @targets.size, start)
+    invariant level.first_counter + Int(level.filter != 0) <= @counters.size
+    decreases last - i
+
     number = targets[i].number
     var counter = Counter { number, seen: 0, next: i, end: i, needs_single: none }
+    spec from = i
     while i < last and targets[i].number == number {
+      invariant from <= i <= last
+
       if targets[i].is_single {
         counter.needs_single = counter.needs_single else targets[i].edit_index
       }
@@ -198,9 +277,31 @@ data Match { start: Size, field: Token, first: Size, last: Size }
 // mean.
 fn Planner.next_match(edit self, message: [u8], batch: [Edit], edit level: Level) -> Match?
     fails Refusal {
+  proved require @is_reading(message.size, batch, level)
+  claim never panics
+  claim terminates
+  claim level.first_counter == old level.first_counter and level.filter == old level.filter
+  claim level.group == old level.group and @counters.size == old @counters.size
+  claim if succeeds and result is some(found) {
+    old level.at <= found.start and level.end == old level.end and @has_found(batch, found, level)
+  }
+
+  claim if succeeds and result is none {
+    old level.at <= level.end <= level.at <= old level.end
+      and (level.group is not none or level.end == old level.end)
+      and are_counters(@counters, @targets.size, level.end)
+      and @has_planned(batch, level.end)
+  }
+
   bytes = message[..level.end]
   var at = level.at
   while at < bytes.size {
+    invariant level == old level
+      and level.at <= at <= bytes.size
+      and @counters.size == old @counters.size
+    invariant are_counters(@counters, @targets.size, at) and @has_planned(batch, at)
+    decreases bytes.size - at
+
     at = @skim(message, batch, level, at)
     if at == bytes.size { break }
     start = at
@@ -229,9 +330,12 @@ fn Planner.next_match(edit self, message: [u8], batch: [Edit], edit level: Level
       level.at = at
       return Match { start, field, first, last }
     }
+
+    proof reads_on(@patches.all, @growth, @parents, batch, start, at)
   }
 
   if level.group is some(group) { fail :malformed(group.start) }
+  level.at = at
   none
 }
 
@@ -250,6 +354,10 @@ inline fn count_field(
 }
 
 inline fn find_counter(counters: [Counter], number: Int) -> Size? {
+  claim never panics
+  claim terminates
+  claim if result is some(position) { position < counters.size }
+
   position = counters.partition_point(counter => Int(counter.number) < number)
   if position < counters.size and Int(counters[position].number) == number {
     position
@@ -260,18 +368,39 @@ inline fn find_counter(counters: [Counter], number: Int) -> Size? {
 
 // The targets from `next` to the result pick the occurrence that's about to be counted.
 inline fn Counter.end_of_matches(self, targets: [Target]) -> Size {
+  proved require @next <= @end <= targets.size
+  claim @next <= result <= @end
+
   var end: Size = @next
   while end < @end and targets[end].occurrence == @seen { end += 1 }
   end
 }
 
 // Plans the edits that pick one field. If they go inside it, that becomes the current level.
-fn Planner.edit_field(edit self, batch: [Edit], found: Match, edit level: Level) fails Refusal {
+fn Planner.edit_field(
+  edit self,
+  batch: [Edit],
+  found: Match,
+  edit level: Level,
+  message_size: ProofOnly<Size>,
+) fails Refusal {
+  proved require are_targets(@targets, @shared_depth, batch.size), @has_found(batch, found, level)
+  proved require level.is_within(message_size, @counters.size),
+    are_nested(@parents, level, message_size)
+  claim never panics
+  claim terminates
+  claim if succeeds { @is_reading(message_size, batch, level) }
+  claim level.at > found.start and @parents.size <= old @parents.size + 1
+
   Match { start, field, .. } = found
   var first = found.first, last = found.last
   while @targets[first].role is :insert_before {
+    invariant first < last and @has_planned(batch, start)
+    decreases last - first
+
     @patch_field(batch, @targets[first].edit_index, start, old_size: 0)
     first += 1
+    proof reads_on(@patches.all, @growth, @parents, batch, start, field.end)
     if first == last { return }
   }
 
@@ -289,8 +418,11 @@ fn Planner.edit_field(edit self, batch: [Edit], found: Match, edit level: Level)
   if field.wire_type is not (:bytes | :group_start) { fail :not_a_message(index) }
 
   // The new length isn't known yet, so an empty patch holds its place in the order.
-  @parents.push(Parent { level, field, length_patch: @patches.count(), growth_before: @growth })
-  @patches.push(Patch { at: field.tag_end, old_size: 0, new_size: 0, content: :nothing })
+  parent = Parent { level, field, length_patch: @patches.count(), growth_before: @growth }
+  held = Patch { at: field.tag_end, old_size: 0, new_size: 0, content: :nothing }
+  proof enters(self, batch, start, parent, held)
+  @parents.push(parent)
+  @patches.push(held)
   if @parents.size <= @shared_depth {
     (first, last) = @shared_targets(batch)
   } else {
@@ -306,23 +438,49 @@ fn Planner.edit_field(edit self, batch: [Edit], found: Match, edit level: Level)
 }
 
 // Replaces `old_size` bytes with the field that an edit writes, if it writes one.
-fn Planner.patch_field(edit self, batch: [Edit], index: Size, at: Size, old_size: Size) {
+fn Planner.patch_field(edit self, batch: [Edit], index: Size, at: Size, old_size: Size)
+    fails Refusal {
+  proved require index < batch.size, @has_planned(batch, at)
+  claim never panics
+  claim if succeeds { @has_planned(batch, at + old_size) }
+
   patch = if batch[index].new_field() is some((number, value)) {
     field_patch(index, at, old_size, number, value)
   } else {
     Patch { at, old_size, new_size: 0, content: :nothing }
   }
 
-  @growth += patch.growth()
+  proof if @growth + patch.growth() <= max_growth {
+    adds_patches(@patches.all, @growth, @parents, batch, [patch], at, at + old_size)
+  }
+
+  grow(edit @growth, patch.growth())
   @patches.push(patch)
 }
 
+inline fn grow(edit growth: Int, more: Int) fails Refusal {
+  growth += more
+  if growth > max_growth { fail :no_room(max_growth) }
+}
+
 // Plans the level's appends, and returns an edit whose field wasn't there, if there is one.
-fn Planner.close_level(edit self, batch: [Edit], level: Level) -> Size? {
+fn Planner.close_level(edit self, batch: [Edit], level: Level) -> Size? fails Refusal {
+  proved require are_targets(@targets, @shared_depth, batch.size), @has_planned(batch, level.end)
+  proved require are_counters(@counters, @targets.size, level.end),
+    level.first_counter <= @counters.size
+  claim never panics
+  claim if succeeds {
+    @has_planned(batch, level.end) and @counters == (old @counters)[..level.first_counter]
+  }
+
   var unmatched: Size? = none
   for c in level.first_counter..@counters.size {
+    invariant @has_planned(batch, level.end)
+
     counter = @counters[c]
     for t in counter.next..counter.end {
+      invariant @has_planned(batch, level.end)
+
       index = @targets[t].edit_index
       if counter.number == end_of_message {
         @patch_field(batch, index, level.end, old_size: 0)
@@ -337,13 +495,24 @@ fn Planner.close_level(edit self, batch: [Edit], level: Level) -> Size? {
 }
 
 // A change in the prefix's own size joins the growth, and so reaches the lengths further out.
-fn Planner.repair_length(edit self, parent: Parent) {
+fn Planner.repair_length(edit self, parent: Parent, batch: ProofOnly<[Edit]>) fails Refusal {
+  proved require is_planned(@patches.all, @growth, @parents + [parent], batch, parent.field.end)
+  proved require parent.field.end <= 1 << 48
+  claim never panics
+  claim if succeeds { @has_planned(batch, parent.field.end) }
+
+  proof leaves(@patches.all, @growth, @parents, parent, batch, parent.field.end)
+
   // A length that's still right keeps its bytes, even if they're padded.
   if @growth == parent.growth_before { return }
 
   patch = length_patch(parent.field, @growth - parent.growth_before)
+  proof if @growth + patch.growth() <= max_growth {
+    fills_in_length(@patches.all, @growth, @parents, parent, batch, parent.field.end, patch)
+  }
+
   @patches.set(parent.length_patch, patch)
-  @growth += patch.growth()
+  grow(edit @growth, patch.growth())
 }
 
 inline fn length_patch(field: Token, growth: Int) -> Patch {

@@ -95,6 +95,7 @@ inline fn measure_varint(bytes: [u8], at: Size) -> Int? {
 pub inline fn skip_usual_field(bytes: [u8], start: Size) -> (u16, Int)? {
   require start + lookahead <= bytes.size
   claim never panics
+  claim if result is some((_, end)) { end > start }
 
   var tag = Int(bytes[start]), at = start + 1
 

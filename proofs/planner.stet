@@ -1,0 +1,190 @@
+// What the planner's walk keeps true, and why. The walk only goes forward, and `at` is how far it
+// has got in the message.
+part of planner
+
+// Each target is an edit of the batch. One more may stand for them all, in a shared level.
+spec fn are_targets(targets: [Target], shared_depth: Size, edit_count: Int) -> Bool {
+  edit_count <= targets.size <= edit_count + 1
+    and (shared_depth == 0 or edit_count > 0)
+    and every target in targets { target.edit_index < edit_count }
+}
+
+// A field takes at least a byte, so no count is beyond `at`.
+spec fn are_counters(counters: [Counter], target_count: Int, at: Int) -> Bool {
+  every counter in counters {
+    counter.next <= counter.end <= target_count and counter.seen <= at
+  }
+}
+
+spec fn Level.is_within(self, message_size: Int, counter_count: Int) -> Bool {
+  @at <= @end <= message_size and @first_counter + Int(@filter != 0) <= counter_count
+}
+
+// Each level is inside the one that waits for it.
+spec fn are_nested(parents: [Parent], inner: Level, message_size: Int) -> Bool {
+  Parent { level, field, .. } = parents.last() else return true
+  level.is_within(message_size, inner.first_counter)
+    and inner.end <= level.end
+    and (inner.group is not none or inner.end == field.end == level.at)
+    and are_nested(parents[..parents.size - 1], level, message_size)
+}
+
+// The patches so far are a plan for the message up to `at`, with a place held for each parent's
+// length.
+spec fn is_planned(
+  patches: [Patch],
+  growth: Int,
+  parents: [Parent],
+  batch: [Edit],
+  at: Int,
+) -> Bool {
+  opaque
+
+  claim if result { at >= 0 and -at <= growth <= max_growth }
+
+  is_plan(patches, batch, 0, at)
+    and growth == growth_of(patches)
+    and -at <= growth <= max_growth
+    and (every parent in parents { parent.is_waiting(patches, growth, at) })
+    and every j in 0..parents.size {
+      every i in 0..j { parents[i].is_outside(parents[j]) }
+    }
+}
+
+// Nothing has been planned in this parent's length, and no more has been removed than was read.
+spec fn Parent.is_waiting(self, patches: [Patch], growth: Int, at: Int) -> Bool {
+  @field.tag_end <= @field.payload_start <= at
+    and -@field.tag_end <= @growth_before
+    and @field.payload_start + @growth_before <= at + growth
+    and @length_patch < patches.size
+    and patches[@length_patch].at == @field.tag_end
+    and patches[@length_patch].new_size == patches[@length_patch].old_size
+    and every i in @length_patch + 1..patches.size { @field.payload_start <= patches[i].at }
+}
+
+spec fn Parent.is_outside(self, inner: Parent) -> Bool {
+  @length_patch < inner.length_patch
+    and @field.payload_start + @growth_before <= inner.field.tag_end + inner.growth_before
+}
+
+spec fn Planner.has_planned(self, batch: [Edit], at: Int) -> Bool {
+  is_planned(@patches.all, @growth, @parents, batch, at)
+}
+
+// All that holds between two steps of the walk.
+spec fn Planner.is_reading(self, message_size: Int, batch: [Edit], level: Level) -> Bool {
+  are_targets(@targets, @shared_depth, batch.size)
+    and are_counters(@counters, @targets.size, level.at)
+    and level.is_within(message_size, @counters.size)
+    and are_nested(@parents, level, message_size)
+    and @has_planned(batch, level.at)
+}
+
+// The walk has read a field that some targets pick, and has planned all that's before it.
+spec fn Planner.has_found(self, batch: [Edit], found: Match, level: Level) -> Bool {
+  Match { start, field, first, last } = found
+  start < field.tag_end <= field.payload_start <= field.end
+    and field.end == level.at <= level.end
+    and first < last <= @targets.size
+    and are_counters(@counters, @targets.size, start + 1)
+    and @has_planned(batch, start)
+}
+
+// A leaf's fields follow each other, from `start` to `end`.
+spec fn Leaf.has_fields(self, count: Int, start: Int, end: Int) -> Bool {
+  0 <= count <= max_leaf_fields
+    and (every i in 0..=count { start <= @starts[i] <= end })
+    and every i in 0..count { @starts[i] <= @starts[i + 1] }
+}
+
+proof fn lowest_bit_is_below(bits: u64, limit: u64) {
+  require 0 < bits <= limit
+  claim bits.trailing_zeros() < limit.bit_width() by bits
+}
+
+proof fn starts_empty(batch: [Edit]) { claim is_planned([], 0, [], batch, 0) }
+
+proof fn reads_on(
+  patches: [Patch],
+  growth: Int,
+  parents: [Parent],
+  batch: [Edit],
+  from: Int,
+  to: Int,
+) {
+  require is_planned(patches, growth, parents, batch, from), from <= to
+  claim is_planned(patches, growth, parents, batch, to)
+}
+
+proof fn adds_patches(
+  patches: [Patch],
+  growth: Int,
+  parents: [Parent],
+  batch: [Edit],
+  added: [Patch],
+  from: Int,
+  to: Int,
+) {
+  require is_planned(patches, growth, parents, batch, from), is_plan(added, batch, from, to)
+  require growth + growth_of(added) <= max_growth
+  claim is_planned(patches + added, growth + growth_of(added), parents, batch, to)
+
+  removes_no_more_than_there_is(added, from, to)
+}
+
+proof fn enters(planner: Planner, batch: [Edit], at: Int, parent: Parent, held: Patch) {
+  require planner.has_planned(batch, at), at <= parent.field.tag_end <= parent.field.payload_start
+  require parent.length_patch == planner.patches.all.size, parent.growth_before == planner.growth
+  require held == Patch { at: parent.field.tag_end, old_size: 0, new_size: 0, content: :nothing }
+  claim is_planned(
+    planner.patches.all + [held],
+    planner.growth,
+    planner.parents + [parent],
+    batch,
+    parent.field.payload_start,
+  )
+}
+
+proof fn leaves(
+  patches: [Patch],
+  growth: Int,
+  parents: [Parent],
+  parent: Parent,
+  batch: [Edit],
+  at: Int,
+) {
+  require is_planned(patches, growth, parents + [parent], batch, at)
+  claim is_planned(patches, growth, parents, batch, at)
+  claim parent.is_waiting(patches, growth, at)
+
+  prove every i in 0..parents.size { (parents + [parent])[i] == parents[i] }
+  prove (parents + [parent])[parents.size] == parent
+}
+
+proof fn fills_in_length(
+  patches: [Patch],
+  growth: Int,
+  parents: [Parent],
+  parent: Parent,
+  batch: [Edit],
+  at: Int,
+  length: Patch,
+) {
+  require is_planned(patches, growth, parents + [parent], batch, at),
+    parent.length_patch < patches.size
+  require length.at == parent.field.tag_end,
+    length.at + length.old_size == parent.field.payload_start
+  require is_writable(length, batch), growth + length.new_size - length.old_size <= max_growth
+  claim is_planned(
+    patches.with_item_at(parent.length_patch, length),
+    growth + length.new_size - length.old_size,
+    parents,
+    batch,
+    at,
+  )
+
+  leaves(patches, growth, parents, parent, batch, at)
+  prove every i in 0..parents.size { parents[i].is_outside(parent) } by {
+    prove (parents + [parent])[i] == parents[i] and (parents + [parent])[parents.size] == parent
+  }
+}
