@@ -1,7 +1,13 @@
 // Chooses where the edited message goes in its buffer, and moves the surviving bytes there. Nothing
 // here knows the format. The bytes between two patches are a gap, and each gap stays put for just
 // one start of the edited message, so only those starts can save anything.
-import ./patches { Patch, Patches }
+part proofs/moves
+
+import ./patches { Patch, Patches, are_in_order, growth_of }
+import ./runs {
+  Run, agree_outside, chains, have_arrived, holds, is_before, is_copy, is_direct, is_spared,
+  is_taken_along,
+}
 
 // If the edited message begins at `start`, then this many bytes needn't move.
 pub data Anchor { start: Int, size: Int }
@@ -84,6 +90,24 @@ inline fn each_anchor(
 // patch along, and overwrite them, than to go around them. Any other patch ends a run.
 inline fn is_carried(patch: Patch) -> Bool { patch.growth() == 0 and patch.old_size <= 32 }
 
+// Every byte of the old message that no patch replaces is in one of these. It belongs as far from
+// `start` as it was from `old_start`, plus the growth of the patches before it.
+pub spec fn gaps_between(patches: [Patch], old_start: Int, old_size: Int, start: Int) -> [Run] {
+  opaque
+
+  claim result.size == patches.size + 1
+
+  range_list(0, patches.size + 1).map(i => {
+    from = if i == 0 { 0 } else { patches[i - 1].at + patches[i - 1].old_size }
+    to = if i == patches.size { old_size } else { patches[i].at }
+    Run {
+      source: old_start + from,
+      target: start + from + growth_of(patches[..i]),
+      size: to - from,
+    }
+  })
+}
+
 // Copies each run straight to its place in a message that begins at `start`, and has `write` fill
 // in each patch. It returns how many surviving bytes it copied.
 pub inline fn rearrange(
@@ -94,15 +118,47 @@ pub inline fn rearrange(
   start: Size,
   write: fn(edit [u8], Patch),
 ) -> Int {
+  spec gaps = gaps_between(patches.all, old_start, old_size, start)
+
+  proved require are_in_order(patches.all, 0, old_size), old_start + old_size <= buffer.size
+  proved require start + old_size + growth_of(patches.all) <= buffer.size
+  claim terminates
+  claim runs.are_in_order(gaps, buffer.size)
+
+  // Every gap arrives intact, and is still so once the patches are written.
+  claim have_arrived(gaps, buffer, old buffer)
+
+  // Each copy takes a run straight to its place, and takes no byte that an earlier one took.
+  claim before move_bytes(_, from, to, size) {
+    is_direct(gaps, from, to) and is_first_copy(from, size)
+  }
+
+  proof gaps_are_in_order(patches.all, old_start, old_size, start, buffer.size)
+  proof none_has_left(buffer, gaps)
+
   // Runs never pass each other. So if one doesn't go right, nothing before it can land on it or on
   // a later run, and a group of runs can end there. All but the first of a group go right, so they
   // move from the last back. Patches are written once the run that they follow has left.
   count = patches.count()
   var first = 0, shift = start - old_start, source = 0, moved = 0
   while first <= count {
+    invariant 0 <= first <= count + 1
+      and is_partway(buffer, old buffer, gaps, first, first, first - 1)
+    invariant first > count
+      or (shift == gaps[first].shift() and old_start + source == gaps[first].source)
+    invariant 0 <= moved <= if first > count { old_size } else { source }
+    invariant first > count
+      or every move_bytes(_, from, _, size) returned _ { from + size <= old_start + source }
+    decreases count + 1 - first
+
     // Find the patch that ends the group, and the shift of the group's last run.
     var last = first, next_shift = shift, gap_end: Int = old_size, next_source = 0, is_single = true
     while last < count {
+      invariant first <= last <= count and shift == gaps[last].shift() and gap_end == old_size
+      invariant every i in first..last { is_carried(patches.all[i]) or gaps[i + 1].shift() > 0 }
+      invariant not is_single or every i in first..=last { gaps[i].shift() == shift }
+      decreases count - last
+
       patch = patches.get(last)
       if not is_carried(patch) {
         next_shift = shift + patch.growth()
@@ -120,14 +176,37 @@ pub inline fn rearrange(
 
     // Each pass moves the run that carries the patches from `low` up to `high`.
     var high = last
+    spec group_end = gap_end
+    proof begins_group(buffer, old buffer, gaps, first, last)
     loop {
+      invariant first <= high <= last
+        and is_partway(buffer, old buffer, gaps, first, high + 1, last)
+      invariant shift == gaps[high].shift()
+        and old_start + gap_end == gaps[high].source + gaps[high].size
+      invariant not is_single or high == last
+      invariant 0 <= moved <= source + group_end - gap_end
+      invariant every move_bytes(_, from, _, size) returned _ {
+        from + size <= old_start + source
+          or (old_start + gap_end <= from and from + size <= old_start + group_end)
+      }
+
+      decreases high
+
       var low = first, run_start = source
       if not is_single {
         low = high
-        while low > first and is_carried(patches.get(low - 1)) { low -= 1 }
+        while low > first and is_carried(patches.get(low - 1)) {
+          invariant first <= low <= high and every i in low..=high { gaps[i].shift() == shift }
+
+          low -= 1
+        }
+
         if low > first { run_start = patches.get(low - 1).end() }
       }
 
+      prove is_clear(gaps, first, low, last) and old_start + run_start == gaps[low].source
+      prove gaps[low].shift() == shift and source <= run_start <= gap_end
+      spec unmoved = buffer
       origin = old_start + shift
       if shift != 0 {
         // The processor doesn't see by itself which way a series of short copies is going.
@@ -137,12 +216,22 @@ pub inline fn rearrange(
         moved += gap_end - run_start
       }
 
+      proof moves_run(buffer, unmoved, old buffer, gaps, first, low, high, last)
+      spec carried = moved
       for i in low..min(high + 1, count) {
+        invariant is_partway(buffer, old buffer, gaps, first, low, last)
+        invariant moved <= carried
+          and moved >= if shift == 0 { 0 } else { old_start + gap_end - gaps[min(i, high)].source }
+
         patch = patches.get(i)
+        prove is_between(patch, gaps[i], gaps[i + 1], old_start) and gaps[i].shift() == shift
+        spec unwritten = buffer
         if i < high and shift != 0 { moved -= patch.old_size }
         if patch.new_size > 0 {
           write(edit buffer[origin + patch.at..origin + patch.at + patch.new_size], patch)
         }
+
+        proof writes_patch(buffer, unwritten, old buffer, gaps, first, low, last, i)
       }
 
       if low == first { break }
@@ -152,19 +241,25 @@ pub inline fn rearrange(
       shift -= patch.growth()
     }
 
+    proof ends_group(buffer, old buffer, gaps, first, last)
     (first, shift, source) = (last + 1, next_shift, next_source)
   }
 
+  proof all_have_arrived(buffer, old buffer, gaps, first)
   moved
+}
+
+// Whether no copy so far has taken any of these bytes.
+pub spec fn is_first_copy(from: Int, size: Int) -> Bool {
+  every move_bytes(_, earlier, _, earlier_size) returned _ {
+    earlier + earlier_size <= from or from + size <= earlier
+  }
 }
 
 // Like `copy_items`, but with fewer branches on the size, which the processor can't guess.
 pub inline fn move_bytes(edit buffer: [u8], from: Size, to: Size, size: Size) {
   claim terminates
-  claim max(from, to) + size <= buffer.size
-  claim every i in 0..buffer.size {
-    buffer[i] == (old buffer)[if to <= i < to + size { from + i - to } else { i }]
-  }
+  claim is_copy(buffer, old buffer, from, to, size)
 
   if size <= 64 and max(from, to) + 64 <= buffer.size {
     var source = [u8(0); 64], row = [u8(0); 64]

@@ -5,8 +5,9 @@ pub module
 import ./edits
 import ./moves { Anchor }
 import ./outline { Outline, SmallPlan }
-import ./patches { Patches }
+import ./patches { Patches, growth_of }
 import ./planner { Planner }
+import ./runs
 import ./wire
 
 pub type FieldNumber = wire.FieldNumber
@@ -78,6 +79,16 @@ simd fn carry_out(
   patches: Patches,
   batch: [Edit],
 ) -> Int {
+  proved require planner.is_plan(patches.all, batch, 0, span.end - span.start),
+    span.end <= buffer.size
+  proved require start + span.end - span.start + growth_of(patches.all) <= buffer.size
+  claim terminates
+  claim runs.have_arrived(
+    moves.gaps_between(patches.all, span.start, span.end - span.start, start),
+    buffer,
+    old buffer,
+  )
+
   moves.rearrange(
     edit buffer,
     patches,
