@@ -6,11 +6,12 @@
 //
 // An outline only handles what's common. For anything else, and for every fault, it declines, and
 // the planner does the job.
-part small_batches
+part small_batches, proofs/small_batches
 
 import cpu/simd512
 import ./edits { Edit, Step }
 import ./moves { Anchor }
+import ./runs { Run, agree_outside, have_arrived, holds, is_before, is_copy }
 import ./wire { FieldNumber, Value }
 
 // These keep the outline small. A message beyond them goes to the planner.
@@ -37,9 +38,15 @@ type FieldId = u16 where it < max_fields
 // Level 0 is the whole message, and every other level comes after the one that it's in.
 type LevelId = u8 where it < max_levels
 
+type Start = i32 where -1 <= it <= max_message_size
+type Length = i32 where 0 <= it <= max_message_size
+
+// A length, and a tag and a prefix whose sizes each fit in a byte.
+type FieldSize = i32 where 0 <= it <= max_message_size + 2 * 255
+
 // `earlier` is the field before this one in its bucket. `inner` is the level that's in it, or 0 if
 // no path has gone inside. A field that was removed has a size of 0.
-data Field { number: u32 = 0, size: i32 = 0, earlier: FieldId = 0, inner: LevelId = 0 }
+data Field { number: u32 = 0, size: FieldSize = 0, earlier: FieldId = 0, inner: LevelId = 0 }
 
 // A message whose fields have all been read. It's the payload of `field`, which is in `parent`, and
 // its length takes `width` bytes. Most paths go the same way, so `way` has the number of the last
@@ -50,7 +57,7 @@ data Level {
   next: LevelId = 0,
   tag_size: u8 = 0,
   width: u8 = 0,
-  length: i32 = 0,
+  length: Length = 0,
   way: u32 = 0,
 }
 
@@ -63,7 +70,7 @@ pub type Outline {
   field_count: Size = 0,
   // These are apart from the fields, to be shifted in vectors. An unused one is -1, and never
   // shifts.
-  starts: [i32; max_fields] = [-1; max_fields],
+  starts: [Start; max_fields] = [-1; max_fields],
   large_fields: List<FieldId> = [],
   // Each block is a copy of the message's bytes from its start.
   blocks: List<[u8; block_size]> = [],
@@ -354,14 +361,20 @@ inline fn Outline.new_field(edit self) -> FieldId? {
   u16(@field_count - 1)
 }
 
-inline fn Outline.place(edit self, id: FieldId, start: i32, size: i32) {
+inline fn Outline.place(edit self, id: FieldId, start: Start, size: FieldSize) {
   @starts[id] = start
   @fields[id].size = size
   if size >= large_size { @large_fields.push(id) }
 }
 
 // Lists a field that a batch has added, and returns false if the outline is full.
-inline fn Outline.add(edit self, level: LevelId, number: u32, start: i32, size: i32) -> Bool {
+inline fn Outline.add(
+  edit self,
+  level: LevelId,
+  number: u32,
+  start: Start,
+  size: FieldSize,
+) -> Bool {
   id = @new_field() else return false
   if @levels[level].way == number { @levels[level].way = 0 }
   edit bucket = @buckets[level][Int(number) % bucket_count]

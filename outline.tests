@@ -15,6 +15,6 @@ test "the starts of an earlier message don't shift" {
   expect outline.search(hex("0801 1001 1801"), [:field(3)]) == :found(4)
   batch: [Edit] = [:insert_before([:field(1)], 2, :varint(1))]
   expect plan.make(buffer[..2], batch, edit outline) == 4
-  expect plan.carry_out(edit buffer, 0, 4, batch, edit outline) == (0, 2)
+  expect plan.carry_out(edit buffer, 0, 2, 4, batch, edit outline) == (0, 2)
   expect outline.starts[..5] == [-1, 2, 0, -1, -1]
 }

@@ -10,13 +10,19 @@ const max_patches = lanes - 1
 // A field of up to this many bytes is encoded while it's planned, and is written as one vector.
 const window = 32
 
+// This keeps every shift within an i32, even in a batch that turns out to conflict.
+const max_payload_size = max_message_size / lanes
+
+type PatchStart = i32 where -1 <= it <= 3 * max_message_size
+type NewSize = i32 where 0 <= it <= max_payload_size + max_head_size
+
 // Replaces `old_size` bytes of the message at `at` with `new_size` bytes, which end up at `offset`.
 // An edit's patch has the edit's position in the batch. It adds a field with this `number` to
 // `level`, or else rewrites `field`.
 data Patch {
-  at: i32 = 0,
-  old_size: i32 = 0,
-  new_size: i32 = 0,
+  at: PatchStart = 0,
+  old_size: FieldSize = 0,
+  new_size: NewSize = 0,
   offset: i32 = 0,
   number: u32 = 0,
   field: FieldId = 0,
@@ -24,12 +30,24 @@ data Patch {
   bytes: [u8; window] = [0; window],
 }
 
+// A level's length after the batch. It took `old_width` bytes from `at`, and will take `width`
+// bytes from `offset`.
+data NewLength {
+  value: Length = 0,
+  at: PatchStart = 0,
+  offset: i32 = 0,
+  old_width: u8 = 0,
+  width: u8 = 0,
+  is_changed: Bool = false,
+}
+
 pub type SmallPlan {
   patches: [Patch; lanes] = [Patch {}; lanes],
   keys: [Int; lanes] = [0; lanes],               // These sort the patches.
   additions: u32 = 0,                            // This has a bit for each patch that adds a field.
   growths: [Int; max_levels] = [0; max_levels],  // The change in each level's length.
-  widths: [u8; max_levels] = [0; max_levels],    // The width of each new length.
+  lengths: [NewLength; max_levels] = [NewLength {}; max_levels],
+  level_count: Size = 0,
   // Run i has `sizes[i]` bytes from `sources[i]` in the message, which shift by `shifts[i]` within
   // it. Of those, `kept[i]` survive. The others are lengths, which are carried along and then
   // overwritten.
@@ -42,6 +60,64 @@ pub type SmallPlan {
 
 pub fn SmallPlan.new() -> SmallPlan { SmallPlan {} }
 
+// The runs, for a message that goes from `old_start` in its buffer to `start`.
+pub spec fn SmallPlan.runs(self, old_start: Int, start: Int) -> [Run] {
+  opaque
+
+  claim result.size == min(@run_count, lanes)
+  claim every i in 0..result.size { result[i] == @run(i, old_start, start) }
+
+  range_list(0, min(@run_count, lanes)).map(i => @run(i, old_start, start))
+}
+
+spec fn SmallPlan.run(self, i: Int, old_start: Int, start: Int) -> Run {
+  require 0 <= i < lanes
+
+  Run { source: old_start + @sources[i], target: start + @sources[i] + @shifts[i], size: @sizes[i] }
+}
+
+// Whether a patch replaces this byte of the old message.
+spec fn SmallPlan.replaces(self, at: Int) -> Bool {
+  any i in 0..min(@run_count - 1, lanes) {
+    @patches[i].at <= at < @patches[i].at + @patches[i].old_size
+  }
+}
+
+// Whether this byte of the old message is part of a length that changes.
+spec fn SmallPlan.changes_length(self, at: Int) -> Bool {
+  any id in 1..min(@level_count, max_levels) {
+    @lengths[id].is_changed and @lengths[id].at <= at < @lengths[id].at + @lengths[id].old_width
+  }
+}
+
+// Whether every byte of the old message is in a run, or is replaced by a patch.
+spec fn SmallPlan.covers(self, old_size: Int) -> Bool {
+  every at in 0..old_size {
+    @replaces(at)
+      or any i in 0..min(@run_count, lanes) { @sources[i] <= at < @sources[i] + @sizes[i] }
+  }
+}
+
+// Whether each run is in its place in the edited message, apart from the lengths that change.
+spec fn SmallPlan.has_placed(self, edited: [u8], message: [u8]) -> Bool {
+  every i in 0..min(@run_count, lanes) {
+    every at in Int(@sources[i])..@sources[i] + @sizes[i] {
+      0 <= at < message.size
+        and 0 <= at + @shifts[i] < edited.size
+        and (@changes_length(at) or edited[at + @shifts[i]] == message[at])
+    }
+  }
+}
+
+// Every byte that this plan doesn't replace is in the edited message, and in its old order.
+pub spec fn SmallPlan.has_kept(self, edited: [u8], message: [u8]) -> Bool {
+  opaque
+
+  @covers(message.size)
+    and @has_placed(edited, message)
+    and runs.are_in_order(@runs(0, 0), max(message.size, edited.size))
+}
+
 // Plans the batch, and returns the size of the edited message. It returns none if it declines.
 pub simd fn SmallPlan.make(
   edit self,
@@ -49,6 +125,8 @@ pub simd fn SmallPlan.make(
   batch: [Edit],
   edit outline: Outline,
 ) -> Size? {
+  claim if result is some(size) { @is_ready(batch, message.size, size) }
+
   simd512.enable()
   if batch.size > max_patches or not outline.recall(message) { return none }
   size = @plan(message, batch, edit outline)
@@ -58,17 +136,21 @@ pub simd fn SmallPlan.make(
 
 inline fn SmallPlan.plan(edit self, message: [u8], batch: [Edit], edit outline: Outline) -> Size? {
   require batch.size <= max_patches
+  claim if result is some(size) { @is_ready(batch, message.size, size) }
 
   @keys = [Int.max_value(); lanes]
   @growths = [0; max_levels]
   @additions = 0
   for index, change in batch {
+    invariant are_fresh(@keys, index)
+    invariant every i in 0..index { has_room_for(@patches[i], batch[i]) }
+
     if not @plan_edit(message, change, index, edit outline) { return none }
   }
 
   patch_count = try @plan_lengths(outline, batch.size)
-  size = message.size + @growths[0]
-  if size > max_message_size or not @list_runs(outline, patch_count, message.size) { return none }
+  size = try @list_runs(outline, patch_count, message.size)
+  if not @place_lengths() { return none }
   size
 }
 
@@ -80,6 +162,12 @@ inline fn SmallPlan.plan_edit(
   edit outline: Outline,
 ) -> Bool {
   require index < max_patches
+  proved require are_fresh(@keys, index)
+  claim if result {
+    are_fresh(@keys, index + 1) and has_room_for(@patches[index], change)
+  }
+
+  claim every i in 0..index { @patches[i] == (old @patches)[i] }
 
   edit patch = @patches[index]
   var level: LevelId = 0, field: FieldId = 0, at: i32 = 0, old_size: i32 = 0, new_size: i32 = 0
@@ -124,12 +212,18 @@ inline fn SmallPlan.plan_edit(
 // Patches at one offset go in this order: those at the ends of inner messages, insertions, and then
 // a rewrite. The low bits are the patch's index.
 inline fn sort_key(at: i32, level: LevelId, is_rewrite: Bool, index: Size) -> Int {
+  require index < lanes
+  claim patch_of(result) == index
+
   ((Int(at) * max_levels + max_levels - 1 - Int(level)) * 2 + Int(is_rewrite)) * lanes + index
 }
 
 // Returns the size of a field, and writes it if it fits the window. It declines a group or a
 // huge payload.
-inline fn encode(edit out: [u8; window], number: FieldNumber, value: Value) -> i32? {
+inline fn encode(edit out: [u8; window], number: FieldNumber, value: Value) -> NewSize? {
+  claim never panics
+  claim if result is some(size) { size == wire.field_size(number, value) }
+
   tag_size = wire.write_small_varint_loosely(edit out, 0, number * 8)
   match value {
     :varint(n) => i32(tag_size + wire.write_varint_loosely(edit out, tag_size, n))
@@ -144,8 +238,7 @@ inline fn encode(edit out: [u8; window], number: FieldNumber, value: Value) -> i
       i32(tag_size + 4)
     }
     :bytes(payload) => {
-      // This keeps every shift within an i32, even in a batch that turns out to conflict.
-      if payload.size > max_message_size / lanes { return none }
+      if payload.size > max_payload_size { return none }
       if payload.size > window - tag_size - 1 { return i32(wire.field_size(number, value)) }
       out[0] |= 2
       out[tag_size] = u8(payload.size)
@@ -158,23 +251,48 @@ inline fn encode(edit out: [u8; window], number: FieldNumber, value: Value) -> i
 
 // Finds the new lengths, from the inside out, and returns how many patches there now are.
 inline fn SmallPlan.plan_lengths(edit self, outline: Outline, edit_count: Size) -> Size? {
+  proved require edit_count <= max_patches, are_fresh(@keys, edit_count)
+  claim if result is some(count) {
+    edit_count <= count <= max_patches
+      and are_fresh(@keys, count)
+      and @level_count <= max_levels
+      and every id in 1..@level_count { @lengths[id].has_room() }
+  }
+
+  claim every i in 0..edit_count { @patches[i] == (old @patches)[i] }
+
   var count = edit_count
-  for id in reverse 1..outline.buckets.size {
+  @level_count = outline.buckets.size
+  for id in reverse 1..@level_count {
+    invariant edit_count <= count <= max_patches and are_fresh(@keys, count)
+    invariant every i in 0..edit_count { @patches[i] == (old @patches)[i] }
+    invariant id >= @level_count or @level_count <= max_levels
+    invariant every done in max(id, 1)..@level_count { @lengths[done].has_room() }
+
     level = outline.levels[id]
     growth = @growths[id]
 
     // Only edits that conflict can remove more than there is.
-    length = try Size.of(Int(level.length) + growth)
+    length = Int(level.length) + growth
+    if not 0 <= length <= max_message_size { return none }
 
     // A length that's still right keeps its bytes, even if they're padded.
     shortest = u8(wire.varint_size(u64(length)))
     width = if growth == 0 { level.width } else { shortest }
-    @widths[id] = width
+    at = outline.starts[level.field] + i32(level.tag_size)
+    @lengths[id] = NewLength {
+      value: i32(length),
+      at,
+      old_width: level.width,
+      width,
+      is_changed: growth != 0,
+    }
+
     @growths[level.parent] += growth + Int(width) - Int(level.width)
     if width != level.width {
       if count >= max_patches { return none }
       edit patch = @patches[count]
-      patch.at = outline.starts[level.field] + i32(level.tag_size)
+      patch.at = at
       (patch.old_size, patch.new_size, patch.field) = (i32(level.width), i32(width), 0)
       @keys[count] = sort_key(patch.at, 0, true, count)
       count += 1
@@ -184,67 +302,162 @@ inline fn SmallPlan.plan_lengths(edit self, outline: Outline, edit_count: Size) 
   count
 }
 
-// Lists the runs of the message, and gives each patch its offset. It returns false if two patches
-// overlap, or one rewrites a field that a path has gone into. Every conflict is one or the other.
+// Lists the runs of the message, gives each patch its offset, and returns the new size. It declines
+// if two patches overlap, or one rewrites a field that a path has gone into. Every conflict is one
+// or the other.
 inline fn SmallPlan.list_runs(
   edit self,
   outline: Outline,
   patch_count: Size,
   message_size: Size,
-) -> Bool {
+) -> Size? {
   require patch_count <= max_patches
+  proved require are_fresh(@keys, patch_count)
+  claim if result is some(size) {
+    @run_count == patch_count + 1 and @has_runs(message_size, size)
+  }
 
-  if patch_count <= 8 { sort_first_eight(edit @keys) } else { @keys[..patch_count].sort() }
+  claim every i in 0..lanes {
+    @patches[i] == Patch { ..(old @patches)[i], offset: @patches[i].offset }
+  }
+
+  sort_keys(edit @keys, patch_count)
   @sources = [i32.max_value(); lanes]
   var source: i32 = 0, shift = 0
   for i in 0..patch_count {
+    invariant 0 <= source <= 5 * max_message_size
+      and -source <= shift <= i * (max_payload_size + max_head_size)
+    invariant every k in 0..lanes {
+      @patches[k] == Patch { ..(old @patches)[k], offset: @patches[k].offset }
+    }
+
+    invariant if i == 0 { source == 0 and shift == 0 } else { @sources[0] == 0 and @shifts[0] == 0 }
+    invariant every k in 0..i { @sizes[k] >= 0 and @ends_at_patch(k) }
+    invariant every k in 1..i { @begins_after_patch(k - 1, @sources[k], @shifts[k]) }
+    invariant i == 0 or @begins_after_patch(i - 1, source, shift)
+
+    proof no_patch_is_listed_twice(@keys, patch_count, i)
     edit patch = @patches[@keys[i] & (lanes - 1)]
-    if patch.at < source or outline.fields[patch.field].inner != 0 { return false }
+    if patch.at < source or outline.fields[patch.field].inner != 0 { return none }
     (@sources[i], @sizes[i], @shifts[i]) = (source, patch.at - source, i32(shift))
     patch.offset = i32(Int(patch.at) + shift)
     source = patch.at + patch.old_size
     shift += Int(patch.new_size) - Int(patch.old_size)
   }
 
+  size = message_size + shift
+  if message_size > max_message_size or size > max_message_size or Int(source) > message_size {
+    return none
+  }
+
   (@sources[patch_count], @shifts[patch_count]) = (source, i32(shift))
   @sizes[patch_count] = i32(message_size) - source
   @run_count = patch_count + 1
+  size
+}
+
+inline fn sort_keys(edit keys: [Int; lanes], count: Size) {
+  require count <= max_patches
+  proved require are_fresh(keys, count)
+  claim lists_each_once(keys, count)
+
+  proof fresh_keys_list_each_once(keys, count)
+  if count <= 8 {
+    sort_first_eight(edit keys)
+  } else {
+    keys[..count].sort()
+    proof permutes(keys, old keys, count)
+  }
+}
+
+// Finds where each length goes, and takes those that are carried along and overwritten out of their
+// runs' surviving bytes. No proof relies on the outline's positions, so this checks that each
+// length is inside one run or has a gap to itself, and declines if one doesn't.
+inline fn SmallPlan.place_lengths(edit self) -> Bool {
+  proved require 1 <= @run_count <= lanes, @level_count <= max_levels
+  proved require every id in 1..@level_count { @lengths[id].has_room() }
+  claim if result {
+    every id in 1..@level_count { @lengths[id].has_room() and @is_placed(@lengths[id]) }
+  }
+
+  @kept = @sizes
+  for id in 1..@level_count {
+    invariant every other in 1..@level_count { @lengths[other].has_room() }
+    invariant every done in 1..min(id, @level_count) { @is_placed(@lengths[done]) }
+
+    NewLength { at, width, old_width, is_changed, .. } = @lengths[id]
+    run = (lanes_where(@sources, source => source < at) >> 1).count_ones()
+    if run >= @run_count or at < @sources[run] { return false }
+    end = Int(@sources[run]) + Int(@sizes[run])
+    offset = Int(at) + Int(@shifts[run])
+    if width == old_width {
+      if Int(at) + Int(width) > end { return false }
+      @kept[run] -= i32(width) * i32(Int(is_changed))
+    } else if Int(at) != end
+        or run + 1 == @run_count
+        or offset + Int(width) > Int(@sources[run + 1]) + Int(@shifts[run + 1]) {
+      return false
+    }
+
+    @lengths[id].offset = i32(offset)
+    prove @is_placed_in(@lengths[id], run)
+  }
+
   true
 }
 
 // This is a sorting network, which takes no branch.
 inline fn sort_first_eight(edit keys: [Int; lanes]) {
-  var a = keys[0], b = keys[1], c = keys[2], d = keys[3]
-  var e = keys[4], f = keys[5], g = keys[6], h = keys[7]
-  order(edit a, edit c)
-  order(edit b, edit d)
-  order(edit e, edit g)
-  order(edit f, edit h)
-  order(edit a, edit e)
-  order(edit b, edit f)
-  order(edit c, edit g)
-  order(edit d, edit h)
-  order(edit a, edit b)
-  order(edit c, edit d)
-  order(edit e, edit f)
-  order(edit g, edit h)
-  order(edit c, edit e)
-  order(edit d, edit f)
-  order(edit b, edit e)
-  order(edit d, edit g)
-  order(edit b, edit c)
-  order(edit d, edit e)
-  order(edit f, edit g)
-  (keys[0], keys[1], keys[2], keys[3]) = (a, b, c, d)
-  (keys[4], keys[5], keys[6], keys[7]) = (e, f, g, h)
+  claim every count in 0..=8 {
+    if lists_each_once(old keys, count) { lists_each_once(keys, count) }
+  }
+
+  order(edit keys, 0, 2)
+  order(edit keys, 1, 3)
+  order(edit keys, 4, 6)
+  order(edit keys, 5, 7)
+  order(edit keys, 0, 4)
+  order(edit keys, 1, 5)
+  order(edit keys, 2, 6)
+  order(edit keys, 3, 7)
+  order(edit keys, 0, 1)
+  order(edit keys, 2, 3)
+  order(edit keys, 4, 5)
+  order(edit keys, 6, 7)
+  order(edit keys, 2, 4)
+  order(edit keys, 3, 5)
+  order(edit keys, 1, 4)
+  order(edit keys, 3, 6)
+  order(edit keys, 1, 2)
+  order(edit keys, 3, 4)
+  order(edit keys, 5, 6)
 }
 
-inline fn order(edit low: Int, edit high: Int) { (low, high) = (min(low, high), max(low, high)) }
+inline fn order(edit keys: [Int; lanes], low: Size, high: Size) {
+  require low < high < lanes
+  claim every count in 0..=8 {
+    if lists_each_once(old keys, count) { lists_each_once(keys, count) }
+  }
+
+  (keys[low], keys[high]) = (min(keys[low], keys[high]), max(keys[low], keys[high]))
+  prove every count in 0..=8 {
+    if lists_each_once(old keys, count) { lists_each_once(keys, count) }
+  } by {
+    exchanges(keys, old keys, count, low, high)
+  }
+}
 
 // Returns a bit for each lane that passes a test.
 inline fn lanes_where(row: [i32; lanes], test: fn(i32) -> Bool) -> u32 {
+  claim result < 1 << lanes
+  claim every k in 0..lanes { has_bit32(result, k) == test(row[k]) }
+
   var bits: u32 = 0
   for k in 0..lanes {
+    invariant bits < 1 << lanes
+      and every i in 0..lanes { has_bit32(bits, i) == (i < k and test(row[i])) }
+
+    proof set_bit_if32(bits, k, test(row[k]))
     bits |= if test(row[k]) { u32(1) << k } else { 0 }
   }
 
@@ -253,41 +466,51 @@ inline fn lanes_where(row: [i32; lanes], test: fn(i32) -> Bool) -> u32 {
 
 // Edits the message that was planned for, and returns its new start and how many bytes moved.
 pub simd fn SmallPlan.carry_out(
-  edit self,
+  self,
   edit buffer: [u8],
   old_start: Size,
+  old_size: Size,
   size: Size,
   batch: [Edit],
   edit outline: Outline,
 ) -> (Size, Int) {
+  proved require @is_ready(batch, old_size, size),
+    old_start + old_size <= buffer.size,
+    size <= buffer.size
+  claim result.0 + size <= buffer.size
+  claim @has_kept(buffer[result.0..result.0 + size], (old buffer)[old_start..old_start + old_size])
+
+  // Nothing but the mover copies any bytes.
+  claim SmallPlan.move_runs.calls.size == 1
+  claim never uses moves.move_bytes except [SmallPlan.move_runs]
+
   simd512.enable()
-  @count_kept(outline)
-  start = @cheapest_start(old_start, buffer.size - size, outline.levels[0].length / 2)
+  start = @cheapest_start(old_start, buffer.size - size, old_size)
+  proof runs_are_in_order(self, old_size, size, old_start, start, buffer.size)
   moved = @move_runs(edit buffer, old_start, start)
+  proof have_been_placed(self, buffer, old buffer, old_size, size, old_start, start)
   @shift_starts(edit outline)
   edit message = buffer[start..start + size]
-  @write_fields(edit message, batch, edit outline)
-  @write_lengths(edit message, edit outline)
+  spec original = (old buffer)[old_start..old_start + old_size]
+  @write_fields(edit message, batch, edit outline, proof_only(original))
+  @write_lengths(edit message, edit outline, proof_only(original))
+  proof all_are_kept(self, message, original)
   if @list_additions(edit outline) { outline.copy_bytes(message) } else { outline.forget() }
 
   (start, moved)
 }
 
-// Takes each length that's carried along and overwritten out of its run's surviving bytes.
-inline fn SmallPlan.count_kept(edit self, outline: Outline) {
-  @kept = @sizes
-  for id in 1..outline.buckets.size {
-    level = outline.levels[id]
-    start = outline.starts[level.field]
-    run = (lanes_where(@sources, source => source <= start) >> 1).count_ones()
-    is_carried = (@growths[id] != 0) & (@widths[id] == level.width)
-    @kept[run] -= i32(level.width) * i32(Int(is_carried))
-  }
-}
+// Chooses as `moves.cheapest_start` does.
+inline fn SmallPlan.cheapest_start(
+  self,
+  old_start: Size,
+  last_start: Size,
+  old_size: Size,
+) -> Size {
+  claim result <= last_start
 
-// Chooses as `moves.cheapest_start` does. `half` is half of the old message's size.
-inline fn SmallPlan.cheapest_start(self, old_start: Size, last_start: Size, half: i32) -> Size {
   // Usually one run has over half of the bytes, and then no other start can do as well.
+  half = i32(old_size / 2)
   all = (u32(1) << @run_count) - 1
   largest = lanes_where(@kept, kept => kept > half) & all
   if largest != 0 {
@@ -313,23 +536,55 @@ inline fn SmallPlan.cheapest_start(self, old_start: Size, last_start: Size, half
 
 // Moves the runs that go left from the first on, and then those that go right from the last back.
 inline fn SmallPlan.move_runs(self, edit buffer: [u8], old_start: Size, start: Size) -> Int {
+  spec listed = @runs(old_start, start)
+
+  proved require @run_count <= lanes, runs.are_in_order(listed, buffer.size)
+  claim terminates
+
+  // No run is overwritten, either before it has moved or after.
+  claim have_arrived(listed, buffer, old buffer)
+
+  // Each copy takes a run straight to its place, and takes no byte that an earlier one took.
+  claim before moves.move_bytes(_, from, to, size) {
+    runs.is_direct(listed, from, to) and moves.is_first_copy(from, size)
+  }
+
   staying = i32(old_start - start)
   all = (u32(1) << @run_count) - 1
   var left = lanes_where(@shifts, shift => shift < staying) & all
   var right = lanes_where(@shifts, shift => shift > staying) & all
   var moved = 0
+  proof {
+    masks_lanes(lanes_where(@shifts, shift => shift < staying), @run_count)
+    masks_lanes(lanes_where(@shifts, shift => shift > staying), @run_count)
+    none_has_left(buffer, listed, left, right)
+  }
+
   while (left | right) != 0 {
+    invariant is_partway(buffer, old buffer, listed, left, right)
+    invariant left <= all and right <= all
+    invariant every moves.move_bytes(_, from, _, size) returned _ {
+      are_apart_from(listed, left, right, from, size)
+    }
+
+    decreases left + right
+
     first_left = left.trailing_zeros()
     last_right = right.bit_width() - 1
     i = (if left != 0 { first_left } else { last_right }) & (lanes - 1)
+    proof picks_next(left, right, @run_count, i)
+    spec (was, was_left, was_right) = (buffer, left, right)
+    prove listed[i].shift() != 0 by { is_waiting(buffer, old buffer, listed, left, right, i) }
     left &= ~(u32(1) << i)
     right &= ~(u32(1) << i)
     source = Int(@sources[i])
     target = start + source + Int(@shifts[i])
     moves.move_bytes(edit buffer, old_start + source, target, Int(@sizes[i]))
+    proof moves_run(buffer, was, old buffer, listed, was_left, was_right, left, right, i)
     moved += Int(@kept[i])
   }
 
+  proof all_have_arrived(buffer, old buffer, listed)
   moved
 }
 
@@ -358,23 +613,31 @@ inline fn SmallPlan.shift_starts(self, edit outline: Outline) {
 }
 
 // Writes the new fields, and notes the sizes of those that were rewritten.
-inline fn SmallPlan.write_fields(self, edit message: [u8], batch: [Edit], edit outline: Outline) {
+inline fn SmallPlan.write_fields(
+  self,
+  edit message: [u8],
+  batch: [Edit],
+  edit outline: Outline,
+  original: ProofOnly<[u8]>,
+) {
+  proved require @is_ready(batch, original.size, message.size), @has_placed(message, original)
+  claim @has_placed(message, original)
+
   for index, patch in @patches[..batch.size] {
+    invariant @has_placed(message, original)
+
+    proof has_a_gap(self, original.size, message.size, index)
+    spec unwritten = message
     at = Int(patch.offset)
     size = Int(patch.new_size)
     if size <= window and 0 <= at <= message.size - window {
-      var row = [u8(0); window]
-      count = u8(size)
-      for k in 0..window { row[k] = message[at + k] }
-      for k in 0..window {
-        row[k] = if u8(k) < count { patch.bytes[k] } else { row[k] }
-      }
-
-      for k in 0..window { message[at + k] = row[k] }
+      write_window(edit message, at, patch.bytes, u8(size))
     } else if batch[index].new_field() is some((number, value)) {
       wire.write_field(edit message[at..at + size], number, value)
       if size >= large_size and patch.field != 0 { outline.large_fields.push_unique(patch.field) }
     }
+
+    proof spares_runs(self, message, unwritten, original, at, at + size)
 
     // An addition writes to field 0, whose size is set afterward.
     outline.fields[patch.field].size = patch.new_size
@@ -384,27 +647,65 @@ inline fn SmallPlan.write_fields(self, edit message: [u8], batch: [Edit], edit o
   outline.levels[0].length = i32(message.size)
 }
 
-// Writes the new lengths, and notes them in the outline.
-inline fn SmallPlan.write_lengths(self, edit message: [u8], edit outline: Outline) {
-  for id in 1..outline.buckets.size {
-    edit level = outline.levels[id]
-    growth = @growths[id]
-    level.length = i32(Int(level.length) + growth)
-    level.width = @widths[id]
-    outline.fields[level.field].size = i32(level.tag_size) + i32(level.width) + level.length
-    var at = Int(outline.starts[level.field]) + Int(level.tag_size)
-    length = u32(level.length)
-    if 0 <= at <= message.size - 4 and length < 1 << 28 {
-      // The mask covers the length's bytes, or none of them if it's still right.
-      mask = u32((u64(1) << (8 * min(Int(level.width), 4))) - 1) * u32(Int(growth != 0))
-      spread =
-        length + (length & 0xfff_ff80) + 2 * (length & 0xfff_c000) + 4 * (length & 0xfe0_0000)
-      word = spread | ((mask >> 8) & 0x80_8080)
-      message.store_le32(at, (message.load_le32(at) & ~mask) | (word & mask))
-    } else if growth != 0 {
-      wire.write_varint(edit message, edit at, u64(length))
-    }
+// Writes the first `count` of the bytes, as one vector.
+inline fn write_window(edit out: [u8], at: Size, bytes: [u8; window], count: u8) {
+  require at + window <= out.size
+  claim agree_outside(out, old out, at, at + count)
+
+  var row = [u8(0); window]
+  for k in 0..window { row[k] = out[at + k] }
+  for k in 0..window {
+    row[k] = if u8(k) < count { bytes[k] } else { row[k] }
   }
+
+  for k in 0..window { out[at + k] = row[k] }
+}
+
+// Writes the new lengths, and notes them in the outline.
+inline fn SmallPlan.write_lengths(
+  self,
+  edit message: [u8],
+  edit outline: Outline,
+  original: ProofOnly<[u8]>,
+) {
+  proved require @has_runs(original.size, message.size),
+    @has_lengths(),
+    @has_placed(message, original)
+  claim @has_placed(message, original)
+
+  for id in 1..@level_count {
+    invariant @has_placed(message, original)
+
+    NewLength { value, offset, width, is_changed, .. } = @lengths[id]
+    edit level = outline.levels[id]
+    (level.length, level.width) = (value, width)
+    outline.fields[level.field].size = i32(level.tag_size) + i32(width) + value
+
+    // None of the bytes are written if the length is still right.
+    count = Int(width) * Int(is_changed)
+    proof spares_all_but_the_length(self, original.size, message.size, id)
+    spec unwritten = message
+    var at = Int(offset)
+    if 0 <= at <= message.size - 4 {
+      write_short_varint(edit message, at, value, count)
+    } else if is_changed {
+      wire.write_varint(edit message, edit at, u64(value))
+    }
+
+    proof spares_runs(self, message, unwritten, original, offset, offset + count)
+  }
+}
+
+// Writes a varint of `count` bytes, as one word.
+inline fn write_short_varint(edit out: [u8], at: Size, value: Length, count: Size) {
+  require at + 4 <= out.size
+  claim agree_outside(out, old out, at, at + count)
+
+  n = u32(value)
+  mask = u32((u64(1) << (8 * min(count, 4))) - 1)
+  spread = n + (n & 0xfff_ff80) + 2 * (n & 0xfff_c000) + 4 * (n & 0xfe0_0000)
+  word = spread | ((mask >> 8) & 0x80_8080)
+  out.store_le32(at, (out.load_le32(at) & ~mask) | (word & mask))
 }
 
 // Returns false if the outline has no room for the new fields.

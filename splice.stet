@@ -51,21 +51,21 @@ fn Workspace.splice(edit self, edit buffer: [u8], edit span: Span, batch: [Edit]
   claim if succeeds { span.end <= buffer.size }
 
   if span.end > buffer.size { fail :span_outside_buffer }
+  old_size = span.end - span.start
   if @small_plan.make(buffer[span.start..span.end], batch, edit @outline) is some(new_size) {
     if new_size > buffer.size { fail :no_room(new_size) }
     (new_start, moved) =
-      @small_plan.carry_out(edit buffer, span.start, new_size, batch, edit @outline)
+      @small_plan.carry_out(edit buffer, span.start, old_size, new_size, batch, edit @outline)
     @bytes_moved = moved
     span = Span { start: new_start, end: new_start + new_size }
     return
   }
 
   @planner.plan(buffer[span.start..span.end], batch)
-  size = span.end - span.start + @planner.growth
+  size = old_size + @planner.growth
   if size > buffer.size { fail :no_room(size) }
 
   // Nothing can fail from here on.
-  old_size = span.end - span.start
   start =
     moves.cheapest_start(@planner.patches, span.start, old_size, buffer.size - size, edit @anchors)
   @bytes_moved = carry_out(edit buffer, span, start, @planner.patches, batch)
