@@ -258,6 +258,8 @@ pub spec fn is_first_copy(from: Int, size: Int) -> Bool {
 
 // Like `copy_items`, but with fewer branches on the size, which the processor can't guess.
 pub inline fn move_bytes(edit buffer: [u8], from: Size, to: Size, size: Size) {
+  proved require max(from, to) + size <= buffer.size
+  claim never panics
   claim terminates
   claim is_copy(buffer, old buffer, from, to, size)
 

@@ -6,7 +6,7 @@
 //
 // An outline only handles what's common. For anything else, and for every fault, it declines, and
 // the planner does the job.
-part small_batches, proofs/small_batches
+part small_batches, proofs/outline, proofs/small_batches
 
 import cpu/simd512
 import ./edits { Edit, Step }
@@ -78,7 +78,20 @@ pub type Outline {
   block_count: Size = 0,
   is_copy_stale: Bool = true,  // While this is set, the next call starts over.
   calls_to_skip: Size = 0,
+  ranks: ProofOnly<List<Int>> = proof_only([]),  // These put the fields of each bucket in order.
 }
+  where field_count <= fields.size
+    and field_count <= max_fields
+    and buckets.size <= max_levels
+    and blocks.size == block_starts.size
+  claim @buckets.is_empty() or @field_count > 0
+  claim are_buckets(@buckets, @field_count)
+  claim are_linked(@fields, @ranks, @field_count, @buckets.size)
+  claim every i in 0..min(@buckets.size, max_levels) {
+    @levels[i].field < @field_count and @levels[i].next < @buckets.size
+  }
+  claim every id in @large_fields { id < @field_count }
+  claim @is_copy_stale or @has_copy()
 
 pub fn Outline.new() -> Outline { Outline {} }
 
@@ -87,9 +100,18 @@ pub type Search = found(Size) | missing | declined
 
 // Returns the offset of the field at a path.
 pub simd fn Outline.search(edit self, message: [u8], path: [Step]) -> Search {
+  claim never panics
+  claim terminates
+
   if path.is_empty() or not @recall(message) { return :declined }
   search: Search = match @locate(message, path) {
-    some((_, id)) => if id == 0 { :missing } else { :found(Int(@starts[id])) }
+    some((_, id)) => if id == 0 {
+      :missing
+    } else if Size.of(Int(@starts[id])) is some(start) {
+      :found(start)
+    } else {
+      :declined
+    }
     none => :declined
   }
 
@@ -99,10 +121,17 @@ pub simd fn Outline.search(edit self, message: [u8], path: [Step]) -> Search {
 
 // Makes this the outline of the message, and returns false if it can't.
 inline fn Outline.recall(edit self, message: [u8]) -> Bool {
+  claim never panics
+  claim terminates
+  claim if result { @is_for(message.size) }
+
   @describes(message) or @start_over(message)
 }
 
 inline fn Outline.describes(self, message: [u8]) -> Bool {
+  claim never panics
+  claim if result { @is_for(message.size) }
+
   if @is_copy_stale or Int(@levels[0].length) != message.size { return false }
   if message.size < block_size { return message == @blocks[0][..message.size] }
   var differences = [u8(0); 64]
@@ -126,6 +155,10 @@ inline fn Outline.describes(self, message: [u8]) -> Bool {
 // Copies all of the message but the large payloads that haven't been read. If that's too much, it
 // forgets everything.
 simd fn Outline.copy_bytes(edit self, message: [u8]) {
+  proved require @is_copy_stale, @buckets.is_empty() or @is_for(message.size)
+  claim never panics
+  claim terminates
+
   simd512.enable()
   if @buckets.is_empty() { return }
   if message.size < block_size {
@@ -140,6 +173,11 @@ simd fn Outline.copy_bytes(edit self, message: [u8]) {
   if @large_fields.size > 1 { @large_fields.sort_by(id => @starts[id]) }
   var at = 0, count = 0
   for i in 0..=@large_fields.size {
+    invariant 0 <= at <= 3 * max_message_size
+      and 0 <= count <= @blocks.size
+      and @blocks.size == @block_starts.size
+    invariant every k in 0..count { @block_starts[k] + block_size <= message.size }
+
     var end: Int = message.size, next: Int = message.size
     if @large_fields.get(i) is some(id) {
       (end, next) = (Int(@starts[id]) + max_head_size, Int(@starts[id]) + Int(@fields[id].size))
@@ -159,6 +197,12 @@ simd fn Outline.copy_bytes(edit self, message: [u8]) {
     edit blocks = @blocks[..]
     edit block_starts = @block_starts[..blocks.size]
     while at < end {
+      invariant at >= 0
+        and 0 <= count <= blocks.size
+        and (at >= end or count + (end - at - 1) / block_size < needed)
+      invariant every k in 0..count { block_starts[k] + block_size <= message.size }
+      decreases end - at + block_size
+
       start = min(at, message.size - block_size)
       bytes = message[start..start + block_size]
       edit block = blocks[count]
@@ -177,6 +221,10 @@ simd fn Outline.copy_bytes(edit self, message: [u8]) {
 }
 
 fn Outline.start_over(edit self, message: [u8]) -> Bool {
+  claim never panics
+  claim terminates
+  claim if result { @is_for(message.size) }
+
   @forget()
   if @calls_to_skip > 0 {
     @calls_to_skip -= 1
@@ -187,15 +235,17 @@ fn Outline.start_over(edit self, message: [u8]) -> Bool {
   message.prefetch(0)
 
   // The whole message is a field that ends with it, and starts before anything that can shift.
-  _ = @new_field()
-  @fields[0] = Field { size: i32(message.size + 1) }
+  _ = @new_field(Field { size: i32(message.size + 1) })
   @read_level(message, Level { length: i32(message.size) }, 0)
 }
 
 fn Outline.forget(edit self) {
+  claim @buckets.is_empty() and @field_count == 0 and @is_copy_stale
+
   @starts[..@field_count].fill(-1)
   @buckets.clear()
   @field_count = 0
+  @ranks = proof_only([])
   @large_fields.clear()
   @is_copy_stale = true
 }
@@ -209,6 +259,12 @@ fn Outline.give_up(edit self) -> Bool {
 // Returns the field at a path and the level that it's in. The field is 0 if it's missing, and the
 // result is none if the outline declines.
 inline fn Outline.locate(edit self, message: [u8], path: [Step]) -> (LevelId, FieldId)? {
+  proved require @is_for(message.size)
+  claim never panics
+  claim terminates
+  claim (result is none and @buckets.is_empty()) or @extends(old self)
+  claim if result is some((level, id)) { level < @buckets.size and id < @field_count }
+
   if path.is_empty() { return none }
   match @descend(message, path[..path.size - 1]) {
     :reached(level) => (level, try @find(level, path[path.size - 1]))
@@ -221,8 +277,16 @@ type Descent = reached(LevelId) | missing | declined
 
 // Follows a path to a message.
 inline fn Outline.descend(edit self, message: [u8], path: [Step]) -> Descent {
+  proved require @is_for(message.size)
+  claim never panics
+  claim terminates
+  claim (result is :declined and @buckets.is_empty()) or @extends(old self)
+  claim if result is :reached(level) { level < @buckets.size }
+
   var level: LevelId = 0
   for depth, step in path {
+    invariant level < @buckets.size
+
     if step.number() != Int(@levels[level].way) or step.occurrence() != 0 {
       return @explore(message, level, path[depth..])
     }
@@ -235,8 +299,16 @@ inline fn Outline.descend(edit self, message: [u8], path: [Step]) -> Descent {
 
 // The same for any path, from the level `first`. It reads the levels that are new.
 fn Outline.explore(edit self, message: [u8], first: LevelId, path: [Step]) -> Descent {
+  proved require @is_for(message.size), first < @buckets.size
+  claim never panics
+  claim terminates
+  claim (result is :declined and @buckets.is_empty()) or @extends(old self)
+  claim if result is :reached(level) { level < @buckets.size }
+
   var level: LevelId = first
   for step in path {
+    invariant level < @buckets.size and @extends(old self)
+
     id = @find(level, step) else return :declined
     if id == 0 { return :missing }
     if @fields[id].inner == 0 and not @open(message, level, id) { return :declined }
@@ -253,6 +325,11 @@ fn Outline.explore(edit self, message: [u8], first: LevelId, path: [Step]) -> De
 
 // Returns the field that a step picks, which is 0 if it's missing, or none if it's ambiguous.
 inline fn Outline.find(self, level: LevelId, step: Step) -> FieldId? {
+  proved require level < @buckets.size
+  claim never panics
+  claim terminates
+  claim if result is some(id) { id < @field_count }
+
   number = step.number()
   id = @buckets[level][number % bucket_count]
   Field { size, earlier, .. } = @fields[id]
@@ -265,8 +342,16 @@ inline fn Outline.find(self, level: LevelId, step: Step) -> FieldId? {
 
 // The same for a bucket of several fields, or of a removed one.
 fn Outline.find_among(self, last: FieldId, step: Step) -> FieldId? {
+  proved require last < @field_count
+  claim never panics
+  claim terminates
+  claim if result is some(found) { found < @field_count }
+
   var count = 0, id: FieldId = last
   while id != 0 {
+    invariant id < @field_count and 0 <= count <= max_fields - @ranks[id]
+    decreases @ranks[id]
+
     count += Int(@fields[id].has_number(step.number()))
     id = @fields[id].earlier
   }
@@ -274,6 +359,9 @@ fn Outline.find_among(self, last: FieldId, step: Step) -> FieldId? {
   if count > 1 and step is :field(_) { return none }
   id = last
   while id != 0 {
+    invariant id < @field_count and @ranks[id] - max_fields <= count <= max_fields
+    decreases @ranks[id]
+
     if @fields[id].has_number(step.number()) {
       count -= 1
       if count == step.occurrence() { return id }
@@ -289,8 +377,13 @@ fn Field.has_number(self, number: FieldNumber) -> Bool { (Int(@number) == number
 
 // Reads the message that's in a field, and returns false if it can't be outlined.
 fn Outline.open(edit self, message: [u8], parent: LevelId, id: FieldId) -> Bool {
-  start = Int(@starts[id])
-  token = wire.read_token(message, start) else panic("the outline has read this field")
+  proved require @is_for(message.size), id < @field_count
+  claim never panics
+  claim terminates
+  claim (not result and @buckets.is_empty()) or @extends(old self)
+
+  start = Size.of(Int(@starts[id])) else return false
+  token = wire.read_token(message, start) else return false
   if token.wire_type is not :bytes { return false }
   level = Level {
     field: id,
@@ -307,42 +400,63 @@ fn Outline.open(edit self, message: [u8], parent: LevelId, id: FieldId) -> Bool 
 
 // Adds a level whose fields begin at `start`. If it can't, it forgets everything.
 fn Outline.read_level(edit self, message: [u8], level: Level, start: Size) -> Bool {
+  proved require start + level.length <= message.size <= max_message_size
+  proved require level.field < @field_count, level.next == 0
+  claim never panics
+  claim terminates
+  claim if not result { @buckets.is_empty() }
+  claim if result { @has_added(level, old self) }
+
   if @buckets.size == max_levels { return @give_up() }
+  @is_copy_stale = true
   @levels[@buckets.size] = level
   @buckets.push([0; bucket_count])
   end = start + Int(level.length)
   var at: Size = start
   while at < end {
+    invariant at <= end and @has_added(level, old self)
+    decreases end - at
+
     at = @read_usual_fields(message, at, end)
     if at == end { break }
     token = wire.read_token(message[..end], at) else return @give_up()
     if token.wire_type is (:group_start | :group_end) { return @give_up() }
     message.prefetch(token.end)
-    id = @new_field() else return @give_up()
-    edit bucket = @buckets[@buckets.size - 1][token.number % bucket_count]
-    @fields[id] = Field { number: u32(token.number), earlier: bucket }
-    bucket = id
+    (row, bucket) = (@buckets.size - 1, token.number % bucket_count)
+    field = Field { number: u32(token.number), earlier: @buckets[row][bucket] }
+    id = @new_field(field) else return @give_up()
+    @buckets[row][bucket] = id
     @place(id, i32(at), i32(token.end - at))
     at = token.end
   }
 
-  @is_copy_stale = true
   true
 }
 
 // Adds usual fields to the newest level while there's room, and returns where it stopped.
 simd fn Outline.read_usual_fields(edit self, message: [u8], start: Size, end: Size) -> Size {
   require end <= max_message_size
+  proved require start <= end <= message.size, @buckets.size > 0
+  claim never panics
+  claim terminates
+  claim start <= result <= end
+    and @field_count >= old @field_count
+    and @buckets.size == old @buckets.size
 
   edit buckets = @buckets[@buckets.size - 1]
   edit fields = @fields[..min(@fields.size, max_fields)]
   stop = min(end, message.size - wire.lookahead)
   var at: Size = start, count: Size = @field_count
   while at < stop and count < fields.size {
+    invariant start <= at <= end and @field_count <= count <= fields.size
+    invariant every id in buckets { id < count }
+    invariant are_linked(fields, @ranks, count, old @buckets.size)
+
     (number, size) = wire.measure_usual_field(message, at) else break
     if at + size > end { break }
     edit bucket = buckets[number % bucket_count]
     fields[count] = Field { number: u32(number), size: i32(size), earlier: bucket }
+    @ranks = proof_only(with_rank_after(@ranks, bucket))
     @starts[count] = i32(at)
     bucket = u16(count)
     count += 1
@@ -353,15 +467,28 @@ simd fn Outline.read_usual_fields(edit self, message: [u8], start: Size, end: Si
   at
 }
 
-// Returns none if the outline is full.
-inline fn Outline.new_field(edit self) -> FieldId? {
+// Adds a field that no bucket leads to yet. It returns none if the outline is full.
+inline fn Outline.new_field(edit self, field: Field) -> FieldId? {
+  proved require field.earlier < max(@field_count, 1), field.inner == 0
+  claim never panics
+  claim (result is none) == (old @field_count == max_fields)
+  claim if result is some(id) {
+    id == old @field_count
+      and @field_count == id + 1
+      and @ranks == with_rank_after(old @ranks, field.earlier)
+  }
+
   if @field_count >= max_fields { return none }
   if @field_count == @fields.size { @fields.grow_by(64, Field {}) }
+  @fields[@field_count] = field
+  @ranks = proof_only(with_rank_after(@ranks, field.earlier))
   @field_count += 1
   u16(@field_count - 1)
 }
 
 inline fn Outline.place(edit self, id: FieldId, start: Start, size: FieldSize) {
+  proved require id < @field_count
+
   @starts[id] = start
   @fields[id].size = size
   if size >= large_size { @large_fields.push(id) }
@@ -375,20 +502,29 @@ inline fn Outline.add(
   start: Start,
   size: FieldSize,
 ) -> Bool {
-  id = @new_field() else return false
+  proved require level < @buckets.size
+  claim never panics
+  claim terminates
+  claim @buckets.size == old @buckets.size and @levels[0].length == old @levels[0].length
+
   if @levels[level].way == number { @levels[level].way = 0 }
-  edit bucket = @buckets[level][Int(number) % bucket_count]
+  bucket = Int(number) % bucket_count
 
   // A bucket goes from its last field to its first. Any removed ones next to the new field drop
   // out.
-  var later: FieldId = 0, earlier: FieldId = bucket
+  var later: FieldId = 0, earlier: FieldId = @buckets[level][bucket]
   while earlier != 0 and (@fields[earlier].size == 0 or @starts[earlier] > start) {
+    invariant earlier < @field_count
+      and later < @field_count
+      and (later == 0 or @ranks[earlier] < @ranks[later])
+    decreases @ranks[earlier]
+
     if @fields[earlier].size > 0 { later = earlier }
     earlier = @fields[earlier].earlier
   }
 
-  if later == 0 { bucket = id } else { @fields[later].earlier = id }
-  @fields[id] = Field { number, earlier }
+  id = @new_field(Field { number, earlier }) else return false
+  if later == 0 { @buckets[level][bucket] = id } else { @fields[later].earlier = id }
   @place(id, start, size)
   true
 }

@@ -14,6 +14,7 @@ const window = 32
 const max_payload_size = max_message_size / lanes
 
 type PatchStart = i32 where -1 <= it <= 3 * max_message_size
+type Shift = i32 where -max_message_size <= it <= max_message_size
 type NewSize = i32 where 0 <= it <= max_payload_size + max_head_size
 
 // Replaces `old_size` bytes of the message at `at` with `new_size` bytes, which end up at `offset`.
@@ -125,7 +126,11 @@ pub simd fn SmallPlan.make(
   batch: [Edit],
   edit outline: Outline,
 ) -> Size? {
-  claim if result is some(size) { @is_ready(batch, message.size, size) }
+  claim never panics
+  claim terminates
+  claim if result is some(size) {
+    @is_ready(batch, message.size, size) and @goes_with(outline, batch.size)
+  }
 
   simd512.enable()
   if batch.size > max_patches or not outline.recall(message) { return none }
@@ -136,7 +141,13 @@ pub simd fn SmallPlan.make(
 
 inline fn SmallPlan.plan(edit self, message: [u8], batch: [Edit], edit outline: Outline) -> Size? {
   require batch.size <= max_patches
-  claim if result is some(size) { @is_ready(batch, message.size, size) }
+  proved require outline.is_for(message.size)
+  claim never panics
+  claim terminates
+  claim outline.buckets.is_empty() or outline.is_for(message.size)
+  claim if result is some(size) {
+    @is_ready(batch, message.size, size) and @goes_with(outline, batch.size)
+  }
 
   @keys = [Int.max_value(); lanes]
   @growths = [0; max_levels]
@@ -144,12 +155,15 @@ inline fn SmallPlan.plan(edit self, message: [u8], batch: [Edit], edit outline: 
   for index, change in batch {
     invariant are_fresh(@keys, index)
     invariant every i in 0..index { has_room_for(@patches[i], batch[i]) }
+    invariant outline.is_for(message.size) and are_bounded(@growths, index)
+    invariant @names_fields_of(outline, index) and @names_levels_of(outline, index)
 
     if not @plan_edit(message, change, index, edit outline) { return none }
   }
 
   patch_count = try @plan_lengths(outline, batch.size)
   size = try @list_runs(outline, patch_count, message.size)
+  proof turns_are_ordered(self, message.size, size)
   if not @place_lengths() { return none }
   size
 }
@@ -162,9 +176,19 @@ inline fn SmallPlan.plan_edit(
   edit outline: Outline,
 ) -> Bool {
   require index < max_patches
-  proved require are_fresh(@keys, index)
+  proved require are_fresh(@keys, index), are_bounded(@growths, index), @additions < 1 << index
+  proved require outline.is_for(message.size)
+  claim never panics
+  claim terminates
+  claim (not result and outline.buckets.is_empty()) or outline.extends(old outline)
   claim if result {
-    are_fresh(@keys, index + 1) and has_room_for(@patches[index], change)
+    patch = @patches[index]
+    are_fresh(@keys, index + 1)
+      and has_room_for(patch, change)
+      and patch.field < outline.field_count
+      and patch.level < outline.buckets.size
+      and are_bounded(@growths, index + 1)
+      and @additions < 2 << index
   }
 
   claim every i in 0..index { @patches[i] == (old @patches)[i] }
@@ -252,10 +276,13 @@ inline fn encode(edit out: [u8; window], number: FieldNumber, value: Value) -> N
 // Finds the new lengths, from the inside out, and returns how many patches there now are.
 inline fn SmallPlan.plan_lengths(edit self, outline: Outline, edit_count: Size) -> Size? {
   proved require edit_count <= max_patches, are_fresh(@keys, edit_count)
+  proved require are_bounded(@growths, edit_count), @names_fields_of(outline, edit_count)
+  claim never panics
   claim if result is some(count) {
     edit_count <= count <= max_patches
       and are_fresh(@keys, count)
-      and @level_count <= max_levels
+      and @names_fields_of(outline, count)
+      and @level_count == outline.buckets.size
       and every id in 1..@level_count { @lengths[id].has_room() }
   }
 
@@ -266,7 +293,7 @@ inline fn SmallPlan.plan_lengths(edit self, outline: Outline, edit_count: Size) 
   for id in reverse 1..@level_count {
     invariant edit_count <= count <= max_patches and are_fresh(@keys, count)
     invariant every i in 0..edit_count { @patches[i] == (old @patches)[i] }
-    invariant id >= @level_count or @level_count <= max_levels
+    invariant @names_fields_of(outline, count) and are_bounded(@growths, 2 * lanes - id)
     invariant every done in max(id, 1)..@level_count { @lengths[done].has_room() }
 
     level = outline.levels[id]
@@ -312,7 +339,9 @@ inline fn SmallPlan.list_runs(
   message_size: Size,
 ) -> Size? {
   require patch_count <= max_patches
-  proved require are_fresh(@keys, patch_count)
+  proved require are_fresh(@keys, patch_count), @names_fields_of(outline, patch_count)
+  claim never panics
+  claim terminates
   claim if result is some(size) {
     @run_count == patch_count + 1 and @has_runs(message_size, size)
   }
@@ -374,14 +403,16 @@ inline fn sort_keys(edit keys: [Int; lanes], count: Size) {
 // runs' surviving bytes. No proof relies on the outline's positions, so this checks that each
 // length is inside one run or has a gap to itself, and declines if one doesn't.
 inline fn SmallPlan.place_lengths(edit self) -> Bool {
-  proved require 1 <= @run_count <= lanes, @level_count <= max_levels
+  proved require @is_ordered(max_message_size, max_message_size), @level_count <= max_levels
   proved require every id in 1..@level_count { @lengths[id].has_room() }
+  claim never panics
   claim if result {
     every id in 1..@level_count { @lengths[id].has_room() and @is_placed(@lengths[id]) }
   }
 
   @kept = @sizes
   for id in 1..@level_count {
+    invariant every i in 0..@run_count { @kept[i] >= -255 * id }
     invariant every other in 1..@level_count { @lengths[other].has_room() }
     invariant every done in 1..min(id, @level_count) { @is_placed(@lengths[done]) }
 
@@ -476,7 +507,10 @@ pub simd fn SmallPlan.carry_out(
 ) -> (Size, Int) {
   proved require @is_ready(batch, old_size, size),
     old_start + old_size <= buffer.size,
-    size <= buffer.size
+    size <= buffer.size,
+    @goes_with(outline, batch.size)
+  claim never panics
+  claim terminates
   claim result.0 + size <= buffer.size
   claim @has_kept(buffer[result.0..result.0 + size], (old buffer)[old_start..old_start + old_size])
 
@@ -485,17 +519,27 @@ pub simd fn SmallPlan.carry_out(
   claim never uses moves.move_bytes except [SmallPlan.move_runs]
 
   simd512.enable()
+  proof turns_are_ordered(self, old_size, size)
   start = @cheapest_start(old_start, buffer.size - size, old_size)
   proof runs_are_in_order(self, old_size, size, old_start, start, buffer.size)
   moved = @move_runs(edit buffer, old_start, start)
   proof have_been_placed(self, buffer, old buffer, old_size, size, old_start, start)
+  outline.is_copy_stale = true
   @shift_starts(edit outline)
   edit message = buffer[start..start + size]
   spec original = (old buffer)[old_start..old_start + old_size]
   @write_fields(edit message, batch, edit outline, proof_only(original))
   @write_lengths(edit message, edit outline, proof_only(original))
   proof all_are_kept(self, message, original)
-  if @list_additions(edit outline) { outline.copy_bytes(message) } else { outline.forget() }
+  prove every i in 0..batch.size { 0 <= @patches[i].offset <= size } by {
+    has_a_gap(self, old_size, size, i)
+  }
+
+  if @list_additions(edit outline, proof_only(batch.size)) {
+    outline.copy_bytes(message)
+  } else {
+    outline.forget()
+  }
 
   (start, moved)
 }
@@ -507,23 +551,36 @@ inline fn SmallPlan.cheapest_start(
   last_start: Size,
   old_size: Size,
 ) -> Size {
-  claim result <= last_start
+  proved require @run_count <= lanes, old_size <= max_message_size
+  proved require every i in 0..@run_count { Int(@shifts[i]).abs() <= max_message_size }
+  proved require old_start - last_start <= max_message_size
+  claim never panics
+  claim terminates
+  claim result <= last_start and (result - old_start).abs() <= max_message_size
 
   // Usually one run has over half of the bytes, and then no other start can do as well.
   half = i32(old_size / 2)
   all = (u32(1) << @run_count) - 1
   largest = lanes_where(@kept, kept => kept > half) & all
   if largest != 0 {
+    proof lowest_lane(largest, @run_count)
     start = old_start - Int(@shifts[largest.trailing_zeros()])
     if 0 <= start <= last_start { return start }
   }
 
   var best = Anchor { start: min(old_start, last_start), size: 0 }
   for shift in @shifts[..@run_count] {
+    invariant 0 <= best.start <= last_start and (best.start - old_start).abs() <= max_message_size
+
     var anchor = Anchor { start: old_start - Int(shift), size: 0 }
     if anchor.start < 0 or anchor.start > last_start { continue }
     var sharing = lanes_where(@shifts, other => other == shift) & all
     while sharing != 0 {
+      invariant sharing <= all and anchor.start == old_start - shift
+      invariant anchor.size.abs() <= (all - sharing) * (1 << 31)
+      decreases sharing
+
+      proof lowest_lane(sharing, @run_count)
       anchor.size += Int(@kept[sharing.trailing_zeros()])
       sharing &= sharing - 1
     }
@@ -539,6 +596,8 @@ inline fn SmallPlan.move_runs(self, edit buffer: [u8], old_start: Size, start: S
   spec listed = @runs(old_start, start)
 
   proved require @run_count <= lanes, runs.are_in_order(listed, buffer.size)
+  proved require (start - old_start).abs() <= max_message_size
+  claim never panics
   claim terminates
 
   // No run is overwritten, either before it has moved or after.
@@ -562,7 +621,7 @@ inline fn SmallPlan.move_runs(self, edit buffer: [u8], old_start: Size, start: S
 
   while (left | right) != 0 {
     invariant is_partway(buffer, old buffer, listed, left, right)
-    invariant left <= all and right <= all
+    invariant left <= all and right <= all and moved.abs() <= (2 * all - left - right) * (1 << 31)
     invariant every moves.move_bytes(_, from, _, size) returned _ {
       are_apart_from(listed, left, right, from, size)
     }
@@ -590,15 +649,19 @@ inline fn SmallPlan.move_runs(self, edit buffer: [u8], old_start: Size, start: S
 
 // Moves each field's start with the run that it's in.
 inline fn SmallPlan.shift_starts(self, edit outline: Outline) {
+  proved require @is_ordered(max_message_size, max_message_size)
+  claim never panics
+
   for block in 0..outline.field_count.ceil_div(64) {
     edit starts = outline.starts[block * 64..block * 64 + 64]
-    var rows = [[i32(0); 16]; 4], shifts = [[i32(0); 16]; 4]
+    var rows: [[Start; 16]; 4] = [[0; 16]; 4], shifts: [[Shift; 16]; 4] = [[0; 16]; 4]
     for r in 0..4 {
       for k in 0..16 { rows[r][k] = starts[r * 16 + k] }
     }
 
     for i in 1..@run_count {
-      (source, shift) = (@sources[i], @shifts[i])
+      source = @sources[i]
+      shift: Shift = @shifts[i]
       for r in 0..4 {
         for k in 0..16 {
           shifts[r][k] = if source > rows[r][k] { shifts[r][k] } else { shift }
@@ -606,8 +669,11 @@ inline fn SmallPlan.shift_starts(self, edit outline: Outline) {
       }
     }
 
+    // A start that's right stays in range by itself. This spares the proofs from relying on that.
     for r in 0..4 {
-      for k in 0..16 { starts[r * 16 + k] = rows[r][k] + shifts[r][k] }
+      for k in 0..16 {
+        starts[r * 16 + k] = (rows[r][k] + shifts[r][k]).clamp(-1, max_message_size)
+      }
     }
   }
 }
@@ -621,7 +687,11 @@ inline fn SmallPlan.write_fields(
   original: ProofOnly<[u8]>,
 ) {
   proved require @is_ready(batch, original.size, message.size), @has_placed(message, original)
+  proved require @goes_with(outline, batch.size), outline.is_copy_stale
+  claim never panics
+  claim terminates
   claim @has_placed(message, original)
+  claim outline.is_for(message.size) and @goes_with(outline, batch.size)
 
   for index, patch in @patches[..batch.size] {
     invariant @has_placed(message, original)
@@ -671,10 +741,14 @@ inline fn SmallPlan.write_lengths(
   proved require @has_runs(original.size, message.size),
     @has_lengths(),
     @has_placed(message, original)
+  proved require @level_count == outline.buckets.size, outline.is_copy_stale
+  claim never panics
+  claim terminates
   claim @has_placed(message, original)
+  claim outline.extends(old outline)
 
   for id in 1..@level_count {
-    invariant @has_placed(message, original)
+    invariant @has_placed(message, original) and outline.extends(old outline)
 
     NewLength { value, offset, width, is_changed, .. } = @lengths[id]
     edit level = outline.levels[id]
@@ -709,9 +783,26 @@ inline fn write_short_varint(edit out: [u8], at: Size, value: Length, count: Siz
 }
 
 // Returns false if the outline has no room for the new fields.
-inline fn SmallPlan.list_additions(self, edit outline: Outline) -> Bool {
+inline fn SmallPlan.list_additions(
+  self,
+  edit outline: Outline,
+  edit_count: ProofOnly<Size>,
+) -> Bool {
+  proved require @names_levels_of(outline, edit_count), outline.is_copy_stale
+  proved require every i in 0..edit_count { 0 <= @patches[i].offset <= max_message_size }
+  claim never panics
+  claim terminates
+  claim outline.buckets.size == old outline.buckets.size
+    and outline.levels[0].length == old outline.levels[0].length
+
   var additions = @additions
   while additions != 0 {
+    invariant additions <= @additions
+    invariant outline.buckets.size == old outline.buckets.size
+      and outline.levels[0].length == old outline.levels[0].length
+    decreases additions
+
+    proof lowest_lane(additions, edit_count)
     patch = @patches[additions.trailing_zeros()]
     if not outline.add(patch.level, patch.number, patch.offset, patch.new_size) { return false }
     additions &= additions - 1

@@ -82,6 +82,7 @@ simd fn carry_out(
   proved require planner.is_plan(patches.all, batch, 0, span.end - span.start),
     span.end <= buffer.size
   proved require start + span.end - span.start + growth_of(patches.all) <= buffer.size
+  claim never panics
   claim terminates
   claim runs.have_arrived(
     moves.gaps_between(patches.all, span.start, span.end - span.start, start),
@@ -113,8 +114,7 @@ pub fn get(message: [u8], path: [Step], edit workspace: Workspace) -> Value? fai
   from message
 
   match workspace.outline.search(message, path) {
-    :found(at) =>
-      return wire.read_usual_value(message, at) else panic("the outline has read this field")
+    :found(at) => if wire.read_usual_value(message, at) is some(value) { return value }
     :missing => return none
     :declined => {}
   }

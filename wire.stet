@@ -26,6 +26,8 @@ pub inline fn read_token(bytes: [u8], start: Size) -> Token? {
   claim never panics
   claim if result is some(token) {
     start < token.tag_end <= token.payload_start <= token.end <= bytes.size
+      and token.tag_end <= start + 10
+      and token.payload_start <= token.tag_end + 10
   }
 
   var at: Int = start
@@ -136,6 +138,7 @@ const length_masks: [u8; 8] = [0, 0, 0xff, 0, 0, 0, 0, 0]
 pub inline fn measure_usual_field(bytes: [u8], start: Size) -> (FieldNumber, Int)? {
   require start + lookahead <= bytes.size
   claim never panics
+  claim if result is some((_, size)) { 0 < size < 1 << 8 }
 
   word = bytes.load_le64(start)
   tail = bytes.load_le32(start + 8)
@@ -281,6 +284,8 @@ pub fn field_size(number: FieldNumber, value: Value) -> Int {
 
 // Writes the shortest encoding of n, and moves `at` past it.
 pub inline fn write_varint(edit out: [u8], edit at: Int, n: u64) {
+  require 0 <= at and at + varint_size(n) <= out.size
+  claim never panics
   claim terminates
   claim at == old at + varint_size(n)
   claim every i in 0..out.size { old at <= i < at or out[i] == (old out)[i] }
@@ -331,8 +336,10 @@ pub inline fn write_small_varint_loosely(edit out: [u8], at: Size, n: Size) -> I
   size
 }
 
-// Fills `out`, whose size has to be the field's `field_size`.
+// Fills `out` with a field.
 pub fn write_field(edit out: [u8], number: FieldNumber, value: Value) {
+  require out.size == field_size(number, value)
+  claim never panics
   claim terminates
 
   var at = 0

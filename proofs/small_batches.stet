@@ -240,6 +240,12 @@ proof fn masks_lanes(bits: u32, count: Int) {
   } by bits
 }
 
+proof fn lowest_lane(bits: u32, count: Int) {
+  require 0 <= count <= lanes, 0 < bits < 1 << count
+  claim bits.trailing_zeros() < count by bits
+  claim bits & u32(bits - 1) < bits by bits
+}
+
 proof fn picks_next(left: u32, right: u32, count: Int, i: Int) {
   require 0 <= count <= lanes, left < 1 << count, right < 1 << count, (left | right) != 0
   require i == (if left != 0 { left.trailing_zeros() } else { right.bit_width() - 1 }) & (lanes - 1)
