@@ -28,6 +28,10 @@ pub fn cheapest_start(
   last_start: Size,
   edit anchors: List<Anchor>,
 ) -> Size {
+  proved require are_in_order(patches.all, 0, old_size), old_size <= 1 << 48
+  proved require old_size + growth_of(patches.all) <= 1 << 48
+  claim never panics
+  claim terminates
   claim result <= last_start
 
   // Gaps that are far apart can share a start, if the edits between them cancel out. But starts
@@ -38,7 +42,16 @@ pub fn cheapest_start(
   anchors.grow_by(tally_size, Anchor { start: -1, size: 0 })
   var best = Anchor { start: min(old_start, last_start), size: 0 }
   var lowest_dropped = Int.max_value(), highest_dropped = -1, is_exact = true
-  each_anchor(patches, old_start, old_size, last_start, (start, size) => {
+  var cursor = GapCursor { start: old_start }
+  proof gaps_are_in_order(patches.all, old_start, old_size, 0, 1 << 57)
+  while cursor.next_anchor(patches, proof_only(old_start), old_size)
+      is some(Anchor { start, size }) {
+    invariant cursor.is_among(patches.all, old_start, old_size) and 0 <= best.start <= last_start
+    invariant anchors.size == tally_size
+      and every anchor in anchors { 0 <= anchor.size <= cursor.source }
+    decreases patches.count() + 1 - cursor.next
+
+    if not 0 <= start <= last_start { continue }
     edit total = anchors[start & (tally_size - 1)]
     if lowest_dropped <= start <= highest_dropped { is_exact = false }
     is_dropped = (total.start != start) & (total.size > 0)
@@ -46,17 +59,27 @@ pub fn cheapest_start(
     highest_dropped = max(highest_dropped, if is_dropped { total.start } else { highest_dropped })
     total = Anchor { start, size: size + (if is_dropped { 0 } else { total.size }) }
     if total.beats(best, old_start) { best = total }
-  })
+  }
 
   if is_exact { return best.start }
   anchors.clear()
-  each_anchor(patches, old_start, old_size, last_start, (start, size) => {
-    anchors.push(Anchor { start, size })
-  })
+  cursor = GapCursor { start: old_start }
+  while cursor.next_anchor(patches, proof_only(old_start), old_size) is some(anchor) {
+    invariant cursor.is_among(patches.all, old_start, old_size)
+    invariant every each in anchors { 0 <= each.start <= last_start and each.size >= 0 }
+    invariant anchors.sum(each => each.size) <= cursor.source
+    decreases patches.count() + 1 - cursor.next
+
+    if 0 <= anchor.start <= last_start { anchors.push(anchor) }
+  }
 
   anchors.sort_by_int(anchor => anchor.start)
   var total = Anchor { start: -1, size: 0 }
-  for Anchor { start, size } in anchors {
+  for _i, Anchor { start, size } in anchors {
+    invariant 0 <= best.start <= last_start and total.size >= 0
+    invariant total.size + anchors[_i..].sum(each => each.size) <= old_size
+
+    prove anchors[_i + 1..].sum(each => each.size) >= 0
     total = Anchor { start, size: size + (if start == total.start { total.size } else { 0 }) }
     if total.beats(best, old_start) { best = total }
   }
@@ -64,26 +87,43 @@ pub fn cheapest_start(
   best.start
 }
 
-// Passes on each start that fits, with the size of the adjacent gaps that it leaves in place.
-inline fn each_anchor(
+// A place in a walk along the gaps. Gap `next` begins at `source` in the old message, and stays put
+// if the edited message begins at `start`.
+data GapCursor { start: Int, next: Size = 0, source: Int = 0 }
+
+// Returns the next start, with the size of the adjacent gaps that it leaves in place.
+inline fn GapCursor.next_anchor(
+  edit self,
   patches: Patches,
-  old_start: Size,
+  old_start: ProofOnly<Size>,
   old_size: Size,
-  last_start: Size,
-  visit: fn(Int, Int),
-) {
-  var start: Int = old_start, size = 0, end = 0
-  for i in 0..patches.count() {
-    patch = patches.get(i)
-    size += patch.at - end
-    end = patch.end()
-    if patch.growth() == 0 { continue }
-    if 0 <= start <= last_start { visit(start, size) }
-    start -= patch.growth()
-    size = 0
+) -> Anchor? {
+  proved require @is_among(patches.all, old_start, old_size)
+  claim never panics
+  claim terminates
+  claim @is_among(patches.all, old_start, old_size)
+  claim if result is some(anchor) {
+    @next > old @next and 0 <= anchor.size <= @source - old @source
   }
 
-  if 0 <= start <= last_start { visit(start, size + old_size - end) }
+  if @next > patches.count() { return none }
+  proof gaps_are_in_order(patches.all, old_start, old_size, 0, 1 << 57)
+  spec gaps = gaps_between(patches.all, old_start, old_size, 0)
+  var anchor = Anchor { start: @start, size: 0 }
+  while @next < patches.count() {
+    invariant old @next <= @next <= patches.all.size and @is_among(patches.all, old_start, old_size)
+    invariant 0 <= anchor.size <= @source - old @source
+
+    patch = patches.get(@next)
+    prove is_between(patch, gaps[@next], gaps[@next + 1], old_start)
+    anchor.size += patch.at - @source
+    (@next, @source, @start) = (@next + 1, patch.end(), @start - patch.growth())
+    if patch.growth() != 0 { return anchor }
+  }
+
+  anchor.size += old_size - @source
+  (@next, @source) = (@next + 1, old_size)
+  anchor
 }
 
 // A run is the gaps that move together, in one copy. It's cheaper to carry the old bytes of a small

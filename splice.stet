@@ -47,6 +47,8 @@ pub fn apply(
 
 // This is apart from `apply` because a function that returns a place can't have claims.
 fn Workspace.splice(edit self, edit buffer: [u8], edit span: Span, batch: [Edit]) fails Refusal {
+  claim never panics
+  claim terminates
   claim if fails { buffer == old buffer and span == old span }
   claim if succeeds { span.end <= buffer.size }
 

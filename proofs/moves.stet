@@ -49,6 +49,17 @@ proof fn gaps_are_in_order(
   prove gaps[patches.size].target + gaps[patches.size].size == start + old_size + growth_of(patches)
 }
 
+spec fn GapCursor.is_among(self, patches: [Patch], old_start: Int, old_size: Int) -> Bool {
+  are_in_order(patches, 0, old_size)
+    and old_size + growth_of(patches) <= 1 << 48
+    and 0 <= @source <= old_size <= 1 << 48
+    and @next <= patches.size + 1
+    and if @next <= patches.size {
+      gap = gaps_between(patches, old_start, old_size, 0)[@next]
+      gap.source == old_start + @source and @start == -gap.shift()
+    }
+}
+
 // The gaps before `first` have arrived, and so have those from `low` to `last`. The rest haven't
 // left.
 spec fn is_partway(
