@@ -23,6 +23,7 @@ simd fn Planner.skim(edit self, message: [u8], batch: [Edit], level: Level, star
   proved require level.is_within(message.size, @counters.size)
   claim never panics
   claim terminates
+  claim if fails :no_room(needed) { needed == max_growth }
   claim @counters.size == old @counters.size
   claim if succeeds { start <= result <= level.end and @has_planned(batch, result) }
   claim if succeeds { are_counters(@counters, @targets.size, result) }

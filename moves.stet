@@ -3,7 +3,8 @@
 // one start of the edited message, so only those starts can save anything.
 part proofs/moves
 
-import ./patches { Patch, Patches, are_in_order, growth_of }
+import ./edits { Edit }
+import ./patches { Patch, Patches, are_in_order, growth_of, is_plan }
 import ./runs {
   Run, agree_outside, chains, have_arrived, holds, is_before, is_copy, is_direct, is_spared,
   is_taken_along,
@@ -14,6 +15,8 @@ pub data Anchor { start: Int, size: Int }
 
 // Whether one start is better than another: it keeps more bytes, is nearer to the old, or is lower.
 pub inline fn Anchor.beats(self, other: Anchor, old_start: Size) -> Bool {
+  proved require 0 <= @start <= 1 << 56, 0 <= other.start <= 1 << 56
+
   if @size != other.size { return @size > other.size }
   ((@start - old_start).abs(), @start) < ((other.start - old_start).abs(), other.start)
 }
@@ -148,20 +151,37 @@ pub spec fn gaps_between(patches: [Patch], old_start: Int, old_size: Int, start:
   })
 }
 
-// Copies each run straight to its place in a message that begins at `start`, and has `write` fill
-// in each patch. It returns how many surviving bytes it copied.
-pub inline fn rearrange(
+// Whether the message at `start` has all the gaps of the one that was at `old_start`, in order.
+pub spec fn has_kept(
+  patches: [Patch],
+  buffer: [u8],
+  start: Int,
+  size: Int,
+  original: [u8],
+  old_start: Int,
+  old_size: Int,
+) -> Bool {
+  gaps = gaps_between(patches, old_start, old_size, start)
+  size == old_size + growth_of(patches)
+    and runs.are_in_order(gaps, buffer.size)
+    and have_arrived(gaps, buffer, original)
+}
+
+// Copies each run straight to its place in a message that begins at `start`, and writes each
+// patch. It returns how many surviving bytes it copied.
+pub simd fn rearrange(
   edit buffer: [u8],
   patches: Patches,
+  batch: [Edit],
   old_start: Size,
   old_size: Size,
   start: Size,
-  write: fn(edit [u8], Patch),
 ) -> Int {
   spec gaps = gaps_between(patches.all, old_start, old_size, start)
 
-  proved require are_in_order(patches.all, 0, old_size), old_start + old_size <= buffer.size
+  proved require is_plan(patches.all, batch, 0, old_size), old_start + old_size <= buffer.size
   proved require start + old_size + growth_of(patches.all) <= buffer.size
+  claim never panics
   claim terminates
   claim runs.are_in_order(gaps, buffer.size)
 
@@ -268,7 +288,7 @@ pub inline fn rearrange(
         spec unwritten = buffer
         if i < high and shift != 0 { moved -= patch.old_size }
         if patch.new_size > 0 {
-          write(edit buffer[origin + patch.at..origin + patch.at + patch.new_size], patch)
+          patch.write(edit buffer[origin + patch.at..origin + patch.at + patch.new_size], batch)
         }
 
         proof writes_patch(buffer, unwritten, old buffer, gaps, first, low, last, i)

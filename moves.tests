@@ -1,7 +1,12 @@
+import leb128
+
 type Few = Int where 0 <= it <= 4
 
 // An edit, and the bytes that survive after it.
 data Piece { removed: Few, inserted: Few, kept: Few }
+
+// Patch i writes a length of `size` bytes, which begins with a byte of its own.
+fn length_of(i: Size, size: Few) -> Size { i + (1 << (7 * max(size - 1, 0))) }
 
 // Returns the pieces' patches, and the sizes of the message before and after.
 fn patches_of(pieces: [Piece], scale: Size = 1) -> (Patches, Size, Size) {
@@ -11,8 +16,8 @@ fn patches_of(pieces: [Piece], scale: Size = 1) -> (Patches, Size, Size) {
       at: old_size,
       old_size: removed * scale,
       new_size: inserted * scale,
-      content: :field,
-      value: patches.count(),
+      content: if inserted == 0 { :nothing } else { :length },
+      value: length_of(patches.count(), inserted),
     })
 
     old_size += removed * scale + kept
@@ -33,7 +38,9 @@ fn check_pieces(pieces: [Piece], room_before: Size, room_after: Size) {
     var buffer = copy original, expected = copy original, displaced = 0
     var source: Int = room_before, target = start
     for i, piece in pieces {
-      expected[target..target + piece.inserted].fill(u8(255 - i))
+      var written = List<u8>()
+      if piece.inserted > 0 { leb128.put(edit written, u64(length_of(i, piece.inserted))) }
+      expected[target..target + piece.inserted].copy_from(written)
       source += piece.removed
       target += piece.inserted
       for _ in 0..piece.kept {
@@ -43,9 +50,7 @@ fn check_pieces(pieces: [Piece], room_before: Size, room_after: Size) {
       }
     }
 
-    moved = rearrange(edit buffer, patches, room_before, old_size, start, (edit out, patch) => {
-      out.fill(u8(255 - patch.value))
-    })
+    moved = rearrange(edit buffer, patches, [], room_before, old_size, start)
 
     // A byte with a new position takes at least one copy, so an equal count means exactly one.
     expect moved == displaced

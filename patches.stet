@@ -1,4 +1,6 @@
 // The changes that a batch makes to a message's bytes. A large batch has many, so they're packed.
+import ./edits { Edit }
+import ./wire
 
 // Replaces `old_size` bytes of the message, from offset `at`, with `new_size` bytes of content.
 // `value` is the length to write, or the position in the batch of the edit that writes the field.
@@ -9,6 +11,32 @@ pub type Content = nothing | length | field
 pub inline fn Patch.end(self) -> Int { @at + @old_size }
 pub inline fn Patch.growth(self) -> Int { @new_size - @old_size }
 
+// A patch has just the room that its content takes.
+pub spec fn is_writable(patch: Patch, batch: [Edit]) -> Bool {
+  match patch.content {
+    :nothing => patch.new_size == 0
+    :length => patch.new_size == wire.digit_count(u64(patch.value))
+    :field => patch.value < batch.size
+      and batch[patch.value].new_field() is some((number, value))
+      and patch.new_size == wire.field_size(number, value)
+  }
+}
+
+// Fills `out` with the patch's content.
+pub inline fn Patch.write(self, edit out: [u8], batch: [Edit]) {
+  proved require is_writable(self, batch), out.size == @new_size, @new_size > 0
+  claim never panics
+  claim terminates
+
+  if @content is :length {
+    var at = 0
+    wire.write_varint(edit out, edit at, u64(@value))
+  } else {
+    (number, value) = batch[@value].new_field() else never
+    wire.write_field(edit out, number, value)
+  }
+}
+
 // The patches are in order, don't overlap, and are all in the message's bytes from `from` to `to`.
 pub spec fn are_in_order(patches: [Patch], from: Int, to: Int) -> Bool {
   from <= to
@@ -16,6 +44,10 @@ pub spec fn are_in_order(patches: [Patch], from: Int, to: Int) -> Bool {
     and every j in 0..patches.size {
       every i in 0..j { patches[i].at + patches[i].old_size <= patches[j].at }
     }
+}
+
+pub spec fn is_plan(patches: [Patch], batch: [Edit], from: Int, to: Int) -> Bool {
+  are_in_order(patches, from, to) and every patch in patches { is_writable(patch, batch) }
 }
 
 // The change in the message's size from these patches.

@@ -4,7 +4,7 @@
 part leaves, proofs/planner
 
 import ./edits { Edit, Refusal, Step }
-import ./patches { Patch, Patches, are_in_order, growth_of, removes_no_more_than_there_is }
+import ./patches { Patch, Patches, growth_of, is_plan, is_writable, removes_no_more_than_there_is }
 import ./wire { FieldNumber, Token, Value }
 
 // What an edit does with the field that its current step picks, in the order that they're planned.
@@ -56,24 +56,10 @@ pub type Planner {
 
 pub fn Planner.new() -> Planner { Planner {} }
 
-// A patch has just the room that its content takes.
-pub spec fn is_writable(patch: Patch, batch: [Edit]) -> Bool {
-  match patch.content {
-    :nothing => patch.new_size == 0
-    :length => patch.new_size == wire.digit_count(u64(patch.value))
-    :field => patch.value < batch.size
-      and batch[patch.value].new_field() is some((number, value))
-      and patch.new_size == wire.field_size(number, value)
-  }
-}
-
-pub spec fn is_plan(patches: [Patch], batch: [Edit], from: Int, to: Int) -> Bool {
-  are_in_order(patches, from, to) and every patch in patches { is_writable(patch, batch) }
-}
-
 pub fn Planner.plan(edit self, message: [u8], batch: [Edit]) fails Refusal {
   claim never panics
   claim terminates
+  claim if fails :no_room(needed) { needed == max_growth }
   claim if succeeds { is_plan(@patches.all, batch, 0, message.size) }
   claim if succeeds {
     @growth == growth_of(@patches.all) and -message.size <= @growth <= max_growth
@@ -280,6 +266,7 @@ fn Planner.next_match(edit self, message: [u8], batch: [Edit], edit level: Level
   proved require @is_reading(message.size, batch, level)
   claim never panics
   claim terminates
+  claim if fails :no_room(needed) { needed == max_growth }
   claim level.first_counter == old level.first_counter and level.filter == old level.filter
   claim level.group == old level.group and @counters.size == old @counters.size
   claim if succeeds and result is some(found) {
@@ -389,6 +376,7 @@ fn Planner.edit_field(
     are_nested(@parents, level, message_size)
   claim never panics
   claim terminates
+  claim if fails :no_room(needed) { needed == max_growth }
   claim if succeeds { @is_reading(message_size, batch, level) }
   claim level.at > found.start and @parents.size <= old @parents.size + 1
 
@@ -442,6 +430,7 @@ fn Planner.patch_field(edit self, batch: [Edit], index: Size, at: Size, old_size
     fails Refusal {
   proved require index < batch.size, @has_planned(batch, at)
   claim never panics
+  claim if fails :no_room(needed) { needed == max_growth }
   claim if succeeds { @has_planned(batch, at + old_size) }
 
   patch = if batch[index].new_field() is some((number, value)) {
@@ -469,6 +458,7 @@ fn Planner.close_level(edit self, batch: [Edit], level: Level) -> Size? fails Re
   proved require are_counters(@counters, @targets.size, level.end),
     level.first_counter <= @counters.size
   claim never panics
+  claim if fails :no_room(needed) { needed == max_growth }
   claim if succeeds {
     @has_planned(batch, level.end) and @counters == (old @counters)[..level.first_counter]
   }
@@ -499,6 +489,7 @@ fn Planner.repair_length(edit self, parent: Parent, batch: ProofOnly<[Edit]>) fa
   proved require is_planned(@patches.all, @growth, @parents + [parent], batch, parent.field.end)
   proved require parent.field.end <= 1 << 48
   claim never panics
+  claim if fails :no_room(needed) { needed == max_growth }
   claim if succeeds { @has_planned(batch, parent.field.end) }
 
   proof leaves(@patches.all, @growth, @parents, parent, batch, parent.field.end)

@@ -514,9 +514,7 @@ pub simd fn SmallPlan.carry_out(
   claim result.0 + size <= buffer.size
   claim @has_kept(buffer[result.0..result.0 + size], (old buffer)[old_start..old_start + old_size])
 
-  // Nothing but the mover copies any bytes.
   claim SmallPlan.move_runs.calls.size == 1
-  claim never uses moves.move_bytes except [SmallPlan.move_runs]
 
   simd512.enable()
   proof turns_are_ordered(self, old_size, size)

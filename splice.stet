@@ -2,12 +2,13 @@
 
 pub module
 
+must only panic explicitly
+must terminate
+
 import ./edits
 import ./moves { Anchor }
 import ./outline { Outline, SmallPlan }
-import ./patches { Patches, growth_of }
 import ./planner { Planner }
-import ./runs
 import ./wire
 
 pub type FieldNumber = wire.FieldNumber
@@ -50,70 +51,67 @@ fn Workspace.splice(edit self, edit buffer: [u8], edit span: Span, batch: [Edit]
   claim never panics
   claim terminates
   claim if fails { buffer == old buffer and span == old span }
+  claim if fails :no_room(needed) { needed > buffer.size }
   claim if succeeds { span.end <= buffer.size }
+
+  // Every byte that the plan doesn't replace is in the edited message, and in its old order.
+  claim if succeeds and moves.rearrange called {
+    moves.has_kept(
+      @planner.patches.all,
+      buffer,
+      span.start,
+      span.end - span.start,
+      old buffer,
+      old span.start,
+      old span.end - old span.start,
+    )
+  }
+
+  claim if succeeds and not moves.rearrange called {
+    @small_plan.has_kept(buffer[span.start..span.end], (old buffer)[old span.start..old span.end])
+  }
+
+  // One of the two movers runs, once, and nothing else calls `move_bytes`. Each of them claims that
+  // it copies no byte twice.
+  claim SmallPlan.move_runs.calls.size + moves.rearrange.calls.size <= 1
+  claim never uses moves.move_bytes except [SmallPlan.move_runs, moves.rearrange]
 
   if span.end > buffer.size { fail :span_outside_buffer }
   old_size = span.end - span.start
-  if @small_plan.make(buffer[span.start..span.end], batch, edit @outline) is some(new_size) {
-    if new_size > buffer.size { fail :no_room(new_size) }
-    (new_start, moved) =
-      @small_plan.carry_out(edit buffer, span.start, old_size, new_size, batch, edit @outline)
-    @bytes_moved = moved
-    span = Span { start: new_start, end: new_start + new_size }
-    return
+  var start: Size = 0, size: Size = 0
+  if @small_plan.make(buffer[span.start..span.end], batch, edit @outline) is some(planned) {
+    size = planned
+    if size > buffer.size { fail :no_room(size) }
+    (start, @bytes_moved) =
+      @small_plan.carry_out(edit buffer, span.start, old_size, size, batch, edit @outline)
+  } else {
+    @planner.plan(buffer[span.start..span.end], batch)
+    size = old_size + @planner.growth
+    if size > buffer.size { fail :no_room(size) }
+
+    // Nothing can fail from here on.
+    start = moves.cheapest_start(
+      @planner.patches,
+      span.start,
+      old_size,
+      buffer.size - size,
+      edit @anchors,
+    )
+    @bytes_moved =
+      moves.rearrange(edit buffer, @planner.patches, batch, span.start, old_size, start)
   }
 
-  @planner.plan(buffer[span.start..span.end], batch)
-  size = old_size + @planner.growth
-  if size > buffer.size { fail :no_room(size) }
-
-  // Nothing can fail from here on.
-  start =
-    moves.cheapest_start(@planner.patches, span.start, old_size, buffer.size - size, edit @anchors)
-  @bytes_moved = carry_out(edit buffer, span, start, @planner.patches, batch)
+  // `apply` relies on this, and a place's guard can only use a claim that's quick to prove.
+  if start + size > buffer.size { never }
   span = Span { start, end: start + size }
-}
-
-simd fn carry_out(
-  edit buffer: [u8],
-  span: Span,
-  start: Size,
-  patches: Patches,
-  batch: [Edit],
-) -> Int {
-  proved require planner.is_plan(patches.all, batch, 0, span.end - span.start),
-    span.end <= buffer.size
-  proved require start + span.end - span.start + growth_of(patches.all) <= buffer.size
-  claim never panics
-  claim terminates
-  claim runs.have_arrived(
-    moves.gaps_between(patches.all, span.start, span.end - span.start, start),
-    buffer,
-    old buffer,
-  )
-
-  moves.rearrange(
-    edit buffer,
-    patches,
-    span.start,
-    span.end - span.start,
-    start,
-    (edit out, patch) => {
-      if patch.content is :length {
-        var at = 0
-        wire.write_varint(edit out, edit at, u64(patch.value))
-      } else {
-        (number, value) = batch[patch.value].new_field() else panic("a field's patch has a field")
-        wire.write_field(edit out, number, value)
-      }
-    },
-  )
 }
 
 // Returns the value of the field at a path, or none if it isn't there. It fails where a batch of
 // one edit at that path would.
 pub fn get(message: [u8], path: [Step], edit workspace: Workspace) -> Value? fails Refusal {
   from message
+  claim never panics except [planner_has_a_bug]
+  claim terminates
 
   match workspace.outline.search(message, path) {
     :found(at) => if wire.read_usual_value(message, at) is some(value) { return value }
@@ -124,9 +122,11 @@ pub fn get(message: [u8], path: [Step], edit workspace: Workspace) -> Value? fai
   // Planning the field's removal finds it by the same rules as any edit, and writes nothing.
   workspace.planner.plan(message, [:remove(path)]) catch :missing(_) { return none }
   patches = workspace.planner.patches
-  removal = patches.get(patches.count() - 1)
-  wire.read_value(message, removal.at) else panic("the planner has read this field")
+  removal = patches.get(Size.of(patches.count() - 1) else planner_has_a_bug())
+  wire.read_value(message, removal.at) else planner_has_a_bug()
 }
+
+fn planner_has_a_bug() -> never { panic("a removal's last patch is at a field that was read") }
 
 // Appends one field to a message that's being built, such as a nested message to insert.
 pub fn put_field(edit message: List<u8>, number: FieldNumber, value: Value) {

@@ -284,7 +284,7 @@ pub fn field_size(number: FieldNumber, value: Value) -> Int {
 
 // Writes the shortest encoding of n, and moves `at` past it.
 pub inline fn write_varint(edit out: [u8], edit at: Int, n: u64) {
-  require 0 <= at and at + varint_size(n) <= out.size
+  proved require 0 <= at and at + varint_size(n) <= out.size
   claim never panics
   claim terminates
   claim at == old at + varint_size(n)
@@ -338,7 +338,7 @@ pub inline fn write_small_varint_loosely(edit out: [u8], at: Size, n: Size) -> I
 
 // Fills `out` with a field.
 pub fn write_field(edit out: [u8], number: FieldNumber, value: Value) {
-  require out.size == field_size(number, value)
+  proved require out.size == field_size(number, value)
   claim never panics
   claim terminates
 
