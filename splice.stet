@@ -2,7 +2,7 @@
 
 pub module
 
-must only panic explicitly
+must not panic
 must terminate
 
 import ./edits
@@ -110,7 +110,7 @@ fn Workspace.splice(edit self, edit buffer: [u8], edit span: Span, batch: [Edit]
 // one edit at that path would.
 pub fn get(message: [u8], path: [Step], edit workspace: Workspace) -> Value? fails Refusal {
   from message
-  claim never panics except [planner_has_a_bug]
+  claim never panics
   claim terminates
 
   match workspace.outline.search(message, path) {
@@ -121,12 +121,13 @@ pub fn get(message: [u8], path: [Step], edit workspace: Workspace) -> Value? fai
 
   // Planning the field's removal finds it by the same rules as any edit, and writes nothing.
   workspace.planner.plan(message, [:remove(path)]) catch :missing(_) { return none }
-  patches = workspace.planner.patches
-  removal = patches.get(Size.of(patches.count() - 1) else planner_has_a_bug())
-  wire.read_value(message, removal.at) else planner_has_a_bug()
-}
 
-fn planner_has_a_bug() -> never { panic("a removal's last patch is at a field that was read") }
+  // The removal is the last patch, and is at a field that the planner has read. That's only tested,
+  // so if it were ever false the caller would get a refusal, and not a crash or "absent".
+  patches = workspace.planner.patches
+  at = if patches.count() > 0 { patches.get(patches.count() - 1).at } else { message.size }
+  wire.read_value(message, at) else fail :malformed(at)
+}
 
 // Appends one field to a message that's being built, such as a nested message to insert.
 pub fn put_field(edit message: List<u8>, number: FieldNumber, value: Value) {
