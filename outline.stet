@@ -8,6 +8,8 @@
 // the planner does the job.
 part small_batches, proofs/outline, proofs/small_batches
 
+must not panic
+
 import cpu/simd512
 import ./edits { Edit, Step }
 import ./moves { Anchor }
@@ -347,21 +349,24 @@ fn Outline.find_among(self, last: FieldId, step: Step) -> FieldId? {
   claim terminates
   claim if result is some(found) { found < @field_count }
 
+  // A bucket can't have more fields than the outline does, so each walk ends at field 0.
   var count = 0, id: FieldId = last
-  while id != 0 {
-    invariant id < @field_count and 0 <= count <= max_fields - @ranks[id]
-    decreases @ranks[id]
+  for _steps in 0..@field_count {
+    invariant id < @field_count and @ranks[id] < @field_count - _steps and 0 <= count <= _steps
 
+    if id == 0 { break }
     count += Int(@fields[id].has_number(step.number()))
     id = @fields[id].earlier
   }
 
   if count > 1 and step is :field(_) { return none }
   id = last
-  while id != 0 {
-    invariant id < @field_count and @ranks[id] - max_fields <= count <= max_fields
-    decreases @ranks[id]
+  for _steps in 0..@field_count {
+    invariant id < @field_count
+      and @ranks[id] < @field_count - _steps
+      and -_steps <= count <= max_fields
 
+    if id == 0 { break }
     if @fields[id].has_number(step.number()) {
       count -= 1
       if count == step.occurrence() { return id }
@@ -513,12 +518,13 @@ inline fn Outline.add(
   // A bucket goes from its last field to its first. Any removed ones next to the new field drop
   // out.
   var later: FieldId = 0, earlier: FieldId = @buckets[level][bucket]
-  while earlier != 0 and (@fields[earlier].size == 0 or @starts[earlier] > start) {
+  for _steps in 0..@field_count {
     invariant earlier < @field_count
+      and @ranks[earlier] < @field_count - _steps
       and later < @field_count
       and (later == 0 or @ranks[earlier] < @ranks[later])
-    decreases @ranks[earlier]
 
+    if earlier == 0 or (@fields[earlier].size > 0 and @starts[earlier] <= start) { break }
     if @fields[earlier].size > 0 { later = earlier }
     earlier = @fields[earlier].earlier
   }

@@ -3,6 +3,8 @@
 // it.
 part leaves, proofs/planner
 
+must not panic
+
 import ./edits { Edit, Refusal, Step }
 import ./patches { Patch, Patches, growth_of, is_plan, is_writable, removes_no_more_than_there_is }
 import ./wire { FieldNumber, Token, Value }
@@ -76,13 +78,16 @@ pub fn Planner.plan(edit self, message: [u8], batch: [Edit]) fails Refusal {
   // A path can be of any length, so the walk keeps its own stack and doesn't recurse.
   (first, last) = @shared_targets(batch)
   var level = @open_level(first, last, 0, message.size)
-  var missing: Size? = none
+  var missing: Size? = none, next_start = 0
   proof starts_empty(batch)
   loop {
-    invariant @is_reading(message.size, batch, level)
-    decreases 2 * (message.size - level.at) + @parents.size
+    invariant @is_reading(message.size, batch, level) and next_start <= level.at
+    decreases (message.size - next_start, @parents.size)
 
     if @next_match(message, batch, edit level) is some(found) {
+      // This shows an importer's build that the walk ends, without the claims.
+      if not next_start <= found.start < message.size { never }
+      next_start = found.start + 1
       @edit_field(batch, found, edit level, proof_only(message.size))
     } else {
       unmatched = @close_level(batch, level)
@@ -289,9 +294,10 @@ fn Planner.next_match(edit self, message: [u8], batch: [Edit], edit level: Level
     invariant are_counters(@counters, @targets.size, at) and @has_planned(batch, at)
     decreases bytes.size - at
 
-    at = @skim(message, batch, level, at)
+    start = @skim(message, batch, level, at)
+    if start < at { never }  // As in `plan`, this shows that the loop ends.
+    at = start
     if at == bytes.size { break }
-    start = at
     var field = wire.read_token(bytes, start) else fail :malformed(start)
     if field.wire_type is :group_end {
       if level.group?.number != field.number { fail :malformed(start) }

@@ -617,14 +617,13 @@ inline fn SmallPlan.move_runs(self, edit buffer: [u8], old_start: Size, start: S
     none_has_left(buffer, listed, left, right)
   }
 
-  while (left | right) != 0 {
+  for _remaining in reverse 0..(left | right).count_ones() {
+    invariant (left | right).count_ones() == _remaining
     invariant is_partway(buffer, old buffer, listed, left, right)
-    invariant left <= all and right <= all and moved.abs() <= (2 * all - left - right) * (1 << 31)
+    invariant left <= all and right <= all and moved.abs() <= (64 - _remaining) * (1 << 31)
     invariant every moves.move_bytes(_, from, _, size) returned _ {
       are_apart_from(listed, left, right, from, size)
     }
-
-    decreases left + right
 
     first_left = left.trailing_zeros()
     last_right = right.bit_width() - 1
@@ -641,6 +640,7 @@ inline fn SmallPlan.move_runs(self, edit buffer: [u8], old_start: Size, start: S
     moved += Int(@kept[i])
   }
 
+  prove left == 0 and right == 0
   proof all_have_arrived(buffer, old buffer, listed)
   moved
 }

@@ -259,7 +259,8 @@ proof fn picks_next(left: u32, right: u32, count: Int, i: Int) {
     has_bit32(right & ~(u32(1) << i), k) == (k != i and has_bit32(right, k))
   } by bits
 
-  claim (left & ~(u32(1) << i)) + (right & ~(u32(1) << i)) < left + right by bits
+  claim ((left & ~(u32(1) << i)) | (right & ~(u32(1) << i))).count_ones()
+    == (left | right).count_ones() - 1 by bits
 }
 
 // Run i is the first that goes left, or if there are none, the last that goes right.
