@@ -87,6 +87,14 @@ test "the smaller side moves, unless it has no room" {
   expect spliced(back, grow, after: 0) is Outcome { start: 39, moved: 102, .. }
 }
 
+test "the smaller side moves even if it's smaller by one byte, and a tie keeps the start" {
+  front = field(1, :bytes(filler(each(0..4))))
+  back = field(2, :bytes(filler(each(0..4))))
+  outcome = spliced(front + back, [:insert_before([:field(2)], 3, :varint(1))])
+  expect outcome.moved == min(front.size, back.size)
+  expect outcome.start == if front.size < back.size { 38 } else { 40 }
+}
+
 test "a large middle stays while both ends move" {
   message = concat([hex("1001 0801"), field(9, :bytes(filler(100))), hex("1801 2001")])
   batch: [Edit] = [:replace([:field(1)], :varint(300)), :replace([:field(3)], :varint(300))]

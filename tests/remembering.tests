@@ -57,6 +57,41 @@ test "a change to any byte of a large field's tag or length is noticed, however 
   }
 }
 
+test "a change to any byte of a message of about one block is noticed" {
+  message = hex("0801").repeat(each(0, 62, 63, 64)) + hex(each("1001", "108101"))
+  for at in 0..message.size {
+    var workspace = Workspace(), changed = copy message
+    compare.get(message, [:field(2)], edit workspace)
+    changed[at] = 0
+    compare.get(changed, [:field(2)], edit workspace)
+    compare.get(message, [:field(2)], edit workspace)
+    compare.get(List.filled(message.size, u8(0)), [:field(2)], edit workspace)
+  }
+}
+
+test "a path that went into a field doesn't lead there for its second occurrence" {
+  var workspace = Workspace()
+  message = hex("0a02 1001")
+  expect splice.get(message, [:field(1), :field(2)], edit workspace) == :varint(1)
+  expect splice.get(message, [:nth(1, 1), :field(2)], edit workspace) is none
+}
+
+test "a field can't run past the end of its own message, however many bytes follow" {
+  var workspace = Workspace()
+  message = hex("0a04 1001 1a02") + hex("2001").repeat(each(0..10))
+  expect splice.get(message, [:field(1), :field(2)], edit workspace) fails :malformed(4)
+}
+
+test "where one message's large fields were doesn't matter to the next" {
+  var workspace = Workspace()
+  first = concat([hex("0801").repeat(300), encoded(2, :bytes([7; 400]))])
+  var second = concat([encoded(1, :bytes([7; 150])), hex("1001"), encoded(3, :bytes([7; 250]))])
+  compare.get(first, [:field(2)], edit workspace)
+  compare.get(second, [:field(2)], edit workspace)
+  second[153] = 0x20
+  compare.get(second, [:field(2)], edit workspace)
+}
+
 test "a message that's cut short or extended is read again" {
   var workspace = Workspace()
   message = sample() + hex("1002")
