@@ -60,6 +60,9 @@ pub fn Edit.path(self) -> [Step] {
   }
 }
 
+// Whether this edit takes a field's old bytes away.
+pub spec fn Edit.is_rewrite(self) -> Bool { self is (:replace(_, _) | :remove(_)) }
+
 // The field that this edit writes, if it writes one.
 pub fn Edit.new_field(self) -> (FieldNumber, Value)? {
   match self {

@@ -18,7 +18,7 @@ data Leaf {
 // where it stopped, which is at the level's end or at a field that needs the rest of the planner.
 simd fn Planner.skim(edit self, message: [u8], batch: [Edit], level: Level, start: Size) -> Size
     fails Refusal {
-  proved require are_targets(@targets, @shared_depth, batch.size), @has_planned(batch, start)
+  proved require are_targets(@targets, @shared_depth, batch), @has_planned(batch, start)
   proved require are_counters(@counters, @targets.size, start), start <= level.end
   proved require level.is_within(message.size, @counters.size)
   claim never panics
@@ -90,7 +90,7 @@ inline fn Leaf.plan(
   edit patches: Patches,
 ) -> Int? {
   proved require field.tag_end <= field.payload_start <= field.end <= message.size
-  proved require targets.size > 0, every target in targets { target.edit_index < batch.size }
+  proved require targets.size > 0, every target in targets { target.is_of(batch) }
   claim never panics
   claim terminates
   claim (old patches.all).is_prefix_of(patches.all)
@@ -181,6 +181,7 @@ inline fn Leaf.patch_for(self, change: Edit, index: Size, depth: Size, count: Si
         old_size: @starts[i + 1] - @starts[i],
         new_size: 0,
         content: :nothing,
+        value: index,
       }
     }
     :replace(path, value) => {

@@ -3,7 +3,7 @@ import ./edits { Edit }
 import ./wire
 
 // Replaces `old_size` bytes of the message, from offset `at`, with `new_size` bytes of content.
-// `value` is the length to write, or the position in the batch of the edit that writes the field.
+// `value` is the length to write, or the position in the batch of the edit that the patch is for.
 pub data Patch { at: Size, old_size: Size, new_size: Size, content: Content, value: Size = 0 }
 
 pub type Content = nothing | length | field
@@ -46,8 +46,16 @@ pub spec fn are_in_order(patches: [Patch], from: Int, to: Int) -> Bool {
     }
 }
 
+// A patch only takes bytes away to repair a length, or for an edit that replaces or removes.
+pub spec fn is_asked_for(patch: Patch, batch: [Edit]) -> Bool {
+  patch.old_size == 0
+    or patch.content is :length
+    or (patch.value < batch.size and batch[patch.value].is_rewrite())
+}
+
 pub spec fn is_plan(patches: [Patch], batch: [Edit], from: Int, to: Int) -> Bool {
-  are_in_order(patches, from, to) and every patch in patches { is_writable(patch, batch) }
+  are_in_order(patches, from, to)
+    and every patch in patches { is_writable(patch, batch) and is_asked_for(patch, batch) }
 }
 
 // The change in the message's size from these patches.

@@ -114,13 +114,13 @@ pub fn Planner.plan(edit self, message: [u8], batch: [Edit]) fails Refusal {
 fn Planner.list_targets(edit self, batch: [Edit]) fails Refusal {
   proved require @targets.is_empty()
   claim never panics
-  claim if succeeds { are_targets(@targets, @shared_depth, batch.size) }
+  claim if succeeds { are_targets(@targets, @shared_depth, batch) }
 
   @targets.reserve_exact(batch.size + 1)
   var shared: [Step] = [], settled = 0
   for index, change in batch {
     invariant @targets.size == index and settled <= index and (index > 0 or shared.is_empty())
-    invariant every target in @targets { target.edit_index < batch.size }
+    invariant every target in @targets { target.is_of(batch) }
 
     path = change.path()
     entered =
@@ -143,7 +143,7 @@ fn Planner.list_targets(edit self, batch: [Edit]) fails Refusal {
 
   @shared_depth = shared.size
   for index in 0..settled {
-    invariant every target in @targets { target.edit_index < batch.size }
+    invariant every target in @targets { target.is_of(batch) }
 
     @targets[index] = target_of(batch[index], index, shared.size)
   }
@@ -152,9 +152,9 @@ fn Planner.list_targets(edit self, batch: [Edit]) fails Refusal {
 // Returns the range of the targets in a message that every edit goes into. Until the paths part,
 // the first edit stands for them all.
 fn Planner.shared_targets(edit self, batch: [Edit]) -> (Size, Size) {
-  proved require are_targets(@targets, @shared_depth, batch.size), @parents.size <= @shared_depth
+  proved require are_targets(@targets, @shared_depth, batch), @parents.size <= @shared_depth
   claim never panics
-  claim are_targets(@targets, @shared_depth, batch.size)
+  claim are_targets(@targets, @shared_depth, batch)
   claim result.0 <= result.1 <= @targets.size and @targets.size >= old @targets.size
 
   if @parents.size == @shared_depth { return (0, batch.size) }
@@ -165,7 +165,7 @@ fn Planner.shared_targets(edit self, batch: [Edit]) -> (Size, Size) {
 
 inline fn target_of(change: Edit, edit_index: Size, depth: Size) -> Target {
   claim never panics
-  claim result.edit_index == edit_index
+  claim result.edit_index == edit_index and (result.role is not :rewrite or change.is_rewrite())
 
   path = change.path()
   step = path.get(depth) else return Target {
@@ -377,7 +377,7 @@ fn Planner.edit_field(
   edit level: Level,
   message_size: ProofOnly<Size>,
 ) fails Refusal {
-  proved require are_targets(@targets, @shared_depth, batch.size), @has_found(batch, found, level)
+  proved require are_targets(@targets, @shared_depth, batch), @has_found(batch, found, level)
   proved require level.is_within(message_size, @counters.size),
     are_nested(@parents, level, message_size)
   claim never panics
@@ -434,7 +434,9 @@ fn Planner.edit_field(
 // Replaces `old_size` bytes with the field that an edit writes, if it writes one.
 fn Planner.patch_field(edit self, batch: [Edit], index: Size, at: Size, old_size: Size)
     fails Refusal {
-  proved require index < batch.size, @has_planned(batch, at)
+  proved require index < batch.size,
+    old_size == 0 or batch[index].is_rewrite(),
+    @has_planned(batch, at)
   claim never panics
   claim if fails :no_room(needed) { needed == max_growth }
   claim if succeeds { @has_planned(batch, at + old_size) }
@@ -442,7 +444,7 @@ fn Planner.patch_field(edit self, batch: [Edit], index: Size, at: Size, old_size
   patch = if batch[index].new_field() is some((number, value)) {
     field_patch(index, at, old_size, number, value)
   } else {
-    Patch { at, old_size, new_size: 0, content: :nothing }
+    Patch { at, old_size, new_size: 0, content: :nothing, value: index }
   }
 
   proof if @growth + patch.growth() <= max_growth {
@@ -460,7 +462,7 @@ inline fn grow(edit growth: Int, more: Int) fails Refusal {
 
 // Plans the level's appends, and returns an edit whose field wasn't there, if there is one.
 fn Planner.close_level(edit self, batch: [Edit], level: Level) -> Size? fails Refusal {
-  proved require are_targets(@targets, @shared_depth, batch.size), @has_planned(batch, level.end)
+  proved require are_targets(@targets, @shared_depth, batch), @has_planned(batch, level.end)
   proved require are_counters(@counters, @targets.size, level.end),
     level.first_counter <= @counters.size
   claim never panics

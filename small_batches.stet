@@ -154,7 +154,7 @@ inline fn SmallPlan.plan(edit self, message: [u8], batch: [Edit], edit outline: 
   @additions = 0
   for index, change in batch {
     invariant are_fresh(@keys, index)
-    invariant every i in 0..index { has_room_for(@patches[i], batch[i]) }
+    invariant every i in 0..index { is_patch_for(@patches[i], batch[i]) }
     invariant outline.is_for(message.size) and are_bounded(@growths, index)
     invariant @names_fields_of(outline, index) and @names_levels_of(outline, index)
 
@@ -184,7 +184,7 @@ inline fn SmallPlan.plan_edit(
   claim if result {
     patch = @patches[index]
     are_fresh(@keys, index + 1)
-      and has_room_for(patch, change)
+      and is_patch_for(patch, change)
       and patch.field < outline.field_count
       and patch.level < outline.buckets.size
       and are_bounded(@growths, index + 1)

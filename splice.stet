@@ -8,6 +8,7 @@ must terminate
 import ./edits
 import ./moves { Anchor }
 import ./outline { Outline, SmallPlan }
+import ./patches { is_plan }
 import ./planner { Planner }
 import ./wire
 
@@ -56,19 +57,24 @@ fn Workspace.splice(edit self, edit buffer: [u8], edit span: Span, batch: [Edit]
 
   // Every byte that the plan doesn't replace is in the edited message, and in its old order.
   claim if succeeds and moves.rearrange called {
-    moves.has_kept(
-      @planner.patches.all,
-      buffer,
-      span.start,
-      span.end - span.start,
-      old buffer,
-      old span.start,
-      old span.end - old span.start,
-    )
+    is_plan(@planner.patches.all, batch, 0, old span.end - old span.start)
+      and moves.has_kept(
+        @planner.patches.all,
+        buffer,
+        span.start,
+        span.end - span.start,
+        old buffer,
+        old span.start,
+        old span.end - old span.start,
+      )
   }
 
   claim if succeeds and not moves.rearrange called {
-    @small_plan.has_kept(buffer[span.start..span.end], (old buffer)[old span.start..old span.end])
+    @small_plan.is_ready(batch, old span.end - old span.start, span.end - span.start)
+      and @small_plan.has_kept(
+        buffer[span.start..span.end],
+        (old buffer)[old span.start..old span.end],
+      )
   }
 
   // One of the two movers runs, once, and nothing else calls `move_bytes`. Each of them claims that

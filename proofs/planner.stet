@@ -3,10 +3,14 @@
 part of planner
 
 // Each target is an edit of the batch. One more may stand for them all, in a shared level.
-spec fn are_targets(targets: [Target], shared_depth: Size, edit_count: Int) -> Bool {
-  edit_count <= targets.size <= edit_count + 1
-    and (shared_depth == 0 or edit_count > 0)
-    and every target in targets { target.edit_index < edit_count }
+spec fn are_targets(targets: [Target], shared_depth: Size, batch: [Edit]) -> Bool {
+  batch.size <= targets.size <= batch.size + 1
+    and (shared_depth == 0 or batch.size > 0)
+    and every target in targets { target.is_of(batch) }
+}
+
+spec fn Target.is_of(self, batch: [Edit]) -> Bool {
+  @edit_index < batch.size and (@role is not :rewrite or batch[@edit_index].is_rewrite())
 }
 
 // A field takes at least a byte, so no count is beyond `at`.
@@ -73,7 +77,7 @@ spec fn Planner.has_planned(self, batch: [Edit], at: Int) -> Bool {
 
 // All that holds between two steps of the walk.
 spec fn Planner.is_reading(self, message_size: Int, batch: [Edit], level: Level) -> Bool {
-  are_targets(@targets, @shared_depth, batch.size)
+  are_targets(@targets, @shared_depth, batch)
     and are_counters(@counters, @targets.size, level.at)
     and level.is_within(message_size, @counters.size)
     and are_nested(@parents, level, message_size)
@@ -174,7 +178,9 @@ proof fn fills_in_length(
     parent.length_patch < patches.size
   require length.at == parent.field.tag_end,
     length.at + length.old_size == parent.field.payload_start
-  require is_writable(length, batch), growth + length.new_size - length.old_size <= max_growth
+  require length.content is :length,
+    is_writable(length, batch),
+    growth + length.new_size - length.old_size <= max_growth
   claim is_planned(
     patches.with_item_at(parent.length_patch, length),
     growth + length.new_size - length.old_size,

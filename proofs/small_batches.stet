@@ -81,10 +81,12 @@ proof fn each_patch_is_listed(keys: [Int; lanes], count: Int, patch: Int) {
   prove keys[..count].map(key => patch_of(key)).has(patch)
 }
 
-spec fn has_room_for(patch: Patch, change: Edit) -> Bool {
-  if change.new_field() is some((number, value)) {
-    patch.new_size == wire.field_size(number, value)
-  }
+// The patch has just the room that its edit needs, and takes no bytes away for an insertion.
+spec fn is_patch_for(patch: Patch, change: Edit) -> Bool {
+  (patch.old_size == 0 or change.is_rewrite())
+    and if change.new_field() is some((number, value)) {
+      patch.new_size == wire.field_size(number, value)
+    }
 }
 
 spec fn NewLength.has_room(self) -> Bool {
@@ -152,7 +154,7 @@ pub spec fn SmallPlan.is_ready(self, batch: [Edit], old_size: Int, size: Int) ->
   @has_runs(old_size, size)
     and @has_lengths()
     and batch.size < @run_count
-    and every i in 0..batch.size { has_room_for(@patches[i], batch[i]) }
+    and every i in 0..batch.size { is_patch_for(@patches[i], batch[i]) }
 }
 
 // What follows from runs and patches taking turns.
