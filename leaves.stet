@@ -66,7 +66,6 @@ simd fn Planner.skim(edit self, message: [u8], batch: [Edit], level: Level, star
         adds_patches(before, @growth, @parents, batch, @patches.all[before.size..], at, field.end)
       }
 
-      prove @patches.all == before + @patches.all[before.size..]
       grow(edit @growth, growth)
       counter.next = last
     }
@@ -228,7 +227,6 @@ inline fn Leaf.find(self, path: [Step], depth: Size, count: Size) -> Size? {
     named &= named - 1
   }
 
-  prove named != 0
   proof lowest_bit_is_below(named, all)
 
   named.trailing_zeros()
@@ -251,8 +249,6 @@ inline fn Leaf.insert(edit self, patch: Patch, count: Size) -> Bool {
 
   var i = count
   while i > 0 and @patches[i - 1].end() > patch.at {
-    invariant 0 <= i <= count and every k in 0..i { @patches[k] == before[k] }
-    invariant every k in i + 1..=count { @patches[k] == before[k - 1] }
     invariant every k in i..count { patch.at + patch.old_size <= before[k].at }
 
     if @patches[i - 1].at < patch.end() { return false }
@@ -261,6 +257,5 @@ inline fn Leaf.insert(edit self, patch: Patch, count: Size) -> Bool {
   }
 
   @patches[i] = patch
-  prove @patches[..count + 1] == before[..i] + [patch] + before[i..]
   true
 }

@@ -5,10 +5,7 @@ part proofs/moves
 
 import ./edits { Edit }
 import ./patches { Patch, Patches, are_in_order, growth_of, is_plan }
-import ./runs {
-  Run, agree_outside, chains, have_arrived, holds, is_before, is_copy, is_direct, is_spared,
-  is_taken_along,
-}
+import ./runs { Run, agree_outside, chains, have_arrived, holds, is_before, is_copy, is_direct }
 
 // If the edited message begins at `start`, then this many bytes needn't move.
 pub data Anchor { start: Int, size: Int }
@@ -111,14 +108,12 @@ inline fn GapCursor.next_anchor(
 
   if @next > patches.count() { return none }
   proof gaps_are_in_order(patches.all, old_start, old_size, 0, 1 << 57)
-  spec gaps = gaps_between(patches.all, old_start, old_size, 0)
   var anchor = Anchor { start: @start, size: 0 }
   while @next < patches.count() {
     invariant old @next <= @next <= patches.all.size and @is_among(patches.all, old_start, old_size)
     invariant 0 <= anchor.size <= @source - old @source
 
     patch = patches.get(@next)
-    prove is_between(patch, gaps[@next], gaps[@next + 1], old_start)
     anchor.size += patch.at - @source
     (@next, @source, @start) = (@next + 1, patch.end(), @start - patch.growth())
     if patch.growth() != 0 { return anchor }

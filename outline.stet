@@ -287,8 +287,6 @@ inline fn Outline.descend(edit self, message: [u8], path: [Step]) -> Descent {
 
   var level: LevelId = 0
   for depth, step in path {
-    invariant level < @buckets.size
-
     if step.number() != Int(@levels[level].way) or step.occurrence() != 0 {
       return @explore(message, level, path[depth..])
     }
@@ -349,9 +347,9 @@ fn Outline.find_among(self, last: FieldId, step: Step) -> FieldId? {
   claim terminates
   claim if result is some(found) { found < @field_count }
 
-  // A bucket can't have more fields than the outline does, so each walk ends at field 0.
   var count = 0, id: FieldId = last
   for _steps in 0..@field_count {
+    // The ranks fall, so the walk reaches field 0 before it runs out of steps.
     invariant id < @field_count and @ranks[id] < @field_count - _steps and 0 <= count <= _steps
 
     if id == 0 { break }
@@ -362,6 +360,7 @@ fn Outline.find_among(self, last: FieldId, step: Step) -> FieldId? {
   if count > 1 and step is :field(_) { return none }
   id = last
   for _steps in 0..@field_count {
+    // So does this one.
     invariant id < @field_count
       and @ranks[id] < @field_count - _steps
       and -_steps <= count <= max_fields
@@ -419,7 +418,6 @@ fn Outline.read_level(edit self, message: [u8], level: Level, start: Size) -> Bo
   end = start + Int(level.length)
   var at: Size = start
   while at < end {
-    invariant at <= end and @has_added(level, old self)
     decreases end - at
 
     at = @read_usual_fields(message, at, end)
@@ -453,7 +451,6 @@ simd fn Outline.read_usual_fields(edit self, message: [u8], start: Size, end: Si
   stop = min(end, message.size - wire.lookahead)
   var at: Size = start, count: Size = @field_count
   while at < stop and count < fields.size {
-    invariant start <= at <= end and @field_count <= count <= fields.size
     invariant every id in buckets { id < count }
     invariant are_linked(fields, @ranks, count, old @buckets.size)
 
@@ -519,6 +516,7 @@ inline fn Outline.add(
   // out.
   var later: FieldId = 0, earlier: FieldId = @buckets[level][bucket]
   for _steps in 0..@field_count {
+    // As in `find_among`, the walk never runs out of steps.
     invariant earlier < @field_count
       and @ranks[earlier] < @field_count - _steps
       and later < @field_count

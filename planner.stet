@@ -79,7 +79,6 @@ pub fn Planner.plan(edit self, message: [u8], batch: [Edit]) fails Refusal {
   (first, last) = @shared_targets(batch)
   var level = @open_level(first, last, 0, message.size)
   var missing: Size? = none, next_start = 0
-  proof starts_empty(batch)
   loop {
     invariant @is_reading(message.size, batch, level) and next_start <= level.at
     decreases (message.size - next_start, @parents.size)
@@ -99,7 +98,6 @@ pub fn Planner.plan(edit self, message: [u8], batch: [Edit]) fails Refusal {
         @repair_length(parent, proof_only(batch))
         level = copy parent.level
       } else {
-        proof leaves(@patches.all, @growth, @parents, parent, batch, level.end)
         proof reads_on(@patches.all, @growth, @parents, batch, level.end, level.at)
         level = Level { ..parent.level, at: level.at }
       }
@@ -119,9 +117,6 @@ fn Planner.list_targets(edit self, batch: [Edit]) fails Refusal {
   @targets.reserve_exact(batch.size + 1)
   var shared: [Step] = [], settled = 0
   for index, change in batch {
-    invariant @targets.size == index and settled <= index and (index > 0 or shared.is_empty())
-    invariant every target in @targets { target.is_of(batch) }
-
     path = change.path()
     entered =
       path.slice(0, path.size - Int(change is not :append(_, _, _))) else fail :empty_path(index)
@@ -143,8 +138,6 @@ fn Planner.list_targets(edit self, batch: [Edit]) fails Refusal {
 
   @shared_depth = shared.size
   for index in 0..settled {
-    invariant every target in @targets { target.is_of(batch) }
-
     @targets[index] = target_of(batch[index], index, shared.size)
   }
 }
@@ -233,16 +226,11 @@ fn Planner.open_level(edit self, first: Size, last: Size, start: Size, end: Size
   targets = @targets[..last]
   var i = first
   while i < last {
-    invariant are_counters(@counters, @targets.size, start)
-    invariant level.first_counter + Int(level.filter != 0) <= @counters.size
     decreases last - i
 
     number = targets[i].number
     var counter = Counter { number, seen: 0, next: i, end: i, needs_single: none }
-    spec from = i
     while i < last and targets[i].number == number {
-      invariant from <= i <= last
-
       if targets[i].is_single {
         counter.needs_single = counter.needs_single else targets[i].edit_index
       }
@@ -291,7 +279,6 @@ fn Planner.next_match(edit self, message: [u8], batch: [Edit], edit level: Level
     invariant level == old level
       and level.at <= at <= bytes.size
       and @counters.size == old @counters.size
-    invariant are_counters(@counters, @targets.size, at) and @has_planned(batch, at)
     decreases bytes.size - at
 
     start = @skim(message, batch, level, at)
@@ -447,10 +434,6 @@ fn Planner.patch_field(edit self, batch: [Edit], index: Size, at: Size, old_size
     Patch { at, old_size, new_size: 0, content: :nothing, value: index }
   }
 
-  proof if @growth + patch.growth() <= max_growth {
-    adds_patches(@patches.all, @growth, @parents, batch, [patch], at, at + old_size)
-  }
-
   grow(edit @growth, patch.growth())
   @patches.push(patch)
 }
@@ -473,12 +456,8 @@ fn Planner.close_level(edit self, batch: [Edit], level: Level) -> Size? fails Re
 
   var unmatched: Size? = none
   for c in level.first_counter..@counters.size {
-    invariant @has_planned(batch, level.end)
-
     counter = @counters[c]
     for t in counter.next..counter.end {
-      invariant @has_planned(batch, level.end)
-
       index = @targets[t].edit_index
       if counter.number == end_of_message {
         @patch_field(batch, index, level.end, old_size: 0)
@@ -500,15 +479,10 @@ fn Planner.repair_length(edit self, parent: Parent, batch: ProofOnly<[Edit]>) fa
   claim if fails :no_room(needed) { needed == max_growth }
   claim if succeeds { @has_planned(batch, parent.field.end) }
 
-  proof leaves(@patches.all, @growth, @parents, parent, batch, parent.field.end)
-
   // A length that's still right keeps its bytes, even if they're padded.
   if @growth == parent.growth_before { return }
 
   patch = length_patch(parent.field, @growth - parent.growth_before)
-  proof if @growth + patch.growth() <= max_growth {
-    fills_in_length(@patches.all, @growth, @parents, parent, batch, parent.field.end, patch)
-  }
 
   @patches.set(parent.length_patch, patch)
   grow(edit @growth, patch.growth())

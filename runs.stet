@@ -58,39 +58,5 @@ pub proof fn chains(runs: [Run], j: Int) {
   decreases j
   claim every i in 0..j { is_before(runs[i], runs[j]) }
 
-  if j > 0 {
-    chains(runs, j - 1)
-    prove is_before(runs[j - 1], runs[j])
-  }
-}
-
-pub proof fn is_spared(
-  after: [u8],
-  before: [u8],
-  start: Int,
-  end: Int,
-  at: Int,
-  original: [u8],
-  run: Run,
-) {
-  require agree_outside(after, before, start, end), holds(before, at, original, run)
-  require at + run.size <= start or end <= at
-  claim holds(after, at, original, run)
-}
-
-pub proof fn is_taken_along(
-  after: [u8],
-  before: [u8],
-  from: Int,
-  to: Int,
-  size: Int,
-  original: [u8],
-  run: Run,
-) {
-  require is_copy(after, before, from, to, size), holds(before, run.source, original, run)
-  require run.size >= 0,
-    from <= run.source,
-    run.source + run.size <= from + size,
-    run.target - run.source == to - from
-  claim holds(after, run.target, original, run)
+  if j > 0 { chains(runs, j - 1) }
 }

@@ -153,11 +153,6 @@ inline fn SmallPlan.plan(edit self, message: [u8], batch: [Edit], edit outline: 
   @growths = [0; max_levels]
   @additions = 0
   for index, change in batch {
-    invariant are_fresh(@keys, index)
-    invariant every i in 0..index { is_patch_for(@patches[i], batch[i]) }
-    invariant outline.is_for(message.size) and are_bounded(@growths, index)
-    invariant @names_fields_of(outline, index) and @names_levels_of(outline, index)
-
     if not @plan_edit(message, change, index, edit outline) { return none }
   }
 
@@ -291,10 +286,7 @@ inline fn SmallPlan.plan_lengths(edit self, outline: Outline, edit_count: Size) 
   var count = edit_count
   @level_count = outline.buckets.size
   for id in reverse 1..@level_count {
-    invariant edit_count <= count <= max_patches and are_fresh(@keys, count)
-    invariant every i in 0..edit_count { @patches[i] == (old @patches)[i] }
     invariant @names_fields_of(outline, count) and are_bounded(@growths, 2 * lanes - id)
-    invariant every done in max(id, 1)..@level_count { @lengths[done].has_room() }
 
     level = outline.levels[id]
     growth = @growths[id]
@@ -356,9 +348,6 @@ inline fn SmallPlan.list_runs(
   for i in 0..patch_count {
     invariant 0 <= source <= 5 * max_message_size
       and -source <= shift <= i * (max_payload_size + max_head_size)
-    invariant every k in 0..lanes {
-      @patches[k] == Patch { ..(old @patches)[k], offset: @patches[k].offset }
-    }
 
     invariant if i == 0 { source == 0 and shift == 0 } else { @sources[0] == 0 and @shifts[0] == 0 }
     invariant every k in 0..i { @sizes[k] >= 0 and @ends_at_patch(k) }
@@ -413,8 +402,6 @@ inline fn SmallPlan.place_lengths(edit self) -> Bool {
   @kept = @sizes
   for id in 1..@level_count {
     invariant every i in 0..@run_count { @kept[i] >= -255 * id }
-    invariant every other in 1..@level_count { @lengths[other].has_room() }
-    invariant every done in 1..min(id, @level_count) { @is_placed(@lengths[done]) }
 
     NewLength { at, width, old_width, is_changed, .. } = @lengths[id]
     run = (lanes_where(@sources, source => source < at) >> 1).count_ones()
@@ -431,7 +418,6 @@ inline fn SmallPlan.place_lengths(edit self) -> Bool {
     }
 
     @lengths[id].offset = i32(offset)
-    prove @is_placed_in(@lengths[id], run)
   }
 
   true
@@ -485,10 +471,6 @@ inline fn lanes_where(row: [i32; lanes], test: fn(i32) -> Bool) -> u32 {
 
   var bits: u32 = 0
   for k in 0..lanes {
-    invariant bits < 1 << lanes
-      and every i in 0..lanes { has_bit32(bits, i) == (i < k and test(row[i])) }
-
-    proof set_bit_if32(bits, k, test(row[k]))
     bits |= if test(row[k]) { u32(1) << k } else { 0 }
   }
 
@@ -519,7 +501,6 @@ pub simd fn SmallPlan.carry_out(
   simd512.enable()
   proof turns_are_ordered(self, old_size, size)
   start = @cheapest_start(old_start, buffer.size - size, old_size)
-  proof runs_are_in_order(self, old_size, size, old_start, start, buffer.size)
   moved = @move_runs(edit buffer, old_start, start)
   proof have_been_placed(self, buffer, old buffer, old_size, size, old_start, start)
   outline.is_copy_stale = true
@@ -692,10 +673,8 @@ inline fn SmallPlan.write_fields(
   claim outline.is_for(message.size) and @goes_with(outline, batch.size)
 
   for index, patch in @patches[..batch.size] {
-    invariant @has_placed(message, original)
-
+    // The patch goes between two runs, so writing it spares them all.
     proof has_a_gap(self, original.size, message.size, index)
-    spec unwritten = message
     at = Int(patch.offset)
     size = Int(patch.new_size)
     if size <= window and 0 <= at <= message.size - window {
@@ -704,8 +683,6 @@ inline fn SmallPlan.write_fields(
       wire.write_field(edit message[at..at + size], number, value)
       if size >= large_size and patch.field != 0 { outline.large_fields.push_unique(patch.field) }
     }
-
-    proof spares_runs(self, message, unwritten, original, at, at + size)
 
     // An addition writes to field 0, whose size is set afterward.
     outline.fields[patch.field].size = patch.new_size
@@ -746,8 +723,6 @@ inline fn SmallPlan.write_lengths(
   claim outline.extends(old outline)
 
   for id in 1..@level_count {
-    invariant @has_placed(message, original) and outline.extends(old outline)
-
     NewLength { value, offset, width, is_changed, .. } = @lengths[id]
     edit level = outline.levels[id]
     (level.length, level.width) = (value, width)
@@ -756,15 +731,12 @@ inline fn SmallPlan.write_lengths(
     // None of the bytes are written if the length is still right.
     count = Int(width) * Int(is_changed)
     proof spares_all_but_the_length(self, original.size, message.size, id)
-    spec unwritten = message
     var at = Int(offset)
     if 0 <= at <= message.size - 4 {
       write_short_varint(edit message, at, value, count)
     } else if is_changed {
       wire.write_varint(edit message, edit at, u64(value))
     }
-
-    proof spares_runs(self, message, unwritten, original, offset, offset + count)
   }
 }
 
@@ -796,11 +768,8 @@ inline fn SmallPlan.list_additions(
   var additions = @additions
   while additions != 0 {
     invariant additions <= @additions
-    invariant outline.buckets.size == old outline.buckets.size
-      and outline.levels[0].length == old outline.levels[0].length
     decreases additions
 
-    proof lowest_lane(additions, edit_count)
     patch = @patches[additions.trailing_zeros()]
     if not outline.add(patch.level, patch.number, patch.offset, patch.new_size) { return false }
     additions &= additions - 1

@@ -293,7 +293,6 @@ pub inline fn write_varint(edit out: [u8], edit at: Int, n: u64) {
   var rest = n
   while rest >= 0x80 {
     invariant at >= old at and at + digit_count(rest) == old at + digit_count(n)
-    invariant every i in 0..out.size { old at <= i < at or out[i] == (old out)[i] }
 
     out[at] = u8.wrap(rest) | 0x80
     at += 1

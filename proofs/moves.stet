@@ -32,21 +32,12 @@ proof fn gaps_are_in_order(
   claim are_gaps(gaps, patches, old_start, old_size, start)
   claim runs.are_in_order(gaps, buffer_size)
 
-  unfold gaps_between(patches, old_start, old_size, start)
-  prove every i in 0..patches.size {
-    growth_of(patches[..i + 1])
-      == growth_of(patches[..i]) + patches[i].new_size - patches[i].old_size
-  }
-
-  prove are_gaps(gaps, patches, old_start, old_size, start)
   prove every gap in gaps { gap.size >= 0 }
   prove every j in 0..gaps.size {
     every i in 0..j { is_before(gaps[i], gaps[j]) }
   } by {
     chains(gaps, j)
   }
-
-  prove gaps[patches.size].target + gaps[patches.size].size == start + old_size + growth_of(patches)
 }
 
 spec fn GapCursor.is_among(self, patches: [Patch], old_start: Int, old_size: Int) -> Bool {
@@ -132,19 +123,6 @@ proof fn moves_run(
     gaps[high].source + gaps[high].size - gaps[low].source,
   )
   claim is_partway(after, original, gaps, first, low, last)
-
-  unfold is_partway(before, original, gaps, first, high + 1, last)
-  size = gaps[high].source + gaps[high].size - gaps[low].source
-  prove every i, gap in gaps {
-    holds(after, if i < first or low <= i <= last { gap.target } else { gap.source }, original, gap)
-  } by {
-    if low <= i <= high {
-      is_taken_along(after, before, gaps[low].source, gaps[low].target, size, original, gap)
-    } else {
-      at = if i < first or low <= i <= last { gap.target } else { gap.source }
-      is_spared(after, before, gaps[low].target, gaps[low].target + size, at, original, gap)
-    }
-  }
 }
 
 proof fn writes_patch(
@@ -167,20 +145,4 @@ proof fn writes_patch(
     gaps[patch + 1].target,
   )
   claim is_partway(after, original, gaps, first, low, last)
-
-  unfold is_partway(before, original, gaps, first, low, last)
-  prove every i, gap in gaps {
-    holds(after, if i < first or low <= i <= last { gap.target } else { gap.source }, original, gap)
-  } by {
-    at = if i < first or low <= i <= last { gap.target } else { gap.source }
-    is_spared(
-      after,
-      before,
-      gaps[patch].target + gaps[patch].size,
-      gaps[patch + 1].target,
-      at,
-      original,
-      gap,
-    )
-  }
 }

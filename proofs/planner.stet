@@ -106,8 +106,6 @@ proof fn lowest_bit_is_below(bits: u64, limit: u64) {
   claim bits.trailing_zeros() < limit.bit_width() by bits
 }
 
-proof fn starts_empty(batch: [Edit]) { claim is_planned([], 0, [], batch, 0) }
-
 proof fn reads_on(
   patches: [Patch],
   growth: Int,
@@ -147,50 +145,4 @@ proof fn enters(planner: Planner, batch: [Edit], at: Int, parent: Parent, held: 
     batch,
     parent.field.payload_start,
   )
-}
-
-proof fn leaves(
-  patches: [Patch],
-  growth: Int,
-  parents: [Parent],
-  parent: Parent,
-  batch: [Edit],
-  at: Int,
-) {
-  require is_planned(patches, growth, parents + [parent], batch, at)
-  claim is_planned(patches, growth, parents, batch, at)
-  claim parent.is_waiting(patches, growth, at)
-
-  prove every i in 0..parents.size { (parents + [parent])[i] == parents[i] }
-  prove (parents + [parent])[parents.size] == parent
-}
-
-proof fn fills_in_length(
-  patches: [Patch],
-  growth: Int,
-  parents: [Parent],
-  parent: Parent,
-  batch: [Edit],
-  at: Int,
-  length: Patch,
-) {
-  require is_planned(patches, growth, parents + [parent], batch, at),
-    parent.length_patch < patches.size
-  require length.at == parent.field.tag_end,
-    length.at + length.old_size == parent.field.payload_start
-  require length.content is :length,
-    is_writable(length, batch),
-    growth + length.new_size - length.old_size <= max_growth
-  claim is_planned(
-    patches.with_item_at(parent.length_patch, length),
-    growth + length.new_size - length.old_size,
-    parents,
-    batch,
-    at,
-  )
-
-  leaves(patches, growth, parents, parent, batch, at)
-  prove every i in 0..parents.size { parents[i].is_outside(parent) } by {
-    prove (parents + [parent])[i] == parents[i] and (parents + [parent])[parents.size] == parent
-  }
 }

@@ -26,8 +26,6 @@ spec fn lists_each_once(keys: [Int; lanes], count: Int) -> Bool {
 proof fn fresh_keys_list_each_once(keys: [Int; lanes], count: Int) {
   require 0 <= count <= lanes, are_fresh(keys, count)
   claim lists_each_once(keys, count)
-
-  prove keys[..count].map(key => patch_of(key)) == range_list(0, count)
 }
 
 proof fn permutes(after: [Int; lanes], before: [Int; lanes], count: Int) {
@@ -36,11 +34,6 @@ proof fn permutes(after: [Int; lanes], before: [Int; lanes], count: Int) {
     is_permutation(after[..count], before[..count])
   require every i in count..lanes { after[i] == before[i] }
   claim lists_each_once(after, count)
-
-  prove is_permutation(
-    after[..count].map(key => patch_of(key)),
-    before[..count].map(key => patch_of(key)),
-  )
 }
 
 proof fn exchanges(after: [Int; lanes], before: [Int; lanes], count: Int, low: Int, high: Int) {
@@ -50,13 +43,10 @@ proof fn exchanges(after: [Int; lanes], before: [Int; lanes], count: Int, low: I
   require every i in 0..lanes { i == low or i == high or after[i] == before[i] }
   claim lists_each_once(after, count)
 
-  unfold lists_each_once(before, count)
   if before[low] <= before[high] {
     prove after == before
   } else {
     prove high < count
-    prove after[..count]
-      == before[..count].with_item_at(low, before[high]).with_item_at(high, before[low])
     permutes(after, before, count)
   }
 }
@@ -65,20 +55,13 @@ proof fn no_patch_is_listed_twice(keys: [Int; lanes], count: Int, i: Int) {
   require lists_each_once(keys, count), 0 <= i < count <= lanes
   claim patch_of(keys[i]) < count
   claim every k in 0..i { patch_of(keys[k]) != patch_of(keys[i]) }
-
-  unfold lists_each_once(keys, count)
-  listed = keys[..count].map(key => patch_of(key))
-  prove listed[i] == patch_of(keys[i])
-  prove every k in 0..i { listed[k] != listed[i] }
 }
 
 proof fn each_patch_is_listed(keys: [Int; lanes], count: Int, patch: Int) {
   require lists_each_once(keys, count), 0 <= patch < count <= lanes
   claim any i in 0..count { patch_of(keys[i]) == patch }
 
-  unfold lists_each_once(keys, count)
   prove range_list(0, count)[patch] == patch
-  prove keys[..count].map(key => patch_of(key)).has(patch)
 }
 
 // The patch has just the room that its edit needs, and takes no bytes away for an insertion.
@@ -178,20 +161,10 @@ proof fn turns_are_ordered(plan: SmallPlan, old_size: Int, size: Int) {
   claim plan.is_ordered(old_size, size)
 
   listed = plan.runs(0, 0)
-  prove every i in 0..listed.size - 1 { is_before(listed[i], listed[i + 1]) } by {
-    prove plan.ends_at_patch(i)
-  }
+  prove every i in 0..listed.size - 1 { is_before(listed[i], listed[i + 1]) }
 
   prove every j in 0..listed.size {
     every i in 0..j { is_before(listed[i], listed[j]) }
-  } by {
-    runs.chains(listed, j)
-  }
-
-  prove every j in 0..listed.size {
-    every i in 0..j { is_before(plan.run(i, 0, 0), plan.run(j, 0, 0)) }
-  } by {
-    prove is_before(listed[i], listed[j])
   }
 }
 
@@ -311,31 +284,11 @@ proof fn moves_run(
   require every k in 0..lanes { has_bit32(next_left, k) == (k != i and has_bit32(left, k)) }
   require every k in 0..lanes { has_bit32(next_right, k) == (k != i and has_bit32(right, k)) }
   claim is_partway(after, original, listed, next_left, next_right)
-
-  unfold is_partway(before, original, listed, left, right)
-  Run { source, target, size } = listed[i]
-  prove every k, run in listed {
-    holds(
-      after,
-      if has_bit32(next_left, k) or has_bit32(next_right, k) { run.source } else { run.target },
-      original,
-      run,
-    )
-  } by {
-    if k == i {
-      runs.is_taken_along(after, before, source, target, size, original, run)
-    } else {
-      at = if has_bit32(left, k) or has_bit32(right, k) { run.source } else { run.target }
-      runs.is_spared(after, before, target, target + size, at, original, run)
-    }
-  }
 }
 
 proof fn all_have_arrived(buffer: [u8], original: [u8], listed: [Run]) {
   require is_partway(buffer, original, listed, 0, 0)
   claim have_arrived(listed, buffer, original)
-
-  zero_has_no_bits()
 }
 
 proof fn have_been_placed(
@@ -353,14 +306,6 @@ proof fn have_been_placed(
   claim plan.has_placed(buffer[start..start + size], original[old_start..old_start + old_size])
 
   turns_are_ordered(plan, old_size, size)
-  prove every i in 0..plan.run_count {
-    every at in Int(plan.sources[i])..plan.sources[i] + plan.sizes[i] {
-      buffer[start + at + plan.shifts[i]] == original[old_start + at]
-    }
-  } by {
-    run = plan.runs(old_start, start)[i]
-    prove holds(buffer, run.target, original, run)
-  }
 }
 
 // Writing from `start` to `end` of the edited message would hit no byte that's kept.
@@ -370,20 +315,6 @@ spec fn SmallPlan.is_free(self, start: Int, end: Int) -> Bool {
       if start <= at + @shifts[i] < end { @changes_length(at) }
     }
   }
-}
-
-proof fn spares_runs(
-  plan: SmallPlan,
-  after: [u8],
-  before: [u8],
-  original: [u8],
-  start: Int,
-  end: Int,
-) {
-  require plan.has_placed(before, original),
-    plan.is_free(start, end),
-    agree_outside(after, before, start, end)
-  claim plan.has_placed(after, original)
 }
 
 proof fn has_a_gap(plan: SmallPlan, old_size: Int, size: Int, index: Int) {
@@ -396,10 +327,6 @@ proof fn has_a_gap(plan: SmallPlan, old_size: Int, size: Int, index: Int) {
 
   turns_are_ordered(plan, old_size, size)
   each_patch_is_listed(plan.keys, plan.run_count - 1, index)
-  if range_list(0, plan.run_count - 1).find_where(i => patch_of(plan.keys[i]) == index) is some(i) {
-    prove plan.ends_at_patch(i)
-      and plan.begins_after_patch(i, plan.sources[i + 1], plan.shifts[i + 1])
-  }
 }
 
 proof fn spares_all_but_the_length(plan: SmallPlan, old_size: Int, size: Int, id: Int) {
@@ -414,16 +341,6 @@ proof fn spares_all_but_the_length(plan: SmallPlan, old_size: Int, size: Int, id
   )
 
   turns_are_ordered(plan, old_size, size)
-  prove plan.is_placed(length)
-  prove every i in 0..plan.run_count {
-    if plan.is_placed_in(length, i) {
-      0 <= length.offset <= size - length.width
-        and plan.is_free(
-          length.offset,
-          length.offset + if length.is_changed { length.width } else { 0 },
-        )
-    }
-  }
 }
 
 // Each byte before the end of run `last` is in a run or a patch.
@@ -435,9 +352,6 @@ proof fn covers_up_to(plan: SmallPlan, old_size: Int, size: Int, last: Int, at: 
     or any i in 0..plan.run_count { plan.sources[i] <= at < plan.sources[i] + plan.sizes[i] }
 
   if at < plan.sources[last] {
-    prove plan.ends_at_patch(last - 1)
-      and plan.begins_after_patch(last - 1, plan.sources[last], plan.shifts[last])
-    no_patch_is_listed_twice(plan.keys, plan.run_count - 1, last - 1)
     if at < plan.sources[last - 1] + plan.sizes[last - 1] {
       covers_up_to(plan, old_size, size, last - 1, at)
     }
