@@ -19,4 +19,4 @@
 - A replacement writes the whole field anew, tag included, and may change its wire type.
 - Of several positions that move equally few bytes, the message takes the one nearest to its old start, and then the lower.
 - A batch with several faults is refused for one of them. A missing field is reported only if no other kind of fault was found, so it really is absent. Room is judged after that.
-- A batch that would add over 2^55 bytes is refused at once with `:no_room(2^55)`, which is then less than it needs.
+- Room is judged sooner for a batch that would add over 2^55 bytes. It's refused for room as soon as that's seen.

@@ -8,6 +8,7 @@
 // the planner does the job.
 part small_batches, proofs/outline, proofs/small_batches
 
+// splice.stet's line covers this too, but without this one `stet add` warns of the counters here.
 must not panic
 
 import cpu/simd512

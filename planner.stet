@@ -3,6 +3,7 @@
 // it.
 part leaves, proofs/planner
 
+// splice.stet's line covers this too, but without this one `stet add` warns of the counters here.
 must not panic
 
 import ./edits { Edit, Refusal, Step }
