@@ -230,22 +230,37 @@ pub fn find_group_end(bytes: [u8], number: FieldNumber, body_start: Size) -> (Si
   // A list that's growing holds up to three times its size.
   claim cost.memory() <= 3 * bytes.size + 64
 
-  // The message decides how deep groups go, so they're tracked in a list and not by recursion.
-  var innermost = number, enclosing = List<FieldNumber>(), at = body_start
+  // The message decides how deep groups go, so the numbers of the inner ones that are open go in a
+  // list, and not on the call stack. As varints, they take no more room than their tags did.
+  var open = List<u8>(), at = body_start
   while at < bytes.size {
+    invariant open.size <= at
+
     token = try read_token(bytes, at)
     if token.wire_type is :group_start {
-      enclosing.push(innermost)
-      innermost = token.number
+      leb128.put(edit open, u64(token.number))
     } else if token.wire_type is :group_end {
-      if token.number != innermost { return none }
-      innermost = enclosing.pop() else return (at, token.end)
+      if open.is_empty() {
+        return if token.number == number { (at, token.end) } else { none }
+      }
+
+      if not pop_number(edit open, token.number) { return none }
     }
 
     at = token.end
   }
 
   none
+}
+
+// Removes the last of a list of varints, or returns false if it isn't this number.
+inline fn pop_number(edit varints: List<u8>, number: FieldNumber) -> Bool {
+  start = varints.size - varint_size(u64(number))
+  if start < 0 or (start > 0 and varints[start - 1] >= 0x80) { return false }
+  var at = start
+  if leb128.read(varints, edit at) != u64(number) { return false }
+  varints.truncate(start)
+  true
 }
 
 // How many digits n has in base 128.

@@ -70,6 +70,25 @@ test "a group ends at its own end tag" {
   expect find_group_end(hex(each("0b", "0b 14", "0b 13 0c 14", "0b 0b 0c", "0b 08")), 1, 1) is none
 }
 
+// The open groups are kept as varints, and these numbers' varints begin or end alike.
+const group_numbers: [FieldNumber; 6] = [1, 128, 129, 1 << 14, (1 << 14) + 129, (1 << 29) - 1]
+
+test "an end tag only closes a group with its own number, in every order of four tags" {
+  set_time_limit(120s)
+  choices = 2 * group_numbers.size
+  for order in 0..choices.pow(4) {
+    var bytes = hex("13"), open = List<Int>(), is_nested = true
+    for place in 0..4 {
+      choice = order / choices.pow(place) % choices
+      (number, is_start) = (group_numbers[choice / 2], choice % 2 == 0)
+      leb128.put(edit bytes, tag_of(number, if is_start { :group_start } else { :group_end }))
+      if is_start { open.push(number) } else if open.pop() != number { is_nested = false }
+    }
+
+    expect is_message(bytes + hex("14")) == (is_nested and open.is_empty())
+  }
+}
+
 // The quick readers may decline a field, but what they do say has to be right.
 fn check_readers(bytes: [u8]) {
   token = read_token(bytes, 0)
