@@ -238,6 +238,17 @@ test "a new group has to hold whole fields" {
   ) fails :malformed_group(0)
 }
 
+// Builds a nested message of one field with `put_field`, and has a batch insert it.
+fn built_and_inserted(value: Value) -> List<u8> {
+  inner = field(1, value)
+  spliced([], [:append([], 5, :bytes(inner))], inner.size + 40).message
+}
+
+// These bytes would end the group early, add a field 2 beside it, and begin another group.
+test "a group can't add other fields to a message that's being built" {
+  expect built_and_inserted(:group(hex("0c 1001 0b"))) fails :malformed_group(0)
+}
+
 test "get reads what a batch wrote" (n: u64, text: List<u8>) {
   var workspace = Workspace()
   inner = field(1, :bytes(text))
