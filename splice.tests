@@ -249,6 +249,25 @@ test "a group can't add other fields to a message that's being built" {
   expect built_and_inserted(:group(hex("0c 1001 0b"))) fails :malformed_group(0)
 }
 
+// Any bytes, but mostly ones that open or close a group or make a short field.
+fn tags_from(picks: [u8]) -> List<u8> {
+  likely = hex("0b 0c 13 14 08 0a 00 01")
+  picks.map(pick => likely.get(pick % 9) else pick)
+}
+
+test "put_field writes or refuses any value just as a batch does" (picks: List<u8>, n: u64) {
+  bytes = tags_from(picks)
+  for value in [Value.varint(n), :fixed64(n), :fixed32(u32.wrap(n)), :bytes(bytes), :group(bytes)] {
+    batch: [Edit] = [:append([:field(5)], 1, value)]
+    expected = spliced(hex("2a00"), batch, bytes.size + 40).message catch _ {
+      expect built_and_inserted(value) fails :malformed_group(0)
+      continue
+    }
+
+    expect built_and_inserted(value) == expected
+  }
+}
+
 test "get reads what a batch wrote" (n: u64, text: List<u8>) {
   var workspace = Workspace()
   inner = field(1, :bytes(text))
