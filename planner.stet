@@ -122,8 +122,7 @@ fn Planner.list_targets(edit self, batch: [Edit]) fails Refusal {
     entered =
       path.slice(0, path.size - Int(change is not :append(_, _, _))) else fail :empty_path(index)
 
-    // No length fences a group in, so damage in a new one would spread to the fields after it.
-    if change.new_field() is some((_, :group(fields))) and not wire.is_message(fields) {
+    if change.new_field() is some((_, value)) and value.is_malformed() {
       fail :malformed_group(index)
     }
 

@@ -135,7 +135,11 @@ pub fn get(message: [u8], path: [Step], edit workspace: Workspace) -> Value? fai
   wire.read_value(message, at) else fail :malformed(at)
 }
 
-// Appends one field to a message that's being built, such as a nested message to insert.
-pub fn put_field(edit message: List<u8>, number: FieldNumber, value: Value) {
+// Appends one field to a message that's being built, such as a nested message to insert. It fails
+// for a value that a batch of one edit would be refused for.
+pub fn put_field(edit message: List<u8>, number: FieldNumber, value: Value) fails Refusal {
+  claim if fails { value is :group(_) and message == old message }
+
+  if value.is_malformed() { fail :malformed_group(0) }
   wire.put_field(edit message, number, value)
 }

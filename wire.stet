@@ -209,8 +209,11 @@ pub inline fn read_usual_value(bytes: [u8], start: Size) -> Value? {
   read_value(bytes, start)
 }
 
+// No length fences a group in, so damage in a new one would spread to the fields after it.
+pub inline fn Value.is_malformed(self) -> Bool { self is :group(fields) and not is_message(fields) }
+
 // Whether the bytes are a sequence of whole fields.
-pub fn is_message(bytes: [u8]) -> Bool {
+fn is_message(bytes: [u8]) -> Bool {
   claim never panics
   claim terminates
 
