@@ -183,9 +183,9 @@ pub simd fn rearrange(
   // Every gap arrives intact, and is still so once the patches are written.
   claim have_arrived(gaps, buffer, old buffer)
 
-  // Each copy takes a run straight to its place, and takes no byte that an earlier one took.
+  // Each copy takes just a run, straight to its place, and no byte that an earlier one took.
   claim before move_bytes(_, from, to, size) {
-    is_direct(gaps, from, to) and is_first_copy(from, size)
+    is_direct(gaps, from, to, size) and is_first_copy(from, size)
   }
 
   proof gaps_are_in_order(patches.all, old_start, old_size, start, buffer.size)

@@ -34,9 +34,13 @@ pub spec fn have_arrived(runs: [Run], buffer: [u8], original: [u8]) -> Bool {
   every run in runs { holds(buffer, run.target, original, run) }
 }
 
-// Whether a copy takes a run that has to move straight to its place.
-pub spec fn is_direct(runs: [Run], from: Int, to: Int) -> Bool {
-  from != to and any run in runs { run.source == from and run.target == to }
+// Whether a copy takes some whole runs that have to move, and takes each straight to its place.
+pub spec fn is_direct(runs: [Run], from: Int, to: Int, size: Int) -> Bool {
+  from != to and any last in 0..runs.size {
+    runs[last].source + runs[last].size == from + size and any first in 0..=last {
+      runs[first].source == from and every i in first..=last { runs[i].shift() == to - from }
+    }
+  }
 }
 
 // Whether two buffers are the same, apart from the bytes from `start` to `end`.

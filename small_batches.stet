@@ -582,9 +582,9 @@ inline fn SmallPlan.move_runs(self, edit buffer: [u8], old_start: Size, start: S
   // No run is overwritten, either before it has moved or after.
   claim have_arrived(listed, buffer, old buffer)
 
-  // Each copy takes a run straight to its place, and takes no byte that an earlier one took.
+  // Each copy takes just a run, straight to its place, and no byte that an earlier one took.
   claim before moves.move_bytes(_, from, to, size) {
-    runs.is_direct(listed, from, to) and moves.is_first_copy(from, size)
+    runs.is_direct(listed, from, to, size) and moves.is_first_copy(from, size)
   }
 
   staying = i32(old_start - start)
