@@ -599,6 +599,7 @@ inline fn SmallPlan.move_runs(self, edit buffer: [u8], old_start: Size, start: S
   }
 
   for _remaining in reverse 0..(left | right).count_ones() {
+    // A run is intact at its source while it has a bit, and at its target once it has none.
     invariant (left | right).count_ones() == _remaining
     invariant is_partway(buffer, old buffer, listed, left, right)
     invariant left <= all and right <= all and moved.abs() <= (64 - _remaining) * (1 << 31)

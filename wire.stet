@@ -237,7 +237,7 @@ pub fn find_group_end(bytes: [u8], number: FieldNumber, body_start: Size) -> (Si
   // list, and not on the call stack. As varints, they take no more room than their tags did.
   var open = List<u8>(), at = body_start
   while at < bytes.size {
-    invariant open.size <= at
+    invariant open.size <= at  // This is what limits the memory.
 
     token = try read_token(bytes, at)
     if token.wire_type is :group_start {

@@ -32,7 +32,6 @@ proof fn gaps_are_in_order(
   claim are_gaps(gaps, patches, old_start, old_size, start)
   claim runs.are_in_order(gaps, buffer_size)
 
-  prove every gap in gaps { gap.size >= 0 }
   prove every j in 0..gaps.size {
     every i in 0..j { is_before(gaps[i], gaps[j]) }
   } by {

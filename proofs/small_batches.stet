@@ -43,12 +43,7 @@ proof fn exchanges(after: [Int; lanes], before: [Int; lanes], count: Int, low: I
   require every i in 0..lanes { i == low or i == high or after[i] == before[i] }
   claim lists_each_once(after, count)
 
-  if before[low] <= before[high] {
-    prove after == before
-  } else {
-    prove high < count
-    permutes(after, before, count)
-  }
+  if before[low] <= before[high] { prove after == before } else { permutes(after, before, count) }
 }
 
 proof fn no_patch_is_listed_twice(keys: [Int; lanes], count: Int, i: Int) {
