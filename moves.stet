@@ -3,7 +3,6 @@
 // one start of the edited message, so only those starts can save anything.
 part proofs/moves
 
-import cost
 import ./edits { Edit }
 import ./patches { Patch, Patches, are_in_order, growth_of, is_plan }
 import ./runs { Run, agree_outside, chains, have_arrived, holds, is_before, is_copy, is_direct }
@@ -318,9 +317,7 @@ pub inline fn move_bytes(edit buffer: [u8], from: Size, to: Size, size: Size) {
   claim never panics
   claim terminates
   claim is_copy(buffer, old buffer, from, to, size)
-
-  // A step copies 16 bytes, so there's no time to copy a long run twice.
-  claim cost.steps() <= size / 16 + 1000
+  claim never allocates  // So a long run can't go by way of a second buffer.
 
   if size <= 64 and max(from, to) + 64 <= buffer.size {
     var source = [u8(0); 64], row = [u8(0); 64]

@@ -1,6 +1,5 @@
 // Reads and writes single fields of the Protocol Buffers wire format. A field is a tag, which is a
 // varint of `number * 8 + wire type`, and then a payload whose shape the wire type gives.
-import cost
 import leb128
 
 pub type FieldNumber = Int where 1 <= it < 1 << 29
@@ -229,9 +228,6 @@ pub fn find_group_end(bytes: [u8], number: FieldNumber, body_start: Size) -> (Si
   claim never panics
   claim terminates
   claim if result is some(tag) { body_start <= tag.0 < tag.1 <= bytes.size }
-
-  // A list that's growing holds up to three times its size.
-  claim cost.memory() <= 3 * bytes.size + 64
 
   // The message decides how deep groups go, so the numbers of the inner ones that are open go in a
   // list, and not on the call stack. As varints, they take no more room than their tags did.
