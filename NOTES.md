@@ -4,9 +4,7 @@
 - **Which format?** The spec names none. This package edits the Protocol Buffers wire format, which has nested length prefixes of varying width, and fields that can be skipped without a schema.
 - **What conflicts?** Two edits conflict if one replaces or removes a field, and the other replaces it, removes it or changes anything inside it. That includes two identical edits. Inserting before a field that's replaced or removed is no conflict, and nor are several insertions at one place.
 - **Which side is cheaper, when a batch has many edits?** The edits cut a message into more than two sides. The package takes whichever position in the buffer moves the fewest surviving bytes, so it may leave the middle in place and shift both ends.
-- **Should removed bytes be wiped?** They aren't, so a removed token can linger in the spare room and in the workspace. Wiping the buffer would cost a write for each byte that the message leaves.
-- **Should a batch be refused for room before its groups are checked?** Each `:group` value is checked first, once for every edit that has it. So 40,000 edits that share a group of 80 KB take 2 s to be refused, and that matters if a message decides both numbers. Judging room first would be quick, but `:no_room(size)` would no longer promise that a larger buffer will do.
-- **Should a message be allowed to pass 2 GiB?** That's the limit of Protocol Buffers, but here only the buffer limits it. The alternative is a new refusal.
+- **How wide is a varint key?** All 64 bits are compared, since there's no schema. A reader that knows the key as an int32 or a bool keeps fewer, so it takes 5 + 2^32 for 5, and a removal by the key 5 doesn't.
 
 ## Rules that must always hold
 1. The edited message has exactly the changes that I asked for, and every length around them is right.
@@ -16,6 +14,8 @@
 5. No surviving byte is moved more than once in a batch, and no other position in the buffer would have moved fewer.
 6. A damaged or hostile message can't crash or hang my service.
 7. A call's answer never depends on what my workspace was used for before.
+8. A path picks all the fields that match it, and no others. If my removal by key is accepted, no pair that had that key at that path survives, however it was encoded.
+9. An accepted batch gives the same message, the same position in the buffer and the same count of bytes moved as its picks listed by position would.
 
 ## Other rules
 - A length that changes is written in its shortest form. One that's still right keeps its bytes, even if it's padded.
@@ -23,3 +23,12 @@
 - Of several positions that move equally few bytes, the message takes the one nearest to its old start, and then the lower.
 - A batch with several faults is refused for one of them. A missing field is reported only if no other kind of fault was found, so it really is absent. Room is judged after that.
 - Room is judged sooner for a batch that would add over 2^55 bytes. It's refused for room as soon as that's seen.
+- Removed bytes aren't wiped by default, in the spare room or in the workspace.
+- Room is judged after groups are checked, so that a refusal for room promises that a larger buffer will do.
+- Only the buffer limits a message's size.
+- A wildcard is a step that picks every field of a number, or every one that has a key. An edit acts once on each pick, at its own point in the batch, and a refusal names positions in that batch.
+- A key is the candidate's last field of that number and kind, or else 0 or empty bytes. It's read from the message as it was before the batch. A candidate that's a number, or can't be read, is refused.
+- From a path's first wildcard onward, an absent field picks nothing and is no fault. A `:field` step that meets several is still ambiguous.
+- An edit with a wildcard conflicts only through the fields that it really picks. One that picks nothing is still refused for a malformed group, or for a fault on its path, even inside a field that another edit removes.
+- A read is refused where a removal at its path would be, except that an absent field gives no picks. A single read of several picks is ambiguous.
+- The counts of picks are those of the last batch that was applied. A read or a refused batch leaves them alone.
