@@ -53,18 +53,30 @@ fn time_envelopes(is_shared: Bool) -> Totals {
       visits.push(Visit { reads: group[e].services[s].reads, batch })
     }
 
-    began = Clock.monotonic()
-    for i, visit in visits {
-      (e, s) = turn(i, is_shared)
-      edit workspace = workspaces[if is_shared { 0 } else { s }]
-      serve(edit buffers[e], edit spans[e], visit, edit workspace, edit totals)
-    }
-
-    totals.time += Clock.monotonic() - began
+    time_visits(edit buffers, edit spans, visits, is_shared, edit workspaces, edit totals)
     for e, span in spans { totals.add(crc.crc32c(0, buffers[e][span.start..span.end])) }
   }
 
   totals
+}
+
+// This only borrows the visits, so that they and their paths aren't freed while the clock runs.
+fn time_visits(
+  edit buffers: [List<u8>],
+  edit spans: [Span],
+  visits: [Visit],
+  is_shared: Bool,
+  edit workspaces: [Workspace],
+  edit totals: Totals,
+) {
+  began = Clock.monotonic()
+  for i, visit in visits {
+    (e, s) = turn(i, is_shared)
+    edit workspace = workspaces[if is_shared { 0 } else { s }]
+    serve(edit buffers[e], edit spans[e], visit, edit workspace, edit totals)
+  }
+
+  totals.time += Clock.monotonic() - began
 }
 
 // The envelope and the service of a group's turn i.
