@@ -3,8 +3,12 @@ import ./wire { FieldNumber, Value }
 
 // One step of a path, which picks a field of a message. `field` is for one that occurs once. It's
 // refused if there are several, since editing one copy would leave readers with another. `nth`
-// picks one occurrence of a repeated field, counting from 0.
-pub type Step = field(FieldNumber) | nth(FieldNumber, Size)
+// picks one occurrence of a repeated field, counting from 0. `every` is a wildcard, which picks all
+// the fields of a number. From a path's first wildcard on, a field that's absent is no fault.
+pub type Step = field(FieldNumber) | nth(FieldNumber, Size) | every(FieldNumber)
+
+// This stands for a wildcard's occurrence. It's beyond any that a message has, or that `nth` names.
+pub const any_occurrence = 1 << 57
 
 // Every path refers to the message as it was before the batch.
 pub type Edit =
@@ -43,22 +47,27 @@ Refusal is Shown {
 
 pub fn Step.number(self) -> FieldNumber {
   match self {
-    :field(number) | :nth(number, _) => number
+    :field(number) | :nth(number, _) | :every(number) => number
   }
 }
 
-pub fn Step.occurrence(self) -> Size {
+pub fn Step.occurrence(self) -> Int {
   match self {
     :field(_) => 0
     :nth(_, occurrence) => occurrence
+    :every(_) => any_occurrence
   }
 }
+
+pub fn Step.is_wildcard(self) -> Bool { self is :every(_) }
 
 pub fn Edit.path(self) -> [Step] {
   match self {
     :replace(path, _) | :remove(path) | :insert_before(path, _, _) | :append(path, _, _) => path
   }
 }
+
+pub fn Edit.has_wildcard(self) -> Bool { @path().any(step => step.is_wildcard()) }
 
 // Whether this edit takes a field's old bytes away.
 pub spec fn Edit.is_rewrite(self) -> Bool { self is (:replace(_, _) | :remove(_)) }

@@ -1,6 +1,7 @@
 // A shortcut for a leaf, which is a small message that a few edits end in, such as one record of a
 // bulk export. It lists the fields and then looks each edit up, so it has no targets to sort, and
-// no branch that depends on where a field is. It declines any fault, which the planner then finds.
+// no branch that depends on where a field is. It declines any fault or wildcard, which the rest of
+// the planner then handles.
 part of planner
 
 const max_leaf_fields = 64
@@ -55,7 +56,7 @@ simd fn Planner.skim(edit self, message: [u8], batch: [Edit], level: Level, star
     }
 
     edit counter = counters[position]
-    if counter.seen > 0 and counter.needs_single is not none { break }
+    if counter.has_wildcards() or (counter.seen > 0 and counter.needs_single is not none) { break }
     last = counter.end_of_matches(@targets)
     if counter.next < last {
       if depth <= @shared_depth { break }

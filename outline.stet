@@ -324,7 +324,8 @@ fn Outline.explore(edit self, message: [u8], first: LevelId, path: [Step]) -> De
   :reached(level)
 }
 
-// Returns the field that a step picks, which is 0 if it's missing, or none if it's ambiguous.
+// Returns the field that a step picks, which is 0 if it's missing. It returns none if the step is
+// ambiguous or a wildcard.
 inline fn Outline.find(self, level: LevelId, step: Step) -> FieldId? {
   proved require level < @buckets.size
   claim never panics
@@ -348,6 +349,7 @@ fn Outline.find_among(self, last: FieldId, step: Step) -> FieldId? {
   claim terminates
   claim if result is some(found) { found < @field_count }
 
+  if step.is_wildcard() { return none }
   var count = 0, id: FieldId = last
   for _steps in 0..@field_count {
     // The ranks fall, so the walk reaches field 0 before it runs out of steps.

@@ -11,6 +11,11 @@ pub type Content = nothing | length | field
 pub inline fn Patch.end(self) -> Int { @at + @old_size }
 pub inline fn Patch.growth(self) -> Int { @new_size - @old_size }
 
+// Whether this is what an edit does at one of its picks, and not a length or the place of one.
+pub inline fn Patch.is_pick(self) -> Bool {
+  @content is :field or (@content is :nothing and @old_size > 0)
+}
+
 // A patch has just the room that its content takes.
 pub spec fn is_writable(patch: Patch, batch: [Edit]) -> Bool {
   match patch.content {
@@ -127,6 +132,15 @@ pub inline fn Patches.push(edit self, patch: Patch) {
   packed = pack(patch, edit @wide)
   @packed.push(packed)
   @all = proof_only(@all + [patch])
+}
+
+pub inline fn Patches.drop_last(edit self) {
+  require @count() > 0
+  claim never panics
+  claim @all == (old @all)[..old @all.size - 1]
+
+  @packed.truncate(@packed.size - 1)
+  @all = proof_only(@all[..@all.size - 1])
 }
 
 pub inline fn Patches.set(edit self, i: Size, patch: Patch) {

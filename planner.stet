@@ -6,7 +6,7 @@ part leaves, proofs/planner
 // splice.stet's line covers this too, but without this one `stet add` warns of the counters here.
 must not panic
 
-import ./edits { Edit, Refusal, Step }
+import ./edits { Edit, Refusal, Step, any_occurrence }
 import ./patches { Patch, Patches, growth_of, is_plan, is_writable, removes_no_more_than_there_is }
 import ./wire { FieldNumber, Token, Value }
 
@@ -21,30 +21,59 @@ const end_of_message = 1 << 29
 const max_growth = 1 << 55
 
 type TargetNumber = u32 where it <= end_of_message
+type Occurrence = Int where 0 <= it <= any_occurrence
 
-// An edit's current step, which `is_single` if it's a `field` step. The targets of one message are
-// adjacent, and sorted by number, occurrence, role and index.
+// An edit's current step, which `is_single` if it's a `field` step, and `is_optional` from the
+// path's first wildcard on. The targets of one message are adjacent, and sorted by number,
+// occurrence, role and index.
 data Target {
-  occurrence: Size,
+  occurrence: Occurrence,
   edit_index: Size,
   number: TargetNumber,
   role: Role,
   is_single: Bool,
+  is_optional: Bool,
 }
 
 // Counts the occurrences of one field number in a message. The targets from `next` to `end` are
-// still to be found, and `needs_single` is an edit that names this number with a `field` step.
-data Counter { number: u32, seen: Size, next: Size, end: Size, needs_single: Size? }
+// still to be found, and those from there to `wildcard_end` are tried on every occurrence.
+// `needs_single` is an edit that names this number with a `field` step.
+data Counter {
+  number: u32,
+  seen: Size,
+  next: Size,
+  end: Size,
+  wildcard_end: Size,
+  needs_single: Size?,
+}
+
+inline fn Counter.has_wildcards(self) -> Bool { @end < @wildcard_end }
 
 // A message that's being read. Its counters are those from `first_counter` on, and `filter` has
 // bit `number % 64` set for each, so that most fields are passed over without a search.
 // A group has no length, so its `end` is its parent's until its end tag is found.
-data Level { at: Size, end: Size, first_counter: Size, filter: u64, group: Group? = none }
+// Neither this level nor those around it use any target from `target_count` on.
+data Level {
+  at: Size,
+  end: Size,
+  first_counter: Size,
+  target_count: Size,
+  filter: u64,
+  group: Group? = none,
+}
 
 data Group { number: FieldNumber, start: Size }
 
-// A level that waits while the message in one of its fields is read.
-data Parent { level: Level, field: Token, length_patch: Size, growth_before: Int }
+// A level that waits while the message in one of its fields is read. `rewriter` is an edit that
+// replaces or removes that field, and so conflicts with any pick inside it.
+data Parent {
+  level: Level,
+  start: Size,
+  field: Token,
+  length_patch: Size,
+  growth_before: Int,
+  rewriter: Size?,
+}
 
 // The lists are kept from one batch to the next, to save allocating them.
 pub type Planner {
@@ -95,13 +124,9 @@ pub fn Planner.plan(edit self, message: [u8], batch: [Edit]) fails Refusal {
       spec waiting = @parents
       parent = @parents.pop() else break
       prove waiting == @parents + [parent]
-      if level.group is none {
-        @repair_length(parent, proof_only(batch))
-        level = copy parent.level
-      } else {
-        proof reads_on(@patches.all, @growth, @parents, batch, level.end, level.at)
-        level = Level { ..parent.level, at: level.at }
-      }
+      proof reads_on(@patches.all, @growth, waiting, batch, level.end, level.at)
+      @leave_field(batch, parent, level.at)
+      level = Level { ..parent.level, at: level.at }
     }
   }
 
@@ -127,7 +152,8 @@ fn Planner.list_targets(edit self, batch: [Edit]) fails Refusal {
     }
 
     if index == 0 {
-      shared = entered
+      // What a wildcard picks is entered many times, and each time needs targets of its own.
+      shared = entered[..entered.find_where(step => step.is_wildcard()) else entered.size]
     } else if not entered.starts_with(shared) {
       shared = shared[..shared.common_prefix(entered).size]
       settled = index
@@ -151,12 +177,17 @@ fn Planner.shared_targets(edit self, batch: [Edit]) -> (Size, Size) {
   claim result.0 <= result.1 <= @targets.size and @targets.size >= old @targets.size
 
   if @parents.size == @shared_depth { return (0, batch.size) }
-  @targets.truncate(batch.size)
-  @targets.push(target_of(batch[0], 0, @parents.size))
+  target = target_of(batch[0], 0, @parents.size)
+  if @targets.size == batch.size { @targets.push(target) } else { @targets[batch.size] = target }
   (batch.size, batch.size + 1)
 }
 
-inline fn target_of(change: Edit, edit_index: Size, depth: Size) -> Target {
+inline fn target_of(
+  change: Edit,
+  edit_index: Size,
+  depth: Size,
+  is_optional: Bool = false,
+) -> Target {
   claim never panics
   claim result.edit_index == edit_index and (result.role is not :rewrite or change.is_rewrite())
 
@@ -167,6 +198,7 @@ inline fn target_of(change: Edit, edit_index: Size, depth: Size) -> Target {
     role: :insert_before,
     edit_index,
     is_single: false,
+    is_optional,
   }
 
   is_last = depth + 1 == path.size
@@ -182,6 +214,7 @@ inline fn target_of(change: Edit, edit_index: Size, depth: Size) -> Target {
     role,
     edit_index,
     is_single: step is :field(_),
+    is_optional: is_optional or step.is_wildcard(),
   }
 }
 
@@ -222,23 +255,31 @@ fn Planner.open_level(edit self, first: Size, last: Size, start: Size, end: Size
     and result.is_within(end, @counters.size) == (start <= end)
 
   sort_targets(edit @targets[first..last])
-  var level = Level { at: start, end, first_counter: @counters.size, filter: 0 }
+  var level = Level {
+    at: start,
+    end,
+    first_counter: @counters.size,
+    target_count: @targets.size,
+    filter: 0,
+  }
+
   targets = @targets[..last]
   var i = first
   while i < last {
     decreases last - i
 
     number = targets[i].number
-    var counter = Counter { number, seen: 0, next: i, end: i, needs_single: none }
+    var counter = Counter { number, seen: 0, next: i, end: i, wildcard_end: i, needs_single: none }
     while i < last and targets[i].number == number {
       if targets[i].is_single {
         counter.needs_single = counter.needs_single else targets[i].edit_index
       }
 
+      if targets[i].occurrence != any_occurrence { counter.end = i + 1 }
       i += 1
     }
 
-    counter.end = i
+    counter.wildcard_end = i
     @counters.push(counter)
     level.filter |= filter_bit(Int(number))
   }
@@ -294,8 +335,16 @@ fn Planner.next_match(edit self, message: [u8], batch: [Edit], edit level: Level
     }
 
     var first = 0, last = 0
-    if level.filter & filter_bit(field.number) != 0 {
-      (first, last) = count_field(edit @counters[level.first_counter..], @targets, field.number)
+    edit counters = @counters[level.first_counter..]
+    if level.filter & filter_bit(field.number) != 0
+        and find_counter(counters, field.number) is some(position) {
+      edit counter = counters[position]
+      (first, last) = counter.count_field(@targets)
+      if counter.has_wildcards() {
+        @targets.truncate(level.target_count)
+        copy_matches(edit @targets, first, counter)
+        (first, last) = (level.target_count, @targets.size)
+      }
     }
 
     // A group that's entered finds its own end. Looking for it here too would read the innermost
@@ -320,17 +369,22 @@ fn Planner.next_match(edit self, message: [u8], batch: [Edit], edit level: Level
 }
 
 // Counts one occurrence of a field number, and returns the range of the targets that pick it.
-inline fn count_field(
-  edit counters: [Counter],
-  targets: [Target],
-  number: FieldNumber,
-) -> (Size, Size) fails Refusal {
-  edit counter = counters[find_counter(counters, number) else return (0, 0)]
-  if counter.seen > 0 and counter.needs_single is some(index) { fail :ambiguous(index) }
-  first = counter.next
-  counter.next = counter.end_of_matches(targets)
-  counter.seen += 1
-  (first, counter.next)
+inline fn Counter.count_field(edit self, targets: [Target]) -> (Size, Size) fails Refusal {
+  if @seen > 0 and @needs_single is some(index) { fail :ambiguous(index) }
+  first = @next
+  @next = @end_of_matches(targets)
+  @seen += 1
+  (first, @next)
+}
+
+// Appends a copy of each target that picks the field that was just counted: those from `first` that
+// name its position, and the wildcards. Going into a field uses its targets up, and the next field
+// needs the wildcards again.
+fn copy_matches(edit targets: List<Target>, first: Size, counter: Counter) {
+  start = targets.size
+  for i in first..counter.next { targets.push(targets[i]) }
+  for i in counter.end..counter.wildcard_end { targets.push(targets[i]) }
+  targets[start..].sort_by(target => (Int(target.role), target.edit_index))
 }
 
 inline fn find_counter(counters: [Counter], number: Int) -> Size? {
@@ -385,21 +439,36 @@ fn Planner.edit_field(
     if first == last { return }
   }
 
-  index = @targets[first].edit_index
+  var rewriter: Size? = none
   if @targets[first].role is :rewrite {
-    if first + 1 < last {
-      other = @targets[first + 1].edit_index
-      fail :conflict(min(index, other), max(index, other))
+    index = @targets[first].edit_index
+    first += 1
+    if first == last { return @patch_field(batch, index, start, field.end - start) }
+
+    // An edit with a wildcard may pick nothing in this field, so that waits until it's been read.
+    for other in @targets[first..last] {
+      if other.role is :rewrite or not batch[other.edit_index].has_wildcard() {
+        fail conflict(index, other.edit_index)
+      }
     }
 
-    @patch_field(batch, index, start, field.end - start)
-    return
+    rewriter = index
   }
 
-  if field.wire_type is not (:bytes | :group_start) { fail :not_a_message(index) }
+  if field.wire_type is not (:bytes | :group_start) {
+    fail :not_a_message(@targets[first].edit_index)
+  }
 
   // The new length isn't known yet, so an empty patch holds its place in the order.
-  parent = Parent { level, field, length_patch: @patches.count(), growth_before: @growth }
+  parent = Parent {
+    level,
+    start,
+    field,
+    length_patch: @patches.count(),
+    growth_before: @growth,
+    rewriter,
+  }
+
   held = Patch { at: field.tag_end, old_size: 0, new_size: 0, content: :nothing }
   proof enters(self, batch, start, parent, held)
   @parents.push(parent)
@@ -408,7 +477,8 @@ fn Planner.edit_field(
     (first, last) = @shared_targets(batch)
   } else {
     for edit target in @targets[first..last] {
-      target = target_of(batch[target.edit_index], target.edit_index, @parents.size)
+      target =
+        target_of(batch[target.edit_index], target.edit_index, @parents.size, target.is_optional)
     }
   }
 
@@ -417,6 +487,8 @@ fn Planner.edit_field(
   level = @open_level(first, last, field.payload_start, end)
   if is_group { level.group = Group { number: field.number, start } }
 }
+
+fn conflict(one: Size, other: Size) -> Refusal { :conflict(min(one, other), max(one, other)) }
 
 // Replaces `old_size` bytes with the field that an edit writes, if it writes one.
 fn Planner.patch_field(edit self, batch: [Edit], index: Size, at: Size, old_size: Size)
@@ -461,7 +533,7 @@ fn Planner.close_level(edit self, batch: [Edit], level: Level) -> Size? fails Re
       index = @targets[t].edit_index
       if counter.number == end_of_message {
         @patch_field(batch, index, level.end, old_size: 0)
-      } else {
+      } else if not @targets[t].is_optional {
         unmatched = unmatched else index
       }
     }
@@ -469,6 +541,23 @@ fn Planner.close_level(edit self, batch: [Edit], level: Level) -> Size? fails Re
 
   @counters.truncate(level.first_counter)
   unmatched
+}
+
+// Finishes a field that ends at `end`, once all that's inside it has been planned.
+fn Planner.leave_field(edit self, batch: [Edit], parent: Parent, end: Size) fails Refusal {
+  last = @patches.count() - 1
+  if last == parent.length_patch {
+    // Nothing inside was picked. Its place is given up, so that only picks take memory.
+    @patches.drop_last()
+    if parent.rewriter is some(index) {
+      @patch_field(batch, index, parent.start, end - parent.start)
+    }
+  } else if parent.rewriter is some(index) {
+    // A length's patch comes before those inside it, so the last is an edit's.
+    fail conflict(index, @patches.get(last).value)
+  } else if parent.field.wire_type is :bytes {
+    @repair_length(parent, proof_only(batch))
+  }
 }
 
 // A change in the prefix's own size joins the growth, and so reaches the lengths further out.

@@ -113,7 +113,7 @@ fn Workspace.splice(edit self, edit buffer: [u8], edit span: Span, batch: [Edit]
 }
 
 // Returns the value of the field at a path, or none if it isn't there. It fails where a batch of
-// one edit at that path would.
+// one edit at that path would, and if the path picks several fields.
 pub fn get(message: [u8], path: [Step], edit workspace: Workspace) -> Value? fails Refusal {
   from message
   claim never panics
@@ -128,10 +128,15 @@ pub fn get(message: [u8], path: [Step], edit workspace: Workspace) -> Value? fai
   // Planning the field's removal finds it by the same rules as any edit, and writes nothing.
   workspace.planner.plan(message, [:remove(path)]) catch :missing(_) { return none }
 
-  // The removal is the last patch, and is at a field that the planner has read. That's only tested,
-  // so if it were ever false the caller would get a refusal, and not a crash or "absent".
   patches = workspace.planner.patches
-  at = if patches.count() > 0 { patches.get(patches.count() - 1).at } else { message.size }
+  last = Size.of(patches.count() - 1) else return none
+  for i in 0..last {
+    if patches.get(i).is_pick() { fail :ambiguous(0) }
+  }
+
+  // The removal is the last patch, and is at a field that the planner has read. That's only tested,
+  // so if it were ever false the caller would get a refusal, and not a crash.
+  at = patches.get(last).at
   wire.read_value(message, at) else fail :malformed(at)
 }
 

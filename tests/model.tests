@@ -1,6 +1,6 @@
 // A slow, plain editor, written from the spec. It shares only types with the package. It rebuilds
 // the message by recursion, and remembers where each surviving byte came from.
-import splice { Edit, Refusal, Step, Value }
+import splice { Edit, FieldNumber, Refusal, Step, Value }
 
 pub data Byte { value: u8, origin: Int? = none }
 
@@ -101,15 +101,29 @@ pub fn fields_in(message: [u8], start: Int, end: Int) -> List<Field>? {
   fields
 }
 
-// The fields that an edit goes inside, and the one that it rewrites or goes before, by their
-// starts.
-data Place { inside: List<Int> = [], rewrites: Int? = none, goes_before: Int? = none }
+// One pick of the edit at `index`, with a path that names it by position. It has the fields that
+// the edit goes inside, and the one that it rewrites or goes before, by their starts.
+pub data Place {
+  index: Size,
+  path: List<Step> = [],
+  inside: List<Int> = [],
+  rewrites: Int? = none,
+  goes_before: Int? = none,
+}
+
+fn number_of(step: Step) -> FieldNumber {
+  match step {
+    :field(number) | :nth(number, _) | :every(number) => number
+  }
+}
+
+pub fn has_wildcard(path: [Step]) -> Bool { path.any(step => step is not (:field(_) | :nth(_, _))) }
 
 fn parts_of(change: Edit) -> ([Step], List<u8>) {
   match change {
     :remove(path) => (path, [])
     :replace(path, value) => match path.last() {
-      some(:field(number) | :nth(number, _)) => (path, encoded(number, value))
+      some(step) => (path, encoded(number_of(step), value))
       none => (path, [])
     }
     :insert_before(path, number, value) | :append(path, number, value) =>
@@ -117,56 +131,76 @@ fn parts_of(change: Edit) -> ([Step], List<u8>) {
   }
 }
 
-// Follows a path as far as it goes, and notes what's wrong with it. Returns none if it meets
-// damage.
-fn place_of(message: [u8], change: Edit, index: Size, edit faults: List<Refusal>) -> Place? {
+// Follows the rest of a path from a message of these fields, and notes what's wrong with it. One
+// without wildcards counts as far as it goes. Returns none if it meets damage.
+fn places_from(
+  place: Place,
+  fields: [Field],
+  message: [u8],
+  change: Edit,
+  edit faults: List<Refusal>,
+) -> List<Place>? {
   path = parts_of(change).0
-  is_append = change is :append(_, _, _)
-  if path.is_empty() and not is_append { faults.push(:empty_path(index)) }
-  var place = Place {}, fields = try fields_in(message, 0, message.size)
-  for depth, step in path {
-    (number, occurrence) = match step {
-      :field(number) => (Int(number), 0)
-      :nth(number, occurrence) => (Int(number), Int(occurrence))
+  depth = place.path.size
+  step = path.get(depth) else return [place]
+  named = fields.filter(field => field.number == number_of(step))
+  if step is :field(_) and named.size > 1 { faults.push(:ambiguous(place.index)) }
+  var places = List<Place>(), is_absent = true
+  for occurrence, field in named {
+    is_picked = match step {
+      :field(_) => occurrence == 0
+      :nth(_, wanted) => occurrence == wanted
+      :every(_) => true
     }
 
-    named = fields.filter(field => field.number == number)
-    if step is :field(_) and named.size > 1 { faults.push(:ambiguous(index)) }
-    field = named.get(occurrence) else {
-      faults.push(:missing(index))
-      break
-    }
-
+    if not is_picked { continue }
+    is_absent = false
+    var next = copy place
+    next.path.push(if has_wildcard([step]) { :nth(field.number, occurrence) } else { step })
     if depth == path.size - 1 and change is :insert_before(_, _, _) {
-      place.goes_before = field.start
-    } else if depth == path.size - 1 and not is_append {
-      place.rewrites = field.start
+      places.push(Place { ..next, goes_before: field.start })
+    } else if depth == path.size - 1 and change is not :append(_, _, _) {
+      places.push(Place { ..next, rewrites: field.start })
     } else {
-      place.inside.push(field.start)
-      if field.wire_type is not (2 | 3) {
-        faults.push(:not_a_message(index))
-        break
+      next.inside.push(field.start)
+      if field.wire_type is (2 | 3) {
+        inner = try fields_in(message, field.body_start, field.body_end)
+        places.append(try places_from(next, inner, message, change, edit faults))
+      } else {
+        faults.push(:not_a_message(place.index))
+        if not has_wildcard(path) { places.push(next) }
       }
-
-      fields = try fields_in(message, field.body_start, field.body_end)
     }
   }
 
-  place
+  if is_absent and not has_wildcard(path[..depth + 1]) { faults.push(:missing(place.index)) }
+  if is_absent and not has_wildcard(path) { places.push(place) }
+  places
+}
+
+// All the picks, in the order of the batch and then of the message. Returns none if there's damage.
+pub fn places_of(message: [u8], batch: [Edit], edit faults: List<Refusal>) -> List<Place>? {
+  fields = try fields_in(message, 0, message.size)
+  var places = List<Place>()
+  for index, change in batch {
+    if parts_of(change).0.is_empty() and change is not :append(_, _, _) {
+      faults.push(:empty_path(index))
+    }
+
+    places.append(try places_from(Place { index }, fields, message, change, edit faults))
+  }
+
+  places
 }
 
 pub fn verdict(message: [u8], batch: [Edit]) -> Verdict {
-  if fields_in(message, 0, message.size) is none { return :damaged }
-  var faults = List<Refusal>(), places = List<Place>()
-  for index, change in batch {
-    places.push(place_of(message, change, index, edit faults) else return :damaged)
-  }
-
+  var faults = List<Refusal>()
+  places = places_of(message, batch, edit faults) else return :damaged
   for i, place in places {
     start = place.rewrites else continue
     for j, other in places {
       if i != j and (other.rewrites == start or other.inside.has(start)) {
-        faults.push(:conflict(min(i, j), max(i, j)))
+        faults.push(:conflict(min(place.index, other.index), max(place.index, other.index)))
       }
     }
   }
@@ -190,12 +224,12 @@ fn rebuilt(message: [u8], batch: [Edit], places: [Place], parent: Field?) -> Lis
   var out = List<Byte>()
   fields = fields_in(message, parent?.body_start else 0, parent?.body_end else message.size)
   for field in fields else panic("each message on a path was read before") {
-    for i, place in places {
-      if place.goes_before == field.start { out.append(fresh(parts_of(batch[i]).1)) }
+    for place in places {
+      if place.goes_before == field.start { out.append(fresh(parts_of(batch[place.index]).1)) }
     }
 
-    if places.find_where(place => place.rewrites == field.start) is some(i) {
-      out.append(fresh(parts_of(batch[i]).1))
+    if places.first_where(place => place.rewrites == field.start) is some(rewrite) {
+      out.append(fresh(parts_of(batch[rewrite.index]).1))
     } else if places.any(place => place.inside.has(field.start)) {
       body = rebuilt(message, batch, places, field)
       out.append(kept(message, field.start, field.tag_end))
@@ -212,9 +246,9 @@ fn rebuilt(message: [u8], batch: [Edit], places: [Place], parent: Field?) -> Lis
     }
   }
 
-  for i, place in places {
-    if batch[i] is :append(_, _, _) and place.inside.last() == parent?.start {
-      out.append(fresh(parts_of(batch[i]).1))
+  for place in places {
+    if batch[place.index] is :append(_, _, _) and place.inside.last() == parent?.start {
+      out.append(fresh(parts_of(batch[place.index]).1))
     }
   }
 

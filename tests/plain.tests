@@ -1,6 +1,7 @@
 // The package as it was before it was tuned, with a plain copy in place of its moves. Unlike the
 // model, it's quick enough for real sizes, and it says which of several faults a batch is refused
-// for. It shares only types with the package.
+// for. It shares only types with the package. It has no wildcards, so it's given their picks, which
+// the model lists by position.
 import leb128
 import sorted
 import splice { Edit, FieldNumber, Refusal, Span, Step, Value }
@@ -337,6 +338,7 @@ fn Planner.repair_length(edit self, parent: Parent) {
 fn number_of(step: Step) -> FieldNumber {
   match step {
     :field(number) | :nth(number, _) => number
+    else => panic("a wildcard's picks are listed by position")
   }
 }
 
@@ -344,6 +346,7 @@ fn occurrence_of(step: Step) -> Size {
   match step {
     :field(_) => 0
     :nth(_, occurrence) => occurrence
+    else => panic("a wildcard's picks are listed by position")
   }
 }
 

@@ -1,0 +1,100 @@
+// Paths that pick every field of a number.
+import splice { Edit, Span, Step, Workspace }
+import ../helpers { hex }
+
+// { 2: { 9: {1:"t", 2:"x"}, 9: {1:"u", 2:"y"} }, 2: { 1: 7 }, 2: { 9: {1:"t", 2:"z"} }, 5: 1 }
+const records = "1210 4a060a0174120178 4a060a0175120179 1202 0807 1208 4a060a017412017a 2801"
+
+data Outcome { message: List<u8>, start: Int, moved: Int }
+
+// Applies a batch to a message that has this much room on each side. A refusal is passed on, once
+// it's been checked that it changed nothing.
+fn spliced(digits: Str, batch: [Edit], room: Size = 16) -> Outcome {
+  spare = List.filled(room, u8(0xee))
+  original = concat([spare, hex(digits), spare])
+  old_span = Span { start: room, end: original.size - room }
+  var workspace = Workspace(), buffer = copy original, span = copy old_span
+  message = (splice.apply(edit buffer, edit span, batch, edit workspace).list()) catch refusal {
+    expect buffer == original and span == old_span
+    fail refusal
+  }
+
+  Outcome { message, start: span.start, moved: workspace.bytes_moved }
+}
+
+test "a field is set in every record, whether or not it's there" {
+  batch: [Edit] = [:remove([:every(2), :every(1)]), :append([:every(2)], 1, :varint(300))]
+  expect spliced(records, batch) == Outcome {
+    message: hex("1213 4a060a0174120178 4a060a0175120179 08ac02 1203 08ac02")
+      + hex("120b 4a060a017412017a 08ac02 2801"),
+    start: 16,
+    moved: 12,
+  }
+
+  expect spliced(records, batch, room: 3) fails :no_room(41)
+}
+
+test "an absent field is only a fault before the first wildcard" {
+  expect spliced(records, [:remove([:every(2), :field(4)]), :remove([:every(4), :nth(1, 3)])])
+    == Outcome { message: hex(records), start: 16, moved: 0 }
+  expect spliced(records, [:remove([:field(4), :every(2)])]) fails :missing(0)
+  expect spliced(records, [:remove([:every(2)]), :remove([:field(4), :every(2)])]) fails :missing(1)
+}
+
+test "a step that wants a single field is still ambiguous after a wildcard" {
+  expect spliced(records, [:remove([:every(2), :field(9)])]) fails :ambiguous(0)
+}
+
+test "removing every field looks inside none of them" {
+  expect spliced(each("4a030a0174 4a01ff", "4a030a0174 4801"), [:remove([:every(9)])]).message == []
+}
+
+test "insertions at one place keep the order of the batch, however they pick it" {
+  batch: [Edit] = [
+    :insert_before([:every(1)], 2, :varint(1)),
+    :append([:every(1)], 3, :varint(1)),
+    :insert_before([:nth(1, 1)], 2, :varint(2)),
+    :append([:nth(1, 1)], 3, :varint(2)),
+    :insert_before([:every(1)], 2, :varint(3)),
+    :append([:every(1)], 3, :varint(3)),
+  ]
+
+  expect spliced("0a00 0b0c", batch).message
+    == hex("1001 1003 0a04 1801 1803 1001 1002 1003 0b 1801 1802 1803 0c")
+}
+
+test "an edit only conflicts with a removal around it if it picks something there" {
+  message = each("0a04 1202 1801 2801", "0b 13 1801 14 0c 2801")
+  remove = each(Edit.remove([:field(1)]), :remove([:every(1)]))
+  for idle in [Edit.remove([:every(1), :field(4)]), :remove([:field(1), :field(2), :every(4)])] {
+    expect spliced(message, [idle, remove]).message == hex("2801")
+    expect spliced(message, [
+      idle,
+      :remove([:field(1), :every(2), :field(3)]),
+      remove,
+    ]) fails :conflict(1, 2)
+
+    // Without a wildcard, a path conflicts even if its field is absent.
+    expect spliced(message, [idle, remove, :remove([:field(1), :field(4)])]) fails :conflict(1, 2)
+  }
+}
+
+test "an edit that picks nothing is still refused for its group, or for a fault on its path" {
+  remove = Edit.remove([:every(1)])
+  expect spliced("0a00 0a00", [
+    remove,
+    :append([:every(2)], 1, :group(hex("0c"))),
+  ]) fails :malformed_group(1)
+  expect spliced("0a00 0a01ff", [remove, :remove([:every(1), :field(2)])]) fails :malformed(4)
+  expect spliced("0a00 0801", [remove, :remove([:every(1), :field(2)])]) fails :not_a_message(1)
+}
+
+test "a single read takes a wildcard, even in a message that's remembered" {
+  var workspace = Workspace()
+  message = hex(records)
+  expect splice.get(message, [:nth(2, 0), :field(1)], edit workspace) is none
+  expect splice.get(message, [:every(2), :field(1)], edit workspace) == :varint(7)
+  expect splice.get(message, [:every(5)], edit workspace) == :varint(1)
+  expect splice.get(message, [:every(2), :field(4)], edit workspace) is none
+  expect splice.get(message, [:every(2)], edit workspace) fails :ambiguous(0)
+}
