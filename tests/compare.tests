@@ -1,5 +1,6 @@
 // Makes a call of the package, and expects exactly what the plain version gives.
 import splice { Edit, Refusal, Span, Step, Workspace }
+import ./model
 import ./plain { Outcome }
 
 // Returns the refusal, if there is one. Even the spare room has to end up the same.
@@ -26,6 +27,39 @@ pub fn apply(
   expect span == expected.span and workspace.bytes_moved == expected.bytes_moved
   expect buffer == expected.buffer
   refusal
+}
+
+// The same for a batch with wildcards. If it's accepted, it has to do just what its picks would if
+// they were listed by position.
+pub fn apply_picks(
+  edit buffer: [u8],
+  edit span: Span,
+  batch: [Edit],
+  edit workspace: Workspace,
+) -> Refusal? {
+  var other_buffer = buffer.list(), other_span = copy span, other_workspace = Workspace()
+  var faults = List<Refusal>(), listed = List<Edit>()
+  found = model.places_of(buffer[span.start..span.end], batch, edit faults)
+  {
+    _ = splice.apply(edit buffer, edit span, batch, edit workspace)
+  } catch reason {
+    return reason
+  }
+
+  places = found else panic("a damaged message was edited")
+  for place in places {
+    listed.push(match batch[place.index] {
+      :replace(_, value) => :replace(place.path, value)
+      :remove(_) => :remove(place.path)
+      :insert_before(_, number, value) => :insert_before(place.path, number, value)
+      :append(_, number, value) => :append(place.path, number, value)
+    })
+  }
+
+  expect apply(edit other_buffer, edit other_span, listed, edit other_workspace) is none
+  expect buffer == other_buffer and span == other_span
+  expect workspace.bytes_moved == other_workspace.bytes_moved
+  none
 }
 
 pub fn get(message: [u8], path: [Step], edit workspace: Workspace) {

@@ -89,6 +89,15 @@ fn some_path(edit rng: Rng, message: [u8], is_to_message: Bool) -> List<Step> {
   path
 }
 
+// Turns some of a path's steps into wildcards.
+fn add_wildcards(edit rng: Rng, edit path: [Step]) {
+  for edit step in path {
+    if rng.chance(0.3) {
+      step = :every(if rng.chance(0.9) { step.number() } else { some_number(edit rng) })
+    }
+  }
+}
+
 // An Edit only borrows its path and its bytes, so this owns them.
 data Draft { kind: Int, path: List<Step>, number: FieldNumber, n: u64, bytes: List<u8> }
 
@@ -131,7 +140,13 @@ fn check_batch(
   original = buffer.list()
   old_span = copy span
   verdict = model.verdict(original[span.start..span.end], batch)
-  if compare.apply(edit buffer, edit span, batch, edit workspace) is some(refusal) {
+  outcome = if batch.any(change => model.has_wildcard(change.path())) {
+    compare.apply_picks(edit buffer, edit span, batch, edit workspace)
+  } else {
+    compare.apply(edit buffer, edit span, batch, edit workspace)
+  }
+
+  if outcome is some(refusal) {
     expect buffer == original and span == old_span
     expect match verdict {
       :edited(bytes) => bytes.size > buffer.size and refusal == :no_room(bytes.size)
@@ -172,7 +187,13 @@ fn check_batch(
 
 // Passes one message through several batches, in one buffer, and returns how each ended. Only
 // a message without groups is remembered from one batch to the next.
-fn relay(seed: Int, batch_count: Int, is_damaged: Bool, has_groups: Bool) -> List<Text> {
+fn relay(
+  seed: Int,
+  batch_count: Int,
+  is_damaged: Bool,
+  has_groups: Bool,
+  has_wildcards: Bool = false,
+) -> List<Text> {
   var rng = random.new(seed), workspace = Workspace(), endings = List<Text>()
   var message = some_message(edit rng, depth: 3, has_groups)
   if is_damaged { message[rng.below(message.size)] = u8(rng.below(256)) }
@@ -187,6 +208,10 @@ fn relay(seed: Int, batch_count: Int, is_damaged: Bool, has_groups: Bool) -> Lis
     }
 
     compare.get(buffer[span.start..span.end], drafts[0].path, edit workspace)
+    if has_wildcards {
+      for edit draft in drafts { add_wildcards(edit rng, edit draft.path) }
+    }
+
     var batch = List<Edit>()
     for draft in drafts { batch.push(draft.to_edit()) }
     endings.push(check_batch(edit buffer, edit span, batch, edit workspace))
@@ -199,12 +224,20 @@ test "the package agrees with the model" (seed: Int, is_damaged: Bool, has_group
   expect relay(seed, 4, is_damaged, has_groups).size == 4
 }
 
+test "they agree on paths with wildcards" (seed: Int, is_damaged: Bool, has_groups: Bool) {
+  set_time_limit(120s)
+  expect relay(seed, 4, is_damaged, has_groups, has_wildcards: true).size == 4
+}
+
 test "they agree through forty batches in a row, which end in every way" {
   set_time_limit(120s)
   has_groups = each(true, false)
+  has_wildcards = each(true, false)
   var counts = Map<Text, Int>()
   for seed in 0..50 {
-    for ending in relay(seed, 40, is_damaged: false, has_groups) { counts.increment(ending) }
+    for ending in relay(seed, 40, is_damaged: false, has_groups, has_wildcards) {
+      counts.increment(ending)
+    }
   }
 
   expect counts.size == 11 and counts.all((_, count) => count >= 5)
