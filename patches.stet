@@ -163,6 +163,17 @@ pub inline fn Patches.get(self, i: Size) -> Patch {
   Patch { at, old_size, new_size, content, value }
 }
 
+// Fills `counts` with the number of picks that each edit has.
+pub fn Patches.count_picks(self, edit counts: [Size]) {
+  proved require every patch in @all { not patch.is_pick() or patch.value < counts.size }
+
+  counts.fill(0)
+  for i in 0..@count() {
+    patch = @get(i)
+    if patch.is_pick() { counts[patch.value] += 1 }
+  }
+}
+
 inline fn pack(patch: Patch, edit wide: List<Patch>) -> Packed {
   claim stands_for(result, wide, patch)
   claim wide == old wide or wide == old wide + [patch]

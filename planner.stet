@@ -79,6 +79,7 @@ data Parent {
 pub type Planner {
   pub readonly patches: Patches = Patches(),  // These are in the order of the message.
   pub readonly growth: Int = 0,  // The change in the message's size, from all the patches.
+  pub readonly has_wildcards: Bool = false,  // If there are none, each edit has one pick.
   targets: List<Target> = [],
   shared_depth: Size = 0,  // Every edit begins by going into this many of the same fields.
   counters: List<Counter> = [],
@@ -100,6 +101,7 @@ pub fn Planner.plan(edit self, message: [u8], batch: [Edit]) fails Refusal {
   @patches.clear()
   @patches.reserve(2 * batch.size)  // That leaves room for a length around each edit.
   @growth = 0
+  @has_wildcards = false
   @targets.clear()
   @counters.clear()
   @parents.clear()
@@ -280,6 +282,7 @@ fn Planner.open_level(edit self, first: Size, last: Size, start: Size, end: Size
     }
 
     counter.wildcard_end = i
+    if counter.has_wildcards() { @has_wildcards = true }
     @counters.push(counter)
     level.filter |= filter_bit(Int(number))
   }

@@ -29,6 +29,8 @@ pub type Workspace {
   anchors: List<Anchor> = [],
   // How many surviving bytes were moved by the last batch that was applied.
   pub readonly bytes_moved: Int = 0,
+  // How many picks each edit of that batch had.
+  pub readonly pick_counts: List<Size> = [],
 }
 
 pub fn Workspace.new() -> Workspace {
@@ -90,6 +92,7 @@ fn Workspace.splice(edit self, edit buffer: [u8], edit span: Span, batch: [Edit]
     if size > buffer.size { fail :no_room(size) }
     (start, @bytes_moved) =
       @small_plan.carry_out(edit buffer, span.start, old_size, size, batch, edit @outline)
+    reset_counts(edit @pick_counts, batch.size)
   } else {
     @planner.plan(buffer[span.start..span.end], batch)
     size = old_size + @planner.growth
@@ -105,11 +108,19 @@ fn Workspace.splice(edit self, edit buffer: [u8], edit span: Span, batch: [Edit]
     )
     @bytes_moved =
       moves.rearrange(edit buffer, @planner.patches, batch, span.start, old_size, start)
+    reset_counts(edit @pick_counts, batch.size)
+    if @planner.has_wildcards { @planner.patches.count_picks(edit @pick_counts) }
   }
 
   // `apply` relies on this, and a place's guard can only use a claim that's quick to prove.
   if start + size > buffer.size { never }
   span = Span { start, end: start + size }
+}
+
+// Gives each edit the one pick that it has without wildcards.
+inline fn reset_counts(edit counts: List<Size>, edit_count: Size) {
+  counts.clear()
+  counts.grow_by(edit_count, 1)
 }
 
 // Returns the value of the field at a path, or none if it isn't there. It fails where a batch of

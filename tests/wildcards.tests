@@ -5,7 +5,7 @@ import ../helpers { hex }
 // { 2: { 9: {1:"t", 2:"x"}, 9: {1:"u", 2:"y"} }, 2: { 1: 7 }, 2: { 9: {1:"t", 2:"z"} }, 5: 1 }
 const records = "1210 4a060a0174120178 4a060a0175120179 1202 0807 1208 4a060a017412017a 2801"
 
-data Outcome { message: List<u8>, start: Int, moved: Int }
+data Outcome { message: List<u8>, start: Int, moved: Int, picks: List<Size> }
 
 // Applies a batch to a message that has this much room on each side. A refusal is passed on, once
 // it's been checked that it changed nothing.
@@ -19,7 +19,7 @@ fn spliced(digits: Str, batch: [Edit], room: Size = 16) -> Outcome {
     fail refusal
   }
 
-  Outcome { message, start: span.start, moved: workspace.bytes_moved }
+  Outcome { message, start: span.start, moved: workspace.bytes_moved, picks: workspace.pick_counts }
 }
 
 test "a field is set in every record, whether or not it's there" {
@@ -29,6 +29,7 @@ test "a field is set in every record, whether or not it's there" {
       + hex("120b 4a060a017412017a 08ac02 2801"),
     start: 16,
     moved: 12,
+    picks: [1, 3],
   }
 
   expect spliced(records, batch, room: 3) fails :no_room(41)
@@ -36,7 +37,7 @@ test "a field is set in every record, whether or not it's there" {
 
 test "an absent field is only a fault before the first wildcard" {
   expect spliced(records, [:remove([:every(2), :field(4)]), :remove([:every(4), :nth(1, 3)])])
-    == Outcome { message: hex(records), start: 16, moved: 0 }
+    == Outcome { message: hex(records), start: 16, moved: 0, picks: [0, 0] }
   expect spliced(records, [:remove([:field(4), :every(2)])]) fails :missing(0)
   expect spliced(records, [:remove([:every(2)]), :remove([:field(4), :every(2)])]) fails :missing(1)
 }
@@ -46,7 +47,8 @@ test "a step that wants a single field is still ambiguous after a wildcard" {
 }
 
 test "removing every field looks inside none of them" {
-  expect spliced(each("4a030a0174 4a01ff", "4a030a0174 4801"), [:remove([:every(9)])]).message == []
+  outcome = spliced(each("4a030a0174 4a01ff", "4a030a0174 4801"), [:remove([:every(9)])])
+  expect outcome.message == [] and outcome.picks == [2]
 }
 
 test "insertions at one place keep the order of the batch, however they pick it" {
@@ -97,4 +99,25 @@ test "a single read takes a wildcard, even in a message that's remembered" {
   expect splice.get(message, [:every(5)], edit workspace) == :varint(1)
   expect splice.get(message, [:every(2), :field(4)], edit workspace) is none
   expect splice.get(message, [:every(2)], edit workspace) fails :ambiguous(0)
+}
+
+test "the counts are those of the last batch that was applied" {
+  var workspace = Workspace(), buffer = hex("0801 0802 1001 1002"), span = Span { start: 0, end: 8 }
+  _ = splice.apply(
+    edit buffer,
+    edit span,
+    [:remove([:every(1)]), :remove([:every(3)])],
+    edit workspace,
+  )
+  expect splice.get(buffer[span.start..span.end], [:every(1)], edit workspace) is none
+  expect splice.apply(
+    edit buffer,
+    edit span,
+    [:replace([:every(2)], :fixed64(0))],
+    edit workspace,
+  ) fails :no_room(18)
+  expect workspace.pick_counts == [2, 0]
+
+  _ = splice.apply(edit buffer, edit span, [:remove([:nth(2, 0)])], edit workspace)
+  expect workspace.pick_counts == [1]
 }
