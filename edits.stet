@@ -3,9 +3,23 @@ import ./wire { FieldNumber, Value }
 
 // One step of a path, which picks a field of a message. `field` is for one that occurs once. It's
 // refused if there are several, since editing one copy would leave readers with another. `nth`
-// picks one occurrence of a repeated field, counting from 0. `every` is a wildcard, which picks all
-// the fields of a number. From a path's first wildcard on, a field that's absent is no fault.
-pub type Step = field(FieldNumber) | nth(FieldNumber, Size) | every(FieldNumber)
+// picks one occurrence of a repeated field, counting from 0.
+//
+// The others are wildcards. `every` picks all the fields of a number, and `keyed` is what
+// `Step.where` makes. From a path's first wildcard on, a field that's absent is no fault.
+pub type Step =
+  | field(FieldNumber)
+  | nth(FieldNumber, Size)
+  | every(FieldNumber)
+  // A key that was stored inline would double the size of every step, and slow all paths down.
+  | keyed(FieldNumber, FieldNumber, Frozen<Key>)
+
+pub type Key = varint(u64) | fixed64(u64) | bytes(List<u8>) | fixed32(u32)
+
+// Picks all the messages and groups of this number whose own field `key_number` has the key.
+pub fn Step.where(number: FieldNumber, key_number: FieldNumber, take key: Key) -> Step {
+  :keyed(number, key_number, Frozen.of(key))
+}
 
 // This stands for a wildcard's occurrence. It's beyond any that a message has, or that `nth` names.
 pub const any_occurrence = 1 << 57
@@ -47,7 +61,7 @@ Refusal is Shown {
 
 pub fn Step.number(self) -> FieldNumber {
   match self {
-    :field(number) | :nth(number, _) | :every(number) => number
+    :field(number) | :nth(number, _) | :every(number) | :keyed(number, _, _) => number
   }
 }
 
@@ -55,11 +69,11 @@ pub fn Step.occurrence(self) -> Int {
   match self {
     :field(_) => 0
     :nth(_, occurrence) => occurrence
-    :every(_) => any_occurrence
+    :every(_) | :keyed(_, _, _) => any_occurrence
   }
 }
 
-pub fn Step.is_wildcard(self) -> Bool { self is :every(_) }
+pub fn Step.is_wildcard(self) -> Bool { self is (:every(_) | :keyed(_, _, _)) }
 
 pub fn Edit.path(self) -> [Step] {
   match self {

@@ -7,6 +7,7 @@ part leaves, proofs/planner
 must not panic
 
 import ./edits { Edit, Refusal, Step, any_occurrence }
+import ./keys
 import ./patches { Patch, Patches, growth_of, is_plan, is_writable, removes_no_more_than_there_is }
 import ./wire { FieldNumber, Token, Value }
 
@@ -345,7 +346,13 @@ fn Planner.next_match(edit self, message: [u8], batch: [Edit], edit level: Level
       (first, last) = counter.count_field(@targets)
       if counter.has_wildcards() {
         @targets.truncate(level.target_count)
-        copy_matches(edit @targets, first, counter)
+        depth = @parents.size
+        copy_matches(
+          edit @targets,
+          first,
+          counter,
+          index => is_picked(bytes, start, field, batch, index, depth),
+        )
         (first, last) = (level.target_count, @targets.size)
       }
     }
@@ -381,13 +388,35 @@ inline fn Counter.count_field(edit self, targets: [Target]) -> (Size, Size) fail
 }
 
 // Appends a copy of each target that picks the field that was just counted: those from `first` that
-// name its position, and the wildcards. Going into a field uses its targets up, and the next field
-// needs the wildcards again.
-fn copy_matches(edit targets: List<Target>, first: Size, counter: Counter) {
+// name its position, and the wildcards whose edits pass a test. Going into a field uses its targets
+// up, and the next field needs the wildcards again.
+fn copy_matches(
+  edit targets: List<Target>,
+  first: Size,
+  counter: Counter,
+  picks: fn(Size) -> Bool fails Refusal,
+) fails Refusal {
   start = targets.size
   for i in first..counter.next { targets.push(targets[i]) }
-  for i in counter.end..counter.wildcard_end { targets.push(targets[i]) }
+  for i in counter.end..counter.wildcard_end {
+    if picks(targets[i].edit_index) { targets.push(targets[i]) }
+  }
+
   targets[start..].sort_by(target => (Int(target.role), target.edit_index))
+}
+
+// Whether an edit's wildcard picks the field at `start`, which has the right number.
+fn is_picked(
+  bytes: [u8],
+  start: Size,
+  field: Token,
+  batch: [Edit],
+  index: Size,
+  depth: Size,
+) -> Bool fails Refusal {
+  some(:keyed(_, key_number, key)) = batch[index].path().get(depth) else return true
+  if field.wire_type is not (:bytes | :group_start) { fail :not_a_message(index) }
+  keys.has_key(bytes, start, field, key_number, key.value)
 }
 
 inline fn find_counter(counters: [Counter], number: Int) -> Size? {

@@ -14,6 +14,7 @@ import ./wire
 
 pub type FieldNumber = wire.FieldNumber
 pub type Value = wire.Value
+pub type Key = edits.Key
 pub type Step = edits.Step
 pub type Edit = edits.Edit
 pub type Refusal = edits.Refusal

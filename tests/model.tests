@@ -1,6 +1,6 @@
 // A slow, plain editor, written from the spec. It shares only types with the package. It rebuilds
 // the message by recursion, and remembers where each surviving byte came from.
-import splice { Edit, FieldNumber, Refusal, Step, Value }
+import splice { Edit, FieldNumber, Key, Refusal, Step, Value }
 
 pub data Byte { value: u8, origin: Int? = none }
 
@@ -113,7 +113,7 @@ pub data Place {
 
 fn number_of(step: Step) -> FieldNumber {
   match step {
-    :field(number) | :nth(number, _) | :every(number) => number
+    :field(number) | :nth(number, _) | :every(number) | :keyed(number, _, _) => number
   }
 }
 
@@ -129,6 +129,31 @@ fn parts_of(change: Edit) -> ([Step], List<u8>) {
     :insert_before(path, number, value) | :append(path, number, value) =>
       (path, encoded(number, value))
   }
+}
+
+// A field's value as a key, or none if it's a group.
+pub fn key_in(message: [u8], field: Field) -> Key? {
+  match field.wire_type {
+    0 => :varint(u64((try number_at(message, field.body_start)).0))
+    1 => :fixed64(try message.le64(field.body_start))
+    2 => :bytes(copy message[field.body_start..field.body_end])
+    5 => :fixed32(try message.le32(field.body_start))
+    else => none
+  }
+}
+
+// The key is the last field of its number and kind, or else 0 or empty bytes.
+fn has_key(message: [u8], fields: [Field], number: Int, key: Key) -> Bool {
+  (wire_type, absent) = match key {
+    :varint(_) => (0, Key.varint(0))
+    :fixed64(_) => (1, Key.fixed64(0))
+    :bytes(_) => (2, Key.bytes([]))
+    :fixed32(_) => (5, Key.fixed32(0))
+  }
+
+  last = fields.last_where(field => field.number == number and field.wire_type == wire_type)
+    else return key == absent
+  key_in(message, last) == key
 }
 
 // Follows the rest of a path from a message of these fields, and notes what's wrong with it. One
@@ -151,6 +176,17 @@ fn places_from(
       :field(_) => occurrence == 0
       :nth(_, wanted) => occurrence == wanted
       :every(_) => true
+      :keyed(_, key_number, key) => if field.wire_type is (2 | 3) {
+        has_key(
+          message,
+          try fields_in(message, field.body_start, field.body_end),
+          key_number,
+          key.value,
+        )
+      } else {
+        faults.push(:not_a_message(place.index))
+        false
+      }
     }
 
     if not is_picked { continue }

@@ -1,6 +1,6 @@
 // Runs random batches through both the package and the model.
 import random { Rng }
-import splice { Edit, FieldNumber, Span, Step, Value, Workspace }
+import splice { Edit, FieldNumber, Key, Span, Step, Value, Workspace }
 import ../helpers { hex }
 import ./compare
 import ./model
@@ -89,11 +89,23 @@ fn some_path(edit rng: Rng, message: [u8], is_to_message: Bool) -> List<Step> {
   path
 }
 
-// Turns some of a path's steps into wildcards.
-fn add_wildcards(edit rng: Rng, edit path: [Step]) {
+// Turns some of a path's steps into wildcards. A key is usually one that the step's field holds.
+fn add_wildcards(edit rng: Rng, message: [u8], edit path: [Step]) {
+  var fields = model.fields_in(message, 0, message.size) else []
   for edit step in path {
-    if rng.chance(0.3) {
-      step = :every(if rng.chance(0.9) { step.number() } else { some_number(edit rng) })
+    named = fields.filter(field => field.number == step.number())
+    fields = []
+    if named.get(step.occurrence()) is some(field) {
+      fields = model.fields_in(message, field.body_start, field.body_end) else []
+    }
+
+    if not rng.chance(0.4) { continue }
+    number = if rng.chance(0.9) { step.number() } else { some_number(edit rng) }
+    step = :every(number)
+    if rng.choice(fields) is some(inner) and rng.chance(0.6) {
+      defaults = [Key.varint(0), :fixed64(0), :bytes([]), :fixed32(0)]
+      held = if rng.chance(0.7) { model.key_in(message, inner) } else { none }
+      step = Step.where(number, inner.number, held else defaults[rng.below(4)])
     }
   }
 }
@@ -209,7 +221,9 @@ fn relay(
 
     compare.get(buffer[span.start..span.end], drafts[0].path, edit workspace)
     if has_wildcards {
-      for edit draft in drafts { add_wildcards(edit rng, edit draft.path) }
+      for edit draft in drafts {
+        add_wildcards(edit rng, buffer[span.start..span.end], edit draft.path)
+      }
     }
 
     var batch = List<Edit>()

@@ -1,5 +1,5 @@
-// Paths that pick every field of a number.
-import splice { Edit, Span, Step, Workspace }
+// Paths that pick every field of a number, or pick by key.
+import splice { Edit, Key, Span, Step, Workspace }
 import ../helpers { hex }
 
 // { 2: { 9: {1:"t", 2:"x"}, 9: {1:"u", 2:"y"} }, 2: { 1: 7 }, 2: { 9: {1:"t", 2:"z"} }, 5: 1 }
@@ -22,6 +22,9 @@ fn spliced(digits: Str, batch: [Edit], room: Size = 16) -> Outcome {
   Outcome { message, start: span.start, moved: workspace.bytes_moved, picks: workspace.pick_counts }
 }
 
+// The path to the pairs that have this key, in every record.
+fn pairs(key: Str) -> List<Step> { [:every(2), Step.where(9, 1, :bytes(key.bytes))] }
+
 test "a field is set in every record, whether or not it's there" {
   batch: [Edit] = [:remove([:every(2), :every(1)]), :append([:every(2)], 1, :varint(300))]
   expect spliced(records, batch) == Outcome {
@@ -37,6 +40,8 @@ test "a field is set in every record, whether or not it's there" {
 
 test "an absent field is only a fault before the first wildcard" {
   expect spliced(records, [:remove([:every(2), :field(4)]), :remove([:every(4), :nth(1, 3)])])
+    == Outcome { message: hex(records), start: 16, moved: 0, picks: [0, 0] }
+  expect spliced(records, [:remove(pairs("w")), :remove([:every(2), :field(4)])])
     == Outcome { message: hex(records), start: 16, moved: 0, picks: [0, 0] }
   expect spliced(records, [:remove([:field(4), :every(2)])]) fails :missing(0)
   expect spliced(records, [:remove([:every(2)]), :remove([:field(4), :every(2)])]) fails :missing(1)
@@ -99,6 +104,9 @@ test "a single read takes a wildcard, even in a message that's remembered" {
   expect splice.get(message, [:every(5)], edit workspace) == :varint(1)
   expect splice.get(message, [:every(2), :field(4)], edit workspace) is none
   expect splice.get(message, [:every(2)], edit workspace) fails :ambiguous(0)
+  expect splice.get(message, pairs("t") + [:field(2)], edit workspace) fails :ambiguous(0)
+  expect splice.get(message, pairs("u") + [:field(2)], edit workspace) == :bytes("y")
+  expect splice.get(message, pairs("w") + [:field(2)], edit workspace) is none
 }
 
 test "the counts are those of the last batch that was applied" {
@@ -120,4 +128,96 @@ test "the counts are those of the last batch that was applied" {
 
   _ = splice.apply(edit buffer, edit span, [:remove([:nth(2, 0)])], edit workspace)
   expect workspace.pick_counts == [1]
+}
+
+test "one edit removes a key's pairs from every record" {
+  expect spliced(records, [:remove(pairs("t"))]) == Outcome {
+    message: hex("1208 4a060a0175120179 1202 0807 1200 2801"),
+    start: 24,
+    moved: 3,
+    picks: [2],
+  }
+}
+
+test "a removal by key only conflicts with the removal of a record that has the key" {
+  expect spliced(records, [:remove(pairs("t")), :remove([:nth(2, 2)])]) fails :conflict(0, 1)
+  expect spliced(records, [:remove(pairs("t")), :remove([:nth(2, 1)])]) == Outcome {
+    message: hex("1208 4a060a0175120179 1200 2801"),
+    start: 24,
+    moved: 4,
+    picks: [2, 1],
+  }
+
+  expect spliced(records, [:remove(pairs("u")), :remove([:nth(2, 2)])]).picks == [1, 1]
+}
+
+test "keys are read from the message as it was before the batch" {
+  expect spliced(records, [
+    :replace(pairs("t") + [:field(1)], :bytes("u")),
+    :insert_before(pairs("u"), 3, :varint(1)),
+  ])
+    == Outcome {
+      message: hex(
+        "1212 4a060a0175120178 1801 4a060a0175120179 1202 0807 1208 4a060a017512017a 2801"
+      ),
+      start: 14,
+      moved: 6,
+      picks: [2, 1],
+    }
+}
+
+test "a candidate that's damaged or a number is refused, and not passed over" {
+  path = [Step.where(9, 1, :bytes("t"))]
+  expect spliced("4a030a0174 4a01ff", [:remove(path)]) fails :malformed(7)
+  expect spliced("4a030a0174 4801", [:remove(path)]) fails :not_a_message(0)
+}
+
+test "a candidate with any one byte changed is refused just as a path into it is" {
+  set_time_limit(120s)
+  var message = hex(each("4a09 0a0174 13 0801 14 1001", "4b 0a0174 13 0801 14 1001 4c"))
+  at = each(1..message.size)
+  for byte in 0..256 {
+    var workspace = Workspace()
+    message[at] = u8(byte)
+    _ = splice.get(message, [:nth(9, 0), :nth(1, 9)], edit workspace) catch refusal {
+      _ = splice.get(message, [Step.where(9, 1, :bytes("w"))], edit workspace) catch other {
+        expect other == refusal
+        continue
+      }
+
+      panic("a damaged candidate was passed over")
+    }
+  }
+}
+
+test "a pair is removed however its key is encoded, and no other is" {
+  with_key = each(
+    "4a03 0a0174",
+    "ca8000 858000 8a00 8100 74",  // Every tag and length is padded.
+    "4b 0a0174 cc00",
+    "4a06 120178 0a0174",
+    "4a06 0a0175 0a0174",
+    "4a0a 0a0174 0801 0d01020304",  // The later fields are of other kinds.
+    "4a08 0a0174 0b 0a0175 0c",     // So is a group, and what's in it isn't the pair's own.
+  )
+  without_key = each(
+    "4a00",
+    "4a06 0a0174 0a0175",
+    "4a05 0a0174 0a00",
+    "4a04 0a027474",
+    "4a02 0874",
+    "4a03 120174",
+    "4b 4b 0a0174 4c 4c",
+  )
+  expect spliced("{with_key} {without_key} {with_key}", [
+    :remove([Step.where(9, 1, :bytes("t"))]),
+  ]).message == hex(without_key)
+}
+
+test "a number is only a key of its own kind, and all its bits count" {
+  candidates = ["4a02 0805", "4a05 0d05000000", "4a09 090500000000000000", "4a06 088580808010"]
+  for i, key in [Key.varint(5), :fixed32(5), :fixed64(5), :varint(5 + (1 << 32))] {
+    expect spliced(candidates.join(""), [:remove([Step.where(9, 1, key)])]).message
+      == hex(candidates.filter(other => other != candidates[i]).join(""))
+  }
 }
