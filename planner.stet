@@ -76,6 +76,12 @@ data Parent {
   rewriter: Size?,
 }
 
+// The occurrence that the wildcard at this depth of a path took.
+data Choice { depth: Size, occurrence: Size }
+
+// Where a picked field is, and the occurrence that each wildcard took on the way to it.
+pub data Place { start: Size, occurrences: List<Size> }
+
 // The lists are kept from one batch to the next, to save allocating them.
 pub type Planner {
   pub readonly patches: Patches = Patches(),  // These are in the order of the message.
@@ -86,11 +92,23 @@ pub type Planner {
   counters: List<Counter> = [],
   parents: List<Parent> = [],
   leaf: Leaf = Leaf {},
+  // Only `find_all` uses these. The choices are those that lead to the current field.
+  notes_places: Bool = false,
+  choices: List<Choice> = [],
+  places: List<Place> = [],
 }
 
 pub fn Planner.new() -> Planner { Planner {} }
 
-pub fn Planner.plan(edit self, message: [u8], batch: [Edit]) fails Refusal {
+// Returns all that a path picks, by planning its removal.
+pub fn Planner.find_all(edit self, message: [u8], path: [Step]) -> List<Place> fails Refusal {
+  @places.clear()
+  @plan(message, [:remove(path)], notes_places: true)
+  replace(edit @places, [])
+}
+
+pub fn Planner.plan(edit self, message: [u8], batch: [Edit], notes_places: Bool = false)
+    fails Refusal {
   claim never panics
   claim terminates
   claim if fails :no_room(needed) { needed == max_growth }
@@ -103,6 +121,7 @@ pub fn Planner.plan(edit self, message: [u8], batch: [Edit]) fails Refusal {
   @patches.reserve(2 * batch.size)  // That leaves room for a length around each edit.
   @growth = 0
   @has_wildcards = false
+  @notes_places = notes_places
   @targets.clear()
   @counters.clear()
   @parents.clear()
@@ -120,6 +139,10 @@ pub fn Planner.plan(edit self, message: [u8], batch: [Edit]) fails Refusal {
       // This shows an importer's build that the walk ends, without the claims.
       if not next_start <= found.start < message.size { never }
       next_start = found.start + 1
+      if notes_places {
+        note_match(edit @choices, edit @places, found, @targets[found.first], @parents.size)
+      }
+
       @edit_field(batch, found, edit level, proof_only(message.size))
     } else {
       unmatched = @close_level(batch, level)
@@ -135,6 +158,24 @@ pub fn Planner.plan(edit self, message: [u8], batch: [Edit]) fails Refusal {
 
   // This waits until the end, since a second copy of a parent could hold the field after all.
   if missing is some(index) { fail :missing(index) }
+}
+
+// Notes the field that a path's step picks at this depth.
+fn note_match(
+  edit choices: List<Choice>,
+  edit places: List<Place>,
+  found: Match,
+  target: Target,
+  depth: Size,
+) {
+  choices.truncate(choices.partition_point(choice => choice.depth < depth))
+  if target.occurrence == any_occurrence {
+    choices.push(Choice { depth, occurrence: found.occurrence })
+  }
+
+  if target.role is :rewrite {
+    places.push(Place { start: found.start, occurrences: choices.map(choice => choice.occurrence) })
+  }
 }
 
 // Checks each edit, and lists its target in the first message where the paths may part.
@@ -294,7 +335,7 @@ fn Planner.open_level(edit self, first: Size, last: Size, start: Size, end: Size
 fn filter_bit(number: Size) -> u64 { u64(1) << (number % 64) }
 
 // The field at `start`, which the targets from `first` to `last` pick.
-data Match { start: Size, field: Token, first: Size, last: Size }
+data Match { start: Size, field: Token, occurrence: Size, first: Size, last: Size }
 
 // Reads on to the next field that an edit picks, or returns none at the end of the level. It reads
 // to the end even when no targets are left, since a duplicate or damage there changes what they
@@ -338,11 +379,12 @@ fn Planner.next_match(edit self, message: [u8], batch: [Edit], edit level: Level
       return none
     }
 
-    var first = 0, last = 0
+    var first = 0, last = 0, occurrence: Size = 0
     edit counters = @counters[level.first_counter..]
     if level.filter & filter_bit(field.number) != 0
         and find_counter(counters, field.number) is some(position) {
       edit counter = counters[position]
+      occurrence = counter.seen
       (first, last) = counter.count_field(@targets)
       if counter.has_wildcards() {
         @targets.truncate(level.target_count)
@@ -367,7 +409,7 @@ fn Planner.next_match(edit self, message: [u8], batch: [Edit], edit level: Level
     at = field.end
     if first < last {
       level.at = at
-      return Match { start, field, first, last }
+      return Match { start, field, occurrence, first, last }
     }
 
     proof reads_on(@patches.all, @growth, @parents, batch, start, at)

@@ -9,7 +9,7 @@ import ./edits
 import ./moves { Anchor }
 import ./outline { Outline, SmallPlan }
 import ./patches { is_plan }
-import ./planner { Planner }
+import ./planner { Place, Planner }
 import ./wire
 
 pub type FieldNumber = wire.FieldNumber
@@ -21,6 +21,10 @@ pub type Refusal = edits.Refusal
 
 // Where a message is in its buffer. All the rest of the buffer is spare room.
 pub data Span { start: Size, end: Size } where start <= end
+
+// A field that a path picked. `occurrences` has one for each wildcard in the path. An `nth` step
+// with it, in that wildcard's place, takes the same field.
+pub data Pick { value: Value, occurrences: List<Size> }
 
 // Scratch space for `apply`. Keep one for all your batches and buffers, to save allocating it.
 pub type Workspace {
@@ -150,6 +154,25 @@ pub fn get(message: [u8], path: [Step], edit workspace: Workspace) -> Value? fai
   // so if it were ever false the caller would get a refusal, and not a crash.
   at = patches.get(last).at
   wire.read_value(message, at) else fail :malformed(at)
+}
+
+// Returns all that a path picks, in the order of the message. It fails where a removal at that path
+// would, except that a field that's absent gives no picks.
+pub fn get_all(message: [u8], path: [Step], edit workspace: Workspace) -> List<Pick> fails Refusal {
+  from message
+  claim never panics
+  claim terminates
+
+  places = workspace.planner.find_all(message, path) catch :missing(_) { return [] }
+  var picks = List<Pick>()
+  picks.reserve_exact(places.size)
+  for Place { start, occurrences } in take places {
+    // As in `get`, the planner has read this field.
+    value = wire.read_value(message, start) else fail :malformed(start)
+    picks.push(Pick { value, occurrences })
+  }
+
+  picks
 }
 
 // Appends one field to a message that's being built, such as a nested message to insert. It fails

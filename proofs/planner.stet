@@ -86,7 +86,7 @@ spec fn Planner.is_reading(self, message_size: Int, batch: [Edit], level: Level)
 
 // The walk has read a field that some targets pick, and has planned all that's before it.
 spec fn Planner.has_found(self, batch: [Edit], found: Match, level: Level) -> Bool {
-  Match { start, field, first, last } = found
+  Match { start, field, first, last, .. } = found
   start < field.tag_end <= field.payload_start <= field.end
     and field.end == level.at <= level.end
     and first < last <= @targets.size

@@ -12,7 +12,7 @@ if grep -E 'panic|terminate' "$work/added"; then exit 1; fi
 cat > src/main.stet <<'END'
 must terminate
 
-import acme/splice { Edit, Span, Workspace }
+import acme/splice { Edit, Span, Step, Workspace }
 
 fn main() {
   claim never panics
@@ -21,6 +21,8 @@ fn main() {
   batch: [Edit] = [:append([], 3, :bytes("new"))]
   _ = splice.apply(edit buffer, edit span, batch, edit workspace).size catch _ { return }
   _ = splice.get(buffer, [:field(3)], edit workspace) catch _ { return }
+  path = [Step.every(2), Step.where(9, 1, :varint(5))].list()
+  _ = splice.get_all(buffer, path, edit workspace) catch _ { return }
 }
 END
 stet prove --thorough

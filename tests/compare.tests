@@ -81,3 +81,42 @@ pub fn get(message: [u8], path: [Step], edit workspace: Workspace) {
 
   expect found == expected and refusal == expected_refusal
 }
+
+// Both reads have to be refused where a removal is, and otherwise give the picks that the model
+// finds.
+pub fn get_picks(message: [u8], path: [Step], edit workspace: Workspace) {
+  var buffer = message.list(), span = Span { start: 0, end: message.size }, other = Workspace()
+  removal = apply_picks(edit buffer, edit span, [:remove(path)], edit other)
+  var all_refusal: Refusal? = none, single_refusal: Refusal? = none
+  picks = splice.get_all(message, path, edit workspace) catch reason {
+    all_refusal = reason
+    []
+  }
+
+  single = splice.get(message, path, edit workspace) catch reason {
+    single_refusal = reason
+    none
+  }
+
+  if removal is not (none | some(:missing(_))) {
+    expect all_refusal == removal and single_refusal == removal
+    return
+  }
+
+  var faults = List<Refusal>()
+  found = model.places_of(message, [:remove(path)], edit faults) else panic("damage was missed")
+
+  // Any other stopped at an absent field.
+  places = found.filter(place => place.rewrites is not none)
+  expect all_refusal is none and picks.size == places.size
+  for i, place in places {
+    expect plain.get(message, place.path) == picks[i].value
+    expect picks[i].occurrences == place.occurrences
+  }
+
+  if picks.size > 1 {
+    expect single_refusal == :ambiguous(0)
+  } else {
+    expect single_refusal is none and single == picks.first()?.value
+  }
+}

@@ -106,6 +106,7 @@ pub fn fields_in(message: [u8], start: Int, end: Int) -> List<Field>? {
 pub data Place {
   index: Size,
   path: List<Step> = [],
+  occurrences: List<Size> = [],  // These are the ones that its wildcards took.
   inside: List<Int> = [],
   rewrites: Int? = none,
   goes_before: Int? = none,
@@ -193,6 +194,7 @@ fn places_from(
     is_absent = false
     var next = copy place
     next.path.push(if has_wildcard([step]) { :nth(field.number, occurrence) } else { step })
+    if has_wildcard([step]) { next.occurrences.push(occurrence) }
     if depth == path.size - 1 and change is :insert_before(_, _, _) {
       places.push(Place { ..next, goes_before: field.start })
     } else if depth == path.size - 1 and change is not :append(_, _, _) {

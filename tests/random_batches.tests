@@ -226,6 +226,7 @@ fn relay(
       }
     }
 
+    compare.get_picks(buffer[span.start..span.end], drafts[0].path, edit workspace)
     var batch = List<Edit>()
     for draft in drafts { batch.push(draft.to_edit()) }
     endings.push(check_batch(edit buffer, edit span, batch, edit workspace))

@@ -1,5 +1,5 @@
 // Paths that pick every field of a number, or pick by key.
-import splice { Edit, Key, Span, Step, Workspace }
+import splice { Edit, Key, Pick, Span, Step, Workspace }
 import ../helpers { hex }
 
 // { 2: { 9: {1:"t", 2:"x"}, 9: {1:"u", 2:"y"} }, 2: { 1: 7 }, 2: { 9: {1:"t", 2:"z"} }, 5: 1 }
@@ -220,4 +220,46 @@ test "a number is only a key of its own kind, and all its bits count" {
     expect spliced(candidates.join(""), [:remove([Step.where(9, 1, key)])]).message
       == hex(candidates.filter(other => other != candidates[i]).join(""))
   }
+}
+
+test "reading all gives each value, with the occurrence that each wildcard took" {
+  var workspace = Workspace()
+  message = hex(records)
+  expect splice.get_all(message, pairs("t") + [:field(2)], edit workspace) == [
+    Pick { value: :bytes("x"), occurrences: [0, 0] },
+    Pick { value: :bytes("z"), occurrences: [2, 0] },
+  ]
+
+  expect splice.get_all(message, [:nth(2, 1), :field(1)], edit workspace)
+    == [Pick { value: :varint(7), occurrences: [] }]
+  expect splice.get_all(message, [:field(4), :every(2)], edit workspace) == []
+  expect splice.get_all(message, [:every(2), :field(9)], edit workspace) fails :ambiguous(0)
+  expect splice.get_all(message, [], edit workspace) fails :empty_path(0)
+}
+
+test "the key is the last field of its kind, or else 0 or empty bytes" {
+  var workspace = Workspace()
+  message = hex("4a060a01740a0175 4a080a01750a01740805 4a00 4b0885004c")
+  cases: [(Key, List<Size>)] = [
+    (:bytes("t".bytes), [1]),
+    (:bytes([]), [2, 3]),
+    (:varint(5), [1, 3]),
+    (:varint(0), [0, 2]),
+  ]
+
+  for (key, occurrences) in cases {
+    picks = splice.get_all(message, [Step.where(9, 1, key)], edit workspace)
+    expect picks.flat_map(pick => pick.occurrences) == occurrences
+  }
+}
+
+test "a read that's refused partway leaves no picks for the next" {
+  var workspace = Workspace()
+  expect splice.get_all(
+    hex("0a02 1001 0a01ff"),
+    [:every(1), :every(2)],
+    edit workspace,
+  ) fails :malformed(6)
+  expect splice.get_all(hex("0805"), [:every(1)], edit workspace)
+    == [Pick { value: :varint(5), occurrences: [0] }]
 }
