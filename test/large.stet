@@ -32,16 +32,16 @@ fn nested(core: [u8], depth: Size) -> List<u8> {
   backward.reversed()
 }
 
-fn deep() {
-  path = List.filled(million, Step.field(1))
+fn deep(step: Step) {
+  path = List.filled(million, step)
   batch: [Edit] = [:append(path, 2, :varint(7))]
-  _ = check("a million levels", nested([], million), batch, nested([0x10, 7], million), 0)
+  _ = check("a million levels by {step}", nested([], million), batch, nested([0x10, 7], million), 0)
 
   opening = List.filled(million, u8(0x0b))
   closing = List.filled(million, u8(0x0c))
   groups = concat([opening, closing])
-  _ = check("a million groups", groups, batch, concat([opening, [0x10, 7], closing]), 0)
-  _ = check("a million groups removed", groups, [:remove(path[..1])], [], 0)
+  _ = check("a million groups by {step}", groups, batch, concat([opening, [0x10, 7], closing]), 0)
+  _ = check("a million groups removed by {step}", groups, [:remove(path[..1])], [], 0)
 }
 
 // Edits every field, in a shuffled batch. They're all of one number, or each of its own.
@@ -62,6 +62,45 @@ fn wide(name: Str, is_repeated: Bool) {
   for at in 0..steps.size by 3 { batch.push(:replace(steps[at..at + 3], :varint(300))) }
   rng.shuffle(edit batch)
   _ = check(name, message, batch, expected, 0)
+}
+
+// One edit picks a pair in each of many records. A million more each look into just one record.
+fn wildcards() {
+  token: [u8] = [0x4a, 3, 0x0a, 1, 't']
+  other: [u8] = [0x4b, 0x0a, 1, 'u', 0x4c]
+  message = nested(concat([other, token]), 1).repeat(million)
+  expected = nested(other, 1).repeat(million)
+  by_key = Step.where(9, 1, :bytes("t"))
+  _ = check("a million picks", message, [:remove([:every(1), by_key])], expected, 0)
+
+  paths = List.filled_by(million, i => [Step.nth(1, i), by_key])
+  var batch = List<Edit>()
+  for path in paths { batch.push(:remove(path)) }
+  _ = check("a million edits by key", message, batch, expected, 0)
+
+  var workspace = Workspace()
+  began = Clock.monotonic()
+  picks = splice.get_all(message, [:every(1), by_key], edit workspace)
+  Console.print("a million picks read: {Clock.monotonic() - began}")
+  if picks.size != million { panic("some picks weren't read") }
+  for i, pick in picks {
+    if pick.value != :bytes(token[2..]) or pick.occurrences != [i, 1] { panic("pick {i} is wrong") }
+  }
+}
+
+// The group is checked once, and not once for each pick.
+fn shared_group() {
+  var buffer = nested([], 1).repeat(million), workspace = Workspace()
+  var span = Span { start: 0, end: buffer.size }
+  group = nested([], 1).repeat(million)
+  batch: [Edit] = [:append([:every(1)], 2, :group(group))]
+  {
+    _ = splice.apply(edit buffer, edit span, batch, edit workspace)
+  } catch :no_room(_) {
+    return
+  }
+
+  panic("a million large groups fitted")
 }
 
 fn large() {
@@ -105,9 +144,12 @@ fn large_values() {
 }
 
 fn main() {
-  deep()
+  deep(:field(1))
+  deep(:every(1))
   wide("a million edits of a repeated field", is_repeated: true)
   wide("a million edits of different fields", is_repeated: false)
+  wildcards()
+  shared_group()
   large()
   large_values()
 }

@@ -43,3 +43,11 @@ test "no kind of field takes many times the message's size, however often it's r
     expect removal_within_memory(message, path) == refusal
   }
 }
+
+test "a field that a wildcard goes into takes no memory unless something in it is picked" {
+  set_time_limit(120s)
+  message = hex(each("0a00", "0b0c")).repeat(30_000)
+  step = each(Step.every(1), Step.where(1, 1, :varint(0)), Step.where(1, 1, :varint(1)))
+  expect refusal_within_memory(message, [step, :field(2)]) is none
+  expect removal_within_memory(message, [step, :field(2)]) is none
+}
