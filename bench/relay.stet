@@ -88,16 +88,26 @@ fn time_exports(is_by_record: Bool) -> Totals {
   var rng = random.new(2), totals = Totals {}, workspace = Workspace()
   for _ in 0..200 {
     exports.Export { message, removed, replaced } = exports.some_export(edit rng, 8_000)
-    var buffer = message, span = Span { start: 0, end: buffer.size }
-    batch = exports.scrubbing(removed, replaced, is_by_record)
-    began = Clock.monotonic()
-    edited = splice.apply(edit buffer, edit span, batch, edit workspace)
-    totals.time += Clock.monotonic() - began
-    totals.add(crc.crc32c(0, edited))
-    totals.add(u64(workspace.bytes_moved + span.start))
+    var buffer = message
+    time_export(
+      edit buffer,
+      exports.scrubbing(removed, replaced, is_by_record),
+      edit workspace,
+      edit totals,
+    )
   }
 
   totals
+}
+
+// As `time_visits` does, this only borrows what it times.
+fn time_export(edit buffer: [u8], batch: [Edit], edit workspace: Workspace, edit totals: Totals) {
+  var span = Span { start: 0, end: buffer.size }
+  began = Clock.monotonic()
+  edited = splice.apply(edit buffer, edit span, batch, edit workspace)
+  totals.time += Clock.monotonic() - began
+  totals.add(crc.crc32c(0, edited))
+  totals.add(u64(workspace.bytes_moved + span.start))
 }
 
 // With arguments, it runs only the loads that they name.
