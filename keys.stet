@@ -6,12 +6,29 @@ import ./wire { FieldNumber, Token, Value, WireType }
 // of the candidate, and fails just where a path into it would.
 pub fn has_key(bytes: [u8], start: Size, candidate: Token, number: FieldNumber, key: Key) -> Bool
     fails Refusal {
+  spec body = if candidate.wire_type is :group_start { bytes } else { bytes[..candidate.end] }
+
   proved require candidate.end <= bytes.size
+  claim never panics
+  claim terminates
+  claim if fails { fails :malformed(_) }
+  claim succeeds == is_whole(body, candidate.payload_start, candidate)
+  claim if succeeds {
+    result == reads_as(last_of_kind(body, candidate.payload_start, number, key), key)
+  }
 
   is_group = candidate.wire_type is :group_start
   fields = if is_group { bytes } else { bytes[..candidate.end] }
   var at = candidate.payload_start, is_match = is_default(key)
   while at < fields.size {
+    invariant is_whole(body, candidate.payload_start, candidate) == is_whole(body, at, candidate)
+    invariant reads_as(last_of_kind(body, candidate.payload_start, number, key), key)
+      == if last_of_kind(body, at, number, key) is some(later) {
+        reads_as(later, key)
+      } else {
+        is_match
+      }
+
     field = wire.read_field(fields, at) else {
       if is_group and ends_group(fields, at, candidate.number) { return is_match }
       fail :malformed(at)
@@ -54,5 +71,41 @@ fn value_of(key: Key) -> Value {
     :fixed64(n) => :fixed64(n)
     :bytes(payload) => :bytes(payload)
     :fixed32(n) => :fixed32(n)
+  }
+}
+
+// Whether whole fields lead from `at` to the candidate's end, which for a group is its own end tag.
+spec fn is_whole(bytes: [u8], at: Size, candidate: Token) -> Bool {
+  require bytes.size <= 1 << 48
+  decreases max(bytes.size - at, 0)
+
+  if wire.read_field(bytes, at) is some(field) { return is_whole(bytes, field.end, candidate) }
+  if candidate.wire_type is not :group_start { return at >= bytes.size }
+  wire.read_token(bytes, at) is some(Token { wire_type: :group_end, number, .. })
+    and number == candidate.number
+}
+
+// The value of the last field from `at` on that has this number, and is of the key's kind.
+spec fn last_of_kind(bytes: [u8], at: Size, number: Int, key: Key) -> Value? {
+  require bytes.size <= 1 << 48
+  decreases max(bytes.size - at, 0)
+
+  field = try wire.read_field(bytes, at)
+  if last_of_kind(bytes, field.end, number, key) is some(later) { return later }
+  value = try wire.read_value(bytes, at)
+  is_of_kind = (value, key) is ((:varint(_), :varint(_))
+    | (:fixed64(_), :fixed64(_))
+    | (:bytes(_), :bytes(_))
+    | (:fixed32(_), :fixed32(_)))
+  if field.number == number and is_of_kind { value } else { none }
+}
+
+// Whether a reader that finds this value, or none, sees the key.
+spec fn reads_as(value: Value?, key: Key) -> Bool {
+  match key {
+    :varint(n) => (value else :varint(0)) == :varint(n)
+    :fixed64(n) => (value else :fixed64(0)) == :fixed64(n)
+    :bytes(payload) => (value else :bytes([])) == :bytes(payload)
+    :fixed32(n) => (value else :fixed32(0)) == :fixed32(n)
   }
 }

@@ -19,15 +19,15 @@ data Leaf {
 // where it stopped, which is at the level's end or at a field that needs the rest of the planner.
 simd fn Planner.skim(edit self, message: [u8], batch: [Edit], level: Level, start: Size) -> Size
     fails Refusal {
-  proved require are_targets(@targets, @shared_depth, batch), @has_planned(batch, start)
-  proved require are_counters(@counters, @targets.size, start), start <= level.end
+  proved require @has_targets(batch, level, start), @has_planned(batch, start), start <= level.end
   proved require level.is_within(message.size, @counters.size)
   claim never panics
   claim terminates
   claim if fails :no_room(needed) { needed == max_growth }
   claim @counters.size == old @counters.size
+  claim @counters[..level.first_counter] == (old @counters)[..level.first_counter]
   claim if succeeds { start <= result <= level.end and @has_planned(batch, result) }
-  claim if succeeds { are_counters(@counters, @targets.size, result) }
+  claim if succeeds { are_counters(@counters, level.target_count, result) }
 
   edit counters = @counters[level.first_counter..]
   bytes = message[..level.end]
@@ -36,7 +36,7 @@ simd fn Planner.skim(edit self, message: [u8], batch: [Edit], level: Level, star
   var at: Size = start, position = 0
   while at < bytes.size {
     invariant start <= at <= bytes.size and (filter == 0 or 0 <= position < counters.size)
-    invariant are_counters(counters, @targets.size, at)
+    invariant are_counters(counters, level.target_count, at)
     invariant is_planned(@patches.all, @growth, @parents, batch, at)
     decreases bytes.size - at
 

@@ -166,9 +166,17 @@ pub inline fn Patches.get(self, i: Size) -> Patch {
 // Fills `counts` with the number of picks that each edit has.
 pub fn Patches.count_picks(self, edit counts: [Size]) {
   proved require every patch in @all { not patch.is_pick() or patch.value < counts.size }
+  claim never panics
+  claim every index, count in counts {
+    count == @all.count(patch => patch.is_pick() and patch.value == index)
+  }
 
   counts.fill(0)
   for i in 0..@count() {
+    invariant every index, count in counts {
+      count == @all[..i].count(each => each.is_pick() and each.value == index)
+    }
+
     patch = @get(i)
     if patch.is_pick() { counts[patch.value] += 1 }
   }

@@ -294,6 +294,7 @@ fn Planner.open_level(edit self, first: Size, last: Size, start: Size, end: Size
   claim terminates
   claim @targets.size == old @targets.size and is_permutation(@targets, old @targets)
   claim are_counters(@counters, @targets.size, start)
+  claim result.target_count == @targets.size and (old @counters).is_prefix_of(@counters)
   claim result.at == start and result.end == end and result.group is none
   claim result.first_counter == old @counters.size
     and result.is_within(end, @counters.size) == (start <= end)
@@ -348,6 +349,11 @@ fn Planner.next_match(edit self, message: [u8], batch: [Edit], edit level: Level
   claim if fails :no_room(needed) { needed == max_growth }
   claim level.first_counter == old level.first_counter and level.filter == old level.filter
   claim level.group == old level.group and @counters.size == old @counters.size
+  claim level.target_count == old level.target_count
+  claim if succeeds {
+    @counters[..level.first_counter] == (old @counters)[..level.first_counter]
+  }
+
   claim if succeeds and result is some(found) {
     old level.at <= found.start and level.end == old level.end and @has_found(batch, found, level)
   }
@@ -355,7 +361,7 @@ fn Planner.next_match(edit self, message: [u8], batch: [Edit], edit level: Level
   claim if succeeds and result is none {
     old level.at <= level.end <= level.at <= old level.end
       and (level.group is not none or level.end == old level.end)
-      and are_counters(@counters, @targets.size, level.end)
+      and @has_targets(batch, level, level.end)
       and @has_planned(batch, level.end)
   }
 
@@ -365,6 +371,8 @@ fn Planner.next_match(edit self, message: [u8], batch: [Edit], edit level: Level
     invariant level == old level
       and level.at <= at <= bytes.size
       and @counters.size == old @counters.size
+    invariant @has_targets(batch, level, at) and @has_planned(batch, at)
+    invariant @counters[..level.first_counter] == (old @counters)[..level.first_counter]
     decreases bytes.size - at
 
     start = @skim(message, batch, level, at)
@@ -388,13 +396,7 @@ fn Planner.next_match(edit self, message: [u8], batch: [Edit], edit level: Level
       (first, last) = counter.count_field(@targets)
       if counter.has_wildcards() {
         @targets.truncate(level.target_count)
-        depth = @parents.size
-        copy_matches(
-          edit @targets,
-          first,
-          counter,
-          index => is_picked(bytes, start, field, batch, index, depth),
-        )
+        copy_matches(edit @targets, first, counter, bytes, start, field, batch, @parents.size)
         (first, last) = (level.target_count, @targets.size)
       }
     }
@@ -430,21 +432,34 @@ inline fn Counter.count_field(edit self, targets: [Target]) -> (Size, Size) fail
 }
 
 // Appends a copy of each target that picks the field that was just counted: those from `first` that
-// name its position, and the wildcards whose edits pass a test. Going into a field uses its targets
-// up, and the next field needs the wildcards again.
+// name its position, and the wildcards that it matches. Going into a field uses its targets up, and
+// the next field needs the wildcards again.
 fn copy_matches(
   edit targets: List<Target>,
   first: Size,
   counter: Counter,
-  picks: fn(Size) -> Bool fails Refusal,
+  bytes: [u8],
+  start: Size,
+  field: Token,
+  batch: [Edit],
+  depth: Size,
 ) fails Refusal {
-  start = targets.size
+  proved require counter.next <= counter.wildcard_end <= targets.size, field.end <= bytes.size
+  proved require every target in targets { target.is_of(batch) }
+  claim never panics
+  claim terminates
+  claim never fails :no_room(_)
+  claim targets.size >= old targets.size and every target in targets { target.is_of(batch) }
+
+  first_copy = targets.size
   for i in first..counter.next { targets.push(targets[i]) }
   for i in counter.end..counter.wildcard_end {
-    if picks(targets[i].edit_index) { targets.push(targets[i]) }
+    if is_picked(bytes, start, field, batch, targets[i].edit_index, depth) {
+      targets.push(targets[i])
+    }
   }
 
-  targets[start..].sort_by(target => (Int(target.role), target.edit_index))
+  targets[first_copy..].sort_by(target => (Int(target.role), target.edit_index))
 }
 
 // Whether an edit's wildcard picks the field at `start`, which has the right number.
@@ -456,6 +471,11 @@ fn is_picked(
   index: Size,
   depth: Size,
 ) -> Bool fails Refusal {
+  proved require field.end <= bytes.size, index < batch.size
+  claim never panics
+  claim terminates
+  claim never fails :no_room(_)
+
   some(:keyed(_, key_number, key)) = batch[index].path().get(depth) else return true
   if field.wire_type is not (:bytes | :group_start) { fail :not_a_message(index) }
   keys.has_key(bytes, start, field, key_number, key.value)
@@ -492,9 +512,7 @@ fn Planner.edit_field(
   edit level: Level,
   message_size: ProofOnly<Size>,
 ) fails Refusal {
-  proved require are_targets(@targets, @shared_depth, batch), @has_found(batch, found, level)
-  proved require level.is_within(message_size, @counters.size),
-    are_nested(@parents, level, message_size)
+  proved require @has_found(batch, found, level), @is_inside(message_size, batch, level)
   claim never panics
   claim terminates
   claim if fails :no_room(needed) { needed == max_growth }
@@ -619,9 +637,16 @@ fn Planner.close_level(edit self, batch: [Edit], level: Level) -> Size? fails Re
 
 // Finishes a field that ends at `end`, once all that's inside it has been planned.
 fn Planner.leave_field(edit self, batch: [Edit], parent: Parent, end: Size) fails Refusal {
+  proved require is_planned(@patches.all, @growth, @parents + [parent], batch, end), end <= 1 << 48
+  proved require parent.field.wire_type is not :bytes or end == parent.field.end
+  claim never panics
+  claim if fails :no_room(needed) { needed == max_growth }
+  claim if succeeds { @has_planned(batch, end) }
+
   last = @patches.count() - 1
   if last == parent.length_patch {
     // Nothing inside was picked. Its place is given up, so that only picks take memory.
+    proof backs_out(@patches.all, @growth, @parents, parent, batch, end)
     @patches.drop_last()
     if parent.rewriter is some(index) {
       @patch_field(batch, index, parent.start, end - parent.start)

@@ -2,9 +2,10 @@
 // has got in the message.
 part of planner
 
-// Each target is an edit of the batch. One more may stand for them all, in a shared level.
+// Each target is an edit of the batch. One more may stand for them all, in a shared level, and the
+// rest are copies for the fields that wildcards pick.
 spec fn are_targets(targets: [Target], shared_depth: Size, batch: [Edit]) -> Bool {
-  batch.size <= targets.size <= batch.size + 1
+  batch.size <= targets.size
     and (shared_depth == 0 or batch.size > 0)
     and every target in targets { target.is_of(batch) }
 }
@@ -16,7 +17,7 @@ spec fn Target.is_of(self, batch: [Edit]) -> Bool {
 // A field takes at least a byte, so no count is beyond `at`.
 spec fn are_counters(counters: [Counter], target_count: Int, at: Int) -> Bool {
   every counter in counters {
-    counter.next <= counter.end <= target_count and counter.seen <= at
+    counter.next <= counter.end <= counter.wildcard_end <= target_count and counter.seen <= at
   }
 }
 
@@ -29,8 +30,47 @@ spec fn are_nested(parents: [Parent], inner: Level, message_size: Int) -> Bool {
   Parent { level, field, .. } = parents.last() else return true
   level.is_within(message_size, inner.first_counter)
     and inner.end <= level.end
-    and (inner.group is not none or inner.end == field.end == level.at)
+    and (inner.group is none) == (field.wire_type is :bytes)
+    and (inner.group is not none or inner.end == field.end)
     and are_nested(parents[..parents.size - 1], level, message_size)
+}
+
+// No level that waits uses the targets that it will drop. `counters` are those outside `inner`.
+spec fn keep_their_targets(
+  parents: [Parent],
+  counters: [Counter],
+  inner_count: Int,
+  batch_size: Int,
+) -> Bool {
+  Parent { level, .. } = parents.last() else return true
+  batch_size <= level.target_count <= inner_count
+    and level.first_counter <= counters.size
+    and (every counter in counters { counter.wildcard_end <= level.target_count })
+    and keep_their_targets(
+      parents[..parents.size - 1],
+      counters[..level.first_counter],
+      level.target_count,
+      batch_size,
+    )
+}
+
+// All that holds of the targets and the counters, when no field from `at` on has been counted.
+spec fn Planner.has_targets(self, batch: [Edit], level: Level, at: Int) -> Bool {
+  are_targets(@targets, @shared_depth, batch)
+    and batch.size <= level.target_count <= @targets.size
+    and level.first_counter <= @counters.size
+    and are_counters(@counters, level.target_count, at)
+}
+
+spec fn Planner.is_inside(self, message_size: Int, batch: [Edit], level: Level) -> Bool {
+  level.is_within(message_size, @counters.size)
+    and are_nested(@parents, level, message_size)
+    and keep_their_targets(
+      @parents,
+      @counters[..level.first_counter],
+      level.target_count,
+      batch.size,
+    )
 }
 
 // The patches so far are a plan for the message up to `at`, with a place held for each parent's
@@ -50,6 +90,9 @@ spec fn is_planned(
     and growth == growth_of(patches)
     and -at <= growth <= max_growth
     and (every parent in parents { parent.is_waiting(patches, growth, at) })
+    and (every parent in parents {
+      if parent.rewriter is some(index) { index < batch.size and batch[index].is_rewrite() }
+    })
     and every j in 0..parents.size {
       every i in 0..j { parents[i].is_outside(parents[j]) }
     }
@@ -57,10 +100,12 @@ spec fn is_planned(
 
 // Nothing has been planned in this parent's length, and no more has been removed than was read.
 spec fn Parent.is_waiting(self, patches: [Patch], growth: Int, at: Int) -> Bool {
-  @field.tag_end <= @field.payload_start <= at
-    and -@field.tag_end <= @growth_before
+  @start <= @field.tag_end <= @field.payload_start <= at
+    and -@start <= @growth_before
     and @field.payload_start + @growth_before <= at + growth
     and @length_patch < patches.size
+    and (@length_patch + 1 < patches.size or growth == @growth_before)
+    and (every i in 0..@length_patch { patches[i].at + patches[i].old_size <= @start })
     and patches[@length_patch].at == @field.tag_end
     and patches[@length_patch].new_size == patches[@length_patch].old_size
     and every i in @length_patch + 1..patches.size { @field.payload_start <= patches[i].at }
@@ -68,7 +113,9 @@ spec fn Parent.is_waiting(self, patches: [Patch], growth: Int, at: Int) -> Bool 
 
 spec fn Parent.is_outside(self, inner: Parent) -> Bool {
   @length_patch < inner.length_patch
-    and @field.payload_start + @growth_before <= inner.field.tag_end + inner.growth_before
+    and @field.payload_start + @growth_before <= inner.start + inner.growth_before
+    and @field.payload_start <= inner.start
+    and (@length_patch + 1 < inner.length_patch or @growth_before == inner.growth_before)
 }
 
 spec fn Planner.has_planned(self, batch: [Edit], at: Int) -> Bool {
@@ -77,10 +124,8 @@ spec fn Planner.has_planned(self, batch: [Edit], at: Int) -> Bool {
 
 // All that holds between two steps of the walk.
 spec fn Planner.is_reading(self, message_size: Int, batch: [Edit], level: Level) -> Bool {
-  are_targets(@targets, @shared_depth, batch)
-    and are_counters(@counters, @targets.size, level.at)
-    and level.is_within(message_size, @counters.size)
-    and are_nested(@parents, level, message_size)
+  @has_targets(batch, level, level.at)
+    and @is_inside(message_size, batch, level)
     and @has_planned(batch, level.at)
 }
 
@@ -90,7 +135,7 @@ spec fn Planner.has_found(self, batch: [Edit], found: Match, level: Level) -> Bo
   start < field.tag_end <= field.payload_start <= field.end
     and field.end == level.at <= level.end
     and first < last <= @targets.size
-    and are_counters(@counters, @targets.size, start + 1)
+    and @has_targets(batch, level, start + 1)
     and @has_planned(batch, start)
 }
 
@@ -137,6 +182,8 @@ proof fn adds_patches(
 proof fn enters(planner: Planner, batch: [Edit], at: Int, parent: Parent, held: Patch) {
   require planner.has_planned(batch, at), at <= parent.field.tag_end <= parent.field.payload_start
   require parent.length_patch == planner.patches.all.size, parent.growth_before == planner.growth
+  require parent.start == at
+  require if parent.rewriter is some(index) { index < batch.size and batch[index].is_rewrite() }
   require held == Patch { at: parent.field.tag_end, old_size: 0, new_size: 0, content: :nothing }
   claim is_planned(
     planner.patches.all + [held],
@@ -145,4 +192,23 @@ proof fn enters(planner: Planner, batch: [Edit], at: Int, parent: Parent, held: 
     batch,
     parent.field.payload_start,
   )
+}
+
+// If nothing was planned inside a field, it's as if the walk hadn't gone into it.
+proof fn backs_out(
+  patches: [Patch],
+  growth: Int,
+  parents: [Parent],
+  parent: Parent,
+  batch: [Edit],
+  at: Int,
+) {
+  require is_planned(patches, growth, parents + [parent], batch, at)
+  require parent.length_patch == patches.size - 1
+  claim is_planned(patches[..patches.size - 1], growth, parents, batch, parent.start)
+
+  prove (parents + [parent])[parents.size] == parent
+  prove every i in 0..parents.size {
+    (parents + [parent])[i] == parents[i] and parents[i].is_outside(parent)
+  }
 }
