@@ -92,6 +92,13 @@ pub type Patches {
 }
   claim @all.size == @packed.size
   claim every i in 0..@packed.size { stands_for(@packed[i], @wide, @all[i]) }
+  claim every j in 0..@packed.size {
+    every i in 0..j { not share_a_wide_patch(@packed[i], @packed[j]) }
+  }
+
+spec fn share_a_wide_patch(a: Packed, b: Packed) -> Bool {
+  a.new_size == b.new_size == wide_mark and a.at == b.at and a.value == b.value
+}
 
 spec fn stands_for(packed: Packed, wide: [Patch], patch: Patch) -> Bool {
   Packed { at, value, old_size, new_size, content } = packed
@@ -138,6 +145,12 @@ pub inline fn Patches.drop_last(edit self) {
   require @count() > 0
   claim never panics
   claim @all == (old @all)[..old @all.size - 1]
+
+  // A wide patch that isn't the newest of them stays in their list until it's cleared.
+  Packed { at, value, new_size, .. } = @packed[@packed.size - 1]
+  if new_size == wide_mark and (Int(at) << 32) + Int(value) == @wide.size - 1 {
+    @wide.truncate(@wide.size - 1)
+  }
 
   @packed.truncate(@packed.size - 1)
   @all = proof_only(@all[..@all.size - 1])

@@ -14,3 +14,13 @@ test "a patch comes back as it went in, whether it's packed or not" {
   expect patches.count() == 3 and patches.get(0) == patch and patches.get(1) == small
   expect patches.get(2) == Patch { ..patch, at: patch.at + 1 }
 }
+
+// Otherwise each field that a wildcard went into past 4 GiB would take memory, picked or not.
+test "a wide patch that's dropped gives its memory back" {
+  var patches = Patches()
+  first = Patch { at: 1 << 32, old_size: 2, new_size: 0, content: :nothing }
+  patches.push(first)
+  patches.push(Patch { at: 1 << 33, old_size: 0, new_size: 0, content: :nothing })
+  patches.drop_last()
+  expect patches.count() == 1 and patches.get(0) == first and patches.wide == [first]
+}
