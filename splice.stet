@@ -59,6 +59,7 @@ fn Workspace.splice(edit self, edit buffer: [u8], edit span: Span, batch: [Edit]
   claim never panics
   claim terminates
   claim if fails { buffer == old buffer and span == old span }
+  claim if fails { @pick_counts == old @pick_counts } else { @pick_counts.size == batch.size }
   claim if fails :no_room(needed) { needed > buffer.size }
   claim if succeeds { span.end <= buffer.size }
 
