@@ -59,7 +59,7 @@ simd fn Planner.skim(edit self, message: [u8], batch: [Edit], level: Level, star
     if counter.has_wildcards() or (counter.seen > 0 and counter.needs_single is not none) { break }
     last = counter.end_of_matches(@targets)
     if counter.next < last {
-      if depth <= @shared_depth or @notes_places { break }
+      if depth <= @shared_depth { break }
       targets = @targets[counter.next..last]
       spec before = @patches.all
       growth = @leaf.plan(message, batch, field, targets, depth, edit @patches) else break

@@ -375,7 +375,8 @@ fn Planner.next_match(edit self, message: [u8], batch: [Edit], edit level: Level
     invariant @counters[..level.first_counter] == (old @counters)[..level.first_counter]
     decreases bytes.size - at
 
-    start = @skim(message, batch, level, at)
+    // The shortcut doesn't note the places of what it picks.
+    start = if @notes_places { at } else { @skim(message, batch, level, at) }
     if start < at { never }  // As in `plan`, this shows that the loop ends.
     at = start
     if at == bytes.size { break }
