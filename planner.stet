@@ -92,22 +92,24 @@ pub type Planner {
   counters: List<Counter> = [],
   parents: List<Parent> = [],
   leaf: Leaf = Leaf {},
-  // Only `find_all` uses these. The choices are those that lead to the current field.
-  notes_places: Bool = false,
+  // Only `find` uses these. The choices are those that lead to the current field.
+  max_places: Size? = none,
   choices: List<Choice> = [],
   places: List<Place> = [],
 }
 
 pub fn Planner.new() -> Planner { Planner {} }
 
-// Returns all that a path picks, by planning its removal.
-pub fn Planner.find_all(edit self, message: [u8], path: [Step]) -> List<Place> fails Refusal {
+// Returns all that a path picks, by planning its removal. It's ambiguous if it picks more than
+// `max_places`.
+pub fn Planner.find(edit self, message: [u8], path: [Step], max_places: Size) -> List<Place>
+    fails Refusal {
   @places.clear()
-  @plan(message, [:remove(path)], notes_places: true)
+  @plan(message, [:remove(path)], max_places)
   replace(edit @places, [])
 }
 
-pub fn Planner.plan(edit self, message: [u8], batch: [Edit], notes_places: Bool = false)
+pub fn Planner.plan(edit self, message: [u8], batch: [Edit], max_places: Size? = none)
     fails Refusal {
   claim never panics
   claim terminates
@@ -121,7 +123,7 @@ pub fn Planner.plan(edit self, message: [u8], batch: [Edit], notes_places: Bool 
   @patches.reserve(2 * batch.size)  // That leaves room for a length around each edit.
   @growth = 0
   @has_wildcards = false
-  @notes_places = notes_places
+  @max_places = max_places
   @targets.clear()
   @counters.clear()
   @parents.clear()
@@ -139,8 +141,9 @@ pub fn Planner.plan(edit self, message: [u8], batch: [Edit], notes_places: Bool 
       // This shows an importer's build that the walk ends, without the claims.
       if not next_start <= found.start < message.size { never }
       next_start = found.start + 1
-      if notes_places {
+      if max_places is some(limit) {
         note_match(edit @choices, edit @places, found, @targets[found.first], @parents.size)
+        if @places.size > limit { fail :ambiguous(0) }
       }
 
       @edit_field(batch, found, edit level, proof_only(message.size))
@@ -376,7 +379,7 @@ fn Planner.next_match(edit self, message: [u8], batch: [Edit], edit level: Level
     decreases bytes.size - at
 
     // The shortcut doesn't note the places of what it picks.
-    start = if @notes_places { at } else { @skim(message, batch, level, at) }
+    start = if @max_places is none { @skim(message, batch, level, at) } else { at }
     if start < at { never }  // As in `plan`, this shows that the loop ends.
     at = start
     if at == bytes.size { break }

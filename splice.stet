@@ -142,18 +142,20 @@ pub fn get(message: [u8], path: [Step], edit workspace: Workspace) -> Value? fai
     :declined => {}
   }
 
+  // This stops at a second pick, so that a message with many can't make it take memory for each.
+  if path.any(step => step.is_wildcard()) {
+    places = workspace.planner.find(message, path, max_places: 1) catch :missing(_) { return none }
+    start = (try places.first()).start
+    return wire.read_value(message, start) else fail :malformed(start)
+  }
+
   // Planning the field's removal finds it by the same rules as any edit, and writes nothing.
   workspace.planner.plan(message, [:remove(path)]) catch :missing(_) { return none }
 
-  patches = workspace.planner.patches
-  last = Size.of(patches.count() - 1) else return none
-  for i in 0..last {
-    if patches.get(i).is_pick() { fail :ambiguous(0) }
-  }
-
   // The removal is the last patch, and is at a field that the planner has read. That's only tested,
-  // so if it were ever false the caller would get a refusal, and not a crash.
-  at = patches.get(last).at
+  // so if it were ever false the caller would get a refusal, and not a crash or "absent".
+  patches = workspace.planner.patches
+  at = if patches.count() > 0 { patches.get(patches.count() - 1).at } else { message.size }
   wire.read_value(message, at) else fail :malformed(at)
 }
 
@@ -164,7 +166,11 @@ pub fn get_all(message: [u8], path: [Step], edit workspace: Workspace) -> List<P
   claim never panics
   claim terminates
 
-  places = workspace.planner.find_all(message, path) catch :missing(_) { return [] }
+  // No path picks more fields than the message has bytes.
+  places = workspace.planner.find(message, path, max_places: message.size) catch :missing(_) {
+    return []
+  }
+
   var picks = List<Pick>()
   picks.reserve_exact(places.size)
   for Place { start, occurrences } in take places {

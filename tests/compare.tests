@@ -99,7 +99,11 @@ pub fn get_picks(message: [u8], path: [Step], edit workspace: Workspace) {
   }
 
   if removal is not (none | some(:missing(_))) {
-    expect all_refusal == removal and single_refusal == removal
+    expect all_refusal == removal
+
+    // The single read stops at a second pick, which may come before the fault.
+    expect single_refusal == removal
+      or (model.has_wildcard(path) and single_refusal == :ambiguous(0))
     return
   }
 

@@ -51,3 +51,7 @@ test "a field that a wildcard goes into takes no memory unless something in it i
   expect refusal_within_memory(message, [step, :field(2)]) is none
   expect removal_within_memory(message, [step, :field(2)]) is none
 }
+
+test "a single read of many picks is refused without taking memory for each" {
+  expect refusal_within_memory(hex("0800").repeat(30_000), [:every(1)]) == :ambiguous(0)
+}
