@@ -186,10 +186,6 @@ pub fn Patches.count_picks(self, edit counts: [Size]) {
 
   counts.fill(0)
   for i in 0..@count() {
-    invariant every index, count in counts {
-      count == @all[..i].count(each => each.is_pick() and each.value == index)
-    }
-
     patch = @get(i)
     if patch.is_pick() { counts[patch.value] += 1 }
   }

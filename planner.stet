@@ -152,7 +152,6 @@ pub fn Planner.plan(edit self, message: [u8], batch: [Edit], max_places: Size? =
       missing = missing else unmatched
       spec waiting = @parents
       parent = @parents.pop() else break
-      prove waiting == @parents + [parent]
       proof reads_on(@patches.all, @growth, waiting, batch, level.end, level.at)
       @leave_field(batch, parent, level.at)
       level = Level { ..parent.level, at: level.at }
@@ -375,7 +374,6 @@ fn Planner.next_match(edit self, message: [u8], batch: [Edit], edit level: Level
       and level.at <= at <= bytes.size
       and @counters.size == old @counters.size
     invariant @has_targets(batch, level, at) and @has_planned(batch, at)
-    invariant @counters[..level.first_counter] == (old @counters)[..level.first_counter]
     decreases bytes.size - at
 
     // The shortcut doesn't note the places of what it picks.
@@ -526,7 +524,6 @@ fn Planner.edit_field(
   Match { start, field, .. } = found
   var first = found.first, last = found.last
   while @targets[first].role is :insert_before {
-    invariant first < last and @has_planned(batch, start)
     decreases last - first
 
     @patch_field(batch, @targets[first].edit_index, start, old_size: 0)

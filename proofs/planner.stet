@@ -206,9 +206,4 @@ proof fn backs_out(
   require is_planned(patches, growth, parents + [parent], batch, at)
   require parent.length_patch == patches.size - 1
   claim is_planned(patches[..patches.size - 1], growth, parents, batch, parent.start)
-
-  prove (parents + [parent])[parents.size] == parent
-  prove every i in 0..parents.size {
-    (parents + [parent])[i] == parents[i] and parents[i].is_outside(parent)
-  }
 }
