@@ -34,12 +34,18 @@ pub type Workspace {
   anchors: List<Anchor> = [],
   // How many surviving bytes were moved by the last batch that was applied.
   pub readonly bytes_moved: Int = 0,
-  // How many picks each edit of that batch had.
-  pub readonly pick_counts: List<Size> = [],
+  // That batch's size, and how many picks each edit had. They're only counted if it had wildcards.
+  edit_count: Size = 0,
+  counts: List<Size> = [],
 }
 
 pub fn Workspace.new() -> Workspace {
   Workspace { outline: Outline(), small_plan: SmallPlan(), planner: Planner() }
+}
+
+// Returns how many picks each edit had, in the last batch that was applied.
+pub fn Workspace.pick_counts(self) -> List<Size> {
+  if @counts.is_empty() { List.filled(@edit_count, 1) } else { @counts }
 }
 
 // Edits the message that's at `span` in the buffer, updates `span`, and returns the edited message.
@@ -59,7 +65,12 @@ fn Workspace.splice(edit self, edit buffer: [u8], edit span: Span, batch: [Edit]
   claim never panics
   claim terminates
   claim if fails { buffer == old buffer and span == old span }
-  claim if fails { @pick_counts == old @pick_counts } else { @pick_counts.size == batch.size }
+  claim if fails {
+    @pick_counts() == (old self).pick_counts()
+  } else {
+    @pick_counts().size == batch.size
+  }
+
   claim if fails :no_room(needed) { needed > buffer.size }
   claim if succeeds { span.end <= buffer.size }
 
@@ -98,7 +109,7 @@ fn Workspace.splice(edit self, edit buffer: [u8], edit span: Span, batch: [Edit]
     if size > buffer.size { fail :no_room(size) }
     (start, @bytes_moved) =
       @small_plan.carry_out(edit buffer, span.start, old_size, size, batch, edit @outline)
-    reset_counts(edit @pick_counts, batch.size)
+    @counts.clear()
   } else {
     @planner.plan(buffer[span.start..span.end], batch)
     size = old_size + @planner.growth
@@ -114,19 +125,18 @@ fn Workspace.splice(edit self, edit buffer: [u8], edit span: Span, batch: [Edit]
     )
     @bytes_moved =
       moves.rearrange(edit buffer, @planner.patches, batch, span.start, old_size, start)
-    reset_counts(edit @pick_counts, batch.size)
-    if @planner.has_wildcards { @planner.patches.count_picks(edit @pick_counts) }
+    @counts.clear()
+    if @planner.has_wildcards {
+      @counts.grow_by(batch.size, 0)
+      @planner.patches.count_picks(edit @counts)
+    }
   }
+
+  @edit_count = batch.size
 
   // `apply` relies on this, and a place's guard can only use a claim that's quick to prove.
   if start + size > buffer.size { never }
   span = Span { start, end: start + size }
-}
-
-// Gives each edit the one pick that it has without wildcards.
-inline fn reset_counts(edit counts: List<Size>, edit_count: Size) {
-  counts.clear()
-  counts.grow_by(edit_count, 1)
 }
 
 // Returns the value of the field at a path, or none if it isn't there. It fails where a batch of

@@ -32,7 +32,7 @@ fn main() {
     began = Clock.monotonic()
     _ = splice.apply(edit buffer, edit span, batch, edit workspace)
     times.push(Clock.monotonic() - began)
-    if workspace.pick_counts != [record_count] { panic("a token was missed") }
+    if workspace.pick_counts() != [record_count] { panic("a token was missed") }
   }
 
   Console.print("{message.size.with_commas()} bytes: a median of {times.sorted()[50]}")

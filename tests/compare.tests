@@ -11,7 +11,7 @@ pub fn apply(
   edit workspace: Workspace,
 ) -> Refusal? {
   var expected_refusal: Refusal? = none, refusal: Refusal? = none
-  old_counts = copy workspace.pick_counts
+  old_counts = workspace.pick_counts()
   expected = plain.apply(buffer, span, batch) catch reason {
     expected_refusal = reason
     Outcome { buffer: buffer.list(), span, bytes_moved: workspace.bytes_moved }
@@ -27,7 +27,7 @@ pub fn apply(
   expect refusal == expected_refusal
   expect span == expected.span and workspace.bytes_moved == expected.bytes_moved
   expect buffer == expected.buffer
-  expect workspace.pick_counts
+  expect workspace.pick_counts()
     == if refusal is none { List.filled(batch.size, Size(1)) } else { old_counts }
   refusal
 }
@@ -62,7 +62,7 @@ pub fn apply_picks(
   expect apply(edit other_buffer, edit other_span, listed, edit other_workspace) is none
   expect buffer == other_buffer and span == other_span
   expect workspace.bytes_moved == other_workspace.bytes_moved
-  expect workspace.pick_counts.map(count => Int(count))
+  expect workspace.pick_counts().map(count => Int(count))
     == List.filled_by(batch.size, i => Int(places.count(place => place.index == i)))
   none
 }

@@ -19,7 +19,12 @@ fn spliced(digits: Str, batch: [Edit], room: Size = 16) -> Outcome {
     fail refusal
   }
 
-  Outcome { message, start: span.start, moved: workspace.bytes_moved, picks: workspace.pick_counts }
+  Outcome {
+    message,
+    start: span.start,
+    moved: workspace.bytes_moved,
+    picks: workspace.pick_counts(),
+  }
 }
 
 // The path to the pairs that have this key, in every record.
@@ -124,10 +129,10 @@ test "the counts are those of the last batch that was applied" {
     [:replace([:every(2)], :fixed64(0))],
     edit workspace,
   ) fails :no_room(18)
-  expect workspace.pick_counts == [2, 0]
+  expect workspace.pick_counts() == [2, 0]
 
   _ = splice.apply(edit buffer, edit span, [:remove([:nth(2, 0)])], edit workspace)
-  expect workspace.pick_counts == [1]
+  expect workspace.pick_counts() == [1]
 }
 
 test "one edit removes a key's pairs from every record" {
