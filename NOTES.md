@@ -26,9 +26,6 @@
 - Removed bytes aren't wiped by default, in the spare room or in the workspace.
 - Room is judged after groups are checked, so that a refusal for room promises that a larger buffer will do.
 - Only the buffer limits a message's size.
-- A wildcard is a step that picks every field of a number, or every one that has a key. An edit acts once on each pick, at its own point in the batch, and a refusal names positions in that batch.
-- A key is the candidate's last field of that number and kind, or else 0 or empty bytes. It's read from the message as it was before the batch. A candidate that's a number, or can't be read, is refused.
-- From a path's first wildcard onward, an absent field picks nothing and is no fault. A `:field` step that meets several is still ambiguous.
-- An edit with a wildcard conflicts only through the fields that it really picks. One that picks nothing is still refused for a malformed group, or for a fault on its path, even inside a field that another edit removes.
-- A read is refused where a removal at its path would be, except that an absent field gives no picks. A single read of several picks is ambiguous.
+- An edit whose wildcards pick nothing is still refused for a malformed group, or for a fault on its path, even inside a field that another edit removes.
+- A single read is ambiguous as soon as it meets a second pick, whatever faults come later.
 - The counts of picks are those of the last batch that was applied. A read or a refused batch leaves them alone.
