@@ -50,18 +50,22 @@ pub fn Workspace.pick_counts(self) -> List<Size> {
 
 // Edits the message that's at `span` in the buffer, updates `span`, and returns the edited message.
 // If the batch is refused, the buffer and the span stay as they were.
+//
+// With `wipe`, each byte that was in the old span and isn't in the new one becomes 0.
 pub fn apply(
   edit buffer: [u8],
   edit span: Span,
   batch: [Edit],
   edit workspace: Workspace,
+  wipe: Bool = false,
 ) -> edit [u8] fails Refusal {
-  workspace.splice(edit buffer, edit span, batch)
+  workspace.splice(edit buffer, edit span, batch, wipe)
   buffer[span.start..span.end]
 }
 
 // This is apart from `apply` because a function that returns a place can't have claims.
-fn Workspace.splice(edit self, edit buffer: [u8], edit span: Span, batch: [Edit]) fails Refusal {
+fn Workspace.splice(edit self, edit buffer: [u8], edit span: Span, batch: [Edit], wipe: Bool)
+    fails Refusal {
   claim never panics
   claim terminates
   claim if fails { buffer == old buffer and span == old span }
@@ -136,7 +140,19 @@ fn Workspace.splice(edit self, edit buffer: [u8], edit span: Span, batch: [Edit]
 
   // `apply` relies on this, and a place's guard can only use a claim that's quick to prove.
   if start + size > buffer.size { never }
-  span = Span { start, end: start + size }
+  new_span = Span { start, end: start + size }
+  if wipe { wipe_vacated(edit buffer, span, new_span) }
+  span = new_span
+}
+
+fn wipe_vacated(edit buffer: [u8], old_span: Span, span: Span) {
+  require old_span.end <= buffer.size
+
+  if old_span.start < span.start {
+    buffer[old_span.start..min(span.start, old_span.end)].fill(0)
+  }
+
+  if span.end < old_span.end { buffer[max(span.end, old_span.start)..old_span.end].fill(0) }
 }
 
 // Returns the value of the field at a path, or none if it isn't there. It fails where a batch of

@@ -9,16 +9,17 @@ pub fn apply(
   edit span: Span,
   batch: [Edit],
   edit workspace: Workspace,
+  wipe: Bool = false,
 ) -> Refusal? {
   var expected_refusal: Refusal? = none, refusal: Refusal? = none
   old_counts = workspace.pick_counts()
-  expected = plain.apply(buffer, span, batch) catch reason {
+  expected = plain.apply(buffer, span, batch, wipe) catch reason {
     expected_refusal = reason
     Outcome { buffer: buffer.list(), span, bytes_moved: workspace.bytes_moved }
   }
 
   {
-    edited = splice.apply(edit buffer, edit span, batch, edit workspace)
+    edited = splice.apply(edit buffer, edit span, batch, edit workspace, wipe)
     expect edited == expected.buffer[expected.span.start..expected.span.end]
   } catch reason {
     refusal = reason
@@ -39,12 +40,13 @@ pub fn apply_picks(
   edit span: Span,
   batch: [Edit],
   edit workspace: Workspace,
+  wipe: Bool = false,
 ) -> Refusal? {
   var other_buffer = buffer.list(), other_span = copy span, other_workspace = Workspace()
   var faults = List<Refusal>(), listed = List<Edit>()
   found = model.places_of(buffer[span.start..span.end], batch, edit faults)
   {
-    _ = splice.apply(edit buffer, edit span, batch, edit workspace)
+    _ = splice.apply(edit buffer, edit span, batch, edit workspace, wipe)
   } catch reason {
     return reason
   }
@@ -59,7 +61,7 @@ pub fn apply_picks(
     })
   }
 
-  expect apply(edit other_buffer, edit other_span, listed, edit other_workspace) is none
+  expect apply(edit other_buffer, edit other_span, listed, edit other_workspace, wipe) is none
   expect buffer == other_buffer and span == other_span
   expect workspace.bytes_moved == other_workspace.bytes_moved
   expect workspace.pick_counts().map(count => Int(count))

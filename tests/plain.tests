@@ -9,7 +9,7 @@ import ./model
 
 pub data Outcome { buffer: List<u8>, span: Span, bytes_moved: Int }
 
-pub fn apply(buffer: [u8], span: Span, batch: [Edit]) -> Outcome fails Refusal {
+pub fn apply(buffer: [u8], span: Span, batch: [Edit], wipe: Bool = false) -> Outcome fails Refusal {
   message = buffer[span.start..span.end]
   var planner = Planner {}
   planner.plan(message, batch)
@@ -38,8 +38,10 @@ pub fn apply(buffer: [u8], span: Span, batch: [Edit]) -> Outcome fails Refusal {
   staying.retain((start, _) => 0 <= start <= buffer.size - size)
   choices = staying.map((start, count) => (surviving - count, (start - span.start).abs(), start))
   (bytes_moved, _, start) = choices.min() else panic("one start always fits")
+  var under = buffer.list()
+  if wipe { under[span.start..span.end].fill(0) }
   Outcome {
-    buffer: concat([buffer[..start], edited, buffer[start + size..]]),
+    buffer: concat([under[..start], edited, under[start + size..]]),
     span: Span { start, end: start + size },
     bytes_moved,
   }

@@ -148,14 +148,15 @@ fn check_batch(
   edit span: Span,
   batch: [Edit],
   edit workspace: Workspace,
+  wipe: Bool = false,
 ) -> Text {
   original = buffer.list()
   old_span = copy span
   verdict = model.verdict(original[span.start..span.end], batch)
   outcome = if batch.any(change => model.has_wildcard(change.path())) {
-    compare.apply_picks(edit buffer, edit span, batch, edit workspace)
+    compare.apply_picks(edit buffer, edit span, batch, edit workspace, wipe)
   } else {
-    compare.apply(edit buffer, edit span, batch, edit workspace)
+    compare.apply(edit buffer, edit span, batch, edit workspace, wipe)
   }
 
   if outcome is some(refusal) {
@@ -186,6 +187,8 @@ fn check_batch(
   for at, byte in original {
     if not (old_span.start <= at < old_span.end or span.start <= at < span.end) {
       expect buffer[at] == byte
+    } else if wipe and not span.start <= at < span.end {
+      expect buffer[at] == 0
     }
   }
 
@@ -198,13 +201,15 @@ fn check_batch(
 }
 
 // Passes one message through several batches, in one buffer, and returns how each ended. Only
-// a message without groups is remembered from one batch to the next.
+// a message without groups is remembered from one batch to the next. `wiped` has the rounds that
+// ask for a wipe.
 fn relay(
   seed: Int,
   batch_count: Int,
   is_damaged: Bool,
   has_groups: Bool,
   has_wildcards: Bool = false,
+  wiped: [Int] = [],
 ) -> List<Text> {
   var rng = random.new(seed), workspace = Workspace(), endings = List<Text>()
   var message = some_message(edit rng, depth: 3, has_groups)
@@ -213,7 +218,7 @@ fn relay(
   before = rng.bytes(rng.below(room))
   var buffer = concat([before, message, rng.bytes(rng.below(room))])
   var span = Span { start: before.size, end: before.size + message.size }
-  for _ in 0..batch_count {
+  for round in 0..batch_count {
     var drafts = List<Draft>()
     for _ in 0..rng.between(1, 6) {
       drafts.push(some_draft(edit rng, buffer[span.start..span.end], has_groups))
@@ -229,7 +234,7 @@ fn relay(
     compare.get_picks(buffer[span.start..span.end], drafts[0].path, edit workspace)
     var batch = List<Edit>()
     for draft in drafts { batch.push(draft.to_edit()) }
-    endings.push(check_batch(edit buffer, edit span, batch, edit workspace))
+    endings.push(check_batch(edit buffer, edit span, batch, edit workspace, wiped.has(round)))
   }
 
   endings
@@ -242,6 +247,16 @@ test "the package agrees with the model" (seed: Int, is_damaged: Bool, has_group
 test "they agree on paths with wildcards" (seed: Int, is_damaged: Bool, has_groups: Bool) {
   set_time_limit(120s)
   expect relay(seed, 4, is_damaged, has_groups, has_wildcards: true).size == 4
+}
+
+test "they agree when some batches are wiped" (
+  seed: Int,
+  is_damaged: Bool,
+  has_groups: Bool,
+  has_wildcards: Bool,
+) {
+  set_time_limit(120s)
+  expect relay(seed, 6, is_damaged, has_groups, has_wildcards, wiped: [0, 3, 4]).size == 6
 }
 
 test "they agree through forty batches in a row, which end in every way" {
