@@ -253,6 +253,12 @@ fn Outline.forget(edit self) {
   @is_copy_stale = true
 }
 
+// Overwrites every block, since those that aren't in use still have parts of earlier messages.
+pub fn Outline.wipe(edit self) {
+  @forget()
+  for edit block in @blocks { block.fill(0) }
+}
+
 fn Outline.give_up(edit self) -> Bool {
   @forget()
   @calls_to_skip = rest_calls

@@ -61,6 +61,11 @@ pub type SmallPlan {
 
 pub fn SmallPlan.new() -> SmallPlan { SmallPlan {} }
 
+// Overwrites the fields that earlier batches encoded, whether or not they were then applied.
+pub fn SmallPlan.wipe(edit self) {
+  for edit patch in @patches { patch.bytes.fill(0) }
+}
+
 // The runs, for a message that goes from `old_start` in its buffer to `start`.
 pub spec fn SmallPlan.runs(self, old_start: Int, start: Int) -> [Run] {
   opaque

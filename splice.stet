@@ -51,7 +51,8 @@ pub fn Workspace.pick_counts(self) -> List<Size> {
 // Edits the message that's at `span` in the buffer, updates `span`, and returns the edited message.
 // If the batch is refused, the buffer and the span stay as they were.
 //
-// With `wipe`, each byte that was in the old span and isn't in the new one becomes 0.
+// With `wipe`, each byte that was in the old span and isn't in the new one becomes 0. So does
+// every value that the workspace holds, even if the batch is refused.
 pub fn apply(
   edit buffer: [u8],
   edit span: Span,
@@ -105,10 +106,19 @@ fn Workspace.splice(edit self, edit buffer: [u8], edit span: Span, batch: [Edit]
   claim SmallPlan.move_runs.calls.size + moves.rearrange.calls.size <= 1
   claim never uses moves.move_bytes except [SmallPlan.move_runs, moves.rearrange]
 
+  if wipe {
+    @outline.wipe()
+    @small_plan.wipe()
+  }
+
   if span.end > buffer.size { fail :span_outside_buffer }
   old_size = span.end - span.start
   var start: Size = 0, size: Size = 0
-  if @small_plan.make(buffer[span.start..span.end], batch, edit @outline) is some(planned) {
+
+  // The outline would copy the old message again, and could free that copy as it grew. The planner
+  // only keeps positions, sizes and field numbers.
+  if not wipe
+      and @small_plan.make(buffer[span.start..span.end], batch, edit @outline) is some(planned) {
     size = planned
     if size > buffer.size { fail :no_room(size) }
     (start, @bytes_moved) =

@@ -298,3 +298,69 @@ test "a field isn't called missing when a second copy of its parent, or damage, 
   expect spliced(hex("0a00 0a02 1001"), [:remove(path)]) fails :ambiguous(0)
   expect get(hex("0a00 0a03 1001"), path, edit workspace) fails :malformed(2)
 }
+
+const password = "s3cr3t!"
+
+fn Workspace.has_password(self) -> Bool {
+  outline.has_copied(@outline, password) or outline.has_encoded(@small_plan, password)
+}
+
+test "a wipe reaches a value that an earlier batch wrote, and a read then copied" {
+  var buffer = hex("eeeeeeee 0801 12026162 1a077061796c6f6164 22026364 2801 eeeeeeee")
+  var span = Span { start: 4, end: 25 }, workspace = Workspace()
+  _ = apply(edit buffer, edit span, [:replace([:field(3)], :bytes(password))], edit workspace)
+  expect get(buffer[span.start..span.end], [:field(3)], edit workspace) == :bytes(password)
+  expect outline.has_copied(workspace.outline, password)
+    and outline.has_encoded(workspace.small_plan, password)
+
+  _ = apply(edit buffer, edit span, [:remove([:field(3)])], edit workspace, wipe: true)
+  expect buffer == hex("eeeeeeee 0801 12026162 22026364 2801 000000000000000000 eeeeeeee")
+  expect span == Span { start: 4, end: 16 } and workspace.bytes_moved == 6
+  expect not workspace.has_password()
+}
+
+// It has the password where its latest calls didn't write: beyond the copy of a short message, and
+// in the patches of a batch that was refused.
+fn workspace_with_leftovers(offset: Size) -> Workspace {
+  var workspace = Workspace()
+  var buffer = field(1, :bytes(filler(offset))) + field(3, :bytes(password))
+  var span = Span { start: 0, end: buffer.size }, batch = List<Edit>()
+  for _ in 0..15 { batch.push(:append([], 3, :bytes(password))) }
+  expect apply(edit buffer, edit span, batch, edit workspace) fails :no_room(_)
+  expect get(buffer, [:field(3)], edit workspace) == :bytes(password)
+  expect get(hex("0801"), [:field(1)], edit workspace) == :varint(1)
+  expect outline.has_copied(workspace.outline, password)
+    and outline.has_encoded(workspace.small_plan, password)
+  workspace
+}
+
+test "a wipe reaches what calls on other messages left, whatever takes the value out" {
+  var workspace = workspace_with_leftovers(each(10, 120, 250))
+  inner = field(3, :bytes(password))
+  var buffer = field(2, each(Value.bytes(inner), Value.group(inner)))
+  var span = Span { start: 0, end: buffer.size }
+  by_key = Step.where(2, 3, :bytes(password.bytes))
+  path = [each(Step.field(2), Step.nth(2, 0), Step.every(2), by_key)]
+  batch: [Edit] = [each(:remove(path), :replace(path, :varint(1)))]
+  _ = apply(edit buffer, edit span, batch, edit workspace, wipe: true)
+  expect not buffer.contains(password) and not workspace.has_password()
+}
+
+test "a batch that's empty or refused still wipes the workspace" {
+  var workspace = workspace_with_leftovers(10)
+  var buffer = hex("0801")
+  var span = Span { start: 0, end: 2 }
+  expect apply(edit buffer, edit span, [], edit workspace, wipe: true) == hex("0801")
+  expect not workspace.has_password()
+
+  workspace = workspace_with_leftovers(10)
+  span.end = each(2, 3)
+  expect apply(
+    edit buffer,
+    edit span,
+    [:remove([:field(2)])],
+    edit workspace,
+    wipe: true,
+  ) fails (:missing(0) | :span_outside_buffer)
+  expect not workspace.has_password()
+}

@@ -198,3 +198,11 @@ test "a field is read from a message whose copy would be too large" {
   message = encoded(1, :bytes(List.filled(each(250, 300), u8(7)))).repeat(200)
   for _ in 0..20 { compare.get(message, [:nth(1, 150)], edit workspace) }
 }
+
+test "a message of zeros isn't taken for the one whose copy was wiped" {
+  var workspace = Workspace(), buffer = each(hex("0801 1001"), sample())
+  var span = Span { start: 0, end: buffer.size }
+  compare.get(buffer, [:field(2)], edit workspace)
+  expect compare.apply(edit buffer, edit span, [], edit workspace, wipe: true) is none
+  compare.get(List.filled(buffer.size, u8(0)), [:field(2)], edit workspace)
+}

@@ -1,4 +1,4 @@
-// What a wiped batch leaves in the buffer.
+// What a wiped batch leaves in the buffer. splice.tests looks inside the workspace.
 import splice { Edit, Span, Step, Workspace }
 import ../helpers { hex }
 
