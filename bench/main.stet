@@ -56,11 +56,30 @@ fn time_message(name: Str, message: [u8]) {
   Console.print(report.text())
 }
 
+// The removal only changes the first 128 bytes, so each call begins by putting those back.
+fn time_removal(name: Str, message: [u8]) {
+  var buffer = message.list(), workspace = Workspace()
+  batch: [Edit] = [:remove([:field(9), :field(8)])]
+  once = timing.inputs([0])
+  report = timing.run((edit bench) => {
+    for (label, wipe) in [("one removal", false), ("one wiped removal", true)] {
+      bench.time("{name}: {label}", once, _ => {
+        buffer[..128].copy_from(message[..128])
+        var span = Span { start: 0, end: message.size }
+        splice.apply(edit buffer, edit span, batch, edit workspace, wipe).size
+      })
+    }
+  })
+
+  Console.print(report.text())
+}
+
 fn main() {
   for (name, size) in [("1 KB", 1_000), ("64 KB", 64_000), ("4 MB", 4_000_000)] {
     var message = header(4)
     splice.put_field(edit message, 20, :bytes(List.filled(size, u8(7))))
     time_message(name, message)
+    time_removal(name, message)
   }
 
   var message = header(4)

@@ -20,6 +20,7 @@ fn main() {
   var buffer = List.filled(20, u8(0)), workspace = Workspace(), span = Span { start: 0, end: 0 }
   batch: [Edit] = [:append([], 3, :bytes("new"))]
   _ = splice.apply(edit buffer, edit span, batch, edit workspace).size catch _ { return }
+  _ = splice.apply(edit buffer, edit span, [], edit workspace, wipe: true).size catch _ { return }
   _ = splice.get(buffer, [:field(3)], edit workspace) catch _ { return }
   path = [Step.every(2), Step.where(9, 1, :varint(5))].list()
   _ = splice.get_all(buffer, path, edit workspace) catch _ { return }

@@ -143,6 +143,34 @@ fn large_values() {
   }
 }
 
+// Removes what a path picks with a wipe, and checks every byte of the buffer.
+fn check_wiped(name: Str, message: [u8], path: [Step], expected: [u8]) {
+  room = List.filled(16 * million, u8(0xee))
+  var buffer = concat([room, message, room]), workspace = Workspace()
+  var span = Span { start: room.size, end: room.size + message.size }
+  began = Clock.monotonic()
+  _ = splice.apply(edit buffer, edit span, [:remove(path)], edit workspace, wipe: true)
+  time = Clock.monotonic() - began
+  before = List.filled(span.start - room.size, u8(0))
+  after = List.filled(room.size + message.size - span.end, u8(0))
+  if buffer != concat([room, before, expected, after, room]) {
+    panic("{name}: the buffer is wrong")
+  }
+
+  Console.print("{name}: {time}, {workspace.bytes_moved.with_commas()} bytes moved")
+}
+
+fn wipes() {
+  token: [u8] = [0x4a, 3, 0x0a, 1, 't']
+  payload = nested(List.filled(256 * million, u8(7)), 1)
+  check_wiped("a wipe beside 256 MB", concat([token, payload]), [:field(9)], payload)
+  check_wiped("a wipe of 256 MB", concat([token, payload]), [:field(1)], token)
+
+  tokens: [Step] = [:every(1), Step.where(9, 1, :bytes("t"))]
+  records = nested(token, 1).repeat(million)
+  check_wiped("a million picks wiped", records, tokens, nested([], 1).repeat(million))
+}
+
 fn main() {
   deep(:field(1))
   deep(:every(1))
@@ -152,4 +180,5 @@ fn main() {
   shared_group()
   large()
   large_values()
+  wipes()
 }
