@@ -255,6 +255,9 @@ fn Outline.forget(edit self) {
 
 // Overwrites every block, since those that aren't in use still have parts of earlier messages.
 pub fn Outline.wipe(edit self) {
+  claim @has_wiped(old self)
+  claim never allocates  // So the zeros go where the copies were.
+
   @forget()
   for edit block in @blocks { block.fill(0) }
 }

@@ -63,6 +63,8 @@ pub fn SmallPlan.new() -> SmallPlan { SmallPlan {} }
 
 // Overwrites the fields that earlier batches encoded, whether or not they were then applied.
 pub fn SmallPlan.wipe(edit self) {
+  claim @is_wiped()
+
   for edit patch in @patches { patch.bytes.fill(0) }
 }
 

@@ -106,6 +106,15 @@ fn Workspace.splice(edit self, edit buffer: [u8], edit span: Span, batch: [Edit]
   claim SmallPlan.move_runs.calls.size + moves.rearrange.calls.size <= 1
   claim never uses moves.move_bytes except [SmallPlan.move_runs, moves.rearrange]
 
+  // A wipe leaves nothing in the bytes that the message vacates, or in the workspace's copies.
+  claim if wipe and succeeds {
+    every at in old span.start..old span.end { span.start <= at < span.end or buffer[at] == 0 }
+  }
+
+  claim if wipe {
+    @outline.has_wiped(old @outline) and @small_plan.is_wiped() and SmallPlan.make never called
+  }
+
   if wipe {
     @outline.wipe()
     @small_plan.wipe()
@@ -157,6 +166,11 @@ fn Workspace.splice(edit self, edit buffer: [u8], edit span: Span, batch: [Edit]
 
 fn wipe_vacated(edit buffer: [u8], old_span: Span, span: Span) {
   require old_span.end <= buffer.size
+  claim never panics
+  claim every at in 0..buffer.size {
+    is_vacated = old_span.start <= at < old_span.end and not span.start <= at < span.end
+    buffer[at] == if is_vacated { 0 } else { (old buffer)[at] }
+  }
 
   if old_span.start < span.start {
     buffer[old_span.start..min(span.start, old_span.end)].fill(0)

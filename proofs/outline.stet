@@ -86,3 +86,16 @@ spec fn are_bounded(growths: [Int; max_levels], count: Int) -> Bool {
 pub spec fn Outline.is_for(self, message_size: Int) -> Bool {
   @buckets.size > 0 and @levels[0].length == message_size
 }
+
+// It has given up none of its blocks, and they hold only zeros, which no message is compared with.
+pub spec fn Outline.has_wiped(self, earlier: Outline) -> Bool {
+  @is_copy_stale and @blocks.size == earlier.blocks.size and every block in @blocks {
+    every byte in block { byte == 0 }
+  }
+}
+
+pub spec fn SmallPlan.is_wiped(self) -> Bool {
+  every patch in @patches {
+    every byte in patch.bytes { byte == 0 }
+  }
+}
