@@ -25,3 +25,32 @@ All of it ran in a built program that imports the package, on a processor with A
 - A read and a wiped removal by key on both sides of a 4 GiB payload, which were right, and batches of ten million picks, which took 0.6 s at most.
 - A small wiped removal beside 1 KB, 4 MB and 300 MB, which took 0.1 to 0.2 µs.
 - README's examples and slow/importer.sh, which work.
+
+## 2027-01-07, a second review, at 693d0f2
+One more small bug, also in memory use. No wrong message, lost byte, missed wipe of a buffer or panic turned up. The code hasn't changed since the review above, so its bug is still open.
+
+### Bug: a refused `get_all` leaves five times the memory in the workspace that README gives
+- **Input:** 5,000,000 copies of `0a00` and then one byte `0a`, which is a 10 MB message that's been cut short. Call `get_all` for `[:every(1)]` with a new workspace. It's rightly refused as `:malformed(10000000)`.
+- **Right answer:** the workspace keeps about 60 MB at most. README gives 12 bytes for each pick in the workspace, and a refused call has no answer to hold. It does keep 61 MB after the same read of the whole message, and 62 MB after a refused removal at that path.
+- **What it did:** the workspace kept 305 MB, which is 61 bytes for each pick. It still had them after 200 small batches, half of them wiped, and 100 calls of `get` without wildcards. A later `get_all` brought it down to 61 MB. So one damaged message can leave that much in each workspace of a pool. The call's peak is within README's 120 bytes for each pick, and only what's kept is wrong. It was measured as peak resident memory with eleven such workspaces, against one.
+
+### For the owner to decide
+These follow from what README says, so they aren't counted as bugs. The likeliest to hurt come first.
+
+1. **`:nth` takes a whole packed list.** README calls `:nth(n, i)` occurrence i of a repeated field. With { 4: [1, 2, 3], 5: 1 } as `200120022003 2801`, removing `[:nth(4, 0)]` leaves [2, 3]. With the same list packed, as `2203010203 2801`, it leaves just `2801`, and reports one pick. The sender chooses the encoding, and proto3 packs by default. README only says that a packed list is `:bytes`. Should "Take care" warn of this?
+2. **A key of 0 of the wrong kind picks every pair.** In `4a030a0161 4a030a0162`, whose keys are "a" and "b", removing `[Step.where(9, 1, :varint(0))]` removes both. Neither has a varint key, so each counts as having the key 0. A caller who mistakes a key's kind gets no refusal.
+3. **One `get` for each record takes time in the square of their number.** Reading `[:nth(2, i), :field(1)]` for each i took 0.2 s for 8,192 records, and 14 s for 65,536, which are 1.8 MB. One `get_all` took 6 ms. README says that a message too wide to remember "only changes the time".
+4. **Each edit with `:every` pays for every record, even if it picks nothing.** On those 65,536 records, removing `[:every(2), :every(k)]` took 3 ms for one absent k, 51 ms for 100 and 0.5 s for 1,000. README only warns of this for `Step.where`.
+
+### What else I tried
+All of it ran in built programs that import the package, and none is committed.
+- 2.7 million random calls against another new model in Python. Each ran in a plain build, a development build and one without AVX-512, and 1.6 million also ran in a release. The builds all agreed with each other and with the model. It compared what the last review's did, and also that each refusal names a fault that's really there, with the right edits. It didn't check the offset in a `:malformed`. The calls included:
+  - Runs of 150 batches on one message, near each limit on what a workspace remembers, with field numbers that share their low bits.
+  - Batches of up to a few thousand edits, sorted and shuffled, on up to 3,000 records.
+  - Messages whose lengths are near 2^21, 2^24 and 2^28 bytes, and grow and shrink there.
+  - Batches with several faults at once.
+- A real file, the 726 KB profile that comes with Go's compiler. Reads and edits by wildcard, key and position matched the model, and `go tool pprof` read the edited file and gave the same totals.
+- Passing what `get` returned to a batch on the same buffer, to swap two fields. The compiler refuses that, so it can't damage the message.
+- bench/relay.stet, bench/main.stet and bench/tokens.stet without AVX-512. No time was over a fifth longer than with it.
+
+I ran no JavaScript, Wasm or Arm build, and searched no process's memory for wiped values.
