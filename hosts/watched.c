@@ -38,5 +38,8 @@ int main(void) {
   watched_use_allocator(&allocator);
   bool is_wiped = watched_read_two_and_wipe();
   printf("two reads and a wipe: %d freed blocks had the token\n", escapes);
+  int earlier = escapes;
+  for (int seed = 0; seed < 2000; seed++) watched_make_random_calls(seed);
+  printf("random calls: %d freed blocks had the token\n", escapes - earlier);
   return !is_wiped || escapes > 0;
 }
