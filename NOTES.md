@@ -17,6 +17,7 @@
 9. An accepted batch gives the same message, the same position in the buffer and the same count of bytes moved as its picks listed by position would.
 10. Every byte of my buffer that a wiped batch vacates is 0.
 11. A value that a wiped batch took out can't be found in my workspace, unless the edited message has it too.
+12. While I keep a workspace, it frees no copy of my messages or values without overwriting it.
 
 ## Other rules
 - A length that changes is written in its shortest form. One that's still right keeps its bytes, even if it's padded.

@@ -165,8 +165,7 @@ simd fn Outline.copy_bytes(edit self, message: [u8]) {
   simd512.enable()
   if @buckets.is_empty() { return }
   if message.size < block_size {
-    @blocks.grow_to(1, [0; block_size])
-    @block_starts.grow_to(1, 0)
+    if @blocks.is_empty() { @grow_blocks(1) }
     @blocks[0][..message.size].copy_from(message)
     @is_copy_stale = false
     return
@@ -174,12 +173,13 @@ simd fn Outline.copy_bytes(edit self, message: [u8]) {
 
   @large_fields.retain(id => @fields[id].size >= large_size and @fields[id].inner == 0)
   if @large_fields.size > 1 { @large_fields.sort_by(id => @starts[id]) }
-  var at = 0, count = 0
-  for i in 0..=@large_fields.size {
+  var i: Size = 0, at = 0, count = 0
+  while i <= @large_fields.size {
     invariant 0 <= at <= 3 * max_message_size
       and 0 <= count <= @blocks.size
       and @blocks.size == @block_starts.size
     invariant every k in 0..count { @block_starts[k] + block_size <= message.size }
+    decreases (max(max_blocks - @blocks.size, 0), @large_fields.size + 1 - i)
 
     var end: Int = message.size, next: Int = message.size
     if @large_fields.get(i) is some(id) {
@@ -193,8 +193,10 @@ simd fn Outline.copy_bytes(edit self, message: [u8]) {
         return
       }
 
-      @blocks.grow_to(needed, [0; block_size])
-      @block_starts.grow_to(needed, 0)
+      // That wipes what's been copied so far, so the copy begins again.
+      @grow_blocks(needed)
+      (i, at, count) = (0, 0, 0)
+      continue
     }
 
     edit blocks = @blocks[..]
@@ -216,11 +218,21 @@ simd fn Outline.copy_bytes(edit self, message: [u8]) {
       at += block_size
     }
 
-    at = next
+    (i, at) = (i + 1, next)
   }
 
   @block_count = count
   @is_copy_stale = false
+}
+
+// A list that grows may free its old memory, so the blocks are overwritten first. The zeros are
+// then carried over, which keeps a build from leaving them out as unread.
+fn Outline.grow_blocks(edit self, count: Size) {
+  proved require @is_copy_stale
+
+  for edit block in @blocks { block.fill(0) }
+  @blocks.grow_to(count, [0; block_size])
+  @block_starts.grow_to(count, 0)
 }
 
 fn Outline.start_over(edit self, message: [u8]) -> Bool {

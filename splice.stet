@@ -124,8 +124,8 @@ fn Workspace.splice(edit self, edit buffer: [u8], edit span: Span, batch: [Edit]
   old_size = span.end - span.start
   var start: Size = 0, size: Size = 0
 
-  // The outline would copy the old message again, and could free that copy as it grew. The planner
-  // only keeps positions, sizes and field numbers.
+  // The outline would copy the old message again. The planner only keeps positions, sizes and field
+  // numbers.
   if not wipe
       and @small_plan.make(buffer[span.start..span.end], batch, edit @outline) is some(planned) {
     size = planned
