@@ -24,3 +24,12 @@ test "a wide patch that's dropped gives its memory back" {
   patches.drop_last()
   expect patches.count() == 1 and patches.get(0) == first and patches.wide == [first]
 }
+
+// Otherwise each message with a pick inside it past 4 GiB would take 92 bytes, and not 52.
+test "a wide patch that's replaced by another takes no more memory" {
+  var patches = Patches()
+  length = Patch { at: 1 << 32, old_size: 1, new_size: 1, content: :length, value: 5 }
+  patches.push(Patch { at: 1 << 32, old_size: 0, new_size: 0, content: :nothing })
+  patches.set(0, length)
+  expect patches.get(0) == length and patches.wide == [length]
+}

@@ -1,5 +1,5 @@
 // What a call leaves in a workspace, against the figures in README.
-import splice { Step, Workspace }
+import splice { Edit, Span, Step, Workspace }
 import tasks
 import ../helpers { hex }
 
@@ -26,5 +26,44 @@ test "a read of all picks that's refused keeps no more than its picks take" {
   message = hex("0a00").repeat(30_000) + hex("0a")
   expect_to_keep(memory_for(30_000), (edit workspace) => {
     expect splice.get_all(message, [:every(1)], edit workspace) fails :malformed(60_000)
+  })
+}
+
+type Call = get | get_all | remove | replace | insert_before | append
+
+// Makes a call at a path, beside some other edits if it's a batch. There's no room to spare.
+fn make_call(call: Call, message: [u8], path: [Step], others: [Edit], edit workspace: Workspace) {
+  var buffer = message.list(), span = Span { start: 0, end: message.size }, batch = others.list()
+  match call {
+    :get => _ = splice.get(message, path, edit workspace)
+    :get_all => _ = splice.get_all(message, path, edit workspace)
+    :remove => batch.push(:remove(path))
+    :replace => batch.push(:replace(path, :bytes([])))
+    :insert_before => batch.push(:insert_before(path, 5, :varint(1)))
+    :append => batch.push(:append(path, 5, :varint(1)))
+  }
+
+  if batch.size > others.size {
+    _ = splice.apply(edit buffer, edit span, batch, edit workspace)
+  }
+}
+
+test "no call keeps more than its picks take, however it ends" {
+  set_time_limit(120s)
+  call = each(Call.all)
+  path = [each(Step.every(1), Step.where(1, 3, :varint(0))), each(Step.field(2), Step.every(2))]
+
+  // The last record is sound, cut short, damaged inside, a number or ambiguous.
+  last = each("0a02 1200", "0a", "0a01 ff", "0801", "0a04 1200 1200")
+  message = hex("0a02 1200").repeat(2_000) + hex(last)
+
+  // Each record takes as much as its pick, and so does a field that's appended to.
+  kept = memory_for(2_002 * if call is :append { 3 } else { 2 })
+  expect_to_keep(kept, (edit workspace) => {
+    // Beside these, a batch has a conflict at its last pick, or a field that's missing.
+    others: [Edit] = [:remove([:nth(1, 2_000)]), :remove([:field(9)])]
+    for beside in [others[..0], others[..1], others[1..]] {
+      make_call(call, message, path, beside, edit workspace) catch _ {}
+    }
   })
 }
