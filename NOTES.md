@@ -18,6 +18,7 @@
 10. Every byte of my buffer that a wiped batch vacates is 0.
 11. A value that a wiped batch took out can't be found in my workspace, unless the edited message has it too.
 12. While I keep a workspace, it frees no copy of my messages or values without overwriting it.
+13. No call, accepted or refused, leaves more memory in my workspace than README says.
 
 ## Other rules
 - A length that changes is written in its shortest form. One that's still right keeps its bytes, even if it's padded.

@@ -161,8 +161,14 @@ pub inline fn Patches.set(edit self, i: Size, patch: Patch) {
   claim never panics
   claim @all == (old @all).with_item_at(i, patch)
 
-  packed = pack(patch, edit @wide)
-  @packed[i] = packed
+  Packed { at, value, new_size, .. } = @packed[i]
+  if new_size == wide_mark {
+    @wide[(Int(at) << 32) + Int(value)] = patch
+  } else {
+    packed = pack(patch, edit @wide)
+    @packed[i] = packed
+  }
+
   @all = proof_only(@all.with_item_at(i, patch))
 }
 

@@ -104,9 +104,13 @@ pub fn Planner.new() -> Planner { Planner {} }
 // `max_places`.
 pub fn Planner.find(edit self, message: [u8], path: [Step], max_places: Size) -> List<Place>
     fails Refusal {
-  @places.clear()
-  @plan(message, [:remove(path)], max_places)
-  replace(edit @places, [])
+  // The places are several times the size of the patches, so they leave however the call ends.
+  @plan(message, [:remove(path)], max_places) catch refusal {
+    @places = []
+    fail refusal
+  }
+
+  @places.take()
 }
 
 pub fn Planner.plan(edit self, message: [u8], batch: [Edit], max_places: Size? = none)
