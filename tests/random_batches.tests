@@ -346,3 +346,71 @@ test "a shuffled batch is refused for the same edit, however large its occurrenc
   expect compare.apply(edit buffer, edit span, batch, edit workspace)
     == :missing(try paths.find([:nth(1, beyond)]))
 }
+
+// There are few keys, so that records and edits often share one.
+fn some_key(edit rng: Rng) -> Key {
+  n = [u64(0), 1, 2, 1 << 32, u64.max_value()][rng.below(5)]
+  match rng.below(6) {
+    0 => :fixed64(n)
+    1 => :fixed32(u32.wrap(n))
+    2 | 3 => :bytes(hex(["", "00", "61", "62", "6161"][rng.below(5)]))
+    else => :varint(n)
+  }
+}
+
+// Records in fields 2 and 3, which have keys in fields 1 and 4 and may have records of their own.
+fn some_records(edit rng: Rng, depth: Int) -> List<u8> {
+  var out = List<u8>()
+  for _ in 0..rng.below(3 * depth + 1) {
+    var fields = List<u8>()
+    for _ in 0..rng.below(4) {
+      number = if rng.chance(0.8) { 1 } else { 4 }
+      fields.append(match some_key(edit rng) {
+        :varint(n) => model.encoded(number, :varint(n))
+        :fixed64(n) => model.encoded(number, :fixed64(n))
+        :bytes(text) => model.encoded(number, :bytes(text))
+        :fixed32(n) => model.encoded(number, :fixed32(n))
+      })
+    }
+
+    fields.append(some_records(edit rng, depth - 1))
+    value: Value = if rng.chance(0.2) { :group(fields) } else { :bytes(fields) }
+    out.append(model.encoded(if rng.chance(0.8) { 2 } else { 3 }, value))
+  }
+
+  out
+}
+
+fn some_record_step(edit rng: Rng) -> Step {
+  number = if rng.chance(0.8) { 2 } else { 3 }
+  match rng.below(10) {
+    0 => :every(number)
+    1 => :field(number)
+    2 | 3 => :nth(number, rng.below(3))
+    else => Step.where(number, if rng.chance(0.8) { 1 } else { 4 }, some_key(edit rng))
+  }
+}
+
+// The model follows each edit alone. Most that would be refused are left out of the batch.
+test "they agree on batches with many keys" (seed: Int) {
+  set_time_limit(120s)
+  var rng = random.new(seed), workspace = Workspace()
+  for _ in 0..3 {
+    message = some_records(edit rng, depth: 3)
+    drafts = List.filled_by(rng.below(40), _ => Draft {
+      ..some_draft(edit rng, [], has_groups: false),
+      path: List.filled_by(rng.between(1, 3), _ => some_record_step(edit rng)),
+    })
+
+    var batch = List<Edit>()
+    for draft in drafts {
+      batch.push(draft.to_edit())
+      if model.verdict(message, batch) is :edited(_) { continue }
+      if rng.chance(0.03) { break }
+      batch.truncate(batch.size - 1)
+    }
+
+    var buffer = concat([message, [0; 2000]]), span = Span { start: 0, end: message.size }
+    _ = check_batch(edit buffer, edit span, batch, edit workspace)
+  }
+}

@@ -268,3 +268,39 @@ test "a read that's refused partway leaves no picks for the next" {
   expect splice.get_all(hex("0805"), [:every(1)], edit workspace)
     == [Pick { value: :varint(5), occurrences: [0] }]
 }
+
+// Five records, whose keys are 5, 7, a padded 5, absent, and 5 and then 7.
+const keyed = "120508051a0161 120508071a0162 12060885001a0163 12031a0164 1207080508071a0165"
+
+// Removes field 3 from the records that have each of these keys, with an edit for each.
+fn cleared(digits: Str, ids: [u64]) -> Outcome {
+  paths = ids.map(id => [Step.where(2, 1, :varint(id)), :field(3)])
+  var batch = List<Edit>()
+  for path in paths { batch.push(:remove(path)) }
+  spliced(digits, batch)
+}
+
+test "each of several keys picks what it would alone" {
+  outcome = cleared(keyed, [6, 0, 5])
+  expect outcome.message == hex("12020805 120508071a0162 1203088500 1200 1207080508071a0165")
+  expect outcome.picks == [0, 1, 2]
+  expect cleared("{keyed} 1201ff", [6, 8]) fails :malformed(38)
+}
+
+test "a key that's listed twice only conflicts if it picks something" {
+  expect cleared(keyed, [7, 5, 7]) fails :conflict(0, 2)
+  expect cleared(keyed, [6, 6])
+    == Outcome { message: hex(keyed), start: 16, moved: 0, picks: [0, 0] }
+}
+
+test "appends by one key keep their order, with another key between them" {
+  absent = [Step.where(2, 1, :varint(0))]
+  outcome = spliced(keyed, [
+    :append(absent, 4, :varint(2)),
+    :remove([Step.where(2, 1, :varint(6)), :field(3)]),
+    :append(absent, 4, :varint(1)),
+  ])
+
+  expect outcome.message == hex(keyed.replace("12031a0164", "12071a016420022001"))
+  expect outcome.picks == [1, 0, 1]
+}
