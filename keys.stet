@@ -2,6 +2,8 @@
 import ./edits { Key, Refusal }
 import ./wire { FieldNumber, Token, Value, WireType }
 
+pub type Kind = varint | fixed64 | bytes | fixed32
+
 // Whether the candidate, which is at `start`, has this key in its own field `number`. It reads all
 // of the candidate, and fails just where a path into it would.
 pub fn has_key(bytes: [u8], start: Size, candidate: Token, number: FieldNumber, key: Key) -> Bool
@@ -14,58 +16,84 @@ pub fn has_key(bytes: [u8], start: Size, candidate: Token, number: FieldNumber, 
   claim if fails { fails :malformed(_) }
   claim succeeds == is_whole(body, candidate.payload_start, candidate)
   claim if succeeds {
-    result == reads_as(last_of_kind(body, candidate.payload_start, number, key), key)
+    result == reads_as(last_of_kind(body, candidate.payload_start, number, kind_of(key)), key)
+  }
+
+  read_key(bytes, start, candidate, number, kind_of(key)) == value_of(key)
+}
+
+// Returns the candidate's key of this kind, to compare with any number of keys.
+pub inline fn read_key(
+  bytes: [u8],
+  start: Size,
+  candidate: Token,
+  number: FieldNumber,
+  kind: Kind,
+) -> Value fails Refusal {
+  spec body = if candidate.wire_type is :group_start { bytes } else { bytes[..candidate.end] }
+
+  proved require candidate.end <= bytes.size
+  claim never panics
+  claim terminates
+  claim if fails { fails :malformed(_) }
+  claim succeeds == is_whole(body, candidate.payload_start, candidate)
+  claim if succeeds {
+    result == (last_of_kind(body, candidate.payload_start, number, kind) else default_of(kind))
   }
 
   is_group = candidate.wire_type is :group_start
   fields = if is_group { bytes } else { bytes[..candidate.end] }
-  var at = candidate.payload_start, is_match = is_default(key)
+  var at = candidate.payload_start, key = default_of(kind)
   while at < fields.size {
     invariant is_whole(body, candidate.payload_start, candidate) == is_whole(body, at, candidate)
-    invariant reads_as(last_of_kind(body, candidate.payload_start, number, key), key)
-      == if last_of_kind(body, at, number, key) is some(later) {
-        reads_as(later, key)
-      } else {
-        is_match
-      }
+    invariant (last_of_kind(body, candidate.payload_start, number, kind) else default_of(kind))
+      == (last_of_kind(body, at, number, kind) else key)
 
     field = wire.read_field(fields, at) else {
-      if is_group and ends_group(fields, at, candidate.number) { return is_match }
+      if is_group and ends_group(fields, at, candidate.number) { return key }
       fail :malformed(at)
     }
 
-    if field.number == number and field.wire_type == wire_type_of(key) {
-      is_match = wire.read_value(fields, at) == value_of(key)
+    if field.number == number and field.wire_type == wire_type_of(kind) {
+      key = wire.read_value(fields, at) else never
     }
 
     at = field.end
   }
 
   if is_group { fail :malformed(start) }
-  is_match
+  key
 }
 
 fn ends_group(bytes: [u8], at: Size, number: FieldNumber) -> Bool {
   wire.read_token(bytes, at) is some(tag) and tag.wire_type is :group_end and tag.number == number
 }
 
-// Whether this is the key that a reader sees when the field is absent.
-fn is_default(key: Key) -> Bool {
-  match key {
-    :varint(n) | :fixed64(n) => n == 0
-    :bytes(payload) => payload.is_empty()
-    :fixed32(n) => n == 0
+// The key that a reader sees when the field is absent.
+fn default_of(kind: Kind) -> Value {
+  match kind {
+    :varint => :varint(0)
+    :fixed64 => :fixed64(0)
+    :bytes => :bytes([])
+    :fixed32 => :fixed32(0)
   }
 }
 
-table wire_type_of(key: Key) -> WireType {
+table wire_type_of(kind: Kind) -> WireType {
+  :varint  => :varint
+  :fixed64 => :fixed64
+  :bytes   => :bytes
+  :fixed32 => :fixed32
+}
+
+pub table kind_of(key: Key) -> Kind {
   :varint(_)  => :varint
   :fixed64(_) => :fixed64
   :bytes(_)   => :bytes
   :fixed32(_) => :fixed32
 }
 
-fn value_of(key: Key) -> Value {
+pub fn value_of(key: Key) -> Value {
   match key {
     :varint(n) => :varint(n)
     :fixed64(n) => :fixed64(n)
@@ -85,18 +113,18 @@ spec fn is_whole(bytes: [u8], at: Size, candidate: Token) -> Bool {
     and number == candidate.number
 }
 
-// The value of the last field from `at` on that has this number, and is of the key's kind.
-spec fn last_of_kind(bytes: [u8], at: Size, number: Int, key: Key) -> Value? {
+// The value of the last field from `at` on that has this number, and is of this kind.
+spec fn last_of_kind(bytes: [u8], at: Size, number: Int, kind: Kind) -> Value? {
   require bytes.size <= 1 << 48
   decreases max(bytes.size - at, 0)
 
   field = try wire.read_field(bytes, at)
-  if last_of_kind(bytes, field.end, number, key) is some(later) { return later }
+  if last_of_kind(bytes, field.end, number, kind) is some(later) { return later }
   value = try wire.read_value(bytes, at)
-  is_of_kind = (value, key) is ((:varint(_), :varint(_))
-    | (:fixed64(_), :fixed64(_))
-    | (:bytes(_), :bytes(_))
-    | (:fixed32(_), :fixed32(_)))
+  is_of_kind = (value, kind) is ((:varint(_), :varint)
+    | (:fixed64(_), :fixed64)
+    | (:bytes(_), :bytes)
+    | (:fixed32(_), :fixed32))
   if field.number == number and is_of_kind { value } else { none }
 }
 
