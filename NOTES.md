@@ -1,6 +1,7 @@
 # Notes
 
 ## Open questions about the spec
+- **Must many edits with one key be fast, whatever follows it?** They are if their later steps differ in field numbers, occurrences or keys' values. But each different pattern of steps, such as another key number, is still tried on every record that has the key. No method is known that matches arbitrary patterns in linear time.
 - **Which format?** The spec names none. This package edits the Protocol Buffers wire format, which has nested length prefixes of varying width, and fields that can be skipped without a schema.
 - **What conflicts?** Two edits conflict if one replaces or removes a field, and the other replaces it, removes it or changes anything inside it. That includes two identical edits. Inserting before a field that's replaced or removed is no conflict, and nor are several insertions at one place.
 - **Which side is cheaper, when a batch has many edits?** The edits cut a message into more than two sides. The package takes whichever position in the buffer moves the fewest surviving bytes, so it may leave the middle in place and shift both ends.
@@ -19,6 +20,7 @@
 11. A value that a wiped batch took out can't be found in my workspace, unless the edited message has it too.
 12. While I keep a workspace, it frees no copy of my messages or values without overwriting it.
 13. No call, accepted or refused, leaves more memory in my workspace than README says.
+14. A batch with many keys picks exactly what each of its edits would pick alone.
 
 ## Other rules
 - A length that changes is written in its shortest form. One that's still right keeps its bytes, even if it's padded.

@@ -9,6 +9,7 @@ must not panic
 import ./edits { Edit, Refusal, Step, any_occurrence }
 import ./keys
 import ./patches { Patch, Patches, growth_of, is_plan, is_writable, removes_no_more_than_there_is }
+import ./tree { Tree, few_edits, filter_bit }
 import ./wire { FieldNumber, Token, Value }
 
 // What an edit does with the field that its current step picks, in the order that they're planned.
@@ -24,8 +25,8 @@ const max_growth = 1 << 55
 type TargetNumber = u32 where it <= end_of_message
 type Occurrence = Int where 0 <= it <= any_occurrence
 
-// An edit's current step, which `is_single` if it's a `field` step, and `is_optional` from the
-// path's first wildcard on. The targets of one message are adjacent, and sorted by number,
+// An edit's current step, which `is_single` if it's a `field` step, and `is_optional` after the
+// path's first wildcard. The targets of one message are adjacent, and sorted by number,
 // occurrence, role and index.
 data Target {
   occurrence: Occurrence,
@@ -91,6 +92,7 @@ pub type Planner {
   shared_depth: Size = 0,  // Every edit begins by going into this many of the same fields.
   counters: List<Counter> = [],
   parents: List<Parent> = [],
+  tree: Tree = Tree(),
   leaf: Leaf = Leaf {},
   // Only `find` uses these. The choices are those that lead to the current field.
   max_places: Size? = none,
@@ -115,6 +117,7 @@ pub fn Planner.find(edit self, message: [u8], path: [Step], max_places: Size) ->
 
 pub fn Planner.plan(edit self, message: [u8], batch: [Edit], max_places: Size? = none)
     fails Refusal {
+  proved require max_places is none or batch.size == 1
   claim never panics
   claim terminates
   claim if fails :no_room(needed) { needed == max_growth }
@@ -131,11 +134,13 @@ pub fn Planner.plan(edit self, message: [u8], batch: [Edit], max_places: Size? =
   @targets.clear()
   @counters.clear()
   @parents.clear()
+  @tree.clear(proof_only(batch.size))
   @list_targets(batch)
 
   // A path can be of any length, so the walk keeps its own stack and doesn't recurse.
   (first, last) = @shared_targets(batch)
   var level = @open_level(first, last, 0, message.size)
+  if last - first > few_edits { @hand_over(batch, level) }
   var missing: Size? = none, next_start = 0
   loop {
     invariant @is_reading(message.size, batch, level) and next_start <= level.at
@@ -146,7 +151,7 @@ pub fn Planner.plan(edit self, message: [u8], batch: [Edit], max_places: Size? =
       if not next_start <= found.start < message.size { never }
       next_start = found.start + 1
       if max_places is some(limit) {
-        note_match(edit @choices, edit @places, found, @targets[found.first], @parents.size)
+        note_match(edit @choices, edit @places, found, batch[0].path(), @parents.size)
         if @places.size > limit { fail :ambiguous(0) }
       }
 
@@ -171,15 +176,15 @@ fn note_match(
   edit choices: List<Choice>,
   edit places: List<Place>,
   found: Match,
-  target: Target,
+  path: [Step],
   depth: Size,
 ) {
   choices.truncate(choices.partition_point(choice => choice.depth < depth))
-  if target.occurrence == any_occurrence {
+  if path.get(depth) is some(step) and step.is_wildcard() {
     choices.push(Choice { depth, occurrence: found.occurrence })
   }
 
-  if target.role is :rewrite {
+  if depth + 1 == path.size {
     places.push(Place { start: found.start, occurrences: choices.map(choice => choice.occurrence) })
   }
 }
@@ -264,7 +269,7 @@ inline fn target_of(
     role,
     edit_index,
     is_single: step is :field(_),
-    is_optional: is_optional or step.is_wildcard(),
+    is_optional,
   }
 }
 
@@ -339,15 +344,34 @@ fn Planner.open_level(edit self, first: Size, last: Size, start: Size, end: Size
   level
 }
 
-fn filter_bit(number: Size) -> u64 { u64(1) << (number % 64) }
+// Gives the tree a new level's wildcards, for each number that has many. An edit gets to its first
+// wildcard only once, so counting just those keeps the tree from growing with the message.
+fn Planner.hand_over(edit self, batch: [Edit], level: Level) {
+  proved require @has_targets(batch, level, level.at)
+  claim never panics
+  claim terminates
+  claim @has_targets(batch, level, level.at) and @counters.size == old @counters.size
+  claim @counters[..level.first_counter] == (old @counters)[..level.first_counter]
 
-// The field at `start`, which the targets from `first` to `last` pick.
+  var indexes = List<Size>()
+  for edit counter in @counters[level.first_counter..] {
+    wildcards = @targets[counter.end..counter.wildcard_end]
+    if wildcards.count(target => not target.is_optional) > few_edits {
+      for target in wildcards { indexes.push(target.edit_index) }
+      counter.wildcard_end = counter.end
+    }
+  }
+
+  if not indexes.is_empty() { @tree.add_root(batch, indexes, level.at, @parents.size) }
+}
+
+// The field at `start`, which the targets from `first` to `last` pick, or the tree goes into.
 data Match { start: Size, field: Token, occurrence: Size, first: Size, last: Size }
 
 // Reads on to the next field that an edit picks, or returns none at the end of the level. It reads
 // to the end even when no targets are left, since a duplicate or damage there changes what they
 // mean.
-fn Planner.next_match(edit self, message: [u8], batch: [Edit], edit level: Level) -> Match?
+inline fn Planner.next_match(edit self, message: [u8], batch: [Edit], edit level: Level) -> Match?
     fails Refusal {
   proved require @is_reading(message.size, batch, level)
   claim never panics
@@ -407,15 +431,25 @@ fn Planner.next_match(edit self, message: [u8], batch: [Edit], edit level: Level
       }
     }
 
+    var is_entered_by_tree = false
+    if @tree.filter(@parents.size) & filter_bit(field.number) != 0 {
+      @tree.follow(bytes, start, field, batch, @parents.size)
+      is_entered_by_tree = @tree.edit_inside(@parents.size) is not none
+      @targets.truncate(max(level.target_count, last))
+      (first, last) =
+        merge_matches(edit @targets, first, last, @tree.returned, batch, @parents.size)
+    }
+
     // A group that's entered finds its own end. Looking for it here too would read the innermost
     // of n groups n times.
     if field.wire_type is :group_start
+        and not is_entered_by_tree
         and not (first < last and @targets[last - 1].role is :enter) {
       field.end = wire.find_group_end(bytes, field.number, field.end)?.1 else fail :malformed(start)
     }
 
     at = field.end
-    if first < last {
+    if first < last or is_entered_by_tree {
       level.at = at
       return Match { start, field, occurrence, first, last }
     }
@@ -465,7 +499,40 @@ fn copy_matches(
     }
   }
 
-  targets[first_copy..].sort_by(target => (Int(target.role), target.edit_index))
+  sort_matches(edit targets[first_copy..])
+}
+
+inline fn sort_matches(edit targets: [Target]) {
+  if targets.size > 1 {
+    targets.sort_by(target => (Int(target.role), target.edit_index))
+  }
+}
+
+// Appends a copy of the targets from `first` to `last`, and one for each edit that the tree
+// returned at the same field. Returns their range.
+fn merge_matches(
+  edit targets: List<Target>,
+  first: Size,
+  last: Size,
+  returned: [Size],
+  batch: [Edit],
+  depth: Size,
+) -> (Size, Size) {
+  proved require last <= targets.size, every index in returned { index < batch.size }
+  proved require every target in targets { target.is_of(batch) }
+  claim never panics
+  claim terminates
+  claim old targets.size == result.0 <= result.1 == targets.size
+  claim every target in targets { target.is_of(batch) }
+
+  first_copy = targets.size
+  for i in first..last { targets.push(targets[i]) }
+  for index in returned {
+    targets.push(target_of(batch[index], index, depth, is_optional: true))
+  }
+
+  sort_matches(edit targets[first_copy..])
+  (first_copy, targets.size)
 }
 
 // Whether an edit's wildcard picks the field at `start`, which has the right number.
@@ -527,20 +594,22 @@ fn Planner.edit_field(
 
   Match { start, field, .. } = found
   var first = found.first, last = found.last
-  while @targets[first].role is :insert_before {
+  while first < last and @targets[first].role is :insert_before {
     decreases last - first
 
     @patch_field(batch, @targets[first].edit_index, start, old_size: 0)
     first += 1
     proof reads_on(@patches.all, @growth, @parents, batch, start, field.end)
-    if first == last { return }
   }
 
+  from_tree = @tree.edit_inside(@parents.size)
   var rewriter: Size? = none
-  if @targets[first].role is :rewrite {
+  if first < last and @targets[first].role is :rewrite {
     index = @targets[first].edit_index
     first += 1
-    if first == last { return @patch_field(batch, index, start, field.end - start) }
+    if first == last and from_tree is none {
+      return @patch_field(batch, index, start, field.end - start)
+    }
 
     // An edit with a wildcard may pick nothing in this field, so that waits until it's been read.
     for other in @targets[first..last] {
@@ -552,9 +621,8 @@ fn Planner.edit_field(
     rewriter = index
   }
 
-  if field.wire_type is not (:bytes | :group_start) {
-    fail :not_a_message(@targets[first].edit_index)
-  }
+  entering = if first < last { @targets[first].edit_index } else { from_tree else return }
+  if field.wire_type is not (:bytes | :group_start) { fail :not_a_message(entering) }
 
   // The new length isn't known yet, so an empty patch holds its place in the order.
   parent = Parent {
@@ -574,14 +642,15 @@ fn Planner.edit_field(
     (first, last) = @shared_targets(batch)
   } else {
     for edit target in @targets[first..last] {
-      target =
-        target_of(batch[target.edit_index], target.edit_index, @parents.size, target.is_optional)
+      is_optional = target.is_optional or target.occurrence == any_occurrence
+      target = target_of(batch[target.edit_index], target.edit_index, @parents.size, is_optional)
     }
   }
 
   is_group = field.wire_type is :group_start
   end = if is_group { level.end } else { field.end }
   level = @open_level(first, last, field.payload_start, end)
+  if last - first > few_edits { @hand_over(batch, level) }
   if is_group { level.group = Group { number: field.number, start } }
 }
 
@@ -637,6 +706,7 @@ fn Planner.close_level(edit self, batch: [Edit], level: Level) -> Size? fails Re
   }
 
   @counters.truncate(level.first_counter)
+  @tree.leave(@parents.size)
   unmatched
 }
 

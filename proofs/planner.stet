@@ -57,6 +57,7 @@ spec fn keep_their_targets(
 // All that holds of the targets and the counters, when no field from `at` on has been counted.
 spec fn Planner.has_targets(self, batch: [Edit], level: Level, at: Int) -> Bool {
   are_targets(@targets, @shared_depth, batch)
+    and @tree.batch_size == batch.size
     and batch.size <= level.target_count <= @targets.size
     and level.first_counter <= @counters.size
     and are_counters(@counters, level.target_count, at)
@@ -134,7 +135,7 @@ spec fn Planner.has_found(self, batch: [Edit], found: Match, level: Level) -> Bo
   Match { start, field, first, last, .. } = found
   start < field.tag_end <= field.payload_start <= field.end
     and field.end == level.at <= level.end
-    and first < last <= @targets.size
+    and first <= last <= @targets.size
     and @has_targets(batch, level, start + 1)
     and @has_planned(batch, start)
 }

@@ -2,7 +2,7 @@
 // prints the times. Work that grew with the square of any of these sizes would never finish.
 import leb128
 import random
-import splice { Edit, Span, Step, Workspace }
+import splice { Edit, Key, Span, Step, Value, Workspace }
 
 const million = 1_000_000
 
@@ -86,6 +86,31 @@ fn wildcards() {
   for i, pick in picks {
     if pick.value != :bytes(token[2..]) or pick.occurrences != [i, 1] { panic("pick {i} is wrong") }
   }
+}
+
+// Removes a field from each record, with a shuffled batch that has an edit for each record's key.
+fn listed_ids(name: Str, count: Size, key_of: fn(u64) -> Key) {
+  var message = List<u8>(), expected = List<u8>(), paths = List<[Step; 2]>()
+  for id in 1..=count {
+    key = key_of(u64(id))
+    var record = List<u8>()
+    splice.put_field(edit record, 1, match key {
+      :varint(n) => Value.varint(n)
+      :fixed64(n) => :fixed64(n)
+      :bytes(text) => :bytes(text)
+      :fixed32(n) => :fixed32(n)
+    })
+
+    splice.put_field(edit expected, 2, :bytes(record))
+    splice.put_field(edit record, 3, :bytes("x"))
+    splice.put_field(edit message, 2, :bytes(record))
+    paths.push([Step.where(2, 1, key), :field(3)])
+  }
+
+  var batch = List<Edit>(), rng = random.new(3)
+  for path in paths { batch.push(:remove(path)) }
+  rng.shuffle(edit batch)
+  _ = check("{count.with_commas()} {name}", message, batch, expected, 0)
 }
 
 // The group is checked once, and not once for each pick.
@@ -177,6 +202,10 @@ fn main() {
   wide("a million edits of a repeated field", is_repeated: true)
   wide("a million edits of different fields", is_repeated: false)
   wildcards()
+  listed_ids("ids", 65_536, id => :varint(id))
+  listed_ids("ids times 2^32", 65_536, id => :varint(id << 32))
+  listed_ids("long ids", 65_536, id => :bytes(concat(["k".repeat(30), "{id}"])))
+  listed_ids("ids", million, id => :varint(id))
   shared_group()
   large()
   large_values()

@@ -87,6 +87,8 @@ test "so is any edit, by any kind of key, in any order and beside other edits" {
   ]
 
   for path in by_position { others.push(:insert_before(path[..2], 5, :varint(7))) }
+  by_other_key = ids.map(id => [Step.field(7), Step.where(2, 8, key_for(kind, id).0)])
+  for path in by_other_key { others.push(:remove(path)) }
   message = encoded(7, :bytes(records))
   expect quickly_spliced(message, edits_at(by_key) + others)
     == quickly_spliced(message, edits_at(by_position) + others)

@@ -67,3 +67,22 @@ test "no call keeps more than its picks take, however it ends" {
     }
   })
 }
+
+test "many keys take memory for each edit, and none for a record without a pick" {
+  set_time_limit(120s)
+  (edit_count, key_count) = each((10, 2), (1_000, 1), (1_000, 1_000))
+
+  // Every record has the key 0 in both of these fields.
+  paths = List.filled_by(edit_count, i => [
+    Step.where(1, 3 + i % 2, :varint(u64(i % key_count / 2))),
+    Step.where(2, 1, :varint(u64(i))),
+    :field(7),
+  ])
+
+  message = hex("0a02 1200").repeat(5_000)
+  expect_to_keep(base + 300 * edit_count, (edit workspace) => {
+    var batch = List<Edit>()
+    for path in paths[1..] { batch.push(:remove(path)) }
+    make_call(:remove, message, paths[0], batch, edit workspace)
+  })
+}

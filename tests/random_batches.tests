@@ -374,7 +374,13 @@ fn some_records(edit rng: Rng, depth: Int) -> List<u8> {
     }
 
     fields.append(some_records(edit rng, depth - 1))
-    value: Value = if rng.chance(0.2) { :group(fields) } else { :bytes(fields) }
+    value: Value = match rng.below(100) {
+      0 => :varint(1)
+      1 => :bytes([0xff])
+      2..=24 => :group(fields)
+      else => :bytes(fields)
+    }
+
     out.append(model.encoded(if rng.chance(0.8) { 2 } else { 3 }, value))
   }
 
@@ -383,34 +389,58 @@ fn some_records(edit rng: Rng, depth: Int) -> List<u8> {
 
 fn some_record_step(edit rng: Rng) -> Step {
   number = if rng.chance(0.8) { 2 } else { 3 }
-  match rng.below(10) {
+  match rng.below(12) {
     0 => :every(number)
     1 => :field(number)
     2 | 3 => :nth(number, rng.below(3))
+    4 | 5 => Step.where(number, 1, :varint(0))
     else => Step.where(number, if rng.chance(0.8) { 1 } else { 4 }, some_key(edit rng))
   }
 }
 
-// The model follows each edit alone. Most that would be refused are left out of the batch.
-test "they agree on batches with many keys" (seed: Int) {
-  set_time_limit(120s)
-  var rng = random.new(seed), workspace = Workspace()
-  for _ in 0..3 {
-    message = some_records(edit rng, depth: 3)
-    drafts = List.filled_by(rng.below(40), _ => Draft {
-      ..some_draft(edit rng, [], has_groups: false),
-      path: List.filled_by(rng.between(1, 3), _ => some_record_step(edit rng)),
-    })
-
-    var batch = List<Edit>()
-    for draft in drafts {
-      batch.push(draft.to_edit())
-      if model.verdict(message, batch) is :edited(_) { continue }
-      if rng.chance(0.03) { break }
-      batch.truncate(batch.size - 1)
+// Most paths begin as an earlier one does, so that many edits take the same steps.
+fn related_drafts(edit rng: Rng) -> List<Draft> {
+  var drafts = List<Draft>()
+  for _ in 0..rng.below(60) {
+    var path = rng.choice(drafts)?.path else []
+    path.truncate(if rng.chance(0.15) { 0 } else { rng.between(1, 2) })
+    for _ in 0..rng.between(Int(path.is_empty()), 3 - path.size) {
+      path.push(some_record_step(edit rng))
     }
 
-    var buffer = concat([message, [0; 2000]]), span = Span { start: 0, end: message.size }
-    _ = check_batch(edit buffer, edit span, batch, edit workspace)
+    drafts.push(Draft { ..some_draft(edit rng, [], has_groups: false), path })
   }
+
+  drafts
+}
+
+// The model follows each edit alone. Those that it would refuse are left out of the batch, and a
+// few of them are then tried beside it.
+fn check_many_keys(seed: Int) {
+  var rng = random.new(seed), workspace = Workspace(), batch = List<Edit>(), faulty = List<Edit>()
+  message = some_records(edit rng, depth: 3)
+  drafts = related_drafts(edit rng)
+  for draft in drafts {
+    change = draft.to_edit()
+    if model.verdict(message, batch + [change]) is :edited(_) {
+      batch.push(change)
+    } else {
+      faulty.push(change)
+    }
+  }
+
+  for i in 0..=min(faulty.size, 6) {
+    var buffer = concat([message, [0; 1000]]), span = Span { start: 0, end: message.size }
+    _ = check_batch(edit buffer, edit span, batch + faulty[max(i - 1, 0)..i], edit workspace)
+  }
+}
+
+test "they agree on batches with many keys" {
+  set_time_limit(120s)
+  check_many_keys(each(0..200))
+}
+
+test "they agree on many keys from any seed" (seed: Int) {
+  set_time_limit(120s)
+  check_many_keys(seed)
 }

@@ -304,3 +304,28 @@ test "appends by one key keep their order, with another key between them" {
   expect outcome.message == hex(keyed.replace("12031a0164", "12071a016420022001"))
   expect outcome.picks == [1, 0, 1]
 }
+
+// Makes nine edits at each of these paths, which is too many to be tried one by one.
+fn appended_nine_times(digits: Str, paths: [[Step]]) -> Outcome {
+  var batch = List<Edit>()
+  for path in paths {
+    for _ in 0..9 { batch.push(:append(path, 5, :varint(1))) }
+  }
+
+  spliced(digits, batch, room: 20)
+}
+
+test "many edits go into one record by different wildcards, and on to different fields" {
+  added = "2801".repeat(9)
+  by_key = Step.where(2, 1, :varint(0))
+  expect appended_nine_times("1204 1a00 2200", [
+    [by_key, :field(3)],
+    [:every(2), :field(4)],
+  ]).message == hex("1228 1a12 {added} 2212 {added}")
+}
+
+test "damage in a group is at the same offset for many edits as for one" {
+  path = [Step.every(2), :field(3)]
+  expect spliced("13 1a00 ff", [:remove(path)]) fails :malformed(3)
+  expect appended_nine_times("13 1a00 ff", [path]) fails :malformed(3)
+}
