@@ -3,7 +3,8 @@ import ./wire { FieldNumber, Value }
 
 // One step of a path, which picks a field of a message. `field` is for one that occurs once. It's
 // refused if there are several, since editing one copy would leave readers with another. `nth`
-// picks one occurrence of a repeated field, counting from 0.
+// picks one of the fields of a number, counting from 0. A packed list is one field, so `nth` takes
+// all of its items.
 //
 // The others are wildcards. `every` picks all the fields of a number, and `keyed` is what
 // `Step.where` makes. From a path's first wildcard on, a field that's absent is no fault.

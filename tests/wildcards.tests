@@ -329,3 +329,9 @@ test "damage in a group is at the same offset for many edits as for one" {
   expect spliced("13 1a00 ff", [:remove(path)]) fails :malformed(3)
   expect appended_nine_times("13 1a00 ff", [path]) fails :malformed(3)
 }
+
+test "a key of 0 or empty bytes, of the wrong kind, picks every candidate" {
+  (pairs_of_other_kind, key) =
+    each(("4a030a0161 4a030a0162", Key.varint(0)), ("4a020805", :bytes([])))
+  expect spliced(pairs_of_other_kind, [:remove([Step.where(9, 1, key)])]).message == []
+}
