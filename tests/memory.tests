@@ -2,6 +2,7 @@
 import splice { Edit, Span, Step, Workspace }
 import tasks
 import ../helpers { hex }
+import ./model
 
 // What a workspace may take whatever its calls were.
 const base = 64_000
@@ -9,9 +10,9 @@ const base = 64_000
 // What it may reserve for this many picks, or messages that have one inside. A full list doubles.
 fn memory_for(picks: Size) -> Size { base + (12 << (picks - 1).bit_width()) }
 
-// Makes calls with a new workspace, and fails the test if they leave over `kept` bytes in it.
-fn expect_to_keep(kept: Size, calls: concurrent fn(edit Workspace)) {
-  peak = 64 << 20
+// Makes calls with a new workspace. It fails the test if they leave over `kept` bytes in it, or
+// take over `peak` at any time.
+fn expect_to_keep(kept: Size, calls: concurrent fn(edit Workspace), peak: Size = 64 << 20) {
   tasks.isolated(limits: tasks.Limits { memory: peak }, () => {
     var workspace = Workspace()
     calls(edit workspace)
@@ -85,4 +86,26 @@ test "many keys take memory for each edit, and none for a record without a pick"
     for path in paths[1..] { batch.push(:remove(path)) }
     make_call(:remove, message, paths[0], batch, edit workspace)
   })
+}
+
+// Replaces every field 1 with three bytes, and expects that to take just the memory of its picks.
+fn check_masking(message: [u8], room: Size, picks: Size, size: Size) {
+  spare = List.filled(room, u8(0))
+  original = concat([spare, message, spare])
+
+  // A list holds its old memory while it doubles.
+  peak = original.size + memory_for(picks) * 3 / 2
+  expect_to_keep(memory_for(picks), (edit workspace) => {
+    var buffer = copy original, span = Span { start: room, end: room + message.size }
+    batch: [Edit] = [:replace([:every(1)], :bytes("***"))]
+    expect splice.apply(edit buffer, edit span, batch, edit workspace).size == size
+    expect workspace.pick_counts() == [picks]
+  }, peak)
+}
+
+test "one long field among many short ones takes no more memory" {
+  set_time_limit(120s)
+  half = hex("0a0178 1001").repeat(16_000)
+  long = model.encoded(1, :bytes(List.filled(each(1, 2_000, 70_000), u8(7))))
+  check_masking(concat([half, long, half]), room: 70_000, picks: 32_001, size: 224_005)
 }
