@@ -33,6 +33,7 @@ pub fn cheapest_start(
   claim never panics
   claim terminates
   claim result <= last_start
+  claim anchors.size <= max_tally_size  // What's kept doesn't grow with the batch.
 
   // Gaps that are far apart can share a start, if the edits between them cancel out. But starts
   // usually drift one way or stay close together, so a small table can add up the recent ones.

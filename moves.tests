@@ -1,4 +1,5 @@
 import leb128
+import random
 
 type Few = Int where 0 <= it <= 4
 
@@ -100,11 +101,12 @@ test "two runs that share a start outweigh a larger one between them" {
   expect cheapest_start(patches, 5, old_size, 4, edit anchors) == 4
 }
 
-test "the start is the cheapest when starts push each other out of the table" (pieces: Pieces) {
-  scale = each(7, 16, 1024)
+// Checks the choice of a start against a total for each one.
+fn check_start(pieces: [Piece], scale: Size, old_start: Size) {
   (patches, old_size, _) = patches_of(pieces, scale)
-  old_start = 10 * scale
-  var staying = Map.of_pairs([(old_start, 0)]), start = old_start, anchors = List<Anchor>()
+  var staying = Map.of_pairs([(Int(old_start), 0)])
+  var start: Int = old_start
+  var anchors = List<Anchor>()
   for piece in pieces {
     start += (piece.removed - piece.inserted) * scale
     if 0 <= start <= 2 * old_start { staying.get_or_insert(start, 0) += piece.kept }
@@ -113,6 +115,29 @@ test "the start is the cheapest when starts push each other out of the table" (p
   choices = staying.map((at, size) => (-size, (at - old_start).abs(), at))
   expect some(cheapest_start(patches, old_start, old_size, 2 * old_start, edit anchors))
     == choices.min()?.2
+}
+
+test "the start is the cheapest when starts push each other out of the table" (pieces: Pieces) {
+  scale = each(7, 16, 1024)
+  check_start(pieces, scale, 10 * scale)
+}
+
+test "so it is among thousands of starts, which wander, drift and come back" (seed: Int) {
+  set_time_limit(120s)
+  var rng = random.new(seed), pieces = List<Piece>()
+  for _ in 0..rng.between(1, 6) {
+    (removed, inserted, kept) = (rng.below(5), rng.below(5), rng.below(5))
+    for _ in 0..rng.below(1 << rng.below(11)) {
+      pieces.push(Piece {
+        removed: rng.between(0, removed),
+        inserted: rng.between(0, inserted),
+        kept: rng.between(min(kept, 1), kept),
+      })
+    }
+  }
+
+  scale = [1, 7, 64, 1025, 1 << 20][rng.below(5)]
+  check_start(pieces, scale, scale * rng.below(1000) + rng.below(3))
 }
 
 test "bytes of every size are moved as by copy_items, however they overlap" {

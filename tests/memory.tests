@@ -1,4 +1,5 @@
 // What a call leaves in a workspace, against the figures in README.
+import random
 import splice { Edit, Span, Step, Workspace }
 import tasks
 import ../helpers { hex }
@@ -108,4 +109,18 @@ test "one long field among many short ones takes no more memory" {
   half = hex("0a0178 1001").repeat(16_000)
   long = model.encoded(1, :bytes(List.filled(each(1, 2_000, 70_000), u8(7))))
   check_masking(concat([half, long, half]), room: 70_000, picks: 32_001, size: 224_005)
+}
+
+test "nor do fields and gaps of any sizes" (seed: Int) {
+  set_time_limit(120s)
+  var rng = random.new(seed), message = List<u8>(), size = 0
+  (usual, rare) = (2 << rng.below(6), 2 << rng.below(15))
+  for _ in 0..8_000 {
+    payload = List.filled(rng.below(if rng.chance(0.002) { rare } else { usual }), u8(7))
+    gap = hex("1001").repeat(rng.below(3))
+    message.append(model.encoded(1, :bytes(payload)) + gap)
+    size += 5 + gap.size
+  }
+
+  check_masking(message, room: rng.between(20_000, 200_000), picks: 8_000, size)
 }
