@@ -3,6 +3,7 @@
 // one start of the edited message, so only those starts can save anything.
 part proofs/moves
 
+import hint
 import ./edits { Edit }
 import ./patches { Patch, Patches, are_in_order, growth_of, is_plan }
 import ./runs { Run, agree_outside, chains, have_arrived, holds, is_before, is_copy, is_direct }
@@ -38,7 +39,8 @@ pub fn cheapest_start(
   // Gaps that are far apart can share a start, if the edits between them cancel out. But starts
   // usually drift one way or stay close together, so a small table can add up the recent ones.
   // That's exact unless a start comes back among those that were dropped from it.
-  tally_size = min(2 << (patches.count() + 1).bit_width(), max_tally_size)
+  gap_count = patches.count() + 1
+  tally_size = min(2 << gap_count.bit_width(), max_tally_size)
   anchors.clear()
   anchors.grow_by(tally_size, Anchor { start: -1, size: 0 })
   var best = Anchor { start: min(old_start, last_start), size: 0 }
@@ -63,12 +65,16 @@ pub fn cheapest_start(
   }
 
   if is_exact { return best.start }
+  if gap_count > max_tally_size {
+    return cheapest_by_ranges(patches, old_start, old_size, last_start)
+  }
+
   anchors.clear()
   cursor = GapCursor { start: old_start }
   while cursor.next_anchor(patches, proof_only(old_start), old_size) is some(anchor) {
     invariant cursor.is_among(patches.all, old_start, old_size)
     invariant every each in anchors { 0 <= each.start <= last_start and each.size >= 0 }
-    invariant anchors.sum(each => each.size) <= cursor.source
+    invariant anchors.sum(each => each.size) <= cursor.source and anchors.size <= cursor.next
     decreases patches.count() + 1 - cursor.next
 
     if 0 <= anchor.start <= last_start { anchors.push(anchor) }
@@ -88,21 +94,98 @@ pub fn cheapest_start(
   best.start
 }
 
+// Some adjacent gaps, from the one at `begin`. `lowest` is the lowest of their starts that hasn't
+// been added up.
+data Stretch { begin: GapCursor, lowest: Int = 0 }
+
+// The same for many gaps. Sorting their starts would take more memory than the patches do, so this
+// adds them up one range at a time, and only walks the stretches that have a start in that range.
+//
+// Its memory goes with the square root of the number of patches. A stretch is only walked again for
+// each `width` bytes that its edits write or remove, and a walk is far fewer steps than that.
+fn cheapest_by_ranges(patches: Patches, old_start: Size, old_size: Size, last_start: Size) -> Size {
+  proved require are_in_order(patches.all, 0, old_size), old_size <= 1 << 48
+  proved require old_size + growth_of(patches.all) <= 1 << 48, patches.count() >= max_tally_size
+  claim never panics
+  claim terminates
+  claim result <= last_start
+
+  hint.no_inline()  // Otherwise it slows down the usual way.
+  stretch_size = 1 << (patches.count().bit_width() / 2 - 1)
+  width = 64 * stretch_size
+  first = GapCursor { start: old_start }
+  var stretches = List.filled(patches.count() / stretch_size + 1, Stretch { begin: first })
+  var totals = List.filled(width, Anchor { start: -1, size: 0 })
+  var best = Anchor { start: min(old_start, last_start), size: 0 }, low = 0
+  proof gaps_are_in_order(patches.all, old_start, old_size, 0, 1 << 57)
+  while low <= last_start {
+    invariant 0 <= low and 0 <= best.start <= last_start and totals.size == width
+    invariant every total in totals { total.start < low }
+    invariant every stretch in stretches {
+      stretch.begin.is_among(patches.all, old_start, old_size)
+    }
+
+    decreases last_start + 1 - low
+
+    var cursor = first, next_low = last_start + 1
+    for i, edit stretch in stretches {
+      invariant cursor.is_among(patches.all, old_start, old_size) and 0 <= best.start <= last_start
+      invariant min(low + width, last_start + 1) <= next_low <= last_start + 1
+      invariant totals.size == width and are_totals(totals, low, last_start, cursor.source)
+      invariant every each in stretches { each.begin.is_among(patches.all, old_start, old_size) }
+
+      if stretch.lowest < low + width {
+        // The first range walks them all, and finds where each begins.
+        proof keep_order(cursor, stretch.begin, patches.all, old_start, old_size)
+        if cursor.next < stretch.begin.next { cursor = stretch.begin }
+        stretch = Stretch { begin: cursor, lowest: last_start + 1 }
+        stop = (i + 1) * stretch_size
+        while cursor.next < stop
+            and cursor.next_anchor(patches, proof_only(old_start), old_size, stop)
+              is some(Anchor { start, size }) {
+          invariant cursor.is_among(patches.all, old_start, old_size)
+            and 0 <= best.start <= last_start
+          invariant min(low + width, last_start + 1) <= stretch.lowest
+          invariant totals.size == width and are_totals(totals, low, last_start, cursor.source)
+          decreases patches.count() + 1 - cursor.next
+
+          if start >= low + width {
+            stretch.lowest = min(stretch.lowest, start)
+          } else if low <= start <= last_start {
+            edit total = totals[start - low]
+            earlier = if total.start == start { total.size } else { 0 }
+            total = Anchor { start, size: earlier + size }
+            if total.beats(best, old_start) { best = total }
+          }
+        }
+      }
+
+      next_low = min(next_low, stretch.lowest)
+    }
+
+    low = next_low
+  }
+
+  best.start
+}
+
 // A place in a walk along the gaps. Gap `next` begins at `source` in the old message, and stays put
 // if the edited message begins at `start`.
 data GapCursor { start: Int, next: Size = 0, source: Int = 0 }
 
-// Returns the next start, with the size of the adjacent gaps that it leaves in place.
+// Returns the next start, with the size of the adjacent gaps that it leaves in place. Those
+// end before gap `stop`, if they get that far.
 inline fn GapCursor.next_anchor(
   edit self,
   patches: Patches,
   old_start: ProofOnly<Size>,
   old_size: Size,
+  stop: Size? = none,
 ) -> Anchor? {
   proved require @is_among(patches.all, old_start, old_size)
   claim never panics
   claim terminates
-  claim @is_among(patches.all, old_start, old_size)
+  claim @is_among(patches.all, old_start, old_size) and @source >= old @source
   claim if result is some(anchor) {
     @next > old @next and 0 <= anchor.size <= @source - old @source
   }
@@ -117,7 +200,7 @@ inline fn GapCursor.next_anchor(
     patch = patches.get(@next)
     anchor.size += patch.at - @source
     (@next, @source, @start) = (@next + 1, patch.end(), @start - patch.growth())
-    if patch.growth() != 0 { return anchor }
+    if patch.growth() != 0 or @next == stop { return anchor }
   }
 
   anchor.size += old_size - @source

@@ -47,7 +47,32 @@ spec fn GapCursor.is_among(self, patches: [Patch], old_start: Int, old_size: Int
     and if @next <= patches.size {
       gap = gaps_between(patches, old_start, old_size, 0)[@next]
       gap.source == old_start + @source and @start == -gap.shift()
+    } else {
+      @source == old_size
     }
+}
+
+proof fn keep_order(
+  cursor: GapCursor,
+  other: GapCursor,
+  patches: [Patch],
+  old_start: Int,
+  old_size: Int,
+) {
+  require 0 <= old_start <= 1 << 56
+  require cursor.is_among(patches, old_start, old_size),
+    other.is_among(patches, old_start, old_size)
+  claim cursor.next >= other.next or cursor.source <= other.source
+
+  gaps_are_in_order(patches, old_start, old_size, 0, 1 << 57)
+}
+
+// Each total is from an earlier range, or is for the one from `low` and only has bytes before `at`.
+spec fn are_totals(totals: [Anchor], low: Int, last_start: Int, at: Int) -> Bool {
+  every total in totals {
+    total.start < low
+      or (total.start < low + totals.size and total.start <= last_start and 0 <= total.size <= at)
+  }
 }
 
 // The gaps before `first` have arrived, and so have those from `low` to `last`. The rest haven't

@@ -3,6 +3,7 @@
 import leb128
 import random
 import splice { Edit, Key, Span, Step, Value, Workspace }
+import tasks
 
 const million = 1_000_000
 
@@ -128,6 +129,22 @@ fn shared_group() {
   panic("a million large groups fitted")
 }
 
+// Masks a million short fields and a long one, with memory for 12 bytes a pick and 1 MB besides.
+fn masks(long_size: Size) {
+  half = [u8(0x0a), 1, 'x', 0x10, 1].repeat(million / 2)
+  message = concat([half, nested(List.filled(long_size, u8(7)), 1), half])
+  mask = nested("***", 1)
+  masked = concat([mask, [0x10, 1]]).repeat(million / 2)
+  expected = concat([masked, mask, masked])
+
+  // The limit also counts the buffer, and the old half of a list while it doubles.
+  memory = 2 * million + expected.size + (12 << 20) * 3 / 2 + million
+  tasks.isolated(limits: tasks.Limits { memory }, () => {
+    batch: [Edit] = [:replace([:every(1)], :bytes("***"))]
+    _ = check("a million masks and one of {long_size}", message, batch, expected, 2 * million)
+  })
+}
+
 fn large() {
   var payload = List<u8>(), rng = random.new(2)
   splice.put_field(edit payload, 9, :bytes(rng.bytes(1_000_003).repeat(256)))
@@ -206,6 +223,7 @@ fn main() {
   listed_ids("ids times 2^32", 65_536, id => :varint(id << 32))
   listed_ids("long ids", 65_536, id => :bytes(concat(["k".repeat(30), "{id}"])))
   listed_ids("ids", million, id => :varint(id))
+  for long_size in [1, 2_000, 70_000] { masks(long_size) }
   shared_group()
   large()
   large_values()
