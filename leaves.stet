@@ -31,12 +31,11 @@ simd fn Planner.skim(edit self, message: [u8], batch: [Edit], level: Level, star
 
   edit counters = @counters[level.first_counter..]
   bytes = message[..level.end]
-  tree_filter = @tree.filter(@parents.size)
-  filter = level.filter | tree_filter
+  filter = level.filter
   depth = @parents.size + 1
   var at: Size = start, position = 0
   while at < bytes.size {
-    invariant start <= at <= bytes.size and (level.filter == 0 or 0 <= position < counters.size)
+    invariant start <= at <= bytes.size and (filter == 0 or 0 <= position < counters.size)
     invariant are_counters(counters, level.target_count, at)
     invariant is_planned(@patches.all, @growth, @parents, batch, at)
     decreases bytes.size - at
@@ -49,7 +48,6 @@ simd fn Planner.skim(edit self, message: [u8], batch: [Edit], level: Level, star
       continue
     }
 
-    if tree_filter & filter_bit(field.number) != 0 { break }
     if counters[position].number != u32(field.number) {
       position = find_counter(counters, field.number) else {
         at = field.end

@@ -6,6 +6,7 @@ part leaves, proofs/planner
 // splice.stet's line covers this too, but without this one `stet add` warns of the counters here.
 must not panic
 
+import hint
 import ./edits { Edit, Refusal, Step, any_occurrence }
 import ./keys
 import ./patches { Patch, Patches, growth_of, is_plan, is_writable, removes_no_more_than_there_is }
@@ -299,7 +300,7 @@ fn sort_targets(edit targets: [Target]) {
 }
 
 // Prepares to look for the targets from `first` to `last` in the bytes from `start` to `end`.
-fn Planner.open_level(edit self, first: Size, last: Size, start: Size, end: Size) -> Level {
+inline fn Planner.open_level(edit self, first: Size, last: Size, start: Size, end: Size) -> Level {
   proved require first <= last <= @targets.size, are_counters(@counters, @targets.size, start)
   claim never panics
   claim terminates
@@ -310,7 +311,7 @@ fn Planner.open_level(edit self, first: Size, last: Size, start: Size, end: Size
   claim result.first_counter == old @counters.size
     and result.is_within(end, @counters.size) == (start <= end)
 
-  sort_targets(edit @targets[first..last])
+  if last - first > 1 { sort_targets(edit @targets[first..last]) }
   var level = Level {
     at: start,
     end,
@@ -396,6 +397,7 @@ inline fn Planner.next_match(edit self, message: [u8], batch: [Edit], edit level
   }
 
   bytes = message[..level.end]
+  tree_filter = @tree.filter(@parents.size)
   var at = level.at
   while at < bytes.size {
     invariant level == old level
@@ -404,8 +406,13 @@ inline fn Planner.next_match(edit self, message: [u8], batch: [Edit], edit level
     invariant @has_targets(batch, level, at) and @has_planned(batch, at)
     decreases bytes.size - at
 
-    // The shortcut doesn't note the places of what it picks.
-    start = if @max_places is none { @skim(message, batch, level, at) } else { at }
+    // The shortcut doesn't note the places of what it picks, or look in the tree.
+    start = if @max_places is none and tree_filter == 0 {
+      @skim(message, batch, level, at)
+    } else {
+      at
+    }
+
     if start < at { never }  // As in `plan`, this shows that the loop ends.
     at = start
     if at == bytes.size { break }
@@ -432,7 +439,8 @@ inline fn Planner.next_match(edit self, message: [u8], batch: [Edit], edit level
     }
 
     var is_entered_by_tree = false
-    if @tree.filter(@parents.size) & filter_bit(field.number) != 0 {
+    if tree_filter & filter_bit(field.number) != 0 {
+      hint.cold_path()
       @tree.follow(bytes, start, field, batch, @parents.size)
       is_entered_by_tree = @tree.edit_inside(@parents.size) is not none
       @targets.truncate(max(level.target_count, last))
