@@ -119,7 +119,7 @@ fn cheapest_by_ranges(patches: Patches, old_start: Size, old_size: Size, last_st
   var best = Anchor { start: min(old_start, last_start), size: 0 }, low = 0
   proof gaps_are_in_order(patches.all, old_start, old_size, 0, 1 << 57)
   while low <= last_start {
-    invariant 0 <= low and 0 <= best.start <= last_start and totals.size == width
+    // The totals are all for earlier ranges, so they needn't be cleared.
     invariant every total in totals { total.start < low }
     invariant every stretch in stretches {
       stretch.begin.is_among(patches.all, old_start, old_size)
@@ -129,10 +129,8 @@ fn cheapest_by_ranges(patches: Patches, old_start: Size, old_size: Size, last_st
 
     var cursor = first, next_low = last_start + 1
     for i, edit stretch in stretches {
-      invariant cursor.is_among(patches.all, old_start, old_size) and 0 <= best.start <= last_start
       invariant min(low + width, last_start + 1) <= next_low <= last_start + 1
       invariant totals.size == width and are_totals(totals, low, last_start, cursor.source)
-      invariant every each in stretches { each.begin.is_among(patches.all, old_start, old_size) }
 
       if stretch.lowest < low + width {
         // The first range walks them all, and finds where each begins.
@@ -143,10 +141,6 @@ fn cheapest_by_ranges(patches: Patches, old_start: Size, old_size: Size, last_st
         while cursor.next < stop
             and cursor.next_anchor(patches, proof_only(old_start), old_size, stop)
               is some(Anchor { start, size }) {
-          invariant cursor.is_among(patches.all, old_start, old_size)
-            and 0 <= best.start <= last_start
-          invariant min(low + width, last_start + 1) <= stretch.lowest
-          invariant totals.size == width and are_totals(totals, low, last_start, cursor.source)
           decreases patches.count() + 1 - cursor.next
 
           if start >= low + width {

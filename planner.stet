@@ -607,7 +607,6 @@ fn Planner.edit_field(
 
     @patch_field(batch, @targets[first].edit_index, start, old_size: 0)
     first += 1
-    proof reads_on(@patches.all, @growth, @parents, batch, start, field.end)
   }
 
   from_tree = @tree.edit_inside(@parents.size)

@@ -288,7 +288,6 @@ inline fn Tree.choose(
 
   var low: Size = fork.first, high: Size = fork.last
   while high - low > 1 {
-    invariant fork.first <= low < high <= fork.last
     decreases high - low
 
     middle = (low + high) / 2

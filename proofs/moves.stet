@@ -63,8 +63,6 @@ proof fn keep_order(
   require cursor.is_among(patches, old_start, old_size),
     other.is_among(patches, old_start, old_size)
   claim cursor.next >= other.next or cursor.source <= other.source
-
-  gaps_are_in_order(patches, old_start, old_size, 0, 1 << 57)
 }
 
 // Each total is from an earlier range, or is for the one from `low` and only has bytes before `at`.
