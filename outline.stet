@@ -226,8 +226,9 @@ simd fn Outline.copy_bytes(edit self, message: [u8]) {
 }
 
 // A list that grows may free its old memory, so the blocks are overwritten first. The zeros are
-// then carried over, which keeps a build from leaving them out as unread.
-fn Outline.grow_blocks(edit self, count: Size) {
+// then carried over, which keeps a build from leaving them out as unread. It's inline so that an
+// importer's build sees that `copy_bytes` ends, without the claims.
+inline fn Outline.grow_blocks(edit self, count: Size) {
   proved require @is_copy_stale
 
   for edit block in @blocks { block.fill(0) }
