@@ -145,6 +145,29 @@ fn masks(long_size: Size) {
   })
 }
 
+// A read of five million picks is refused at the last byte, and keeps just what it reserved for
+// them.
+fn cut_short() {
+  message = concat([nested([], 1).repeat(5 * million), [0x0a]])
+  memory = 1000 * million
+  tasks.isolated(limits: tasks.Limits { memory }, () => {
+    var workspace = Workspace(), offset = 0
+    {
+      _ = splice.get_all(message, [:every(1)], edit workspace)
+    } catch :malformed(at) {
+      offset = at
+    }
+
+    if offset != 10 * million { panic("the damage wasn't found") }
+
+    // This only fits beside a workspace that's small enough. Both are read, so that both are kept.
+    rest = List.filled(memory - (12 << 23) - million, u8(0))
+    if workspace.pick_counts() == rest.first_items(1).map(byte => Size(byte)) {
+      panic("a read was counted")
+    }
+  })
+}
+
 fn large() {
   var payload = List<u8>(), rng = random.new(2)
   splice.put_field(edit payload, 9, :bytes(rng.bytes(1_000_003).repeat(256)))
@@ -224,6 +247,7 @@ fn main() {
   listed_ids("long ids", 65_536, id => :bytes(concat(["k".repeat(30), "{id}"])))
   listed_ids("ids", million, id => :varint(id))
   for long_size in [1, 2_000, 70_000] { masks(long_size) }
+  cut_short()
   shared_group()
   large()
   large_values()
