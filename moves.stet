@@ -3,7 +3,6 @@
 // one start of the edited message, so only those starts can save anything.
 part proofs/moves
 
-import hint
 import ./edits { Edit }
 import ./patches { Patch, Patches, are_in_order, growth_of, is_plan }
 import ./runs { Run, agree_outside, chains, have_arrived, holds, is_before, is_copy, is_direct }
@@ -110,7 +109,6 @@ fn cheapest_by_ranges(patches: Patches, old_start: Size, old_size: Size, last_st
   claim terminates
   claim result <= last_start
 
-  hint.no_inline()  // Otherwise it slows down the usual way.
   stretch_size = 1 << (patches.count().bit_width() / 2 - 1)
   width = 64 * stretch_size
   first = GapCursor { start: old_start }

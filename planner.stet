@@ -6,7 +6,6 @@ part leaves, proofs/planner
 // splice.stet's line covers this too, but without this one `stet add` warns of the counters here.
 must not panic
 
-import hint
 import ./edits { Edit, Refusal, Step, any_occurrence }
 import ./keys
 import ./patches { Patch, Patches, growth_of, is_plan, is_writable, removes_no_more_than_there_is }
@@ -440,7 +439,6 @@ inline fn Planner.next_match(edit self, message: [u8], batch: [Edit], edit level
 
     var is_entered_by_tree = false
     if tree_filter & filter_bit(field.number) != 0 {
-      hint.cold_path()
       @tree.follow(bytes, start, field, batch, @parents.size)
       is_entered_by_tree = @tree.edit_inside(@parents.size) is not none
       @targets.truncate(max(level.target_count, last))
