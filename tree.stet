@@ -146,39 +146,63 @@ fn Tree.divide(edit self, batch: [Edit], first: Size, last: Size, depth: Size) -
   claim @edits.size == old @edits.size and result.is_within(first, last, @forks.size)
   claim @forks.size >= old @forks.size and (old @branches).is_prefix_of(@branches)
 
-  @edits[first..last].sort_with((a, b) => is_before(batch[a].path(), batch[b].path(), depth))
-  var division = Division { first_inside: first, first_fork: @forks.size, last_fork: 0, filter: 0 }
-  for i in first..last {
-    invariant first <= division.first_inside <= i and division.first_fork == old @forks.size
-    invariant @forks.size == division.first_fork
-      or (i > first and @branches.size > old @branches.size)
-    invariant @forks.size >= old @forks.size and (old @branches).is_prefix_of(@branches)
+  sort_by_step(edit @edits[first..last], batch, depth)
+  first_fork = @forks.size
+  var first_inside = first, filter: u64 = 0, i = first
+  while i < last {
+    invariant first <= first_inside <= i <= last and @forks.size >= first_fork
+    invariant (old @branches).is_prefix_of(@branches)
+    decreases last - i
 
     path = batch[@edits[i]].path()
-    step = path.get(depth) else {
-      division.first_inside = i + 1
-      continue
+    var end: Size = i + 1
+    while end < last and not is_before(path, batch[@edits[end]].path(), depth) { end += 1 }
+    if path.get(depth) is some(step) {
+      @add_branch(Branch { first: i, last: end }, step, first_fork)
+      filter |= filter_bit(step.number())
+    } else {
+      first_inside = end
     }
 
-    (number, test) = (step.number(), test_of(step))
-    is_new_fork = @forks.size == division.first_fork
-      or @forks[@forks.size - 1].number != number
-      or @forks[@forks.size - 1].test != test
-    if is_new_fork {
-      @forks.push(Fork { number, test, first: @branches.size, last: @branches.size + 1 })
-      division.filter |= filter_bit(number)
-    }
-
-    if is_new_fork or wanted(batch[@edits[i - 1]].path(), depth) != wanted(path, depth) {
-      @branches.push(Branch { first: i, last: i + 1 })
-    }
-
-    @branches[@branches.size - 1].last = i + 1
-    @forks[@forks.size - 1].last = @branches.size
+    i = end
   }
 
-  division.last_fork = @forks.size
-  division
+  Division { first_inside, first_fork, last_fork: @forks.size, filter }
+}
+
+// This only borrows the path, so sorting it copies no key.
+data IndexedPath { index: Size, path: [Step] }
+
+fn sort_by_step(edit indexes: [Size], batch: [Edit], depth: Size) {
+  proved require every index in indexes { index < batch.size }
+  claim never panics
+  claim terminates
+  claim every index in indexes { index < batch.size }
+
+  var paths = List<IndexedPath>()
+  paths.reserve_exact(indexes.size)
+  for index in indexes { paths.push(IndexedPath { index, path: batch[index].path() }) }
+  paths.sort_with((a, b) => is_before(a.path, b.path, depth))
+  for i, sorted in paths { indexes[i] = sorted.index }
+}
+
+// Adds a branch to the last of the forks from `first_fork` on, or to a new one if its step differs.
+fn Tree.add_branch(edit self, branch: Branch, step: Step, first_fork: Size) {
+  proved require branch.first < branch.last <= @edits.size, branch.division is none
+  claim never panics
+  claim @branches == old @branches + [branch] and @forks.size >= old @forks.size
+
+  (number, test) = (step.number(), test_of(step))
+  @branches.push(branch)
+  if @forks.size > first_fork {
+    edit fork = @forks[@forks.size - 1]
+    if fork.number == number and fork.test == test {
+      fork.last = @branches.size
+      return
+    }
+  }
+
+  @forks.push(Fork { number, test, first: @branches.size - 1, last: @branches.size })
 }
 
 inline fn test_of(step: Step) -> Test {
