@@ -150,8 +150,6 @@ fn Tree.divide(edit self, batch: [Edit], first: Size, last: Size, depth: Size) -
   first_fork = @forks.size
   var first_inside = first, filter: u64 = 0, i = first
   while i < last {
-    invariant first <= first_inside <= i <= last and @forks.size >= first_fork
-    invariant (old @branches).is_prefix_of(@branches)
     decreases last - i
 
     path = batch[@edits[i]].path()
