@@ -1,21 +1,5 @@
 import ./helpers { hex }
-
-data Outcome { message: List<u8>, start: Int, moved: Int }
-
-// Applies a batch to a message that has this much room on each side. A refusal is passed on, once
-// it's been checked that it changed nothing.
-fn spliced(message: [u8], batch: [Edit], before: Size = 40, after: Size = 40) -> Outcome {
-  original = concat([List.filled(before, u8(0xee)), message, List.filled(after, u8(0xee))])
-  old_span = Span { start: before, end: before + message.size }
-  var workspace = Workspace(), buffer = copy original, span = copy old_span
-  edited = (apply(edit buffer, edit span, batch, edit workspace).list()) catch refusal {
-    expect buffer == original and span == old_span
-    fail refusal
-  }
-
-  expect edited == buffer[span.start..span.end]
-  Outcome { message: edited, start: span.start, moved: workspace.bytes_moved }
-}
+import ./tests/calls { Outcome, spliced }
 
 fn field(number: FieldNumber, value: Value) -> List<u8> {
   var out = List<u8>()
@@ -49,8 +33,8 @@ test "one more byte can widen every length on the way out, and one less narrows 
 
 test "a padded length is kept while it's right, and is rewritten in its shortest form" {
   path: [Step] = [:field(1), :field(2)]
-  expect spliced(hex("8a00 828000 1001"), [:replace(path, :varint(2))])
-    == Outcome { message: hex("8a00 828000 1002"), start: 40, moved: 0 }
+  kept = spliced(hex("8a00 828000 1001"), [:replace(path, :varint(2))])
+  expect kept.message == hex("8a00 828000 1002") and kept is Outcome { start: 40, moved: 0, .. }
   expect spliced(hex("8a00 828000 1001"), [:remove(path)]).message == hex("8a00 00")
 }
 
@@ -103,8 +87,8 @@ test "a large middle stays while both ends move" {
 
 test "the room on both sides adds up" {
   batch: [Edit] = [:replace([:field(2)], :fixed32(7))]
-  expect spliced(hex("0801 1001 1801"), batch, before: 1, after: 2)
-    == Outcome { message: hex("0801 1507000000 1801"), start: 0, moved: 4 }
+  full = spliced(hex("0801 1001 1801"), batch, before: 1, after: 2)
+  expect full.message == hex("0801 1507000000 1801") and full is Outcome { start: 0, moved: 4, .. }
   expect spliced(hex("0801 1001 1801"), batch, before: 1, after: 1) fails :no_room(9)
 }
 
@@ -146,8 +130,9 @@ test "a span has to be inside its buffer" {
 }
 
 test "an empty batch changes nothing" {
-  expect spliced(hex("0801"), []) == Outcome { message: hex("0801"), start: 40, moved: 0 }
-  expect spliced([], []) == Outcome { message: [], start: 40, moved: 0 }
+  message = hex(each("0801", ""))
+  outcome = spliced(message, [])
+  expect outcome.message == message and outcome is Outcome { start: 40, moved: 0, .. }
 }
 
 test "insertions go before a field, or at the end of a message" {
