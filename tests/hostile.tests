@@ -1,35 +1,19 @@
 // A service limits the size of the messages that it takes. That has to limit its memory too.
-import splice { Edit, Refusal, Span, Step, Workspace }
-import tasks
+import splice { Refusal, Step, Workspace }
 import ../helpers { hex }
+import ./calls { Call, Memory, make_call, within_memory }
 
-// Reads a path, and fails the test if that takes over three times the message's size in memory.
-fn refusal_within_memory(message: [u8], path: [Step]) -> Refusal? {
-  tasks.isolated(limits: tasks.Limits { memory: 3 * message.size }, () => {
-    var workspace = Workspace(), refusal: Refusal? = none
-    { _ = splice.get(message, path, edit workspace) } catch reason { refusal = reason }
-    refusal
+// Expects this refusal, or none, within three times the message's size in memory. A batch also
+// needs a copy of the message to edit.
+fn check_call(call: Call, message: [u8], path: [Step], refusal: Refusal?) {
+  peak = message.size * if call is :get { 3 } else { 4 }
+  within_memory(Memory { peak }, (edit workspace) => {
+    expect make_call(call, message, path, edit workspace) == refusal
   })
 }
 
 test "a message that only opens groups is refused without taking many times its size" {
-  expect refusal_within_memory(List.filled(1_000_000, u8(0x0b)), [:field(2)]) == :malformed(0)
-}
-
-// The same for a removal, with room for a copy of the message to edit.
-fn removal_within_memory(message: [u8], path: [Step]) -> Refusal? {
-  tasks.isolated(limits: tasks.Limits { memory: 4 * message.size }, () => {
-    var workspace = Workspace(), buffer = message.list(), refusal: Refusal? = none
-    var span = Span { start: 0, end: message.size }
-    batch: [Edit] = [:remove(path)]
-    {
-      _ = splice.apply(edit buffer, edit span, batch, edit workspace)
-    } catch reason {
-      refusal = reason
-    }
-
-    refusal
-  })
+  check_call(:get, List.filled(1_000_000, u8(0x0b)), [:field(2)], refusal: :malformed(0))
 }
 
 test "no kind of field takes many times the message's size, however often it's repeated" {
@@ -39,8 +23,10 @@ test "no kind of field takes many times the message's size, however often it's r
   field.grow_by(each(0, 1, 4, 8), 0)
   message = field.repeat(60_000 / field.size)
   for path in [[Step.field(2)].list(), [:nth(1, 0), :field(2)]] {
-    refusal = refusal_within_memory(message, path) else :missing(0)
-    expect removal_within_memory(message, path) == refusal
+    var workspace = Workspace()
+    refusal = make_call(:get, message, path, edit workspace)
+    check_call(:get, message, path, refusal)
+    check_call(:remove, message, path, refusal else :missing(0))
   }
 }
 
@@ -48,10 +34,10 @@ test "a field that a wildcard goes into takes no memory unless something in it i
   set_time_limit(120s)
   message = hex(each("0a00", "0b0c")).repeat(30_000)
   step = each(Step.every(1), Step.where(1, 1, :varint(0)), Step.where(1, 1, :varint(1)))
-  expect refusal_within_memory(message, [step, :field(2)]) is none
-  expect removal_within_memory(message, [step, :field(2)]) is none
+  check_call(:get, message, [step, :field(2)], refusal: none)
+  check_call(:remove, message, [step, :field(2)], refusal: none)
 }
 
 test "a single read of many picks is refused without taking memory for each" {
-  expect refusal_within_memory(hex("0800").repeat(30_000), [:every(1)]) == :ambiguous(0)
+  check_call(:get, hex("0800").repeat(30_000), [:every(1)], refusal: :ambiguous(0))
 }

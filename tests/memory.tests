@@ -1,8 +1,8 @@
 // What a call leaves in a workspace, against the figures in README.
 import random
 import splice { Edit, Span, Step, Workspace }
-import tasks
 import ../helpers { hex }
+import ./calls { Call, Memory, make_call, within_memory }
 import ./model
 
 // What a workspace may take whatever its calls were.
@@ -11,43 +11,11 @@ const base = 64_000
 // What it may reserve for this many picks, or messages that have one inside. A full list doubles.
 fn memory_for(picks: Size) -> Size { base + (12 << (picks - 1).bit_width()) }
 
-// Makes calls with a new workspace. It fails the test if they leave over `kept` bytes in it, or
-// take over `peak` at any time.
-fn expect_to_keep(kept: Size, calls: concurrent fn(edit Workspace), peak: Size = 64 << 20) {
-  tasks.isolated(limits: tasks.Limits { memory: peak }, () => {
-    var workspace = Workspace()
-    calls(edit workspace)
-
-    // This only fits beside a workspace that's small enough.
-    rest = List.filled(peak - kept, u8(0))
-    expect workspace.pick_counts().size < rest.size
-  })
-}
-
 test "a read of all picks that's refused keeps no more than its picks take" {
   message = hex("0a00").repeat(30_000) + hex("0a")
-  expect_to_keep(memory_for(30_000), (edit workspace) => {
+  within_memory(Memory { kept: memory_for(30_000) }, (edit workspace) => {
     expect splice.get_all(message, [:every(1)], edit workspace) fails :malformed(60_000)
   })
-}
-
-type Call = get | get_all | remove | replace | insert_before | append
-
-// Makes a call at a path, beside some other edits if it's a batch. There's no room to spare.
-fn make_call(call: Call, message: [u8], path: [Step], others: [Edit], edit workspace: Workspace) {
-  var buffer = message.list(), span = Span { start: 0, end: message.size }, batch = others.list()
-  match call {
-    :get => _ = splice.get(message, path, edit workspace)
-    :get_all => _ = splice.get_all(message, path, edit workspace)
-    :remove => batch.push(:remove(path))
-    :replace => batch.push(:replace(path, :bytes([])))
-    :insert_before => batch.push(:insert_before(path, 5, :varint(1)))
-    :append => batch.push(:append(path, 5, :varint(1)))
-  }
-
-  if batch.size > others.size {
-    _ = splice.apply(edit buffer, edit span, batch, edit workspace)
-  }
 }
 
 test "no call keeps more than its picks take, however it ends" {
@@ -61,11 +29,11 @@ test "no call keeps more than its picks take, however it ends" {
 
   // Each record takes as much as its pick, and so does a field that's appended to.
   kept = memory_for(2_002 * if call is :append { 3 } else { 2 })
-  expect_to_keep(kept, (edit workspace) => {
+  within_memory(Memory { kept }, (edit workspace) => {
     // Beside these, a batch has a conflict at its last pick, or a field that's missing.
     others: [Edit] = [:remove([:nth(1, 2_000)]), :remove([:field(9)])]
     for beside in [others[..0], others[..1], others[1..]] {
-      make_call(call, message, path, beside, edit workspace) catch _ {}
+      _ = make_call(call, message, path, edit workspace, beside)
     }
   })
 }
@@ -82,10 +50,10 @@ test "many keys take memory for each edit, and none for a record without a pick"
   ])
 
   message = hex("0a02 1200").repeat(5_000)
-  expect_to_keep(base + 300 * edit_count, (edit workspace) => {
+  within_memory(Memory { kept: base + 300 * edit_count }, (edit workspace) => {
     var batch = List<Edit>()
     for path in paths[1..] { batch.push(:remove(path)) }
-    make_call(:remove, message, paths[0], batch, edit workspace)
+    expect make_call(:remove, message, paths[0], edit workspace, batch) is none
   })
 }
 
@@ -96,12 +64,12 @@ fn check_masking(message: [u8], room: Size, picks: Size, size: Size) {
 
   // A list holds its old memory while it doubles.
   peak = original.size + memory_for(picks) * 3 / 2
-  expect_to_keep(memory_for(picks), (edit workspace) => {
+  within_memory(Memory { peak, kept: memory_for(picks) }, (edit workspace) => {
     var buffer = copy original, span = Span { start: room, end: room + message.size }
     batch: [Edit] = [:replace([:every(1)], :bytes("***"))]
     expect splice.apply(edit buffer, edit span, batch, edit workspace).size == size
     expect workspace.pick_counts() == [picks]
-  }, peak)
+  })
 }
 
 test "one long field among many short ones takes no more memory" {
