@@ -110,34 +110,51 @@ fn add_wildcards(edit rng: Rng, message: [u8], edit path: [Step]) {
   }
 }
 
+type Action = replace | remove | insert_before | append
+type Payload = text | message | varint | group | fixed
+
 // An Edit only borrows its path and its bytes, so this owns them.
-data Draft { kind: Int, path: List<Step>, number: FieldNumber, n: u64, bytes: List<u8> }
+data Draft {
+  action: Action,
+  payload: Payload,
+  path: List<Step>,
+  number: FieldNumber,
+  n: u64,
+  bytes: List<u8>,
+}
+
+const pairings: List<(Payload, Action)> =
+  Payload.all.flat_map(payload => Action.all.map(action => (payload, action)))
 
 fn some_draft(edit rng: Rng, message: [u8], has_groups: Bool) -> Draft {
-  var kind = rng.below(20)
-  if kind / 4 == 3 and not has_groups { kind -= 4 }
+  (payload, action) = pairings[rng.below(pairings.size)]
   Draft {
-    kind,
-    path: some_path(edit rng, message, is_to_message: kind % 4 == 3),
+    action,
+    payload: if payload is :group and not has_groups { :varint } else { payload },
+    path: some_path(edit rng, message, is_to_message: action is :append),
     number: some_number(edit rng),
     n: rng.next() >> rng.below(64),
-    bytes: if kind < 4 { some_text(edit rng) } else { some_message(edit rng, 0, has_groups) },
+    bytes: if payload is :text {
+      some_text(edit rng)
+    } else {
+      some_message(edit rng, 0, has_groups)
+    },
   }
 }
 
 fn Draft.to_edit(self) -> Edit {
-  value: Value = match @kind / 4 {
-    0 | 1 => :bytes(@bytes)
-    2 => :varint(@n)
-    3 => :group(@bytes)
-    else => if @n % 2 == 0 { :fixed64(@n) } else { :fixed32(u32.wrap(@n)) }
+  value: Value = match @payload {
+    :text | :message => :bytes(@bytes)
+    :varint => :varint(@n)
+    :group => :group(@bytes)
+    :fixed => if @n % 2 == 0 { :fixed64(@n) } else { :fixed32(u32.wrap(@n)) }
   }
 
-  match @kind % 4 {
-    0 => :replace(@path, value)
-    1 => :remove(@path)
-    2 => :insert_before(@path, @number, value)
-    else => :append(@path, @number, value)
+  match @action {
+    :replace => :replace(@path, value)
+    :remove => :remove(@path)
+    :insert_before => :insert_before(@path, @number, value)
+    :append => :append(@path, @number, value)
   }
 }
 
