@@ -74,7 +74,7 @@ test "the start is the cheapest, and each byte is moved once" (
   check_pieces(pieces, before, after)
 }
 
-test "every small arrangement of three runs" {
+test "every small arrangement of three runs takes the cheapest start, and moves each byte once" {
   var shapes = List<Piece>()
   for (removed, inserted) in [(0, 0), (0, 1), (1, 0), (0, 2), (2, 0), (1, 1)] {
     for kept in 1..=2 { shapes.push(Piece { removed, inserted, kept }) }
@@ -122,7 +122,7 @@ test "the start is the cheapest when starts push each other out of the table" (p
   check_start(pieces, scale, 10 * scale)
 }
 
-test "so it is among thousands of starts, which wander, drift and come back" (seed: Int) {
+test "the start is the cheapest among thousands that wander, drift and come back" (seed: Int) {
   set_time_limit(120s)
   var rng = random.new(seed), pieces = List<Piece>()
   for _ in 0..rng.between(1, 6) {

@@ -79,7 +79,7 @@ test "the outline keeps up with forty services, and declines none of their calls
   }
 }
 
-test "it keeps up with a length that widens, narrows or is padded, and with edits that touch" {
+test "the outline keeps up with lengths that widen, narrow or are padded, and edits that touch" {
   var outline = Outline(), message = hex("0a 878000 12 8200 0801 1200")
   text = List.filled(each(124, 126, 20_000), u8(7))
   message =

@@ -119,7 +119,7 @@ test "the quick readers agree with the plain ones on any bytes" (bytes: [u8; 14]
   check_readers(bytes)
 }
 
-test "they agree on every kind of field, however long its numbers are and wherever it's cut" {
+test "the quick readers agree with the plain ones on fields of any kind and size, whole or cut" {
   tag = hex(each("00", "0a", "78", "8000", "8001", "f97f", "fa7f", "888001", "8d00"))
   for code in 0..8 {
     for continued in 0..=15 {

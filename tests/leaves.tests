@@ -15,7 +15,7 @@ fn edit_record(fields: [u8], take batch: List<Edit>) -> Refusal? {
 
 const record = Step.field(1)
 
-test "every three edits of a record, conflicts and missing fields included" {
+test "any three edits of a record agree with the plain version, refusals included" {
   set_time_limit(120s)
   choices: [Edit] = [
     :remove([record, :nth(1, 0)]),
@@ -39,7 +39,7 @@ test "every three edits of a record, conflicts and missing fields included" {
   }
 }
 
-test "records with as many fields and edits as the shortcut takes, and one more" {
+test "records at the shortcut's limits, and just past them, agree with the plain version" {
   field_count = each(63, 64, 65)
   paths = List.filled_by(each(8, 9), i => [record, Step.nth(1, field_count - 1 - 7 * i)])
   var batch = List<Edit>()
@@ -47,7 +47,7 @@ test "records with as many fields and edits as the shortcut takes, and one more"
   expect edit_record(hex("0801").repeat(field_count), batch) is none
 }
 
-test "a record with any one byte changed" {
+test "edits of a record with any one byte changed agree with the plain version" {
   set_time_limit(120s)
   var bytes = hex("08 ffffffffffffffffff01 8a01 8100 41 1d01020304 2001 290102030405060708 2002")
   at = each(0..bytes.size)

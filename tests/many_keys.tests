@@ -64,7 +64,7 @@ fn edits_at(paths: [List<Step>]) -> List<Edit> {
   batch
 }
 
-test "so is any edit, by any kind of key, in any order and beside other edits" {
+test "many edits by key are in time for any edit, key and order, and beside other edits" {
   set_time_limit(120s)
   kind = each(KeyKind.all)
   var ids = List.filled_by(count, id => Size(id + 1)), rng = random.new(1), records = List<u8>()
@@ -94,7 +94,7 @@ test "so is any edit, by any kind of key, in any order and beside other edits" {
     == quickly_spliced(message, edits_at(by_position) + others)
 }
 
-test "so are edits that all have the same key, and part after it or pick nothing" {
+test "many edits with the same key are in time, whether they part after it or pick nothing" {
   set_time_limit(120s)
   shape = each(0..5)
   var message = List<u8>(), expected = List<u8>(), paths = List<List<Step>>()

@@ -79,7 +79,7 @@ test "one long field among many short ones takes no more memory" {
   check_masking(concat([half, long, half]), room: 70_000, picks: 32_001, size: 224_005)
 }
 
-test "nor do fields and gaps of any sizes" (seed: Int) {
+test "picks among fields and gaps of any sizes take no more memory than short ones" (seed: Int) {
   set_time_limit(120s)
   var rng = random.new(seed), message = List<u8>(), size = 0
   (usual, rare) = (2 << rng.below(6), 2 << rng.below(15))

@@ -261,12 +261,16 @@ test "the package agrees with the model" (seed: Int, is_damaged: Bool, has_group
   expect relay(seed, 4, is_damaged, has_groups).size == 4
 }
 
-test "they agree on paths with wildcards" (seed: Int, is_damaged: Bool, has_groups: Bool) {
+test "the package agrees with the model on paths with wildcards" (
+  seed: Int,
+  is_damaged: Bool,
+  has_groups: Bool,
+) {
   set_time_limit(120s)
   expect relay(seed, 4, is_damaged, has_groups, has_wildcards: true).size == 4
 }
 
-test "they agree when some batches are wiped" (
+test "the package agrees with the model when some batches are wiped" (
   seed: Int,
   is_damaged: Bool,
   has_groups: Bool,
@@ -276,7 +280,7 @@ test "they agree when some batches are wiped" (
   expect relay(seed, 6, is_damaged, has_groups, has_wildcards, wiped: [0, 3, 4]).size == 6
 }
 
-test "they agree through forty batches in a row, which end in every way" {
+test "the package agrees with the model through forty batches in a row, which end in every way" {
   set_time_limit(120s)
   has_groups = each(true, false)
   has_wildcards = each(true, false)
@@ -290,7 +294,7 @@ test "they agree through forty batches in a row, which end in every way" {
   expect counts.size == 11 and counts.all((_, count) => count >= 5)
 }
 
-test "they agree on a sample with any one byte changed, or cut short anywhere" {
+test "the package agrees with the model on a sample that's cut short or has any byte changed" {
   set_time_limit(120s)
   sample = hex("0a19 089601 13 1a02 2001 2b2c 14 3d01020304 410102030405060708 1200 1200")
   batch: [Edit] = [
@@ -347,7 +351,10 @@ test "batches of up to 25 edits agree with the plain version" {
   relay_large_batches(each(0..20), each(true, false))
 }
 
-test "so do those from any seed" (seed: Int, has_groups: Bool) {
+test "batches of up to 25 edits from any seed agree with the plain version" (
+  seed: Int,
+  has_groups: Bool,
+) {
   set_time_limit(120s)
   relay_large_batches(seed, has_groups)
 }
@@ -452,12 +459,12 @@ fn check_many_keys(seed: Int) {
   }
 }
 
-test "they agree on batches with many keys" {
+test "the package agrees with the model on batches with many keys" {
   set_time_limit(120s)
   check_many_keys(each(0..200))
 }
 
-test "they agree on many keys from any seed" (seed: Int) {
+test "the package agrees with the model on many keys from any seed" (seed: Int) {
   set_time_limit(120s)
   check_many_keys(seed)
 }

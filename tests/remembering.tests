@@ -98,7 +98,7 @@ test "a message that's cut short or extended is read again" {
   for cut in [2, 0, 2, 3, 2, 4] { compare_reads(message[..message.size - cut], edit workspace) }
 }
 
-test "messages that are just too wide or too deep to remember, and just not" {
+test "reads are right on both sides of the width and the depth that can be remembered" {
   var workspace = Workspace()
   width = each(509..515)
   for occurrence in [0, width - 1, width] {
