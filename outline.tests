@@ -4,10 +4,10 @@ import ./helpers { hex }
 
 test "the network sorts every row of zeros and ones, and so every row" {
   for bits in 0..256 {
-    var keys = [0; lanes]
-    for k in 0..8 { keys[k] = (bits >> k) & 1 }
-    sort_first_eight(edit keys)
-    expect keys[..8].is_sorted() and keys.sum() == u8(bits).count_ones()
+    var codes = [0; lanes]
+    for k in 0..8 { codes[k] = (bits >> k) & 1 }
+    sort_first_eight(edit codes)
+    expect codes[..8].is_sorted() and codes.sum() == u8(bits).count_ones()
   }
 }
 

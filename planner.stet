@@ -1,7 +1,7 @@
 // Turns a batch of edits into patches, in one walk that only reads the message. Going in, it
 // follows all the paths together. Coming out, it finds each enclosing length from the ones inside
 // it.
-part leaves, proofs/planner
+part skimming, proofs/planner
 
 // splice.stet's line covers this too, but without this one `stet add` warns of the counters here.
 must not panic
@@ -55,7 +55,7 @@ inline fn Counter.has_wildcards(self) -> Bool { @end < @wildcard_end }
 // bit `number % 64` set for each, so that most fields are passed over without a search.
 // A group has no length, so its `end` is its parent's until its end tag is found.
 // Neither this level nor those around it use any target from `target_count` on.
-data Level {
+data OpenLevel {
   at: Size,
   end: Size,
   first_counter: Size,
@@ -69,7 +69,7 @@ data Group { number: FieldNumber, start: Size }
 // A level that waits while the message in one of its fields is read. `rewriter` is an edit that
 // replaces or removes that field, and so conflicts with any pick inside it.
 data Parent {
-  level: Level,
+  level: OpenLevel,
   start: Size,
   field: Token,
   length_patch: Size,
@@ -93,7 +93,7 @@ pub type Planner {
   counters: List<Counter> = [],
   parents: List<Parent> = [],
   tree: Tree = Tree(),
-  leaf: Leaf = Leaf {},
+  record: ShortRecord = ShortRecord {},
   // Only `find` uses these. The choices are those that lead to the current field.
   max_places: Size? = none,
   choices: List<Choice> = [],
@@ -163,7 +163,7 @@ pub fn Planner.plan(edit self, message: [u8], batch: [Edit], max_places: Size? =
       parent = @parents.pop() else break
       proof reads_on(@patches.all, @growth, waiting, batch, level.end, level.at)
       @leave_field(batch, parent, level.at)
-      level = Level { ..parent.level, at: level.at }
+      level = OpenLevel { ..parent.level, at: level.at }
     }
   }
 
@@ -299,7 +299,13 @@ fn sort_targets(edit targets: [Target]) {
 }
 
 // Prepares to look for the targets from `first` to `last` in the bytes from `start` to `end`.
-inline fn Planner.open_level(edit self, first: Size, last: Size, start: Size, end: Size) -> Level {
+inline fn Planner.open_level(
+  edit self,
+  first: Size,
+  last: Size,
+  start: Size,
+  end: Size,
+) -> OpenLevel {
   proved require first <= last <= @targets.size, are_counters(@counters, @targets.size, start)
   claim never panics
   claim terminates
@@ -311,7 +317,7 @@ inline fn Planner.open_level(edit self, first: Size, last: Size, start: Size, en
     and result.is_within(end, @counters.size) == (start <= end)
 
   if last - first > 1 { sort_targets(edit @targets[first..last]) }
-  var level = Level {
+  var level = OpenLevel {
     at: start,
     end,
     first_counter: @counters.size,
@@ -346,7 +352,7 @@ inline fn Planner.open_level(edit self, first: Size, last: Size, start: Size, en
 
 // Gives the tree a new level's wildcards, for each number that has many. An edit gets to its first
 // wildcard only once, so counting just those keeps the tree from growing with the message.
-fn Planner.hand_over(edit self, batch: [Edit], level: Level) {
+fn Planner.hand_over(edit self, batch: [Edit], level: OpenLevel) {
   proved require @has_targets(batch, level, level.at)
   claim never panics
   claim terminates
@@ -371,8 +377,12 @@ data Match { start: Size, field: Token, occurrence: Size, first: Size, last: Siz
 // Reads on to the next field that an edit picks, or returns none at the end of the level. It reads
 // to the end even when no targets are left, since a duplicate or damage there changes what they
 // mean.
-inline fn Planner.next_match(edit self, message: [u8], batch: [Edit], edit level: Level) -> Match?
-    fails Refusal {
+inline fn Planner.next_match(
+  edit self,
+  message: [u8],
+  batch: [Edit],
+  edit level: OpenLevel,
+) -> Match? fails Refusal {
   proved require @is_reading(message.size, batch, level)
   claim never panics
   claim terminates
@@ -588,7 +598,7 @@ fn Planner.edit_field(
   edit self,
   batch: [Edit],
   found: Match,
-  edit level: Level,
+  edit level: OpenLevel,
   message_size: ProofOnly<Size>,
 ) fails Refusal {
   proved require @has_found(batch, found, level), @is_inside(message_size, batch, level)
@@ -687,7 +697,7 @@ inline fn grow(edit growth: Int, more: Int) fails Refusal {
 }
 
 // Plans the level's appends, and returns an edit whose field wasn't there, if there is one.
-fn Planner.close_level(edit self, batch: [Edit], level: Level) -> Size? fails Refusal {
+fn Planner.close_level(edit self, batch: [Edit], level: OpenLevel) -> Size? fails Refusal {
   proved require are_targets(@targets, @shared_depth, batch), @has_planned(batch, level.end)
   proved require are_counters(@counters, @targets.size, level.end),
     level.first_counter <= @counters.size

@@ -19,6 +19,6 @@ test "the shortcut takes the edits of an ordinary record" {
   ]
 
   planner.plan(hex("0a06 0801 1001 0802") + hex("2001").repeat(8), batch)
-  expect planner.leaf.patches[..3].map(patch => (Int(patch.at), Int(patch.old_size)))
+  expect planner.record.patches[..3].map(patch => (Int(patch.at), Int(patch.old_size)))
     == [(4, 2), (6, 0), (6, 2)]
 }

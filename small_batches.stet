@@ -20,7 +20,7 @@ type NewSize = i32 where 0 <= it <= max_payload_size + max_head_size
 // Replaces `old_size` bytes of the message at `at` with `new_size` bytes, which end up at `offset`.
 // An edit's patch has the edit's position in the batch. It adds a field with this `number` to
 // `level`, or else rewrites `field`.
-data Patch {
+data SmallPatch {
   at: PatchStart = 0,
   old_size: FieldSize = 0,
   new_size: NewSize = 0,
@@ -43,8 +43,8 @@ data NewLength {
 }
 
 pub type SmallPlan {
-  patches: [Patch; lanes] = [Patch {}; lanes],
-  keys: [Int; lanes] = [0; lanes],               // These sort the patches.
+  patches: [SmallPatch; lanes] = [SmallPatch {}; lanes],
+  order_codes: [Int; lanes] = [0; lanes],        // These sort the patches.
   additions: u32 = 0,                            // This has a bit for each patch that adds a field.
   growths: [Int; max_levels] = [0; max_levels],  // The change in each level's length.
   lengths: [NewLength; max_levels] = [NewLength {}; max_levels],
@@ -156,7 +156,7 @@ inline fn SmallPlan.plan(edit self, message: [u8], batch: [Edit], edit outline: 
     @is_ready(batch, message.size, size) and @goes_with(outline, batch.size)
   }
 
-  @keys = [Int.max_value(); lanes]
+  @order_codes = [Int.max_value(); lanes]
   @growths = [0; max_levels]
   @additions = 0
   for index, change in batch {
@@ -178,14 +178,16 @@ inline fn SmallPlan.plan_edit(
   edit outline: Outline,
 ) -> Bool {
   require index < max_patches
-  proved require are_fresh(@keys, index), are_bounded(@growths, index), @additions < 1 << index
+  proved require are_fresh(@order_codes, index),
+    are_bounded(@growths, index),
+    @additions < 1 << index
   proved require outline.is_for(message.size)
   claim never panics
   claim terminates
   claim (not result and outline.buckets.is_empty()) or outline.extends(old outline)
   claim if result {
     patch = @patches[index]
-    are_fresh(@keys, index + 1)
+    are_fresh(@order_codes, index + 1)
       and is_patch_for(patch, change)
       and patch.field < outline.field_count
       and patch.level < outline.buckets.size
@@ -230,14 +232,14 @@ inline fn SmallPlan.plan_edit(
 
   (patch.at, patch.old_size, patch.new_size) = (at, old_size, new_size)
   (patch.field, patch.level) = (field, level)
-  @keys[index] = sort_key(at, level, old_size > 0, index)
+  @order_codes[index] = order_code(at, level, old_size > 0, index)
   @growths[level] += Int(new_size) - Int(old_size)
   true
 }
 
-// Patches at one offset go in this order: those at the ends of inner messages, insertions, and then
-// a rewrite. The low bits are the patch's index.
-inline fn sort_key(at: i32, level: LevelId, is_rewrite: Bool, index: Size) -> Int {
+// A number that sorts a patch by its offset. Patches at one offset go in this order: those at the
+// ends of inner messages, insertions, and then a rewrite. The low bits are the patch's index.
+inline fn order_code(at: i32, level: LevelId, is_rewrite: Bool, index: Size) -> Int {
   require index < lanes
   claim patch_of(result) == index
 
@@ -277,12 +279,12 @@ inline fn encode(edit out: [u8; window], number: FieldNumber, value: Value) -> N
 
 // Finds the new lengths, from the inside out, and returns how many patches there now are.
 inline fn SmallPlan.plan_lengths(edit self, outline: Outline, edit_count: Size) -> Size? {
-  proved require edit_count <= max_patches, are_fresh(@keys, edit_count)
+  proved require edit_count <= max_patches, are_fresh(@order_codes, edit_count)
   proved require are_bounded(@growths, edit_count), @names_fields_of(outline, edit_count)
   claim never panics
   claim if result is some(count) {
     edit_count <= count <= max_patches
-      and are_fresh(@keys, count)
+      and are_fresh(@order_codes, count)
       and @names_fields_of(outline, count)
       and @level_count == outline.buckets.size
       and every id in 1..@level_count { @lengths[id].has_room() }
@@ -320,7 +322,7 @@ inline fn SmallPlan.plan_lengths(edit self, outline: Outline, edit_count: Size) 
       edit patch = @patches[count]
       patch.at = at
       (patch.old_size, patch.new_size, patch.field) = (i32(level.width), i32(width), 0)
-      @keys[count] = sort_key(patch.at, 0, true, count)
+      @order_codes[count] = order_code(patch.at, 0, true, count)
       count += 1
     }
   }
@@ -338,7 +340,7 @@ inline fn SmallPlan.list_runs(
   message_size: Size,
 ) -> Size? {
   require patch_count <= max_patches
-  proved require are_fresh(@keys, patch_count), @names_fields_of(outline, patch_count)
+  proved require are_fresh(@order_codes, patch_count), @names_fields_of(outline, patch_count)
   claim never panics
   claim terminates
   claim if result is some(size) {
@@ -346,10 +348,10 @@ inline fn SmallPlan.list_runs(
   }
 
   claim every i in 0..lanes {
-    @patches[i] == Patch { ..(old @patches)[i], offset: @patches[i].offset }
+    @patches[i] == SmallPatch { ..(old @patches)[i], offset: @patches[i].offset }
   }
 
-  sort_keys(edit @keys, patch_count)
+  sort_codes(edit @order_codes, patch_count)
   @sources = [i32.max_value(); lanes]
   var source: i32 = 0, shift = 0
   for i in 0..patch_count {
@@ -361,8 +363,8 @@ inline fn SmallPlan.list_runs(
     invariant every k in 1..i { @begins_after_patch(k - 1, @sources[k], @shifts[k]) }
     invariant i == 0 or @begins_after_patch(i - 1, source, shift)
 
-    proof no_patch_is_listed_twice(@keys, patch_count, i)
-    edit patch = @patches[@keys[i] & (lanes - 1)]
+    proof no_patch_is_listed_twice(@order_codes, patch_count, i)
+    edit patch = @patches[@order_codes[i] & (lanes - 1)]
     if patch.at < source or outline.fields[patch.field].inner != 0 { return none }
     (@sources[i], @sizes[i], @shifts[i]) = (source, patch.at - source, i32(shift))
     patch.offset = i32(Int(patch.at) + shift)
@@ -381,23 +383,23 @@ inline fn SmallPlan.list_runs(
   size
 }
 
-inline fn sort_keys(edit keys: [Int; lanes], count: Size) {
+inline fn sort_codes(edit codes: [Int; lanes], count: Size) {
   require count <= max_patches
-  proved require are_fresh(keys, count)
-  claim lists_each_once(keys, count)
+  proved require are_fresh(codes, count)
+  claim lists_each_once(codes, count)
 
-  proof fresh_keys_list_each_once(keys, count)
+  proof fresh_codes_list_each_once(codes, count)
   if count <= 8 {
-    sort_first_eight(edit keys)
+    sort_first_eight(edit codes)
   } else {
-    keys[..count].sort()
-    proof permutes(keys, old keys, count)
+    codes[..count].sort()
+    proof permutes(codes, old codes, count)
   }
 }
 
 // Finds where each length goes, and takes those that are carried along and overwritten out of their
 // runs' surviving bytes. No proof relies on the outline's positions, so this checks that each
-// length is inside one run or has a gap to itself, and declines if one doesn't.
+// length is inside one run or fits between two, and declines if one doesn't.
 inline fn SmallPlan.place_lengths(edit self) -> Bool {
   proved require @is_ordered(max_message_size, max_message_size), @level_count <= max_levels
   proved require every id in 1..@level_count { @lengths[id].has_room() }
@@ -431,43 +433,43 @@ inline fn SmallPlan.place_lengths(edit self) -> Bool {
 }
 
 // This is a sorting network, which takes no branch.
-inline fn sort_first_eight(edit keys: [Int; lanes]) {
+inline fn sort_first_eight(edit codes: [Int; lanes]) {
   claim every count in 0..=8 {
-    if lists_each_once(old keys, count) { lists_each_once(keys, count) }
+    if lists_each_once(old codes, count) { lists_each_once(codes, count) }
   }
 
-  order(edit keys, 0, 2)
-  order(edit keys, 1, 3)
-  order(edit keys, 4, 6)
-  order(edit keys, 5, 7)
-  order(edit keys, 0, 4)
-  order(edit keys, 1, 5)
-  order(edit keys, 2, 6)
-  order(edit keys, 3, 7)
-  order(edit keys, 0, 1)
-  order(edit keys, 2, 3)
-  order(edit keys, 4, 5)
-  order(edit keys, 6, 7)
-  order(edit keys, 2, 4)
-  order(edit keys, 3, 5)
-  order(edit keys, 1, 4)
-  order(edit keys, 3, 6)
-  order(edit keys, 1, 2)
-  order(edit keys, 3, 4)
-  order(edit keys, 5, 6)
+  order_pair(edit codes, 0, 2)
+  order_pair(edit codes, 1, 3)
+  order_pair(edit codes, 4, 6)
+  order_pair(edit codes, 5, 7)
+  order_pair(edit codes, 0, 4)
+  order_pair(edit codes, 1, 5)
+  order_pair(edit codes, 2, 6)
+  order_pair(edit codes, 3, 7)
+  order_pair(edit codes, 0, 1)
+  order_pair(edit codes, 2, 3)
+  order_pair(edit codes, 4, 5)
+  order_pair(edit codes, 6, 7)
+  order_pair(edit codes, 2, 4)
+  order_pair(edit codes, 3, 5)
+  order_pair(edit codes, 1, 4)
+  order_pair(edit codes, 3, 6)
+  order_pair(edit codes, 1, 2)
+  order_pair(edit codes, 3, 4)
+  order_pair(edit codes, 5, 6)
 }
 
-inline fn order(edit keys: [Int; lanes], low: Size, high: Size) {
+inline fn order_pair(edit codes: [Int; lanes], low: Size, high: Size) {
   require low < high < lanes
   claim every count in 0..=8 {
-    if lists_each_once(old keys, count) { lists_each_once(keys, count) }
+    if lists_each_once(old codes, count) { lists_each_once(codes, count) }
   }
 
-  (keys[low], keys[high]) = (min(keys[low], keys[high]), max(keys[low], keys[high]))
+  (codes[low], codes[high]) = (min(codes[low], codes[high]), max(codes[low], codes[high]))
   prove every count in 0..=8 {
-    if lists_each_once(old keys, count) { lists_each_once(keys, count) }
+    if lists_each_once(old codes, count) { lists_each_once(codes, count) }
   } by {
-    exchanges(keys, old keys, count, low, high)
+    exchanges(codes, old codes, count, low, high)
   }
 }
 
@@ -518,7 +520,7 @@ pub simd fn SmallPlan.carry_out(
   @write_lengths(edit message, edit outline, proof_only(original))
   proof all_are_kept(self, message, original)
   prove every i in 0..batch.size { 0 <= @patches[i].offset <= size } by {
-    has_a_gap(self, old_size, size, i)
+    fits_between_runs(self, old_size, size, i)
   }
 
   if @list_additions(edit outline, proof_only(batch.size)) {
@@ -682,7 +684,7 @@ inline fn SmallPlan.write_fields(
 
   for index, patch in @patches[..batch.size] {
     // The patch goes between two runs, so writing it spares them all.
-    proof has_a_gap(self, original.size, message.size, index)
+    proof fits_between_runs(self, original.size, message.size, index)
     at = Int(patch.offset)
     size = Int(patch.new_size)
     if size <= window and 0 <= at <= message.size - window {

@@ -21,12 +21,12 @@ spec fn are_counters(counters: [Counter], target_count: Int, at: Int) -> Bool {
   }
 }
 
-spec fn Level.is_within(self, message_size: Int, counter_count: Int) -> Bool {
+spec fn OpenLevel.is_within(self, message_size: Int, counter_count: Int) -> Bool {
   @at <= @end <= message_size and @first_counter + Int(@filter != 0) <= counter_count
 }
 
 // Each level is inside the one that waits for it.
-spec fn are_nested(parents: [Parent], inner: Level, message_size: Int) -> Bool {
+spec fn are_nested(parents: [Parent], inner: OpenLevel, message_size: Int) -> Bool {
   Parent { level, field, .. } = parents.last() else return true
   level.is_within(message_size, inner.first_counter)
     and inner.end <= level.end
@@ -55,7 +55,7 @@ spec fn keep_their_targets(
 }
 
 // All that holds of the targets and the counters, when no field from `at` on has been counted.
-spec fn Planner.has_targets(self, batch: [Edit], level: Level, at: Int) -> Bool {
+spec fn Planner.has_targets(self, batch: [Edit], level: OpenLevel, at: Int) -> Bool {
   are_targets(@targets, @shared_depth, batch)
     and @tree.batch_size == batch.size
     and batch.size <= level.target_count <= @targets.size
@@ -63,7 +63,7 @@ spec fn Planner.has_targets(self, batch: [Edit], level: Level, at: Int) -> Bool 
     and are_counters(@counters, level.target_count, at)
 }
 
-spec fn Planner.is_inside(self, message_size: Int, batch: [Edit], level: Level) -> Bool {
+spec fn Planner.is_inside(self, message_size: Int, batch: [Edit], level: OpenLevel) -> Bool {
   level.is_within(message_size, @counters.size)
     and are_nested(@parents, level, message_size)
     and keep_their_targets(
@@ -124,14 +124,14 @@ spec fn Planner.has_planned(self, batch: [Edit], at: Int) -> Bool {
 }
 
 // All that holds between two steps of the walk.
-spec fn Planner.is_reading(self, message_size: Int, batch: [Edit], level: Level) -> Bool {
+spec fn Planner.is_reading(self, message_size: Int, batch: [Edit], level: OpenLevel) -> Bool {
   @has_targets(batch, level, level.at)
     and @is_inside(message_size, batch, level)
     and @has_planned(batch, level.at)
 }
 
 // The walk has read a field that some targets pick, and has planned all that's before it.
-spec fn Planner.has_found(self, batch: [Edit], found: Match, level: Level) -> Bool {
+spec fn Planner.has_found(self, batch: [Edit], found: Match, level: OpenLevel) -> Bool {
   Match { start, field, first, last, .. } = found
   start < field.tag_end <= field.payload_start <= field.end
     and field.end == level.at <= level.end
@@ -140,9 +140,9 @@ spec fn Planner.has_found(self, batch: [Edit], found: Match, level: Level) -> Bo
     and @has_planned(batch, start)
 }
 
-// A leaf's fields follow each other, from `start` to `end`.
-spec fn Leaf.has_fields(self, count: Int, start: Int, end: Int) -> Bool {
-  0 <= count <= max_leaf_fields
+// A short record's fields follow each other, from `start` to `end`.
+spec fn ShortRecord.has_fields(self, count: Int, start: Int, end: Int) -> Bool {
+  0 <= count <= max_record_fields
     and (every i in 0..=count { start <= @starts[i] <= end })
     and every i in 0..count { @starts[i] <= @starts[i + 1] }
 }

@@ -1,31 +1,31 @@
 // Why a small batch loses no byte. None of this relies on what the outline remembers.
 part of outline
 
-spec fn patch_of(key: Int) -> Int {
+spec fn patch_of(code: Int) -> Int {
   claim 0 <= result < lanes
 
-  key.floor_mod(lanes)
+  code.floor_mod(lanes)
 }
 
-// The keys of the first `count` patches are still in the order that they were planned.
-spec fn are_fresh(keys: [Int; lanes], count: Int) -> Bool {
+// The codes of the first `count` patches are still in the order that they were planned.
+spec fn are_fresh(codes: [Int; lanes], count: Int) -> Bool {
   every i in 0..lanes {
-    if i < count { patch_of(keys[i]) == i } else { keys[i] == Int.max_value() }
+    if i < count { patch_of(codes[i]) == i } else { codes[i] == Int.max_value() }
   }
 }
 
-// The first `count` keys have each of the first `count` patches, in any order.
-spec fn lists_each_once(keys: [Int; lanes], count: Int) -> Bool {
+// The first `count` codes have each of the first `count` patches, in any order.
+spec fn lists_each_once(codes: [Int; lanes], count: Int) -> Bool {
   opaque
 
   0 <= count <= lanes
-    and (every i in count..lanes { keys[i] == Int.max_value() })
-    and is_permutation(keys[..count].map(key => patch_of(key)), range_list(0, count))
+    and (every i in count..lanes { codes[i] == Int.max_value() })
+    and is_permutation(codes[..count].map(code => patch_of(code)), range_list(0, count))
 }
 
-proof fn fresh_keys_list_each_once(keys: [Int; lanes], count: Int) {
-  require 0 <= count <= lanes, are_fresh(keys, count)
-  claim lists_each_once(keys, count)
+proof fn fresh_codes_list_each_once(codes: [Int; lanes], count: Int) {
+  require 0 <= count <= lanes, are_fresh(codes, count)
+  claim lists_each_once(codes, count)
 }
 
 proof fn permutes(after: [Int; lanes], before: [Int; lanes], count: Int) {
@@ -46,21 +46,21 @@ proof fn exchanges(after: [Int; lanes], before: [Int; lanes], count: Int, low: I
   if before[low] <= before[high] { prove after == before } else { permutes(after, before, count) }
 }
 
-proof fn no_patch_is_listed_twice(keys: [Int; lanes], count: Int, i: Int) {
-  require lists_each_once(keys, count), 0 <= i < count <= lanes
-  claim patch_of(keys[i]) < count
-  claim every k in 0..i { patch_of(keys[k]) != patch_of(keys[i]) }
+proof fn no_patch_is_listed_twice(codes: [Int; lanes], count: Int, i: Int) {
+  require lists_each_once(codes, count), 0 <= i < count <= lanes
+  claim patch_of(codes[i]) < count
+  claim every k in 0..i { patch_of(codes[k]) != patch_of(codes[i]) }
 }
 
-proof fn each_patch_is_listed(keys: [Int; lanes], count: Int, patch: Int) {
-  require lists_each_once(keys, count), 0 <= patch < count <= lanes
-  claim any i in 0..count { patch_of(keys[i]) == patch }
+proof fn each_patch_is_listed(codes: [Int; lanes], count: Int, patch: Int) {
+  require lists_each_once(codes, count), 0 <= patch < count <= lanes
+  claim any i in 0..count { patch_of(codes[i]) == patch }
 
   prove range_list(0, count)[patch] == patch
 }
 
 // The patch has just the room that its edit needs, and takes no bytes away for an insertion.
-spec fn is_patch_for(patch: Patch, change: Edit) -> Bool {
+spec fn is_patch_for(patch: SmallPatch, change: Edit) -> Bool {
   (patch.old_size == 0 or change.is_rewrite())
     and if change.new_field() is some((number, value)) {
       patch.new_size == wire.field_size(number, value)
@@ -74,14 +74,14 @@ spec fn NewLength.has_room(self) -> Bool {
 spec fn SmallPlan.ends_at_patch(self, i: Int) -> Bool {
   require 0 <= i < lanes
 
-  patch = @patches[patch_of(@keys[i])]
+  patch = @patches[patch_of(@order_codes[i])]
   patch.at == @sources[i] + @sizes[i] and patch.offset == patch.at + @shifts[i]
 }
 
 spec fn SmallPlan.begins_after_patch(self, i: Int, source: Int, shift: Int) -> Bool {
   require 0 <= i < lanes
 
-  patch = @patches[patch_of(@keys[i])]
+  patch = @patches[patch_of(@order_codes[i])]
   source == patch.at + patch.old_size and source + shift == patch.offset + patch.new_size
 }
 
@@ -89,7 +89,7 @@ spec fn SmallPlan.begins_after_patch(self, i: Int, source: Int, shift: Int) -> B
 spec fn SmallPlan.has_runs(self, old_size: Int, size: Int) -> Bool {
   last = @run_count - 1
   0 <= last < lanes
-    and lists_each_once(@keys, last)
+    and lists_each_once(@order_codes, last)
     and old_size <= max_message_size
     and size <= max_message_size
     and @sources[0] == 0
@@ -102,7 +102,7 @@ spec fn SmallPlan.has_runs(self, old_size: Int, size: Int) -> Bool {
     }
 }
 
-// The length takes the place of its old bytes in run i, or else goes in the gap after that run.
+// The length takes the place of its old bytes in run i, or else goes between it and the next.
 spec fn SmallPlan.is_placed_in(self, length: NewLength, i: Int) -> Bool {
   require 0 <= i < lanes
 
@@ -312,7 +312,7 @@ spec fn SmallPlan.is_free(self, start: Int, end: Int) -> Bool {
   }
 }
 
-proof fn has_a_gap(plan: SmallPlan, old_size: Int, size: Int, index: Int) {
+proof fn fits_between_runs(plan: SmallPlan, old_size: Int, size: Int, index: Int) {
   spec patch = plan.patches[index]
 
   require plan.has_runs(old_size, size), 0 <= index < plan.run_count - 1
@@ -321,7 +321,7 @@ proof fn has_a_gap(plan: SmallPlan, old_size: Int, size: Int, index: Int) {
   claim plan.is_free(patch.offset, patch.offset + patch.new_size)
 
   turns_are_ordered(plan, old_size, size)
-  each_patch_is_listed(plan.keys, plan.run_count - 1, index)
+  each_patch_is_listed(plan.order_codes, plan.run_count - 1, index)
 }
 
 proof fn spares_all_but_the_length(plan: SmallPlan, old_size: Int, size: Int, id: Int) {

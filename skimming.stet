@@ -1,23 +1,23 @@
-// A shortcut for a leaf, which is a small message that a few edits end in, such as one record of a
-// bulk export. It lists the fields and then looks each edit up, so it has no targets to sort, and
-// no branch that depends on where a field is. It declines any fault or wildcard, which the rest of
-// the planner then handles.
+// A shortcut for a short record, which is a small message that a few edits end in, as in a bulk
+// export. It lists the fields and then looks each edit up, so it has no targets to sort, and no
+// branch that depends on where a field is. It declines any fault or wildcard, which the rest of the
+// planner then handles.
 part of planner
 
-const max_leaf_fields = 64
-const max_leaf_edits = 8
+const max_record_fields = 64
+const max_record_edits = 8
 
 // Field i has `numbers[i]`, and goes from `starts[i]` to `starts[i + 1]`.
-data Leaf {
-  numbers: [u16; max_leaf_fields] = [0; max_leaf_fields],
-  starts: [Int; max_leaf_fields + 1] = [0; max_leaf_fields + 1],
-  patches: [Patch; max_leaf_edits] =
-    [Patch { at: 0, old_size: 0, new_size: 0, content: :nothing }; max_leaf_edits],
+data ShortRecord {
+  numbers: [u16; max_record_fields] = [0; max_record_fields],
+  starts: [Int; max_record_fields + 1] = [0; max_record_fields + 1],
+  patches: [Patch; max_record_edits] =
+    [Patch { at: 0, old_size: 0, new_size: 0, content: :nothing }; max_record_edits],
 }
 
-// Reads on from `start` through a level's fields, and plans those that are leaves. It returns
+// Reads on from `start` through a level's fields, and plans the short records. It returns
 // where it stopped, which is at the level's end or at a field that needs the rest of the planner.
-simd fn Planner.skim(edit self, message: [u8], batch: [Edit], level: Level, start: Size) -> Size
+simd fn Planner.skim(edit self, message: [u8], batch: [Edit], level: OpenLevel, start: Size) -> Size
     fails Refusal {
   proved require @has_targets(batch, level, start), @has_planned(batch, start), start <= level.end
   proved require level.is_within(message.size, @counters.size)
@@ -62,7 +62,7 @@ simd fn Planner.skim(edit self, message: [u8], batch: [Edit], level: Level, star
       if depth <= @shared_depth { break }
       targets = @targets[counter.next..last]
       spec before = @patches.all
-      growth = @leaf.plan(message, batch, field, targets, depth, edit @patches) else break
+      growth = @record.plan(message, batch, field, targets, depth, edit @patches) else break
       proof if @growth + growth <= max_growth {
         adds_patches(before, @growth, @parents, batch, @patches.all[before.size..], at, field.end)
       }
@@ -80,7 +80,7 @@ simd fn Planner.skim(edit self, message: [u8], batch: [Edit], level: Level, star
 
 // Plans the targets that pick a field, and returns the change in its size. It returns none if it
 // declines, and then has planned nothing.
-inline fn Leaf.plan(
+inline fn ShortRecord.plan(
   edit self,
   message: [u8],
   batch: [Edit],
@@ -102,7 +102,7 @@ inline fn Leaf.plan(
       and -(1 << 48) <= growth <= 1 << 52
   }
 
-  if field.wire_type is not :bytes or targets.size > max_leaf_edits { return none }
+  if field.wire_type is not :bytes or targets.size > max_record_edits { return none }
   if targets[0].role is not :enter or batch[targets[0].edit_index].path().size > depth + 1 {
     return none
   }
@@ -144,22 +144,22 @@ inline fn Leaf.plan(
 }
 
 // Returns how many fields there are, or none if there are too many or one is unusual.
-simd fn Leaf.list_fields(edit self, message: [u8], start: Size, end: Size) -> Size? {
+simd fn ShortRecord.list_fields(edit self, message: [u8], start: Size, end: Size) -> Size? {
   claim never panics
   claim terminates
   claim if result is some(count) { @has_fields(count, start, end) }
 
-  // The leaves that follow are probably read too, and the processor is slow to see that.
+  // The records that follow are probably read too, and the processor is slow to see that.
   for line in 0..8 { message.prefetch(end + 2048 + 64 * line) }
   if end > message.size - wire.lookahead { return none }
   var at: Int = start, count = 0
   while at < end {
-    invariant 0 <= count <= max_leaf_fields and start <= at
+    invariant 0 <= count <= max_record_fields and start <= at
     invariant every i in 0..count { start <= @starts[i] < at }
     invariant every i in 1..count { @starts[i - 1] < @starts[i] }
-    decreases max_leaf_fields - count
+    decreases max_record_fields - count
 
-    if count >= max_leaf_fields { return none }
+    if count >= max_record_fields { return none }
     @starts[count] = at
     (number, next) = try wire.skip_usual_field(message, at)
     @numbers[count] = number
@@ -172,7 +172,13 @@ simd fn Leaf.list_fields(edit self, message: [u8], start: Size, end: Size) -> Si
   count
 }
 
-inline fn Leaf.patch_for(self, change: Edit, index: Size, depth: Size, count: Size) -> Patch? {
+inline fn ShortRecord.patch_for(
+  self,
+  change: Edit,
+  index: Size,
+  depth: Size,
+  count: Size,
+) -> Patch? {
   match change {
     :remove(path) => {
       i = try @find(path, depth, count)
@@ -199,8 +205,8 @@ inline fn Leaf.patch_for(self, change: Edit, index: Size, depth: Size, count: Si
 }
 
 // Returns the position of the field that a path ends at, among the first `count`.
-inline fn Leaf.find(self, path: [Step], depth: Size, count: Size) -> Size? {
-  proved require count <= max_leaf_fields
+inline fn ShortRecord.find(self, path: [Step], depth: Size, count: Size) -> Size? {
+  proved require count <= max_record_fields
   claim never panics
   claim if result is some(i) { i < count and path.size == depth + 1 }
 
@@ -208,7 +214,7 @@ inline fn Leaf.find(self, path: [Step], depth: Size, count: Size) -> Size? {
   step = path[depth]
   number = try u16.of(step.number())
   var named: u64 = 0
-  for k in 0..max_leaf_fields {
+  for k in 0..max_record_fields {
     named |= if @numbers[k] == number { u64(1) << k } else { 0 }
   }
 
@@ -234,10 +240,10 @@ inline fn Leaf.find(self, path: [Step], depth: Size, count: Size) -> Size? {
 }
 
 // Adds a patch to the `count` that are in order, and returns false if it conflicts with one.
-inline fn Leaf.insert(edit self, patch: Patch, count: Size) -> Bool {
+inline fn ShortRecord.insert(edit self, patch: Patch, count: Size) -> Bool {
   spec before = (old @patches)[..count]
 
-  proved require count < max_leaf_edits
+  proved require count < max_record_edits
   claim never panics
   claim terminates
   claim if result {
