@@ -17,7 +17,7 @@ fn patches_of(pieces: [Piece], scale: Size = 1) -> (Patches, Size, Size) {
       at: old_size,
       old_size: removed * scale,
       new_size: inserted * scale,
-      content: if inserted == 0 { :nothing } else { :length },
+      content: if inserted == 0 { :removal } else { :length },
       value: length_of(patches.count(), inserted),
     })
 

@@ -6,20 +6,23 @@ import ./wire
 // `value` is the length to write, or the position in the batch of the edit that the patch is for.
 pub data Patch { at: Size, old_size: Size, new_size: Size, content: Content, value: Size = 0 }
 
-pub type Content = nothing | length | field
+pub type Content =
+  | placeholder  // It holds a length's place in the order, and changes nothing.
+  | length       // It repairs a length.
+  | removal      // It takes a field out.
+  | field        // It writes an edit's field, in place of an old one or of no bytes.
 
 pub inline fn Patch.end(self) -> Int { @at + @old_size }
 pub inline fn Patch.growth(self) -> Int { @new_size - @old_size }
 
 // Whether this is what an edit does at one of its picks, and not a length or the place of one.
-pub inline fn Patch.is_pick(self) -> Bool {
-  @content is :field or (@content is :nothing and @old_size > 0)
-}
+pub inline fn Patch.is_pick(self) -> Bool { @content is (:removal | :field) }
 
 // A patch has just the room that its content takes.
 pub spec fn is_writable(patch: Patch, batch: [Edit]) -> Bool {
   match patch.content {
-    :nothing => patch.new_size == 0
+    :placeholder => patch.new_size == 0 and patch.old_size == 0
+    :removal => patch.new_size == 0 and patch.value < batch.size
     :length => patch.new_size == wire.digit_count(u64(patch.value))
     :field => patch.value < batch.size
       and batch[patch.value].new_field() is some((number, value))

@@ -18,9 +18,9 @@ test "a patch comes back as it went in, whether it's packed or not" {
 // Otherwise each field that a wildcard went into past 4 GiB would take memory, picked or not.
 test "a wide patch that's dropped gives its memory back" {
   var patches = Patches()
-  first = Patch { at: 1 << 32, old_size: 2, new_size: 0, content: :nothing }
+  first = Patch { at: 1 << 32, old_size: 2, new_size: 0, content: :removal }
   patches.push(first)
-  patches.push(Patch { at: 1 << 33, old_size: 0, new_size: 0, content: :nothing })
+  patches.push(Patch { at: 1 << 33, old_size: 0, new_size: 0, content: :placeholder })
   patches.drop_last()
   expect patches.count() == 1 and patches.get(0) == first and patches.wide == [first]
 }
@@ -29,7 +29,7 @@ test "a wide patch that's dropped gives its memory back" {
 test "a wide patch that's replaced by another takes no more memory" {
   var patches = Patches()
   length = Patch { at: 1 << 32, old_size: 1, new_size: 1, content: :length, value: 5 }
-  patches.push(Patch { at: 1 << 32, old_size: 0, new_size: 0, content: :nothing })
+  patches.push(Patch { at: 1 << 32, old_size: 0, new_size: 0, content: :placeholder })
   patches.set(0, length)
   expect patches.get(0) == length and patches.wide == [length]
 }

@@ -649,7 +649,7 @@ fn Planner.edit_field(
     rewriter,
   }
 
-  held = Patch { at: field.tag_end, old_size: 0, new_size: 0, content: :nothing }
+  held = Patch { at: field.tag_end, old_size: 0, new_size: 0, content: :placeholder }
   proof enters(self, batch, start, parent, held)
   @parents.push(parent)
   @patches.push(held)
@@ -684,7 +684,7 @@ fn Planner.patch_field(edit self, batch: [Edit], index: Size, at: Size, old_size
   patch = if batch[index].new_field() is some((number, value)) {
     field_patch(index, at, old_size, number, value)
   } else {
-    Patch { at, old_size, new_size: 0, content: :nothing, value: index }
+    Patch { at, old_size, new_size: 0, content: :removal, value: index }
   }
 
   grow(edit @growth, patch.growth())

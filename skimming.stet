@@ -12,7 +12,7 @@ data ShortRecord {
   numbers: [u16; max_record_fields] = [0; max_record_fields],
   starts: [Int; max_record_fields + 1] = [0; max_record_fields + 1],
   patches: [Patch; max_record_edits] =
-    [Patch { at: 0, old_size: 0, new_size: 0, content: :nothing }; max_record_edits],
+    [Patch { at: 0, old_size: 0, new_size: 0, content: :placeholder }; max_record_edits],
 }
 
 // Reads on from `start` through a level's fields, and plans the short records. It returns
@@ -186,7 +186,7 @@ inline fn ShortRecord.patch_for(
         at: @starts[i],
         old_size: @starts[i + 1] - @starts[i],
         new_size: 0,
-        content: :nothing,
+        content: :removal,
         value: index,
       }
     }

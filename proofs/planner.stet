@@ -185,7 +185,8 @@ proof fn enters(planner: Planner, batch: [Edit], at: Int, parent: Parent, held: 
   require parent.length_patch == planner.patches.all.size, parent.growth_before == planner.growth
   require parent.start == at
   require if parent.rewriter is some(index) { index < batch.size and batch[index].is_rewrite() }
-  require held == Patch { at: parent.field.tag_end, old_size: 0, new_size: 0, content: :nothing }
+  require held
+    == Patch { at: parent.field.tag_end, old_size: 0, new_size: 0, content: :placeholder }
   claim is_planned(
     planner.patches.all + [held],
     planner.growth,
