@@ -18,9 +18,11 @@ pub inline fn Anchor.beats(self, other: Anchor, old_start: Size) -> Bool {
   ((@start - old_start).abs(), @start) < ((other.start - old_start).abs(), other.start)
 }
 
-const max_tally_size = 1024
+// The most anchors that a workspace keeps, which take 16 KB.
+const max_anchors = 1024
 
-// Returns the best start from 0 to `last_start`. `anchors` is scratch space.
+// Returns the best start from 0 to `last_start`. That takes adding up the gaps that share each
+// start, and the three ways to do it give the same answer. `anchors` is scratch space.
 pub fn cheapest_start(
   patches: Patches,
   old_start: Size,
@@ -33,15 +35,40 @@ pub fn cheapest_start(
   claim never panics
   claim terminates
   claim result <= last_start
-  claim anchors.size <= max_tally_size  // What's kept doesn't grow with the batch.
+  claim anchors.size <= max_anchors  // What's kept doesn't grow with the batch.
 
-  // Gaps that are far apart can share a start, if the edits between them cancel out. But starts
-  // usually drift one way or stay close together, so a small table can add up the recent ones.
-  // That's exact unless a start comes back among those that were dropped from it.
+  if cheapest_by_tally(patches, old_start, old_size, last_start, edit anchors) is some(start) {
+    start
+  } else if patches.count() < max_anchors {
+    cheapest_by_sorting(patches, old_start, old_size, last_start, edit anchors)
+  } else {
+    cheapest_by_ranges(patches, old_start, old_size, last_start)
+  }
+}
+
+// Finds the best start in one pass, or returns none if it can't be sure of it.
+//
+// Gaps that are far apart can share a start, if the edits between them cancel out. But starts
+// usually drift one way or stay close together, so a small table can add up the recent ones. That's
+// exact unless a start comes back among those that were dropped from it.
+inline fn cheapest_by_tally(
+  patches: Patches,
+  old_start: Size,
+  old_size: Size,
+  last_start: Size,
+  edit totals: List<Anchor>,
+) -> Size? {
+  proved require are_in_order(patches.all, 0, old_size), old_size <= 1 << 48
+  proved require old_size + growth_of(patches.all) <= 1 << 48
+  claim never panics
+  claim terminates
+  claim if result is some(start) { start <= last_start }
+  claim totals.size <= max_anchors
+
   gap_count = patches.count() + 1
-  tally_size = min(2 << gap_count.bit_width(), max_tally_size)
-  anchors.clear()
-  anchors.grow_by(tally_size, Anchor { start: -1, size: 0 })
+  tally_size = min(2 << gap_count.bit_width(), max_anchors)
+  totals.clear()
+  totals.grow_by(tally_size, Anchor { start: -1, size: 0 })
   var best = Anchor { start: min(old_start, last_start), size: 0 }
   var lowest_dropped = Int.max_value(), highest_dropped = -1, is_exact = true
   var cursor = GapCursor { start: old_start }
@@ -49,12 +76,12 @@ pub fn cheapest_start(
   while cursor.next_anchor(patches, proof_only(old_start), old_size)
       is some(Anchor { start, size }) {
     invariant cursor.is_among(patches.all, old_start, old_size) and 0 <= best.start <= last_start
-    invariant anchors.size == tally_size
-      and every anchor in anchors { 0 <= anchor.size <= cursor.source }
+    invariant totals.size == tally_size
+      and every anchor in totals { 0 <= anchor.size <= cursor.source }
     decreases patches.count() + 1 - cursor.next
 
     if not 0 <= start <= last_start { continue }
-    edit total = anchors[start & (tally_size - 1)]
+    edit total = totals[start & (tally_size - 1)]
     if lowest_dropped <= start <= highest_dropped { is_exact = false }
     is_dropped = (total.start != start) & (total.size > 0)
     lowest_dropped = min(lowest_dropped, if is_dropped { total.start } else { lowest_dropped })
@@ -63,13 +90,27 @@ pub fn cheapest_start(
     if total.beats(best, old_start) { best = total }
   }
 
-  if is_exact { return best.start }
-  if gap_count > max_tally_size {
-    return cheapest_by_ranges(patches, old_start, old_size, last_start)
-  }
+  if is_exact { best.start } else { none }
+}
+
+// Finds the best start by sorting all the anchors, which have to be few enough to keep.
+fn cheapest_by_sorting(
+  patches: Patches,
+  old_start: Size,
+  old_size: Size,
+  last_start: Size,
+  edit anchors: List<Anchor>,
+) -> Size {
+  proved require are_in_order(patches.all, 0, old_size), old_size <= 1 << 48
+  proved require old_size + growth_of(patches.all) <= 1 << 48, patches.count() < max_anchors
+  claim never panics
+  claim terminates
+  claim result <= last_start
+  claim anchors.size <= max_anchors
 
   anchors.clear()
-  cursor = GapCursor { start: old_start }
+  var cursor = GapCursor { start: old_start }
+  proof gaps_are_in_order(patches.all, old_start, old_size, 0, 1 << 57)
   while cursor.next_anchor(patches, proof_only(old_start), old_size) is some(anchor) {
     invariant cursor.is_among(patches.all, old_start, old_size)
     invariant every each in anchors { 0 <= each.start <= last_start and each.size >= 0 }
@@ -80,6 +121,7 @@ pub fn cheapest_start(
   }
 
   anchors.sort_by_int(anchor => anchor.start)
+  var best = Anchor { start: min(old_start, last_start), size: 0 }
   var total = Anchor { start: -1, size: 0 }
   for _i, Anchor { start, size } in anchors {
     invariant 0 <= best.start <= last_start and total.size >= 0
@@ -97,20 +139,24 @@ pub fn cheapest_start(
 // been added up.
 data Stretch { begin: GapCursor, lowest: Int = 0 }
 
-// The same for many gaps. Sorting their starts would take more memory than the patches do, so this
-// adds them up one range at a time, and only walks the stretches that have a start in that range.
-//
-// Its memory goes with the square root of the number of patches. A stretch is only walked again for
-// each `width` bytes that its edits write or remove, and a walk is far fewer steps than that.
+// A range has this many starts for each gap of a stretch, which trades memory for time. A stretch
+// is only walked again when its edits have written or removed a range's width in bytes. So the
+// extra walks take about one step for each 64 of those bytes, and a million patches' totals take
+// 0.5 MB.
+const starts_per_gap = 64
+
+// Finds the best start among many gaps. Sorting their starts would take more memory than the
+// patches do, so this adds them up one range at a time, and only walks the stretches that have a
+// start in that range. Its memory goes with the square root of the number of patches.
 fn cheapest_by_ranges(patches: Patches, old_start: Size, old_size: Size, last_start: Size) -> Size {
   proved require are_in_order(patches.all, 0, old_size), old_size <= 1 << 48
-  proved require old_size + growth_of(patches.all) <= 1 << 48, patches.count() >= max_tally_size
+  proved require old_size + growth_of(patches.all) <= 1 << 48, patches.count() >= max_anchors
   claim never panics
   claim terminates
   claim result <= last_start
 
   stretch_size = 1 << (patches.count().bit_width() / 2 - 1)
-  width = 64 * stretch_size
+  width = starts_per_gap * stretch_size
   first = GapCursor { start: old_start }
   var stretches = List.filled(patches.count() / stretch_size + 1, Stretch { begin: first })
   var totals = List.filled(width, Anchor { start: -1, size: 0 })
