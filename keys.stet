@@ -5,21 +5,28 @@ import ./wire { FieldNumber, Token, Value, WireType }
 pub type Kind = varint | fixed64 | bytes | fixed32
 
 // Whether the candidate, which is at `start`, has this key in its own field `number`. It reads all
-// of the candidate, and fails just where a path into it would.
-pub fn has_key(bytes: [u8], start: Size, candidate: Token, number: FieldNumber, key: Key) -> Bool
-    fails Refusal {
+// of the candidate, and fails just where a path into it would, for the edit at `edit_index`.
+pub fn has_key(
+  bytes: [u8],
+  start: Size,
+  candidate: Token,
+  number: FieldNumber,
+  key: Key,
+  edit_index: Size,
+) -> Bool fails Refusal {
+  spec is_number = candidate.wire_type is not (:bytes | :group_start)
   spec body = if candidate.wire_type is :group_start { bytes } else { bytes[..candidate.end] }
 
   proved require candidate.end <= bytes.size
   claim never panics
   claim terminates
-  claim if fails { fails :malformed(_) }
-  claim succeeds == is_whole(body, candidate.payload_start, candidate)
+  claim if is_number { fails :not_a_message(_) } else { succeeds or fails :malformed(_) }
+  claim is_number or succeeds == is_whole(body, candidate.payload_start, candidate)
   claim if succeeds {
     result == reads_as(last_of_kind(body, candidate.payload_start, number, kind_of(key)), key)
   }
 
-  read_key(bytes, start, candidate, number, kind_of(key)) == value_of(key)
+  read_key(bytes, start, candidate, number, kind_of(key), edit_index) == value_of(key)
 }
 
 // Returns the candidate's key of this kind, to compare with any number of keys.
@@ -29,18 +36,21 @@ pub inline fn read_key(
   candidate: Token,
   number: FieldNumber,
   kind: Kind,
+  edit_index: Size,
 ) -> Value fails Refusal {
+  spec is_number = candidate.wire_type is not (:bytes | :group_start)
   spec body = if candidate.wire_type is :group_start { bytes } else { bytes[..candidate.end] }
 
   proved require candidate.end <= bytes.size
   claim never panics
   claim terminates
-  claim if fails { fails :malformed(_) }
-  claim succeeds == is_whole(body, candidate.payload_start, candidate)
+  claim if is_number { fails :not_a_message(_) } else { succeeds or fails :malformed(_) }
+  claim is_number or succeeds == is_whole(body, candidate.payload_start, candidate)
   claim if succeeds {
     result == (last_of_kind(body, candidate.payload_start, number, kind) else default_of(kind))
   }
 
+  if not candidate.may_hold_fields() { fail :not_a_message(edit_index) }
   is_group = candidate.wire_type is :group_start
   fields = if is_group { bytes } else { bytes[..candidate.end] }
   var at = candidate.payload_start, key = default_of(kind)

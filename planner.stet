@@ -566,8 +566,7 @@ fn is_picked(
   claim never fails :no_room(_)
 
   some(:keyed(_, key_number, key)) = batch[index].path().get(depth) else return true
-  if field.wire_type is not (:bytes | :group_start) { fail :not_a_message(index) }
-  keys.has_key(bytes, start, field, key_number, key.value)
+  keys.has_key(bytes, start, field, key_number, key.value, index)
 }
 
 inline fn find_counter(counters: [Counter], number: Int) -> Size? {
@@ -637,7 +636,7 @@ fn Planner.edit_field(
   }
 
   entering = if first < last { @targets[first].edit_index } else { from_tree else return }
-  if field.wire_type is not (:bytes | :group_start) { fail :not_a_message(entering) }
+  if not field.may_hold_fields() { fail :not_a_message(entering) }
 
   // The new length isn't known yet, so an empty patch holds its place in the order.
   parent = Parent {

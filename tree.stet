@@ -299,13 +299,8 @@ inline fn Tree.choose(
     :single if occurrence > 0 => fail :ambiguous(@edit_of(fork.first))
     :single | :every => return fork.first
     :nth => :varint(u64(occurrence))
-    :keyed(key_number, kind) => {
-      if field.wire_type is not (:bytes | :group_start) {
-        fail :not_a_message(@edit_of(fork.first))
-      }
-
-      keys.read_key(bytes, start, field, key_number, kind)
-    }
+    :keyed(key_number, kind) =>
+      keys.read_key(bytes, start, field, key_number, kind, @edit_of(fork.first))
   }
 
   var low: Size = fork.first, high: Size = fork.last

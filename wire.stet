@@ -21,6 +21,10 @@ pub data Token {
   end: Size,
 }
 
+// Whether a path can go into this field, or look for a key in it. A string passes too, since only a
+// schema could tell it from a message.
+pub inline fn Token.may_hold_fields(self) -> Bool { @wire_type is (:bytes | :group_start) }
+
 // Returns none if what's at `start` isn't valid, or runs past the end of the bytes.
 pub inline fn read_token(bytes: [u8], start: Size) -> Token? {
   claim never panics
