@@ -9,6 +9,7 @@ must not panic
 import ./edits { Edit, Refusal, Step, any_occurrence }
 import ./keys
 import ./patches { Patch, Patches, growth_of, is_plan, is_writable, removes_no_more_than_there_is }
+import ./scans { Scan }
 import ./tree { Tree, few_edits, filter_bit }
 import ./wire { FieldNumber, Token, Value }
 
@@ -53,18 +54,8 @@ inline fn Counter.has_wildcards(self) -> Bool { @end < @wildcard_end }
 
 // A message that's being read. Its counters are those from `first_counter` on, and `filter` has
 // bit `number % 64` set for each, so that most fields are passed over without a search.
-// A group has no length, so its `end` is its parent's until its end tag is found.
 // Neither this level nor those around it use any target from `target_count` on.
-data OpenLevel {
-  at: Size,
-  end: Size,
-  first_counter: Size,
-  target_count: Size,
-  filter: u64,
-  group: Group? = none,
-}
-
-data Group { number: FieldNumber, start: Size }
+data OpenLevel { scan: Scan, first_counter: Size, target_count: Size, filter: u64 }
 
 // A level that waits while the message in one of its fields is read. `rewriter` is an edit that
 // replaces or removes that field, and so conflicts with any pick inside it.
@@ -139,11 +130,11 @@ pub fn Planner.plan(edit self, message: [u8], batch: [Edit], max_places: Size? =
 
   // A path can be of any length, so the walk keeps its own stack and doesn't recurse.
   (first, last) = @shared_targets(batch)
-  var level = @open_level(first, last, 0, message.size)
+  var level = @open_level(first, last, Scan { at: 0, end: message.size })
   if last - first > few_edits { @hand_over(batch, level) }
   var missing: Size? = none, next_start = 0
   loop {
-    invariant @is_reading(message.size, batch, level) and next_start <= level.at
+    invariant @is_reading(message.size, batch, level) and next_start <= level.scan.at
     decreases (message.size - next_start, @parents.size)
 
     if @next_match(message, batch, edit level) is some(found) {
@@ -161,9 +152,9 @@ pub fn Planner.plan(edit self, message: [u8], batch: [Edit], max_places: Size? =
       missing = missing else unmatched
       spec waiting = @parents
       parent = @parents.pop() else break
-      proof reads_on(@patches.all, @growth, waiting, batch, level.end, level.at)
-      @leave_field(batch, parent, level.at)
-      level = OpenLevel { ..parent.level, at: level.at }
+      proof reads_on(@patches.all, @growth, waiting, batch, level.scan.end, level.scan.at)
+      @leave_field(batch, parent, level.scan.at)
+      level = OpenLevel { ..parent.level, scan: Scan { ..parent.level.scan, at: level.scan.at } }
     }
   }
 
@@ -298,28 +289,21 @@ fn sort_targets(edit targets: [Target]) {
   }
 }
 
-// Prepares to look for the targets from `first` to `last` in the bytes from `start` to `end`.
-inline fn Planner.open_level(
-  edit self,
-  first: Size,
-  last: Size,
-  start: Size,
-  end: Size,
-) -> OpenLevel {
-  proved require first <= last <= @targets.size, are_counters(@counters, @targets.size, start)
+// Prepares to look for the targets from `first` to `last` in a message.
+inline fn Planner.open_level(edit self, first: Size, last: Size, scan: Scan) -> OpenLevel {
+  proved require first <= last <= @targets.size, are_counters(@counters, @targets.size, scan.at)
   claim never panics
   claim terminates
   claim @targets.size == old @targets.size and is_permutation(@targets, old @targets)
-  claim are_counters(@counters, @targets.size, start)
+  claim are_counters(@counters, @targets.size, scan.at)
   claim result.target_count == @targets.size and (old @counters).is_prefix_of(@counters)
-  claim result.at == start and result.end == end and result.group is none
+  claim result.scan == scan
   claim result.first_counter == old @counters.size
-    and result.is_within(end, @counters.size) == (start <= end)
+    and result.is_within(scan.end, @counters.size) == (scan.at <= scan.end)
 
   if last - first > 1 { sort_targets(edit @targets[first..last]) }
   var level = OpenLevel {
-    at: start,
-    end,
+    scan,
     first_counter: @counters.size,
     target_count: @targets.size,
     filter: 0,
@@ -353,10 +337,10 @@ inline fn Planner.open_level(
 // Gives the tree a new level's wildcards, for each number that has many. An edit gets to its first
 // wildcard only once, so counting just those keeps the tree from growing with the message.
 fn Planner.hand_over(edit self, batch: [Edit], level: OpenLevel) {
-  proved require @has_targets(batch, level, level.at)
+  proved require @has_targets(batch, level, level.scan.at)
   claim never panics
   claim terminates
-  claim @has_targets(batch, level, level.at) and @counters.size == old @counters.size
+  claim @has_targets(batch, level, level.scan.at) and @counters.size == old @counters.size
   claim @counters[..level.first_counter] == (old @counters)[..level.first_counter]
 
   var indexes = List<Size>()
@@ -368,7 +352,7 @@ fn Planner.hand_over(edit self, batch: [Edit], level: OpenLevel) {
     }
   }
 
-  if not indexes.is_empty() { @tree.add_root(batch, indexes, level.at, @parents.size) }
+  if not indexes.is_empty() { @tree.add_root(batch, indexes, level.scan.at, @parents.size) }
 }
 
 // The field at `start`, which the targets from `first` to `last` pick, or the tree goes into.
@@ -388,51 +372,44 @@ inline fn Planner.next_match(
   claim terminates
   claim if fails :no_room(needed) { needed == max_growth }
   claim level.first_counter == old level.first_counter and level.filter == old level.filter
-  claim level.group == old level.group and @counters.size == old @counters.size
+  claim level.scan.group == old level.scan.group and @counters.size == old @counters.size
   claim level.target_count == old level.target_count
   claim if succeeds {
     @counters[..level.first_counter] == (old @counters)[..level.first_counter]
   }
 
   claim if succeeds and result is some(found) {
-    old level.at <= found.start and level.end == old level.end and @has_found(batch, found, level)
+    old level.scan.at <= found.start
+      and level.scan.end == old level.scan.end
+      and @has_found(batch, found, level)
   }
 
   claim if succeeds and result is none {
-    old level.at <= level.end <= level.at <= old level.end
-      and (level.group is not none or level.end == old level.end)
-      and @has_targets(batch, level, level.end)
-      and @has_planned(batch, level.end)
+    old level.scan.at <= level.scan.end <= level.scan.at <= old level.scan.end
+      and (level.scan.group is not none or level.scan.end == old level.scan.end)
+      and @has_targets(batch, level, level.scan.end)
+      and @has_planned(batch, level.scan.end)
   }
 
-  bytes = message[..level.end]
+  bytes = message[..level.scan.end]
   tree_filter = @tree.filter(@parents.size)
-  var at = level.at
-  while at < bytes.size {
-    invariant level == old level
-      and level.at <= at <= bytes.size
+  loop {
+    invariant level == OpenLevel { ..old level, scan: Scan { ..old level.scan, at: level.scan.at } }
+    invariant old level.scan.at <= level.scan.at <= bytes.size
       and @counters.size == old @counters.size
-    invariant @has_targets(batch, level, at) and @has_planned(batch, at)
-    decreases bytes.size - at
+    invariant @has_targets(batch, level, level.scan.at) and @has_planned(batch, level.scan.at)
+    decreases bytes.size - level.scan.at
 
     // The shortcut doesn't note the places of what it picks, or look in the tree.
     start = if @max_places is none and tree_filter == 0 {
-      @skim(message, batch, level, at)
+      @skim(message, batch, level, level.scan.at)
     } else {
-      at
+      level.scan.at
     }
 
-    if start < at { never }  // As in `plan`, this shows that the loop ends.
-    at = start
-    if at == bytes.size { break }
-    var field = wire.read_token(bytes, start) else fail :malformed(start)
-    if field.wire_type is :group_end {
-      if level.group?.number != field.number { fail :malformed(start) }
-      level.end = start
-      level.at = field.end
-      return none
-    }
-
+    if start < level.scan.at { never }  // As in `plan`, this shows that the loop ends.
+    level.scan.at = start
+    var field = try level.scan.next_field(message)
     var first = 0, last = 0, occurrence: Size = 0
     edit counters = @counters[level.first_counter..]
     if level.filter & filter_bit(field.number) != 0
@@ -456,26 +433,14 @@ inline fn Planner.next_match(
         merge_matches(edit @targets, first, last, @tree.returned, batch, @parents.size)
     }
 
-    // A group that's entered finds its own end. Looking for it here too would read the innermost
-    // of n groups n times.
-    if field.wire_type is :group_start
-        and not is_entered_by_tree
-        and not (first < last and @targets[last - 1].role is :enter) {
-      field.end = wire.find_group_end(bytes, field.number, field.end)?.1 else fail :malformed(start)
+    if not is_entered_by_tree and not (first < last and @targets[last - 1].role is :enter) {
+      level.scan.pass_over(message, start, field)
+      field.end = level.scan.at
     }
 
-    at = field.end
-    if first < last or is_entered_by_tree {
-      level.at = at
-      return Match { start, field, occurrence, first, last }
-    }
-
-    proof reads_on(@patches.all, @growth, @parents, batch, start, at)
+    if first < last or is_entered_by_tree { return Match { start, field, occurrence, first, last } }
+    proof reads_on(@patches.all, @growth, @parents, batch, start, level.scan.at)
   }
-
-  if level.group is some(group) { fail :malformed(group.start) }
-  level.at = at
-  none
 }
 
 // Counts one occurrence of a field number, and returns the range of the targets that pick it.
@@ -605,7 +570,7 @@ fn Planner.edit_field(
   claim terminates
   claim if fails :no_room(needed) { needed == max_growth }
   claim if succeeds { @is_reading(message_size, batch, level) }
-  claim level.at > found.start and @parents.size <= old @parents.size + 1
+  claim level.scan.at > found.start and @parents.size <= old @parents.size + 1
 
   Match { start, field, .. } = found
   var first = found.first, last = found.last
@@ -661,11 +626,8 @@ fn Planner.edit_field(
     }
   }
 
-  is_group = field.wire_type is :group_start
-  end = if is_group { level.end } else { field.end }
-  level = @open_level(first, last, field.payload_start, end)
+  level = @open_level(first, last, level.scan.inside(start, field))
   if last - first > few_edits { @hand_over(batch, level) }
-  if is_group { level.group = Group { number: field.number, start } }
 }
 
 fn conflict(one: Size, other: Size) -> Refusal { :conflict(min(one, other), max(one, other)) }
@@ -697,13 +659,13 @@ inline fn grow(edit growth: Int, more: Int) fails Refusal {
 
 // Plans the level's appends, and returns an edit whose field wasn't there, if there is one.
 fn Planner.close_level(edit self, batch: [Edit], level: OpenLevel) -> Size? fails Refusal {
-  proved require are_targets(@targets, @shared_depth, batch), @has_planned(batch, level.end)
-  proved require are_counters(@counters, @targets.size, level.end),
+  proved require are_targets(@targets, @shared_depth, batch), @has_planned(batch, level.scan.end)
+  proved require are_counters(@counters, @targets.size, level.scan.end),
     level.first_counter <= @counters.size
   claim never panics
   claim if fails :no_room(needed) { needed == max_growth }
   claim if succeeds {
-    @has_planned(batch, level.end) and @counters == (old @counters)[..level.first_counter]
+    @has_planned(batch, level.scan.end) and @counters == (old @counters)[..level.first_counter]
   }
 
   var unmatched: Size? = none
@@ -712,7 +674,7 @@ fn Planner.close_level(edit self, batch: [Edit], level: OpenLevel) -> Size? fail
     for t in counter.next..counter.end {
       index = @targets[t].edit_index
       if counter.number == end_of_message {
-        @patch_field(batch, index, level.end, old_size: 0)
+        @patch_field(batch, index, level.scan.end, old_size: 0)
       } else if not @targets[t].is_optional {
         unmatched = unmatched else index
       }

@@ -19,18 +19,23 @@ data ShortRecord {
 // where it stopped, which is at the level's end or at a field that needs the rest of the planner.
 simd fn Planner.skim(edit self, message: [u8], batch: [Edit], level: OpenLevel, start: Size) -> Size
     fails Refusal {
-  proved require @has_targets(batch, level, start), @has_planned(batch, start), start <= level.end
+  proved require @has_targets(batch, level, start),
+    @has_planned(batch, start),
+    start <= level.scan.end
   proved require level.is_within(message.size, @counters.size)
   claim never panics
   claim terminates
   claim if fails :no_room(needed) { needed == max_growth }
   claim @counters.size == old @counters.size
   claim @counters[..level.first_counter] == (old @counters)[..level.first_counter]
-  claim if succeeds { start <= result <= level.end and @has_planned(batch, result) }
+  claim if succeeds {
+    start <= result <= level.scan.end and @has_planned(batch, result)
+  }
+
   claim if succeeds { are_counters(@counters, level.target_count, result) }
 
   edit counters = @counters[level.first_counter..]
-  bytes = message[..level.end]
+  bytes = message[..level.scan.end]
   filter = level.filter
   depth = @parents.size + 1
   var at: Size = start, position = 0

@@ -22,16 +22,16 @@ spec fn are_counters(counters: [Counter], target_count: Int, at: Int) -> Bool {
 }
 
 spec fn OpenLevel.is_within(self, message_size: Int, counter_count: Int) -> Bool {
-  @at <= @end <= message_size and @first_counter + Int(@filter != 0) <= counter_count
+  @scan.at <= @scan.end <= message_size and @first_counter + Int(@filter != 0) <= counter_count
 }
 
 // Each level is inside the one that waits for it.
 spec fn are_nested(parents: [Parent], inner: OpenLevel, message_size: Int) -> Bool {
   Parent { level, field, .. } = parents.last() else return true
   level.is_within(message_size, inner.first_counter)
-    and inner.end <= level.end
-    and (inner.group is none) == (field.wire_type is :bytes)
-    and (inner.group is not none or inner.end == field.end)
+    and inner.scan.end <= level.scan.end
+    and (inner.scan.group is none) == (field.wire_type is :bytes)
+    and (inner.scan.group is not none or inner.scan.end == field.end)
     and are_nested(parents[..parents.size - 1], level, message_size)
 }
 
@@ -125,16 +125,16 @@ spec fn Planner.has_planned(self, batch: [Edit], at: Int) -> Bool {
 
 // All that holds between two steps of the walk.
 spec fn Planner.is_reading(self, message_size: Int, batch: [Edit], level: OpenLevel) -> Bool {
-  @has_targets(batch, level, level.at)
+  @has_targets(batch, level, level.scan.at)
     and @is_inside(message_size, batch, level)
-    and @has_planned(batch, level.at)
+    and @has_planned(batch, level.scan.at)
 }
 
 // The walk has read a field that some targets pick, and has planned all that's before it.
 spec fn Planner.has_found(self, batch: [Edit], found: Match, level: OpenLevel) -> Bool {
   Match { start, field, first, last, .. } = found
   start < field.tag_end <= field.payload_start <= field.end
-    and field.end == level.at <= level.end
+    and field.end == level.scan.at <= level.scan.end
     and first <= last <= @targets.size
     and @has_targets(batch, level, start + 1)
     and @has_planned(batch, start)
