@@ -68,12 +68,6 @@ data Parent {
   rewriter: Size?,
 }
 
-// The occurrence that the wildcard at this depth of a path took.
-data Choice { depth: Size, occurrence: Size }
-
-// Where a picked field is, and the occurrence that each wildcard took on the way to it.
-pub data Place { start: Size, occurrences: List<Size> }
-
 // The lists are kept from one batch to the next, to save allocating them.
 pub type Planner {
   pub readonly patches: Patches = Patches(),  // These are in the order of the message.
@@ -85,30 +79,11 @@ pub type Planner {
   parents: List<Parent> = [],
   tree: Tree = Tree(),
   record: ShortRecord = ShortRecord {},
-  // Only `find` uses these. The choices are those that lead to the current field.
-  max_places: Size? = none,
-  choices: List<Choice> = [],
-  places: List<Place> = [],
 }
 
 pub fn Planner.new() -> Planner { Planner {} }
 
-// Returns all that a path picks, by planning its removal. It's ambiguous if it picks more than
-// `max_places`.
-pub fn Planner.find(edit self, message: [u8], path: [Step], max_places: Size) -> List<Place>
-    fails Refusal {
-  // The places are several times the size of the patches, so they leave however the call ends.
-  @plan(message, [:remove(path)], max_places) catch refusal {
-    @places = []
-    fail refusal
-  }
-
-  @places.take()
-}
-
-pub fn Planner.plan(edit self, message: [u8], batch: [Edit], max_places: Size? = none)
-    fails Refusal {
-  proved require max_places is none or batch.size == 1
+pub fn Planner.plan(edit self, message: [u8], batch: [Edit]) fails Refusal {
   claim never panics
   claim terminates
   claim if fails :no_room(needed) { needed == max_growth }
@@ -121,7 +96,6 @@ pub fn Planner.plan(edit self, message: [u8], batch: [Edit], max_places: Size? =
   @patches.reserve(2 * batch.size)  // That leaves room for a length around each edit.
   @growth = 0
   @has_wildcards = false
-  @max_places = max_places
   @targets.clear()
   @counters.clear()
   @parents.clear()
@@ -141,11 +115,6 @@ pub fn Planner.plan(edit self, message: [u8], batch: [Edit], max_places: Size? =
       // This shows an importer's build that the walk ends, without the claims.
       if not next_start <= found.start < message.size { never }
       next_start = found.start + 1
-      if max_places is some(limit) {
-        note_match(edit @choices, edit @places, found, batch[0].path(), @parents.size)
-        if @places.size > limit { fail :ambiguous(0) }
-      }
-
       @edit_field(batch, found, edit level, proof_only(message.size))
     } else {
       unmatched = @close_level(batch, level)
@@ -160,24 +129,6 @@ pub fn Planner.plan(edit self, message: [u8], batch: [Edit], max_places: Size? =
 
   // This waits until the end, since a second copy of a parent could hold the field after all.
   if missing is some(index) { fail :missing(index) }
-}
-
-// Notes the field that a path's step picks at this depth.
-fn note_match(
-  edit choices: List<Choice>,
-  edit places: List<Place>,
-  found: Match,
-  path: [Step],
-  depth: Size,
-) {
-  choices.truncate(choices.partition_point(choice => choice.depth < depth))
-  if path.get(depth) is some(step) and step.is_wildcard() {
-    choices.push(Choice { depth, occurrence: found.occurrence })
-  }
-
-  if depth + 1 == path.size {
-    places.push(Place { start: found.start, occurrences: choices.map(choice => choice.occurrence) })
-  }
 }
 
 // Checks each edit, and lists its target in the first message where the paths may part.
@@ -356,7 +307,7 @@ fn Planner.hand_over(edit self, batch: [Edit], level: OpenLevel) {
 }
 
 // The field at `start`, which the targets from `first` to `last` pick, or the tree goes into.
-data Match { start: Size, field: Token, occurrence: Size, first: Size, last: Size }
+data Match { start: Size, field: Token, first: Size, last: Size }
 
 // Reads on to the next field that an edit picks, or returns none at the end of the level. It reads
 // to the end even when no targets are left, since a duplicate or damage there changes what they
@@ -400,8 +351,8 @@ inline fn Planner.next_match(
     invariant @has_targets(batch, level, level.scan.at) and @has_planned(batch, level.scan.at)
     decreases bytes.size - level.scan.at
 
-    // The shortcut doesn't note the places of what it picks, or look in the tree.
-    start = if @max_places is none and tree_filter == 0 {
+    // The shortcut doesn't look in the tree.
+    start = if tree_filter == 0 {
       @skim(message, batch, level, level.scan.at)
     } else {
       level.scan.at
@@ -410,12 +361,11 @@ inline fn Planner.next_match(
     if start < level.scan.at { never }  // As in `plan`, this shows that the loop ends.
     level.scan.at = start
     var field = try level.scan.next_field(message)
-    var first = 0, last = 0, occurrence: Size = 0
+    var first = 0, last = 0
     edit counters = @counters[level.first_counter..]
     if level.filter & filter_bit(field.number) != 0
         and find_counter(counters, field.number) is some(position) {
       edit counter = counters[position]
-      occurrence = counter.seen
       (first, last) = counter.count_field(@targets)
       if counter.has_wildcards() {
         @targets.truncate(level.target_count)
@@ -438,7 +388,7 @@ inline fn Planner.next_match(
       field.end = level.scan.at
     }
 
-    if first < last or is_entered_by_tree { return Match { start, field, occurrence, first, last } }
+    if first < last or is_entered_by_tree { return Match { start, field, first, last } }
     proof reads_on(@patches.all, @growth, @parents, batch, start, level.scan.at)
   }
 }

@@ -9,7 +9,8 @@ import ./edits
 import ./moves { Anchor }
 import ./outline { Outline, SmallPlan }
 import ./patches { is_plan }
-import ./planner { Place, Planner }
+import ./planner { Planner }
+import ./reader { Place, Reader }
 import ./wire
 
 pub type FieldNumber = wire.FieldNumber
@@ -31,6 +32,7 @@ pub type Workspace {
   outline: Outline,
   small_plan: SmallPlan,
   planner: Planner,
+  reader: Reader,
   anchors: List<Anchor> = [],
   // How many surviving bytes were moved by the last batch that was applied.
   pub readonly bytes_moved: Int = 0,
@@ -40,7 +42,7 @@ pub type Workspace {
 }
 
 pub fn Workspace.new() -> Workspace {
-  Workspace { outline: Outline(), small_plan: SmallPlan(), planner: Planner() }
+  Workspace { outline: Outline(), small_plan: SmallPlan(), planner: Planner(), reader: Reader() }
 }
 
 // Returns how many picks each edit had, in the last batch that was applied.
@@ -192,21 +194,7 @@ pub fn get(message: [u8], path: [Step], edit workspace: Workspace) -> Value? fai
     :declined => {}
   }
 
-  // This stops at a second pick, so that a message with many can't make it take memory for each.
-  if path.any(step => step.is_wildcard()) {
-    places = workspace.planner.find(message, path, max_places: 1) catch :missing(_) { return none }
-    start = (try places.first()).start
-    return wire.read_value(message, start) else fail :malformed(start)
-  }
-
-  // Planning the field's removal finds it by the same rules as any edit, and writes nothing.
-  workspace.planner.plan(message, [:remove(path)]) catch :missing(_) { return none }
-
-  // The removal is the last patch, and is at a field that the planner has read. That's only tested,
-  // so if it were ever false the caller would get a refusal, and not a crash or "absent".
-  patches = workspace.planner.patches
-  at = if patches.count() > 0 { patches.get(patches.count() - 1).at } else { message.size }
-  wire.read_value(message, at) else fail :malformed(at)
+  value_at(message, try workspace.reader.find_one(message, path))
 }
 
 // Returns all that a path picks, in the order of the message. It fails where a removal at that path
@@ -216,20 +204,21 @@ pub fn get_all(message: [u8], path: [Step], edit workspace: Workspace) -> List<P
   claim never panics
   claim terminates
 
-  // No path picks more fields than the message has bytes.
-  places = workspace.planner.find(message, path, max_places: message.size) catch :missing(_) {
-    return []
-  }
-
+  // The values are read last, since a list that grew would free its old copies of them unwiped.
+  places = workspace.reader.find_all(message, path)
   var picks = List<Pick>()
   picks.reserve_exact(places.size)
   for Place { start, occurrences } in take places {
-    // As in `get`, the planner has read this field.
-    value = wire.read_value(message, start) else fail :malformed(start)
-    picks.push(Pick { value, occurrences })
+    picks.push(Pick { value: value_at(message, start), occurrences })
   }
 
   picks
+}
+
+// The reader has read the whole field at `start`. That's only tested, so if it were ever false the
+// caller would get a refusal, and not a crash or "absent".
+fn value_at(message: [u8], start: Size) -> Value fails Refusal {
+  wire.read_value(message, start) else fail :malformed(start)
 }
 
 // Appends one field to a message that's being built, such as a nested message to insert. It fails

@@ -145,8 +145,7 @@ fn masks(long_size: Size) {
   })
 }
 
-// A read of five million picks is refused at the last byte, and keeps just what it reserved for
-// them.
+// A read of five million picks is refused at the last byte, and keeps nothing for them.
 fn cut_short() {
   message = concat([nested([], 1).repeat(5 * million), [0x0a]])
   memory = 1000 * million
@@ -161,7 +160,7 @@ fn cut_short() {
     if offset != 10 * million { panic("the damage wasn't found") }
 
     // This only fits beside a workspace that's small enough. Both are read, so that both are kept.
-    rest = List.filled(memory - (12 << 23) - million, u8(0))
+    rest = List.filled(memory - million, u8(0))
     if workspace.pick_counts() == rest.first_items(1).map(byte => Size(byte)) {
       panic("a read was counted")
     }

@@ -11,9 +11,9 @@ const base = 64_000
 // What it may reserve for this many picks, or messages that have one inside. A full list doubles.
 fn memory_for(picks: Size) -> Size { base + (12 << (picks - 1).bit_width()) }
 
-test "a read of all picks that's refused keeps no more than its picks take" {
+test "a read of all picks that's refused keeps nothing for its picks" {
   message = hex("0a00").repeat(30_000) + hex("0a")
-  within_memory(Memory { kept: memory_for(30_000) }, (edit workspace) => {
+  within_memory(Memory { kept: base }, (edit workspace) => {
     expect splice.get_all(message, [:every(1)], edit workspace) fails :malformed(60_000)
   })
 }

@@ -318,6 +318,25 @@ test "the package agrees with the model on a sample that's cut short or has any 
   }
 }
 
+// The reader and the planner each follow a path by themselves.
+test "a read is refused just as a removal is, on a sample with any one byte changed" {
+  set_time_limit(120s)
+  var message = hex("0a08 0801 13 1a02 2001 14 0b 0801 1202 1a00 0c"), workspace = Workspace()
+  by_key = Step.where(1, 1, :varint(1))
+  paths: [List<Step>] = [
+    [:every(1)],
+    [:nth(1, 0), :field(2), :field(3), :field(4)],
+    [:nth(1, 1), :every(2), :nth(3, 0)],
+    [by_key, :field(2), Step.where(3, 4, :varint(0))],
+  ]
+
+  at = each(0..message.size)
+  for byte in 0..256 {
+    message[at] = u8(byte)
+    for path in paths { compare.get_picks(message, path, edit workspace) }
+  }
+}
+
 // Edits that would be refused are left out, or few batches of this size would be applied. Between
 // batches, fields are read, and now and then the caller changes a byte.
 fn relay_large_batches(seed: Int, has_groups: Bool) {
