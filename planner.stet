@@ -104,8 +104,7 @@ pub fn Planner.plan(edit self, message: [u8], batch: [Edit]) fails Refusal {
 
   // A path can be of any length, so the walk keeps its own stack and doesn't recurse.
   (first, last) = @shared_targets(batch)
-  var level = @open_level(first, last, Scan { at: 0, end: message.size })
-  if last - first > few_edits { @hand_over(batch, level) }
+  var level = @open_level(batch, first, last, Scan { at: 0, end: message.size })
   var missing: Size? = none, next_start = 0
   loop {
     invariant @is_reading(message.size, batch, level) and next_start <= level.scan.at
@@ -241,7 +240,20 @@ fn sort_targets(edit targets: [Target]) {
 }
 
 // Prepares to look for the targets from `first` to `last` in a message.
-inline fn Planner.open_level(edit self, first: Size, last: Size, scan: Scan) -> OpenLevel {
+inline fn Planner.open_level(
+  edit self,
+  batch: [Edit],
+  first: Size,
+  last: Size,
+  scan: Scan,
+) -> OpenLevel {
+  level = @list_counters(first, last, scan)
+  if last - first > few_edits { @hand_over(batch, level) }
+  level
+}
+
+// Sorts a new level's targets, and makes a counter for each of their numbers.
+inline fn Planner.list_counters(edit self, first: Size, last: Size, scan: Scan) -> OpenLevel {
   proved require first <= last <= @targets.size, are_counters(@counters, @targets.size, scan.at)
   claim never panics
   claim terminates
@@ -342,16 +354,15 @@ inline fn Planner.next_match(
       and @has_planned(batch, level.scan.end)
   }
 
-  bytes = message[..level.scan.end]
   tree_filter = @tree.filter(@parents.size)
   loop {
     invariant level == OpenLevel { ..old level, scan: Scan { ..old level.scan, at: level.scan.at } }
-    invariant old level.scan.at <= level.scan.at <= bytes.size
+    invariant old level.scan.at <= level.scan.at <= level.scan.end
       and @counters.size == old @counters.size
     invariant @has_targets(batch, level, level.scan.at) and @has_planned(batch, level.scan.at)
-    decreases bytes.size - level.scan.at
+    decreases message.size - level.scan.at
 
-    // The shortcut doesn't look in the tree.
+    // The tree has to see each of its fields, so a level that has any isn't skimmed.
     start = if tree_filter == 0 {
       @skim(message, batch, level, level.scan.at)
     } else {
@@ -360,37 +371,43 @@ inline fn Planner.next_match(
 
     if start < level.scan.at { never }  // As in `plan`, this shows that the loop ends.
     level.scan.at = start
-    var field = try level.scan.next_field(message)
-    var first = 0, last = 0
-    edit counters = @counters[level.first_counter..]
-    if level.filter & filter_bit(field.number) != 0
-        and find_counter(counters, field.number) is some(position) {
-      edit counter = counters[position]
-      (first, last) = counter.count_field(@targets)
-      if counter.has_wildcards() {
-        @targets.truncate(level.target_count)
-        copy_matches(edit @targets, first, counter, bytes, start, field, batch, @parents.size)
-        (first, last) = (level.target_count, @targets.size)
-      }
+
+    field = try level.scan.next_field(message)
+    found = @match_field(message, batch, level, start, field, tree_filter)
+    if @is_entered(found) { return found }
+    level.scan.pass_over(message, start, field)
+    if found.first < found.last {
+      return Match { ..found, field: Token { ..field, end: level.scan.at } }
     }
 
-    var is_entered_by_tree = false
-    if tree_filter & filter_bit(field.number) != 0 {
-      @tree.follow(bytes, start, field, batch, @parents.size)
-      is_entered_by_tree = @tree.edit_inside(@parents.size) is not none
-      @targets.truncate(max(level.target_count, last))
-      (first, last) =
-        merge_matches(edit @targets, first, last, @tree.returned, batch, @parents.size)
-    }
-
-    if not is_entered_by_tree and not (first < last and @targets[last - 1].role is :enter) {
-      level.scan.pass_over(message, start, field)
-      field.end = level.scan.at
-    }
-
-    if first < last or is_entered_by_tree { return Match { start, field, first, last } }
     proof reads_on(@patches.all, @growth, @parents, batch, start, level.scan.at)
   }
+}
+
+// Finds the targets that pick the field at `start`, if any do.
+inline fn Planner.match_field(
+  edit self,
+  message: [u8],
+  batch: [Edit],
+  level: OpenLevel,
+  start: Size,
+  field: Token,
+  tree_filter: u64,
+) -> Match fails Refusal {
+  var found = Match { start, field, first: 0, last: 0 }
+  var wildcards = Wildcards { are_in_tree: tree_filter & filter_bit(field.number) != 0 }
+  edit counters = @counters[level.first_counter..]
+  if level.filter & filter_bit(field.number) != 0
+      and find_counter(counters, field.number) is some(position) {
+    edit counter = counters[position]
+    (found.first, found.last) = counter.count_field(@targets)
+    (wildcards.first, wildcards.last) = (counter.end, counter.wildcard_end)
+  }
+
+  if wildcards.first == wildcards.last and not wildcards.are_in_tree { return found }
+  @targets.truncate(level.target_count)
+  @copy_matches(message[..level.scan.end], batch, found, wildcards)
+  Match { ..found, first: level.target_count, last: @targets.size }
 }
 
 // Counts one occurrence of a field number, and returns the range of the targets that pick it.
@@ -402,68 +419,54 @@ inline fn Counter.count_field(edit self, targets: [Target]) -> (Size, Size) fail
   (first, @next)
 }
 
-// Appends a copy of each target that picks the field that was just counted: those from `first` that
-// name its position, and the wildcards that it matches. Going into a field uses its targets up, and
-// the next field needs the wildcards again.
-fn copy_matches(
-  edit targets: List<Target>,
-  first: Size,
-  counter: Counter,
+// The wildcards that may pick a field. A few are the targets from `first` to `last`, and are each
+// tried on it. Many are in the tree, which looks the field up.
+data Wildcards { first: Size = 0, last: Size = 0, are_in_tree: Bool }
+
+// Appends a target for each edit that picks a field, whether by position or by a wildcard. They're
+// copies, since going into a field uses its targets up, and the next field needs the wildcards
+// again.
+inline fn Planner.copy_matches(
+  edit self,
   bytes: [u8],
-  start: Size,
-  field: Token,
   batch: [Edit],
-  depth: Size,
+  by_position: Match,
+  wildcards: Wildcards,
 ) fails Refusal {
-  proved require counter.next <= counter.wildcard_end <= targets.size, field.end <= bytes.size
-  proved require every target in targets { target.is_of(batch) }
+  proved require by_position.last <= @targets.size, wildcards.last <= @targets.size
+  proved require by_position.start < by_position.field.end <= bytes.size,
+    @tree.batch_size == batch.size
+  proved require every target in @targets { target.is_of(batch) }
   claim never panics
   claim terminates
   claim never fails :no_room(_)
-  claim targets.size >= old targets.size and every target in targets { target.is_of(batch) }
+  claim @targets.size >= old @targets.size and every target in @targets { target.is_of(batch) }
 
-  first_copy = targets.size
-  for i in first..counter.next { targets.push(targets[i]) }
-  for i in counter.end..counter.wildcard_end {
-    if is_picked(bytes, start, field, batch, targets[i].edit_index, depth) {
-      targets.push(targets[i])
+  Match { start, field, first, last } = by_position
+  (first_copy, depth) = (@targets.size, @parents.size)
+  for i in first..last { @targets.push(@targets[i]) }
+  for i in wildcards.first..wildcards.last {
+    if is_picked(bytes, start, field, batch, @targets[i].edit_index, depth) {
+      @targets.push(@targets[i])
     }
   }
 
-  sort_matches(edit targets[first_copy..])
-}
+  if wildcards.are_in_tree {
+    @tree.follow(bytes, start, field, batch, depth)
+    for index in @tree.returned {
+      @targets.push(target_of(batch[index], index, depth, is_optional: true))
+    }
+  }
 
-inline fn sort_matches(edit targets: [Target]) {
-  if targets.size > 1 {
-    targets.sort_by(target => (Int(target.role), target.edit_index))
+  if @targets.size - first_copy > 1 {
+    @targets[first_copy..].sort_by(target => (Int(target.role), target.edit_index))
   }
 }
 
-// Appends a copy of the targets from `first` to `last`, and one for each edit that the tree
-// returned at the same field. Returns their range.
-fn merge_matches(
-  edit targets: List<Target>,
-  first: Size,
-  last: Size,
-  returned: [Size],
-  batch: [Edit],
-  depth: Size,
-) -> (Size, Size) {
-  proved require last <= targets.size, every index in returned { index < batch.size }
-  proved require every target in targets { target.is_of(batch) }
-  claim never panics
-  claim terminates
-  claim old targets.size == result.0 <= result.1 == targets.size
-  claim every target in targets { target.is_of(batch) }
-
-  first_copy = targets.size
-  for i in first..last { targets.push(targets[i]) }
-  for index in returned {
-    targets.push(target_of(batch[index], index, depth, is_optional: true))
-  }
-
-  sort_matches(edit targets[first_copy..])
-  (first_copy, targets.size)
+// Whether any edit goes into a field. The targets that do are sorted last.
+inline fn Planner.is_entered(self, found: Match) -> Bool {
+  (found.first < found.last and @targets[found.last - 1].role is :enter)
+    or @tree.edit_inside(@parents.size) is not none
 }
 
 // Whether an edit's wildcard picks the field at `start`, which has the right number.
@@ -576,8 +579,7 @@ fn Planner.edit_field(
     }
   }
 
-  level = @open_level(first, last, level.scan.inside(start, field))
-  if last - first > few_edits { @hand_over(batch, level) }
+  level = @open_level(batch, first, last, level.scan.inside(start, field))
 }
 
 fn conflict(one: Size, other: Size) -> Refusal { :conflict(min(one, other), max(one, other)) }
