@@ -525,38 +525,60 @@ fn Planner.edit_field(
   claim if succeeds { @is_reading(message_size, batch, level) }
   claim level.scan.at > found.start and @parents.size <= old @parents.size + 1
 
+  var rest = copy found
+  @plan_insertions(batch, edit rest)
+  rewriter = @take_rewriter(batch, edit rest)
+  entering = if rest.first < rest.last {
+    @targets[rest.first].edit_index
+  } else {
+    @tree.edit_inside(@parents.size)
+  }
+
+  if entering is some(index) {
+    if not found.field.may_hold_fields() { fail :not_a_message(index) }
+    level = @enter_field(batch, rest, rewriter, level)
+  } else if rewriter is some(index) {
+    @patch_field(batch, index, found.start, found.field.end - found.start)
+  }
+}
+
+// Plans the insertions before a field, and takes their targets out of the match.
+inline fn Planner.plan_insertions(edit self, batch: [Edit], edit found: Match) fails Refusal {
+  while found.first < found.last and @targets[found.first].role is :insert_before {
+    decreases found.last - found.first
+
+    @patch_field(batch, @targets[found.first].edit_index, found.start, old_size: 0)
+    found.first += 1
+  }
+}
+
+// Takes the edit that replaces or removes a field out of its match, if there is one. It fails if
+// that's sure to conflict with one of the others.
+inline fn Planner.take_rewriter(self, batch: [Edit], edit found: Match) -> Size? fails Refusal {
+  if found.first >= found.last or @targets[found.first].role is not :rewrite { return none }
+  index = @targets[found.first].edit_index
+  found.first += 1
+
+  // An edit with a wildcard may pick nothing in this field, so `leave_field` judges that one.
+  for other in @targets[found.first..found.last] {
+    if other.role is :rewrite or not batch[other.edit_index].has_wildcard() {
+      fail conflict(index, other.edit_index)
+    }
+  }
+
+  index
+}
+
+// Sets `level` aside, and returns the level of the message in a field that all of the match's
+// targets go into.
+inline fn Planner.enter_field(
+  edit self,
+  batch: [Edit],
+  found: Match,
+  rewriter: Size?,
+  level: OpenLevel,
+) -> OpenLevel {
   Match { start, field, .. } = found
-  var first = found.first, last = found.last
-  while first < last and @targets[first].role is :insert_before {
-    decreases last - first
-
-    @patch_field(batch, @targets[first].edit_index, start, old_size: 0)
-    first += 1
-  }
-
-  from_tree = @tree.edit_inside(@parents.size)
-  var rewriter: Size? = none
-  if first < last and @targets[first].role is :rewrite {
-    index = @targets[first].edit_index
-    first += 1
-    if first == last and from_tree is none {
-      return @patch_field(batch, index, start, field.end - start)
-    }
-
-    // An edit with a wildcard may pick nothing in this field, so that waits until it's been read.
-    for other in @targets[first..last] {
-      if other.role is :rewrite or not batch[other.edit_index].has_wildcard() {
-        fail conflict(index, other.edit_index)
-      }
-    }
-
-    rewriter = index
-  }
-
-  entering = if first < last { @targets[first].edit_index } else { from_tree else return }
-  if not field.may_hold_fields() { fail :not_a_message(entering) }
-
-  // The new length isn't known yet, so an empty patch holds its place in the order.
   parent = Parent {
     level,
     start,
@@ -566,20 +588,24 @@ fn Planner.edit_field(
     rewriter,
   }
 
+  // The new length isn't known until the field is left.
   held = Patch { at: field.tag_end, old_size: 0, new_size: 0, content: :placeholder }
   proof enters(self, batch, start, parent, held)
   @parents.push(parent)
   @patches.push(held)
-  if @parents.size <= @shared_depth {
-    (first, last) = @shared_targets(batch)
-  } else {
-    for edit target in @targets[first..last] {
-      is_optional = target.is_optional or target.occurrence == any_occurrence
-      target = target_of(batch[target.edit_index], target.edit_index, @parents.size, is_optional)
-    }
+  (first, last) = @next_targets(batch, found.first, found.last)
+  @open_level(batch, first, last, level.scan.inside(start, field))
+}
+
+// Takes the targets from `first` to `last` into the newest parent, and returns their range there.
+inline fn Planner.next_targets(edit self, batch: [Edit], first: Size, last: Size) -> (Size, Size) {
+  if @parents.size <= @shared_depth { return @shared_targets(batch) }
+  for edit target in @targets[first..last] {
+    is_optional = target.is_optional or target.occurrence == any_occurrence
+    target = target_of(batch[target.edit_index], target.edit_index, @parents.size, is_optional)
   }
 
-  level = @open_level(batch, first, last, level.scan.inside(start, field))
+  (first, last)
 }
 
 fn conflict(one: Size, other: Size) -> Refusal { :conflict(min(one, other), max(one, other)) }
