@@ -6,7 +6,7 @@ pub type Kind = varint | fixed64 | bytes | fixed32
 
 // Whether the candidate, which is at `start`, has this key in its own field `number`. It reads all
 // of the candidate, and fails just where a path into it would, for the edit at `edit_index`.
-pub fn has_key(
+pub inline fn has_key(
   bytes: [u8],
   start: Size,
   candidate: Token,
@@ -65,7 +65,7 @@ pub inline fn read_key(
     }
 
     if field.number == number and field.wire_type == wire_type_of(kind) {
-      key = wire.read_value(fields, at) else never
+      key = wire.read_payload(fields, field) else never
     }
 
     at = field.end

@@ -363,7 +363,7 @@ inline fn Planner.next_match(
     decreases message.size - level.scan.at
 
     // The tree has to see each of its fields, so a level that has any isn't skimmed.
-    start = if tree_filter == 0 {
+    start = if tree_filter == 0 and level.scan.at < level.scan.end {
       @skim(message, batch, level, level.scan.at)
     } else {
       level.scan.at
@@ -373,13 +373,12 @@ inline fn Planner.next_match(
     level.scan.at = start
 
     field = try level.scan.next_field(message)
-    found = @match_field(message, batch, level, start, field, tree_filter)
-    if @is_entered(found) { return found }
-    level.scan.pass_over(message, start, field)
-    if found.first < found.last {
+    if @match_field(message, batch, level, start, field, tree_filter) is some(found) {
+      if not @is_entered(found) { level.scan.pass_over(message, start, field) }
       return Match { ..found, field: Token { ..field, end: level.scan.at } }
     }
 
+    level.scan.pass_over(message, start, field)
     proof reads_on(@patches.all, @growth, @parents, batch, start, level.scan.at)
   }
 }
@@ -393,21 +392,30 @@ inline fn Planner.match_field(
   start: Size,
   field: Token,
   tree_filter: u64,
-) -> Match fails Refusal {
+) -> Match? fails Refusal {
+  bit = filter_bit(field.number)
+  if (level.filter | tree_filter) & bit == 0 { return none }
+
   var found = Match { start, field, first: 0, last: 0 }
-  var wildcards = Wildcards { are_in_tree: tree_filter & filter_bit(field.number) != 0 }
-  edit counters = @counters[level.first_counter..]
-  if level.filter & filter_bit(field.number) != 0
-      and find_counter(counters, field.number) is some(position) {
-    edit counter = counters[position]
+  var wildcards = Wildcards { are_in_tree: tree_filter & bit != 0 }
+  if level.filter & bit != 0
+      and find_counter(@counters[level.first_counter..], field.number) is some(position) {
+    edit counter = @counters[level.first_counter + position]
     (found.first, found.last) = counter.count_field(@targets)
     (wildcards.first, wildcards.last) = (counter.end, counter.wildcard_end)
   }
 
-  if wildcards.first == wildcards.last and not wildcards.are_in_tree { return found }
-  @targets.truncate(level.target_count)
-  @copy_matches(message[..level.scan.end], batch, found, wildcards)
-  Match { ..found, first: level.target_count, last: @targets.size }
+  if wildcards.first < wildcards.last or wildcards.are_in_tree {
+    @targets.truncate(level.target_count)
+    @copy_matches(message[..level.scan.end], batch, found, wildcards)
+    (found.first, found.last) = (level.target_count, @targets.size)
+  }
+
+  if found.first < found.last or (wildcards.are_in_tree and @is_entered(found)) {
+    found
+  } else {
+    none
+  }
 }
 
 // Counts one occurrence of a field number, and returns the range of the targets that pick it.

@@ -194,7 +194,8 @@ pub fn get(message: [u8], path: [Step], edit workspace: Workspace) -> Value? fai
     :declined => {}
   }
 
-  value_at(message, try workspace.reader.find_one(message, path))
+  start = try workspace.reader.find_one(message, path)
+  value_at(message, start)
 }
 
 // Returns all that a path picks, in the order of the message. It fails where a removal at that path
@@ -217,7 +218,7 @@ pub fn get_all(message: [u8], path: [Step], edit workspace: Workspace) -> List<P
 
 // The reader has read the whole field at `start`. That's only tested, so if it were ever false the
 // caller would get a refusal, and not a crash or "absent".
-fn value_at(message: [u8], start: Size) -> Value fails Refusal {
+inline fn value_at(message: [u8], start: Size) -> Value fails Refusal {
   wire.read_value(message, start) else fail :malformed(start)
 }
 

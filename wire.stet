@@ -171,7 +171,13 @@ pub fn read_value(bytes: [u8], start: Size) -> Value? {
   claim never panics
   claim terminates
 
-  token = try read_token(bytes, start)
+  read_payload(bytes, try read_token(bytes, start))
+}
+
+// Like `read_value`, for a field whose token has been read.
+pub inline fn read_payload(bytes: [u8], token: Token) -> Value? {
+  require token.payload_start <= token.end <= bytes.size
+
   var at: Int = token.payload_start
   match token.wire_type {
     :varint => :varint(try leb128.read(bytes, edit at))
@@ -183,7 +189,8 @@ pub fn read_value(bytes: [u8], start: Size) -> Value? {
   }
 }
 
-// The same, for a field that's known to be valid. Usually its only branch picks the value's case.
+// Like `read_value`, for a field that's known to be valid. Usually its only branch picks the
+// value's case.
 pub inline fn read_usual_value(bytes: [u8], start: Size) -> Value? {
   claim never panics
   claim terminates
