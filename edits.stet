@@ -32,13 +32,14 @@ pub type Edit =
   | insert_before([Step], FieldNumber, Value)
   | append([Step], FieldNumber, Value)  // The path names a message, or is empty for the outermost.
 
-// A case's number is the position of an edit in the batch, unless its comment says otherwise.
+// A case's number is the position of an edit in the batch, unless its comment says otherwise. For a
+// read or `put_field`, that position is 0.
 pub type Refusal =
   | conflict(Size, Size)  // One edit rewrites a field that the other changes. The lower is first.
   | no_room(Size)         // The edited message needs a buffer of this many bytes.
   | missing(Size)
-  | ambiguous(Size)      // A `field` step matches several fields.
-  | not_a_message(Size)  // The path goes into a number.
+  | ambiguous(Size)      // A `field` step matches several fields, or `get` has several picks.
+  | not_a_message(Size)  // The path goes into a number, or looks for a key in one.
   | empty_path(Size)
   | malformed_group(Size)  // The edit's value is a group whose fields can't be read.
   | malformed(Size)        // The field at this offset in the message can't be read.

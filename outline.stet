@@ -15,7 +15,7 @@ import cpu/simd512
 import ./edits { Edit, Step }
 import ./moves { Anchor }
 import ./runs { Run, agree_outside, have_arrived, holds, is_before, is_copy }
-import ./wire { FieldNumber, Value }
+import ./wire { FieldNumber, Value, WireType }
 
 // These keep the outline small. A message beyond them goes to the planner.
 const max_fields = 512

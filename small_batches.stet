@@ -252,23 +252,24 @@ inline fn encode(edit out: [u8; window], number: FieldNumber, value: Value) -> N
   claim never panics
   claim if result is some(size) { size == wire.field_size(number, value) }
 
+  // This is a varint's tag, whose code is 0. The other cases add their own to its first byte.
   tag_size = wire.write_small_varint_loosely(edit out, 0, number * 8)
   match value {
     :varint(n) => i32(tag_size + wire.write_varint_loosely(edit out, tag_size, n))
     :fixed64(n) => {
-      out[0] |= 1
+      out[0] |= WireType.fixed64.code()
       out.store_le64(tag_size, n)
       i32(tag_size + 8)
     }
     :fixed32(n) => {
-      out[0] |= 5
+      out[0] |= WireType.fixed32.code()
       out.store_le32(tag_size, n)
       i32(tag_size + 4)
     }
     :bytes(payload) => {
       if payload.size > max_payload_size { return none }
       if payload.size > window - tag_size - 1 { return i32(wire.field_size(number, value)) }
-      out[0] |= 2
+      out[0] |= WireType.bytes.code()
       out[tag_size] = u8(payload.size)
       out[tag_size + 1..tag_size + 1 + payload.size].copy_from(payload)
       i32(tag_size + 1 + payload.size)
@@ -757,6 +758,10 @@ inline fn write_short_varint(edit out: [u8], at: Size, value: Length, count: Siz
 
   n = u32(value)
   mask = u32((u64(1) << (8 * min(count, 4))) - 1)
+
+  // This puts each seven bits of n in a byte. The bits from 7, 14 and 21 up end up counted two,
+  // four and eight times, which shifts them by one, two and three places. Then every byte but the
+  // last gets its high bit.
   spread = n + (n & 0xfff_ff80) + 2 * (n & 0xfff_c000) + 4 * (n & 0xfe0_0000)
   word = spread | ((mask >> 8) & 0x80_8080)
   out.store_le32(at, (out.load_le32(at) & ~mask) | (word & mask))

@@ -27,7 +27,10 @@ pub data Span { start: Size, end: Size } where start <= end
 // with it, in that wildcard's place, takes the same field.
 pub data Pick { value: Value, occurrences: List<Size> }
 
-// Scratch space for `apply`. Keep one for all your batches and buffers, to save allocating it.
+// The memory that `apply`, `get` and `get_all` work in. Keep one for all your calls and buffers.
+// That saves allocating it, and it remembers where the last message's fields are, which makes the
+// next call quicker but never changes an answer. It holds copies of parts of your messages and
+// values until a batch asks for a wipe.
 pub type Workspace {
   outline: Outline,
   small_plan: SmallPlan,
@@ -126,8 +129,9 @@ fn Workspace.splice(edit self, edit buffer: [u8], edit span: Span, batch: [Edit]
   old_size = span.end - span.start
   var start: Size = 0, size: Size = 0
 
-  // The outline would copy the old message again. The planner only keeps positions, sizes and field
-  // numbers.
+  // A small batch goes by the outline, and any that it declines goes to the planner. So does a
+  // wiped one, since the outline would copy the old message again. The planner only keeps
+  // positions, sizes and field numbers.
   if not wipe
       and @small_plan.make(buffer[span.start..span.end], batch, edit @outline) is some(planned) {
     size = planned

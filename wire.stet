@@ -11,6 +11,9 @@ pub type Value = varint(u64) | fixed64(u64) | bytes([u8]) | group([u8]) | fixed3
 // The cases are in the order of their codes.
 pub type WireType = varint | fixed64 | bytes | group_start | group_end | fixed32
 
+// The low three bits of a tag.
+pub inline fn WireType.code(self) -> u8 { u8(Int(self)) }
+
 // A whole field, or just the tag at either end of a group. Only `bytes` has anything between
 // `tag_end` and `payload_start`, which is its length prefix.
 pub data Token {
@@ -359,6 +362,9 @@ pub inline fn write_small_varint_loosely(edit out: [u8], at: Size, n: Size) -> I
 
   if n >= 1 << 21 { return write_varint_loosely(edit out, at, u64(n)) }
   size = 1 + Int(n >= 1 << 7) + Int(n >= 1 << 14)
+
+  // This puts each seven bits of n in a byte. Adding the bits from 7 up to themselves shifts them
+  // by one place, and adding those from 14 up twice more shifts those by a second.
   spread = n + (n & 0x1f_ff80) + 2 * (n & 0x1f_c000)
   out.store_le32(at, u32(spread) | u32(continuations[size] & 0xffff))
   size
@@ -426,4 +432,6 @@ pub inline fn put_field(edit out: List<u8>, number: FieldNumber, value: Value) {
   }
 }
 
-fn tag_of(number: FieldNumber, wire_type: WireType) -> u64 { u64(number * 8 + Int(wire_type)) }
+fn tag_of(number: FieldNumber, wire_type: WireType) -> u64 {
+  u64(number * 8 + Int(wire_type.code()))
+}

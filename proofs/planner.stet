@@ -130,7 +130,8 @@ spec fn Planner.is_reading(self, message_size: Int, batch: [Edit], level: OpenLe
     and @has_planned(batch, level.scan.at)
 }
 
-// The walk has read a field that some targets pick, and has planned all that's before it.
+// The walk has read a matched field, and has planned all that's before it. The match has no targets
+// if only the tree goes into the field.
 spec fn Planner.has_found(self, batch: [Edit], found: Match, level: OpenLevel) -> Bool {
   Match { start, field, first, last, .. } = found
   start < field.tag_end <= field.payload_start <= field.end
