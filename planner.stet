@@ -131,7 +131,18 @@ fn Planner.edit_field(
 
 // Plans the insertions before a field, and takes their targets out of the match.
 inline fn Planner.plan_insertions(edit self, batch: [Edit], edit found: Match) fails Refusal {
+  proved require found.first <= found.last <= @targets.size,
+    are_targets(@targets, @shared_depth, batch)
+  proved require @has_planned(batch, found.start)
+  claim found.start == old found.start
+    and found.field == old found.field
+    and found.last == old found.last
+  claim if succeeds {
+    found.first <= found.last and @has_planned(batch, found.start)
+  }
+
   while found.first < found.last and @targets[found.first].role is :insert_before {
+    invariant found.start == old found.start and @has_planned(batch, found.start)
     decreases found.last - found.first
 
     @patch_field(batch, @targets[found.first].edit_index, found.start, old_size: 0)
@@ -165,6 +176,9 @@ inline fn Planner.enter_field(
   rewriter: Size?,
   level: OpenLevel,
 ) -> OpenLevel {
+  proved require @has_found(batch, found, level)
+  proved require if rewriter is some(index) { index < batch.size and batch[index].is_rewrite() }
+
   Match { start, field, .. } = found
   parent = Parent {
     level,

@@ -16,6 +16,11 @@ pub data Place { start: Size, occurrences: List<Size> }
 // with, so it's also the occurrence of the one that it's at.
 data Progress { scan: Scan, passed: Size = 0 }
 
+// A field takes at least a byte, so the count is never beyond the position.
+spec fn Progress.is_within(self, message_size: Int) -> Bool {
+  @passed <= @scan.at <= message_size and @scan.end <= message_size
+}
+
 // `outer` is for the steps that lead to the message that's being read. It's kept from one call to
 // the next, to save allocating it.
 pub type Reader { outer: List<Progress> = [] }
@@ -58,8 +63,20 @@ fn Reader.walk(
   if path.is_empty() { fail :empty_path(0) }
   @outer.clear()
   var progress = Progress { scan: Scan { at: 0, end: message.size } }
+  var next_start = 0
   loop {
+    invariant @outer.size < path.size and progress.is_within(message.size)
+    invariant next_start <= progress.scan.at
+    invariant every outer in @outer {
+      outer.scan.end <= message.size and outer.passed < progress.scan.at
+    }
+
+    decreases (message.size - next_start, @outer.size)
+
     if progress.next_pick(message, path[@outer.size]) is some((start, field)) {
+      // This shows an importer's build that the walk ends, without the claims.
+      if not next_start <= start < message.size { never }
+      next_start = start + 1
       if @outer.size + 1 < path.size {
         if not field.may_hold_fields() { fail :not_a_message(0) }
         @outer.push(progress)
@@ -81,8 +98,19 @@ fn Reader.walk(
 
 // Reads on to the next field that the step picks, and returns it with its start.
 inline fn Progress.next_pick(edit self, message: [u8], step: Step) -> (Size, Token)? fails Refusal {
+  proved require @is_within(message.size)
+  claim never panics
+  claim terminates
+  claim if succeeds { @is_within(message.size) and old @scan.at <= @scan.at }
+  claim if succeeds and result is some((start, field)) {
+    max(old @scan.at, @passed) <= start < field.payload_start <= field.end and field.end == @scan.at
+  }
+
   number = step.number()
   loop {
+    invariant @is_within(message.size) and old @scan.at <= @scan.at
+    decreases message.size - @scan.at
+
     start = @scan.at
     field = try @scan.next_field(message)
     if field.number == number {
