@@ -451,7 +451,10 @@ pub inline fn move_bytes(edit buffer: [u8], from: Size, to: Size, size: Size) {
     }
 
     for k in 0..64 { buffer[to + k] = row[k] }
-  } else if 64 < size <= 6 * 64 {
+  } else if 64 < size <= 6 * 64 and max(from, to) + size <= buffer.size {
+    // The second test is always true. But a build doesn't drop guards for a `proved require`, and
+    // without the test it adds a guarded loop over single bytes for each row.
+    //
     // The rows that would go past the end overlap the last one.
     var rows = [[u8(0); 64]; 6]
     for r in 0..6 {
