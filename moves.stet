@@ -72,9 +72,9 @@ inline fn cheapest_by_tally(
   var best = Anchor { start: min(old_start, last_start), size: 0 }
   var lowest_dropped = Int.max_value(), highest_dropped = -1, is_exact = true
   var cursor = GapCursor { start: old_start }
-  proof gaps_are_in_order(patches.all, old_start, old_size, 0, 1 << 57)
   while cursor.next_anchor(patches, proof_only(old_start), old_size)
       is some(Anchor { start, size }) {
+    // The best start always fits, and no total has more bytes than the cursor has passed.
     invariant cursor.is_among(patches.all, old_start, old_size) and 0 <= best.start <= last_start
     invariant totals.size == tally_size
       and every anchor in totals { 0 <= anchor.size <= cursor.source }

@@ -65,6 +65,7 @@ fn Reader.walk(
   var progress = Progress { scan: Scan { at: 0, end: message.size } }
   var next_start = 0
   loop {
+    // There's always a step to take, and the walk only goes forward.
     invariant @outer.size < path.size and progress.is_within(message.size)
     invariant next_start <= progress.scan.at
     invariant every outer in @outer {
